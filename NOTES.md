@@ -1,0 +1,18 @@
+# Notes
+
+## Open questions about the spec
+SPEC.md is a brief, so these were decided here. Each could fairly have gone another way.
+
+- **What is precedence?** The kind's priority, then the higher confidence, the longer span, the earlier start, and last the kind that the table lists first.
+- **What if the table has no rule for an overlap?** The weaker span is dropped, and its reason says that there was no rule.
+- **What does trimming do when the winner is in the middle of the loser?** It splits the loser, and both ends are kept.
+- **What if several winners ask for different things?** Dropping comes before trimming, trimming before merging, and merging before nesting.
+- **What if a merge would run into a third span?** The merge is called off and the newcomer is dropped, since a span that has survived is never cut or dropped later.
+
+## Rules that must always hold
+1. Any two surviving spans are separate, or one is inside the other and the table lets it nest there.
+2. A dropped span never knocks out another: leave it out of the input, and nothing else changes.
+3. A span of an indivisible kind is never trimmed.
+4. The order in which I supply candidates doesn't affect the result.
+5. Every candidate has a fate. Whatever part of it didn't survive has a reason, which names a span that did.
+6. A span never loses anything to a weaker one.
