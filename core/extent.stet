@@ -1,0 +1,27 @@
+// Stretches of the sequence, and the ways in which two of them can overlap.
+
+// The positions from start up to, but not including, end.
+pub data Extent { start: Int, end: Int } where start < end
+
+// How one span lies against another that it overlaps.
+pub type Overlap = crosses | inside | around | same
+
+// Extents that only touch don't overlap.
+pub fn Extent.overlaps(self, other: Extent) -> Bool { @start < other.end and other.start < @end }
+
+pub fn Extent.covers(self, other: Extent) -> Bool { @start <= other.start and other.end <= @end }
+
+// This is unsigned, since the longest extents don't fit in an Int.
+pub fn Extent.length(self) -> u64 { u64(i128(@end) - i128(@start)) }
+
+// Says how this extent lies against one that it overlaps.
+pub fn Extent.against(self, other: Extent) -> Overlap {
+  overlap_of(@covers(other), other.covers(self))
+}
+
+table overlap_of(covers: Bool, is_covered: Bool) -> Overlap {
+  true  | true  => :same
+  true  | false => :around
+  false | true  => :inside
+  false | false => :crosses
+}

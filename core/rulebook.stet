@@ -1,0 +1,67 @@
+// The user's table, with each kind replaced by its position in the table's list of kinds.
+import graph { Graph }
+import ./extent { Extent }
+
+// What becomes of the weaker of two spans that overlap.
+pub type Action = drop | trim | merge | nest
+
+pub data Traits { priority: Int, is_indivisible: Bool }
+
+// An extent and its kind, which is all that the rules look at.
+pub data Region { extent: Extent, kind: Size }
+
+pub type Rulebook {
+  pub readonly kinds: List<Traits>,
+  // Of two spans that have the same extent, the one whose kind has the lower layer is the outer.
+  pub readonly layers: List<(Int, Size)>,
+  crossing: Map<(Size, Size), Action>,
+  containing: Map<(Size, Size), Action>,
+}
+
+// The keys of crossing have the lower kind first, and those of containing have the outer first.
+pub fn Rulebook.new(
+  take kinds: List<Traits>,
+  take crossing: Map<(Size, Size), Action>,
+  take containing: Map<(Size, Size), Action>,
+) -> Rulebook {
+  Rulebook { layers: layers_of(kinds.size, containing), kinds, crossing, containing }
+}
+
+// Returns what the table says about two regions that overlap, or none if it has no rule for them.
+// It makes no difference which of the two is given first.
+pub fn Rulebook.action(self, a: Region, b: Region) -> Action? {
+  match a.extent.against(b.extent) {
+    :crosses => @crossing.get((min(a.kind, b.kind), max(a.kind, b.kind)))
+    :around => @containing.get((a.kind, b.kind))
+    :inside => @containing.get((b.kind, a.kind))
+    :same => if @layers[a.kind] < @layers[b.kind] {
+      @action_on_same_extent(a.kind, b.kind)
+    } else {
+      @action_on_same_extent(b.kind, a.kind)
+    }
+  }
+}
+
+// Each of the two contains the other, so both rules apply, and the one that loses less is followed.
+fn Rulebook.action_on_same_extent(self, outer: Size, inner: Size) -> Action? {
+  forward = @containing.get((outer, inner))
+  backward = @containing.get((inner, outer))
+
+  // A span that's nested in its own double would tell the user nothing.
+  if forward == :nest and outer != inner { return :nest }
+  if forward == :merge or backward == :merge { return :merge }
+  if forward == :trim or backward == :trim { return :trim }
+  if forward == :drop or backward == :drop { :drop } else { none }
+}
+
+// Orders the kinds so that one which can hold another, and can't be held by it, comes first. That
+// kind has fewer kinds above it, unless such rules form a circle, which no order could satisfy.
+fn layers_of(kind_count: Size, containing: Map<(Size, Size), Action>) -> List<(Int, Size)> {
+  var holders = List.filled(kind_count, List<Int>())
+  for (outer, inner), action in containing {
+    if action == :nest and containing.get((inner, outer)) != :nest { holders[inner].push(outer) }
+  }
+
+  held_by = Graph.of_lists(holders)
+  List.filled_by(kind_count, kind => (held_by.reachable([kind]).size, Size(kind)))
+}
