@@ -1,0 +1,42 @@
+import overlaps { Kind, Rule, Table }
+
+fn table_of(names: [Text], rules: [Rule<Text>]) -> Table<Text> {
+  Table.new(names.map(name => Kind { name }), rules)
+}
+
+test "a kind can't be listed twice" {
+  expect table_of(["link", "date", "link"], []) fails :repeated_kind(2)
+}
+
+test "a rule can only name kinds that are listed" {
+  expect table_of(["link"], [:crossing("link", "date", :trim)]) fails :unknown_kind(0)
+  expect table_of(["link"], [:containing("date", "link", :trim)]) fails :unknown_kind(0)
+}
+
+test "spans that cross can't be told to nest" {
+  expect table_of(["link"], [:crossing("link", "link", :nest)]) fails :crossing_nests(0)
+}
+
+test "two rules can't disagree about one overlap" {
+  names: List<Text> = ["link", "date"]
+  expect table_of(names, [
+    :crossing("link", "date", :trim),
+    :crossing("date", "link", :drop),
+  ]) fails :conflicting_rule(1)
+  expect table_of(names, [
+    :containing("link", "date", :nest),
+    :containing("link", "date", :drop),
+  ]) fails :conflicting_rule(1)
+}
+
+test "a rule may be repeated, and containing may differ each way round" {
+  _ = table_of(
+    ["link", "date"],
+    [
+      :crossing("link", "date", :trim),
+      :crossing("date", "link", :trim),
+      :containing("link", "date", :nest),
+      :containing("date", "link", :drop),
+    ],
+  )
+}
