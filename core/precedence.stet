@@ -1,0 +1,36 @@
+// The order in which candidates are settled. It depends only on what they are, and not on where
+// they stood in the input.
+import ./rulebook { Region }
+
+const sign_bit: u64 = 1 << 63
+
+// A confidence as an integer that sorts as it does. Unlike a float, it can be part of a key.
+pub data Score { bits: u64 }
+
+// Returns none for NaN, which has no place in any order.
+pub fn Score.of(confidence: F64) -> Score? {
+  if confidence.is_nan() { return none }
+  if confidence == 0.0 { return Score { bits: sign_bit } }  // This includes -0.0.
+  bits = confidence.bits()
+  Score { bits: if bits < sign_bit { bits | sign_bit } else { ~bits } }
+}
+
+pub fn Score.confidence(self) -> F64 {
+  F64.from_bits(if @bits >= sign_bit { @bits ^ sign_bit } else { ~@bits })
+}
+
+// A candidate that has been checked against the table.
+pub data Contender { region: Region, priority: Int, score: Score }
+
+// The stronger contender has the lower key. Only equal contenders have equal keys.
+fn Contender.key(self) -> (Int, u64, u64, Int, Int) {
+  (~@priority, ~@score.bits, ~@region.extent.length(), @region.extent.start, @region.kind)
+}
+
+// Returns the contenders from the strongest to the weakest. Equal ones count as one, since only
+// their order in the input could choose between them.
+pub fn ranked(contenders: [Contender]) -> List<Contender> {
+  var order = contenders.sorted_by(contender => contender.key())
+  order.dedup()
+  order
+}
