@@ -3,10 +3,24 @@
 
 pub module
 
-import ./core/rulebook { Rulebook, Traits }
+import ./core/board { Board }
+import ./core/contest
+import ./core/extent { Extent }
+import ./core/fate
+import ./core/forest
+import ./core/precedence { Contender, Score }
+import ./core/rulebook { Region, Rulebook, Traits }
 
 // What becomes of the weaker of two spans that overlap: :drop, :trim, :merge or :nest.
 pub type Action = rulebook.Action
+
+// How a loser lay against its winner: :crosses, :inside, :around or :same.
+pub type Overlap = extent.Overlap
+
+pub type Fate = fate.Fate
+pub type Outcome = fate.Outcome
+pub type Loss = fate.Loss
+pub type Reason = fate.Reason
 
 // A kind of span. Its name may be a case of your own variant, a Text, or any other key.
 pub data Kind<K> {
@@ -73,4 +87,80 @@ pub fn Table.new(kinds: [Kind<K>], rules: [Rule<K>]) -> Table<K> fails TableErro
     numbers,
     rulebook: Rulebook(traits, crossing, containing),
   }
+}
+
+// What a detector found, from start up to, but not including, end. The positions may be in any
+// unit, and the confidence on any scale where more is better.
+pub data Candidate<K> { start: Int, end: Int, kind: K, confidence: F64 = 1.0 }
+
+// Each case holds a position in the list of candidates.
+pub type CandidateError = unknown_kind(Size) | empty_span(Size) | confidence_is_nan(Size)
+
+CandidateError is Shown {
+  fn text(self) -> Text {
+    match self {
+      :unknown_kind(at) => "candidate {at} has a kind that isn't in the table"
+      :empty_span(at) => "candidate {at} doesn't end after it starts"
+      :confidence_is_nan(at) => "candidate {at} has a confidence that isn't a number"
+    }
+  }
+}
+
+// A span that survived. Its parent and children are positions in the settlement's spans.
+pub data Span<K> {
+  start: Int,
+  end: Int,
+  kind: K,
+  confidence: F64,
+  parent: Size?,
+  children: List<Size>,
+}
+
+pub data Settlement<K> {
+  spans: List<Span<K>>,  // In reading order, so a span comes just before those that it holds.
+  roots: List<Size>,     // The spans that have no parent.
+  fates: List<Fate>,     // One for each candidate, in the order that they were supplied.
+}
+
+// Settles the candidates from the strongest to the weakest. One is stronger than another if its
+// kind has a higher priority, or else if it has a higher confidence, is longer, starts earlier, or
+// has a kind that's listed earlier. Candidates that are equal in every way share one fate.
+pub fn Table.settle(self, candidates: [Candidate<K>]) -> Settlement<K> fails CandidateError {
+  var contenders = List<Contender>()
+  for at, candidate in candidates { contenders.push(@contender(candidate, at)) }
+
+  var board = Board(@rulebook), fate_of = Map<Contender, Fate>()
+  for contender in precedence.ranked(contenders) {
+    fate_of[contender] = contest.enter(edit board, contender)
+  }
+
+  survivors = board.in_reading_order()
+  positions = board.positions_in(survivors)
+  parents = forest.parents_of(survivors.map(survivor => survivor.region.extent))
+  var spans = List<Span<K>>(), roots = List<Size>()
+  for at, survivor in survivors {
+    Region { extent: Extent { start, end }, kind } = survivor.region
+    confidence = survivor.score.confidence()
+    spans.push(Span {
+      start,
+      end,
+      kind: @names[kind],
+      confidence,
+      parent: parents[at],
+      children: [],
+    })
+
+    if parents[at] is some(parent) { spans[parent].children.push(at) } else { roots.push(at) }
+  }
+
+  fates = contenders.map(contender => fate.renumbered(fate_of[contender], positions))
+  Settlement { spans, roots, fates }
+}
+
+fn Table.contender(self, candidate: Candidate<K>, at: Size) -> Contender fails CandidateError {
+  kind = @numbers.get(candidate.kind) else fail :unknown_kind(at)
+  if candidate.start >= candidate.end { fail :empty_span(at) }
+  score = Score.of(candidate.confidence) else fail :confidence_is_nan(at)
+  region = Region { extent: Extent { start: candidate.start, end: candidate.end }, kind }
+  Contender { region, priority: @rulebook.kinds[kind].priority, score }
 }

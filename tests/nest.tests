@@ -1,0 +1,37 @@
+import ./helpers { found, lost, outline, table_with }
+
+test "a weak span can hold stronger ones, and a strong one weaker ones" {
+  nesting = table_with([
+    :containing(:sentence, :link, :nest),
+    :containing(:sentence, :number, :nest),
+    :containing(:link, :number, :nest),
+  ])
+
+  settled = nesting.settle([
+    found(:number, 12, 15),
+    found(:number, 7, 9),
+    found(:link, 0, 10),
+    found(:sentence, 0, 15),
+  ])
+
+  expect outline(settled) == "sentence 0..15 (link 0..10 (number 7..9), number 12..15)"
+  expect settled.spans.map(span => span.parent) == [none, 0, 1, 0]
+}
+
+test "nesting needs the leave of every span above, and not just the nearest" {
+  nesting = table_with([:containing(:link, :date, :nest), :containing(:date, :number, :nest)])
+  settled = nesting.settle([found(:link, 0, 20), found(:date, 5, 15), found(:number, 5, 9)])
+  expect outline(settled) == "link 0..20 (date 5..15)"
+  expect settled.fates[2].losses == [lost(5, 9, 0, :inside, :no_rule)]
+}
+
+test "a rule to nest doesn't let spans cross" {
+  nesting = table_with([:containing(:sentence, :link, :nest)])
+  expect outline(nesting.settle([found(:sentence, 0, 10), found(:link, 8, 12)])) == "link 8..12"
+}
+
+test "a sentence that is nothing but a link still holds it" {
+  nesting = table_with([:containing(:sentence, :link, :nest)])
+  settled = nesting.settle([found(:link, 0, 10), found(:sentence, 0, 10)])
+  expect outline(settled) == "sentence 0..10 (link 0..10)"
+}
