@@ -1,17 +1,73 @@
 // Settles one candidate against the stronger ones that have survived.
 import ./board { Board, Survivor }
-import ./fate { Fate, Loss, Reason }
-import ./precedence { Contender }
+import ./extent { Extent }
+import ./fate { Fate, Loss, Outcome, Reason }
+import ./precedence { Contender, Score }
 import ./rulebook { Region, Rulebook }
+
+// What one look at the rivals decides about a piece of a candidate.
+type Verdict = kept(Size) | dropped(Loss) | trimmed(Cut)
+
+// The remains are from left to right.
+data Cut { remains: List<Extent>, losses: List<Loss> }
 
 // Puts whatever survives of a contender on the board. Its fate names survivors by their ids.
 pub fn enter(edit board: Board, contender: Contender) -> Fate {
-  region = contender.region
-  if fatal_loss(board.rules, region, board.overlapping(region.extent)) is some(loss) {
-    return Fate { outcome: :dropped, spans: [], losses: [loss] }
+  var spans = List<Size>(), losses = List<Loss>()
+
+  // What's left after a trim lies differently against its neighbors, so it's judged again.
+  var pieces: List<Extent> = [contender.region.extent]
+  while pieces.pop() is some(extent) {
+    match judge(edit board, Region { ..contender.region, extent }, contender.score) {
+      :kept(id) => spans.push(id)
+      :dropped(loss) => losses.push(loss)
+      :trimmed(cut) => {
+        losses.extend(cut.losses)
+        pieces.extend(cut.remains.reversed())
+      }
+    }
   }
 
-  Fate { outcome: :kept, spans: [board.add(region, contender.score)], losses: [] }
+  losses.sort_by(loss => loss.start)
+  outcome: Outcome = if spans.is_empty() {
+    :dropped
+  } else if losses.is_empty() {
+    :kept
+  } else {
+    :trimmed
+  }
+
+  Fate { outcome, spans, losses }
+}
+
+fn judge(edit board: Board, region: Region, score: Score) -> Verdict {
+  rivals = board.overlapping(region.extent)
+  if fatal_loss(board.rules, region, rivals) is some(loss) { return :dropped(loss) }
+
+  trimmers = rivals.filter(rival => board.rules.action(region, rival.region) == :trim)
+  if not trimmers.is_empty() { return :trimmed(cut_out(region.extent, trimmers)) }
+
+  :kept(board.add(region, score))
+}
+
+// Takes from an extent all that the winners cover. Where those are nested, the outer one is named.
+fn cut_out(extent: Extent, winners: [Survivor]) -> Cut {
+  var remains = List<Extent>(), losses = List<Loss>(), done_to = extent.start
+  for winner in winners.sorted_by(
+    each => (each.region.extent.start, ~each.region.extent.end, each.id)
+  ) {
+    taken = winner.region.extent
+    start = max(taken.start, done_to)
+    end = min(taken.end, extent.end)
+    if start >= end { continue }
+    if done_to < start { remains.push(Extent { start: done_to, end: start }) }
+    overlap = extent.against(taken)
+    losses.push(Loss { start, end, winner: winner.id, overlap, reason: :trim_rule })
+    done_to = end
+  }
+
+  if done_to < extent.end { remains.push(Extent { start: done_to, end: extent.end }) }
+  Cut { remains, losses }
 }
 
 // Returns the loss of the whole region to the strongest rival that drops it, if any does.
@@ -25,8 +81,9 @@ fn fatal_loss(rules: Rulebook, region: Region, rivals: [Survivor]) -> Loss? {
 fn reason_to_drop(rules: Rulebook, loser: Region, winner: Region) -> Reason? {
   action = rules.action(loser, winner) else return :no_rule
   match action {
-    :drop | :trim | :merge => :drop_rule
-    :nest => none
+    :drop | :merge => :drop_rule
+    :trim if rules.kinds[loser.kind].is_indivisible => :indivisible
+    :trim | :nest => none
   }
 }
 

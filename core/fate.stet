@@ -3,11 +3,14 @@ import ./extent { Overlap }
 
 pub type Outcome =
   | kept     // It's a span of the forest.
+  | trimmed  // It lost some of its extent, and the rest is in one or more spans.
   | dropped  // None of it is left.
 
 pub type Reason =
-  | no_rule    // The table has no rule for this overlap.
-  | drop_rule  // The table says to drop.
+  | no_rule      // The table has no rule for this overlap.
+  | drop_rule    // The table says to drop.
+  | trim_rule    // The table says to trim.
+  | indivisible  // The table says to trim, but this kind can't be.
 
 // A stretch that a candidate lost, from start up to end. The winner is the span that it lost to,
 // and the overlap is how it lay against that span at the time.

@@ -1,0 +1,59 @@
+import overlaps { Fate }
+import ./helpers { found, lost, outline, table_with }
+
+test "a span that crosses winners is trimmed back to their edges" {
+  trimming = table_with([:crossing(:link, :name, :trim)])
+  settled = trimming.settle([found(:name, 3, 12), found(:link, 0, 5), found(:link, 10, 15)])
+  expect outline(settled) == "link 0..5, name 5..10, link 10..15"
+  losses = [lost(3, 5, 0, :crosses, :trim_rule), lost(10, 12, 2, :crosses, :trim_rule)]
+  expect settled.fates[0] == Fate { outcome: :trimmed, spans: [1], losses }
+}
+
+test "a winner in the middle splits the loser, and both ends are kept" {
+  trimming = table_with([:containing(:name, :link, :trim)])
+  settled = trimming.settle([found(:name, 0, 12, 0.5), found(:link, 4, 8)])
+  expect outline(settled) == "name 0..4, link 4..8, name 8..12"
+  expect settled.fates[0].spans == [0, 2] and settled.spans[2].confidence == 0.5
+}
+
+test "a span that is trimmed to nothing is dropped" {
+  trimming = table_with([:crossing(:link, :name, :trim)])
+  settled = trimming.settle([found(:name, 3, 7), found(:link, 0, 5), found(:link, 5, 9)])
+  losses = [lost(3, 5, 0, :crosses, :trim_rule), lost(5, 7, 1, :crosses, :trim_rule)]
+  expect settled.fates[0] == Fate { outcome: :dropped, spans: [], losses }
+}
+
+test "an indivisible span is dropped whole, but may trim others" {
+  trimming = table_with([:crossing(:link, :number, :trim), :crossing(:number, :sentence, :trim)])
+  settled = trimming.settle([found(:number, 3, 8), found(:link, 0, 5)])
+  expect outline(settled) == "link 0..5"
+  expect settled.fates[0].losses == [lost(3, 8, 0, :crosses, :indivisible)]
+  expect outline(trimming.settle([found(:number, 3, 8), found(:sentence, 0, 5)]))
+    == "sentence 0..3, number 3..8"
+}
+
+test "a rule to drop comes before a rule to trim" {
+  trimming = table_with([:crossing(:link, :name, :trim)])
+  settled = trimming.settle([found(:name, 3, 12), found(:link, 0, 5), found(:date, 10, 15)])
+  expect settled.fates[0].losses == [lost(3, 12, 1, :crosses, :no_rule)]
+}
+
+test "the part that was trimmed away knocks out nothing" {
+  trimming = table_with([:crossing(:link, :date, :trim), :containing(:link, :number, :nest)])
+  settled = trimming.settle([found(:link, 0, 8), found(:date, 4, 12), found(:number, 5, 7)])
+  expect outline(settled) == "link 0..8 (number 5..7), date 8..12"
+}
+
+test "what's left after a trim is judged again" {
+  trimming = table_with([
+    :containing(:link, :date, :nest),
+    :containing(:sentence, :link, :nest),
+    :containing(:sentence, :date, :trim),
+  ])
+
+  // The sentence could hold the link, but once the date has split it, its left end crosses it.
+  settled = trimming.settle([found(:sentence, 0, 20), found(:link, 5, 15), found(:date, 10, 15)])
+  expect outline(settled) == "link 5..15 (date 10..15), sentence 15..20"
+  losses = [lost(0, 10, 0, :crosses, :no_rule), lost(10, 15, 1, :around, :trim_rule)]
+  expect settled.fates[0] == Fate { outcome: :trimmed, spans: [2], losses }
+}
