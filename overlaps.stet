@@ -6,7 +6,7 @@ pub module
 import ./core/board { Board }
 import ./core/contest
 import ./core/extent { Extent }
-import ./core/fate
+import ./core/fate { Record }
 import ./core/forest
 import ./core/precedence { Contender, Score }
 import ./core/rulebook { Region, Rulebook, Traits }
@@ -129,13 +129,13 @@ pub fn Table.settle(self, candidates: [Candidate<K>]) -> Settlement<K> fails Can
   var contenders = List<Contender>()
   for at, candidate in candidates { contenders.push(@contender(candidate, at)) }
 
-  var board = Board(@rulebook), fate_of = Map<Contender, Fate>()
+  var board = Board(@rulebook), records = Map<Contender, Record>()
   for contender in precedence.ranked(contenders) {
-    fate_of[contender] = contest.enter(edit board, contender)
+    records[contender] = contest.enter(edit board, contender)
   }
 
   survivors = board.in_reading_order()
-  positions = board.positions_in(survivors)
+  placements = board.placements_in(survivors)
   parents = forest.parents_of(survivors.map(survivor => survivor.region.extent))
   var spans = List<Span<K>>(), roots = List<Size>()
   for at, survivor in survivors {
@@ -153,7 +153,7 @@ pub fn Table.settle(self, candidates: [Candidate<K>]) -> Settlement<K> fails Can
     if parents[at] is some(parent) { spans[parent].children.push(at) } else { roots.push(at) }
   }
 
-  fates = contenders.map(contender => fate.renumbered(fate_of[contender], positions))
+  fates = contenders.map(contender => records[contender].fate(placements))
   Settlement { spans, roots, fates }
 }
 

@@ -6,33 +6,57 @@ import ./rulebook { Region, Rulebook }
 // Survivors are numbered as they arrive, so the stronger of two has the lower id.
 pub data Survivor { id: Size, region: Region, score: Score }
 
-pub type Board { pub readonly rules: Rulebook, survivors: List<Survivor> }
+type Slot = standing(Survivor) | merged_into(Size)
 
-pub fn Board.new(take rules: Rulebook) -> Board { Board { rules, survivors: [] } }
+// Where an id ended up in the forest, and whether that's because a stronger span took it in.
+pub data Placement { position: Size, is_merged: Bool }
+
+pub type Board { pub readonly rules: Rulebook, slots: List<Slot> }
+
+pub fn Board.new(take rules: Rulebook) -> Board { Board { rules, slots: [] } }
+
+pub fn Board.next_id(self) -> Size { @slots.size }
 
 // Returns the survivors that overlap an extent, in no particular order.
 pub fn Board.overlapping(self, extent: Extent) -> List<Survivor> {
-  @survivors.filter(survivor => survivor.region.extent.overlaps(extent))
+  @survivors().filter(survivor => survivor.region.extent.overlaps(extent))
 }
 
-// Adds a survivor, and returns its id.
-pub fn Board.add(edit self, region: Region, score: Score) -> Size {
-  id = @survivors.size
-  @survivors.push(Survivor { id, region, score })
-  id
+// Gives out the next id, and puts the span that holds that newcomer on the board, in place of the
+// survivors that it merged with. The span's id is the lowest of all those.
+pub fn Board.admit(edit self, span: Survivor, replaced: Set<Size>) {
+  @slots.push(:merged_into(span.id))
+  for id in replaced { @slots[id] = :merged_into(span.id) }
+  @slots[span.id] = :standing(span)
 }
 
 // Returns the survivors by their starts, with each one ahead of those that it holds.
 pub fn Board.in_reading_order(self) -> List<Survivor> {
-  @survivors.sorted_by(survivor => {
+  @survivors().sorted_by(survivor => {
     region = survivor.region
     (region.extent.start, ~region.extent.end, @rules.layers[region.kind])
   })
 }
 
-// Returns, for each id, where that survivor is in a list of them all.
-pub fn Board.positions_in(self, order: [Survivor]) -> List<Size> {
-  var positions = List.filled(@survivors.size, Size(0))
+// Returns the placement of each id, given a list of all the survivors.
+pub fn Board.placements_in(self, order: [Survivor]) -> List<Placement> {
+  var positions = List.filled(@slots.size, Size(0))
   for position, survivor in order { positions[survivor.id] = position }
-  positions
+
+  var placements = List<Placement>()
+  for id, slot in @slots {
+    placements.push(match slot {
+      :standing(_) => Placement { position: positions[id], is_merged: false }
+      :merged_into(stronger) => Placement {
+        position: placements[stronger].position,
+        is_merged: true,
+      }
+    })
+  }
+
+  placements
+}
+
+fn Board.survivors(self) -> List<Survivor> {
+  @slots.filter_map(slot => if slot is :standing(survivor) { survivor } else { none })
 }

@@ -1,25 +1,26 @@
 // Settles one candidate against the stronger ones that have survived.
 import ./board { Board, Survivor }
 import ./extent { Extent }
-import ./fate { Fate, Loss, Outcome, Reason }
+import ./fate { Loss, Reason, Record }
+import ./merge
 import ./precedence { Contender, Score }
 import ./rulebook { Region, Rulebook }
 
 // What one look at the rivals decides about a piece of a candidate.
-type Verdict = kept(Size) | dropped(Loss) | trimmed(Cut)
+type Verdict = survived(Size) | dropped(Loss) | trimmed(Cut)
 
 // The remains are from left to right.
 data Cut { remains: List<Extent>, losses: List<Loss> }
 
-// Puts whatever survives of a contender on the board. Its fate names survivors by their ids.
-pub fn enter(edit board: Board, contender: Contender) -> Fate {
-  var spans = List<Size>(), losses = List<Loss>()
+// Puts whatever survives of a contender on the board.
+pub fn enter(edit board: Board, contender: Contender) -> Record {
+  var survivors = List<Size>(), losses = List<Loss>()
 
   // What's left after a trim lies differently against its neighbors, so it's judged again.
   var pieces: List<Extent> = [contender.region.extent]
   while pieces.pop() is some(extent) {
     match judge(edit board, Region { ..contender.region, extent }, contender.score) {
-      :kept(id) => spans.push(id)
+      :survived(id) => survivors.push(id)
       :dropped(loss) => losses.push(loss)
       :trimmed(cut) => {
         losses.extend(cut.losses)
@@ -28,16 +29,7 @@ pub fn enter(edit board: Board, contender: Contender) -> Fate {
     }
   }
 
-  losses.sort_by(loss => loss.start)
-  outcome: Outcome = if spans.is_empty() {
-    :dropped
-  } else if losses.is_empty() {
-    :kept
-  } else {
-    :trimmed
-  }
-
-  Fate { outcome, spans, losses }
+  Record { survivors, losses }
 }
 
 fn judge(edit board: Board, region: Region, score: Score) -> Verdict {
@@ -47,7 +39,20 @@ fn judge(edit board: Board, region: Region, score: Score) -> Verdict {
   trimmers = rivals.filter(rival => board.rules.action(region, rival.region) == :trim)
   if not trimmers.is_empty() { return :trimmed(cut_out(region.extent, trimmers)) }
 
-  :kept(board.add(region, score))
+  newcomer = Survivor { id: board.next_id(), region, score }
+  hosts = rivals.filter(rival => board.rules.action(region, rival.region) == :merge)
+  host = hosts.min_by(rival => rival.id) else {
+    board.admit(newcomer, Set())
+    return :survived(newcomer.id)
+  }
+
+  match merge.plan(board, newcomer) {
+    :blocked_by(blocker) => :dropped(whole_loss(region, host, :merge_blocked_by(blocker)))
+    :go_ahead(merger) => {
+      board.admit(merger.merged, merger.members)
+      :survived(newcomer.id)
+    }
+  }
 }
 
 // Takes from an extent all that the winners cover. Where those are nested, the outer one is named.
@@ -81,9 +86,9 @@ fn fatal_loss(rules: Rulebook, region: Region, rivals: [Survivor]) -> Loss? {
 fn reason_to_drop(rules: Rulebook, loser: Region, winner: Region) -> Reason? {
   action = rules.action(loser, winner) else return :no_rule
   match action {
-    :drop | :merge => :drop_rule
+    :drop => :drop_rule
     :trim if rules.kinds[loser.kind].is_indivisible => :indivisible
-    :trim | :nest => none
+    :trim | :merge | :nest => none
   }
 }
 

@@ -11,6 +11,11 @@ pub fn Extent.overlaps(self, other: Extent) -> Bool { @start < other.end and oth
 
 pub fn Extent.covers(self, other: Extent) -> Bool { @start <= other.start and other.end <= @end }
 
+// Returns the shortest extent that covers both.
+pub fn Extent.hull(self, other: Extent) -> Extent {
+  Extent { start: min(@start, other.start), end: max(@end, other.end) }
+}
+
 // This is unsigned, since the longest extents don't fit in an Int.
 pub fn Extent.length(self) -> u64 { u64(i128(@end) - i128(@start)) }
 

@@ -1,29 +1,56 @@
 // What became of a candidate, and why.
+import ./board { Placement }
 import ./extent { Overlap }
 
 pub type Outcome =
-  | kept     // It's a span of the forest.
+  | kept     // It's a span of the forest, which has grown if others merged into it.
+  | merged   // All of it is now part of a stronger span.
   | trimmed  // It lost some of its extent, and the rest is in one or more spans.
   | dropped  // None of it is left.
 
 pub type Reason =
-  | no_rule      // The table has no rule for this overlap.
-  | drop_rule    // The table says to drop.
-  | trim_rule    // The table says to trim.
-  | indivisible  // The table says to trim, but this kind can't be.
+  | no_rule                 // The table has no rule for this overlap.
+  | drop_rule               // The table says to drop.
+  | trim_rule               // The table says to trim.
+  | indivisible             // The table says to trim, but this kind can't be.
+  | merge_blocked_by(Size)  // The table says to merge, but this other span was in the way.
 
 // A stretch that a candidate lost, from start up to end. The winner is the span that it lost to,
 // and the overlap is how it lay against that span at the time.
 pub data Loss { start: Int, end: Int, winner: Size, overlap: Overlap, reason: Reason }
 
-// The spans are those that hold what's left of the candidate. Both lists go from left to right.
+// The spans are those that hold what's left of the candidate. Both lists are in reading order.
 pub data Fate { outcome: Outcome, spans: List<Size>, losses: List<Loss> }
 
-// Returns this fate with each survivor's id replaced by its position in the forest.
-pub fn renumbered(fate: Fate, positions: [Size]) -> Fate {
-  Fate {
-    outcome: fate.outcome,
-    spans: fate.spans.map(id => positions[id]),
-    losses: fate.losses.map(loss => Loss { ..loss, winner: positions[loss.winner] }),
+// What a candidate's own contest left it with. It names survivors by their ids, since later merges
+// may still move them.
+pub data Record { survivors: List<Size>, losses: List<Loss> }
+
+// Returns the final fate, which names spans by their positions in the forest.
+pub fn Record.fate(self, placements: [Placement]) -> Fate {
+  var spans = @survivors.map(id => placements[id].position)
+  spans.sort()
+  spans.dedup()
+
+  var losses = @losses.map(loss => renumbered(loss, placements))
+  losses.sort_by(loss => loss.start)
+
+  is_merged = @survivors.any(id => placements[id].is_merged)
+  Fate { outcome: outcome_of(spans.size > 0, losses.size > 0, is_merged), spans, losses }
+}
+
+table outcome_of(has_spans: Bool, has_losses: Bool, is_merged: Bool) -> Outcome {
+  false | _     | _     => :dropped
+  true  | true  | _     => :trimmed
+  true  | false | true  => :merged
+  true  | false | false => :kept
+}
+
+fn renumbered(loss: Loss, placements: [Placement]) -> Loss {
+  var moved = Loss { ..loss, winner: placements[loss.winner].position }
+  if loss.reason is :merge_blocked_by(id) {
+    moved.reason = :merge_blocked_by(placements[id].position)
   }
+
+  moved
 }

@@ -1,0 +1,52 @@
+// Works out what a merge would make, without changing the board, so that it can be called off.
+import ./board { Board, Survivor }
+import ./extent { Extent }
+
+pub data Merger {
+  merged: Survivor,    // It has the id, kind and score of its strongest member.
+  members: Set<Size>,  // The survivors that it replaces.
+}
+
+pub type Plan = go_ahead(Merger) | blocked_by(Size)
+
+// A merger that's still growing. Every survivor that misses `unchecked` is known to be clear of
+// the merged span, or to nest in it. That keeps a long chain of merges from looking again at all
+// that the span already holds.
+type Draft { merged: Survivor, members: Set<Size>, unchecked: Extent }
+
+// Grows a newcomer until nothing else merges with it. The merge is blocked by the strongest
+// survivor that it then overlaps and can't nest with.
+pub fn plan(board: Board, newcomer: Survivor) -> Plan {
+  var draft = Draft { merged: newcomer, members: Set(), unchecked: newcomer.region.extent }
+  loop {
+    region = draft.merged.region
+    rivals = board.overlapping(draft.unchecked).filter(rival => not draft.members.has(rival.id))
+    joiners = rivals.filter(rival => board.rules.action(region, rival.region) == :merge)
+    strongest = joiners.min_by(joiner => joiner.id) else {
+      blockers = rivals.filter(rival => board.rules.action(region, rival.region) != :nest)
+      if blockers.min_by(each => each.id) is some(blocker) { return :blocked_by(blocker.id) }
+      return :go_ahead(Merger { merged: draft.merged, members: draft.members })
+    }
+
+    // A stronger joiner gives the span its kind, so the others have to be asked again. Otherwise
+    // a weak bridge could fuse two kinds that the table keeps apart.
+    if strongest.id < draft.merged.id {
+      draft.absorb(strongest)
+    } else {
+      for joiner in joiners { draft.absorb(joiner) }
+    }
+  }
+}
+
+fn Draft.absorb(edit self, joiner: Survivor) {
+  (lead, follower) = if joiner.id < @merged.id { (joiner, @merged) } else { (@merged, joiner) }
+
+  // What the follower holds is about to be held by another kind.
+  if follower.region.kind != lead.region.kind {
+    @unchecked = @unchecked.hull(follower.region.extent)
+  }
+
+  @merged = lead
+  @merged.region.extent = lead.region.extent.hull(follower.region.extent)
+  @members.add(joiner.id)
+}
