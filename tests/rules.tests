@@ -1,0 +1,134 @@
+// The rules in NOTES.md, each tried on many random worlds.
+import overlaps { Candidate, Span }
+import random
+import ./worlds { World, random_world }
+
+const world_count = 2_000
+
+fn covers(outer: Span<Int>, inner: Span<Int>) -> Bool {
+  outer.start <= inner.start and inner.end <= outer.end
+}
+
+fn is_under(spans: [Span<Int>], at: Size, ancestor: Size) -> Bool {
+  spans[at].parent is some(parent) and (parent == ancestor or is_under(spans, parent, ancestor))
+}
+
+test "survivors are separate, or nested as the table allows and as the forest shows" {
+  for seed in 0..world_count {
+    world = random_world(seed)
+    settled = world.settled()
+    spans = settled.spans
+    for j, later in spans {
+      expect later.start < later.end
+      for i, earlier in spans[..j] {
+        if is_under(spans, j, i) {
+          expect covers(earlier, later)
+          expect world.rules.has(:containing(earlier.kind, later.kind, :nest))
+        } else {
+          expect earlier.end <= later.start
+        }
+      }
+    }
+
+    everyone = List.filled_by(spans.size, at => Size(at))
+    expect settled.roots == everyone.filter(at => spans[at].parent is none)
+    for i, span in spans {
+      expect span.children == everyone.filter(at => spans[at].parent == i)
+    }
+  }
+}
+
+test "leaving out dropped candidates changes nothing else" {
+  for seed in 0..world_count {
+    world = random_world(seed)
+    settled = world.settled()
+    var rng = random.new(u64(seed))
+    staying = List
+      .filled_by(world.candidates.size, at => at)
+      .filter(at => settled.fates[at].outcome != :dropped or rng.below(3) == 0)
+    again = World { ..world, candidates: staying.map(at => world.candidates[at]) }.settled()
+    expect again.spans == settled.spans
+    expect again.fates == staying.map(at => settled.fates[at])
+  }
+}
+
+test "an indivisible candidate is all in one span, or is dropped" {
+  for seed in 0..world_count {
+    world = random_world(seed)
+    settled = world.settled()
+    for at, candidate in world.candidates {
+      fate = settled.fates[at]
+      if not world.kinds[candidate.kind].is_indivisible or fate.outcome == :dropped { continue }
+      expect fate.spans.size == 1 and fate.losses.is_empty()
+      span = settled.spans[fate.spans[0]]
+      expect span.start <= candidate.start and candidate.end <= span.end
+    }
+  }
+}
+
+test "the order of the candidates and of the rules doesn't matter" {
+  for seed in 0..world_count {
+    world = random_world(seed)
+    settled = world.settled()
+    var order = List.filled_by(world.candidates.size, at => at), rng = random.new(u64(seed))
+    rng.shuffle(edit order)
+    candidates = order.map(at => world.candidates[at])
+    again = World { ..world, candidates, rules: world.rules.reversed() }.settled()
+    expect again.spans == settled.spans and again.roots == settled.roots
+    expect again.fates == order.map(at => settled.fates[at])
+  }
+}
+
+fn strength(world: World, kind: Int, confidence: F64) -> (Int, F64) {
+  (world.kinds[kind].priority, confidence)
+}
+
+test "every position of a candidate survives, or is lost once to a span that's no weaker" {
+  for seed in 0..world_count {
+    world = random_world(seed)
+    settled = world.settled()
+    for at, Candidate { start, end, kind, confidence } in world.candidates {
+      fate = settled.fates[at]
+      for position in start..end {
+        times_lost = fate.losses.count(loss => loss.start <= position < loss.end)
+        is_held = fate.spans.any(i => settled.spans[i].start <= position < settled.spans[i].end)
+        expect times_lost == 1 or (times_lost == 0 and is_held)
+      }
+
+      for loss in fate.losses {
+        winner = settled.spans[loss.winner]
+        expect start <= loss.start < loss.end <= end
+        expect winner.start < loss.end and loss.start < winner.end
+        expect strength(world, winner.kind, winner.confidence) >= strength(world, kind, confidence)
+      }
+    }
+  }
+}
+
+test "a span covers nothing but what its candidates found and didn't lose" {
+  for seed in 0..world_count {
+    world = random_world(seed)
+    settled = world.settled()
+    for i, span in settled.spans {
+      for position in span.start..span.end {
+        expect any at, candidate in world.candidates {
+          settled.fates[at].spans.has(i)
+            and candidate.start <= position < candidate.end
+            and not settled.fates[at].losses.any(loss => loss.start <= position < loss.end)
+        }
+      }
+    }
+  }
+}
+
+test "the random worlds reach every outcome and every reason" {
+  fates =
+    List.filled_by(world_count, seed => random_world(seed)).flat_map(world => world.settled().fates)
+  for outcome in overlaps.Outcome.all { expect fates.count(fate => fate.outcome == outcome) > 100 }
+
+  reasons = fates.flat_map(fate => fate.losses.map(loss => loss.reason))
+  expect reasons.count(reason => reason is :merge_blocked_by(_)) > 100
+  for wanted in [overlaps.Reason.no_rule, :drop_rule, :trim_rule, :indivisible] {
+    expect reasons.count(reason => reason == wanted) > 100
+  }
+}

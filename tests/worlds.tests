@@ -1,0 +1,40 @@
+// Random tables and candidates. There are few kinds, positions and confidences, so that overlaps
+// and ties are common.
+import overlaps { Action, Candidate, Kind, Rule, Settlement, Table }
+import random
+
+// A kind's name is its position in the list.
+pub data World { kinds: List<Kind<Int>>, rules: List<Rule<Int>>, candidates: List<Candidate<Int>> }
+
+pub fn World.settled(self) -> Settlement<Int> { Table.new(@kinds, @rules).settle(@candidates) }
+
+pub fn random_world(seed: Size) -> World {
+  var rng = random.new(u64(seed))
+  kinds = List.filled_by(1 + rng.below(4), name => Kind {
+    name: Int(name),
+    priority: rng.below(2),
+    is_indivisible: rng.below(4) == 0,
+  })
+
+  // Each world leans toward one action, since long chains of it are where mistakes would hide.
+  actions: List<Action> = [:drop, :trim, :merge, :nest, :nest, :merge]
+  favorite = actions[rng.below(actions.size)]
+  var rules = List<Rule<Int>>()
+  for a in 0..kinds.size {
+    for b in 0..kinds.size {
+      containing = if rng.below(2) == 0 { favorite } else { actions[rng.below(actions.size)] }
+      if rng.below(8) > 0 { rules.push(:containing(a, b, containing)) }
+      crossing: Action = if rng.below(2) == 0 { :merge } else { actions[rng.below(3)] }
+      if a <= b and rng.below(8) > 0 { rules.push(:crossing(a, b, crossing)) }
+    }
+  }
+
+  width = 2 + rng.below(40)
+  candidates = List.filled_by(rng.below(20), _ => {
+    start = rng.below(width) - 5
+    end = start + 1 + rng.below(1 + rng.below(width))
+    Candidate { start, end, kind: Int(rng.below(kinds.size)), confidence: F64(rng.below(3)) / 2.0 }
+  })
+
+  World { kinds, rules, candidates }
+}
