@@ -1,0 +1,46 @@
+// Positions come from both ends of Int's range, and lengths from each side of a reach.
+type Base = lowest | zero | highest
+data Spot { base: Base, offset: u8 }
+type Step = add(Spot, Spot) | remove(u8) | search(Spot, Spot)
+
+fn position(spot: Spot) -> Int {
+  match spot.base {
+    :lowest => Int.min_value() + spot.offset
+    :zero => Int(spot.offset) - 8
+    :highest => Int.max_value() - spot.offset
+  }
+}
+
+fn between(a: Spot, b: Spot) -> Extent? {
+  (start, end) = (min(position(a), position(b)), max(position(a), position(b)))
+  if start < end { Extent { start, end } } else { none }
+}
+
+test "the index finds what a search of every extent finds" (steps: List<Step>) {
+  var index = Index(), model = Map<Size, Extent>()
+  for id, step in steps {
+    match step {
+      :add(a, b) => if between(a, b) is some(extent) {
+        index.add(id, extent)
+        model[id] = extent
+      }
+      :remove(earlier) => if model.swap_remove(earlier) is some(extent) {
+        index.remove(earlier, extent)
+      }
+      :search(a, b) => if between(a, b) is some(wanted) {
+        expected =
+          model.filter_map((key, extent) => if extent.overlaps(wanted) { Int(key) } else { none })
+        expect index.overlapping(wanted).sorted() == expected.sorted()
+      }
+    }
+  }
+}
+
+test "an extent is found by its last position, and not by the next" {
+  for length in 1..600 {
+    var index = Index()
+    index.add(4, Extent { start: 0, end: length })
+    expect index.overlapping(Extent { start: length - 1, end: length }) == [4]
+    expect index.overlapping(Extent { start: length, end: length + 1 }).is_empty()
+  }
+}

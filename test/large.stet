@@ -1,0 +1,64 @@
+// Settles large inputs of several shapes, and prints how long each took. Most of the shapes would
+// take hours if each candidate had to look at every survivor.
+import overlaps { Candidate, Kind, Settlement, Table }
+import random
+
+const size = 200_000
+
+type Label = word | speech | music
+
+data WrongCount { shape: Text, spans: Int, expected: Int }
+
+fn settle_timed(shape: Str, candidates: [Candidate<Label>]) -> Settlement<Label> {
+  kinds = Label.all.map(name => Kind { name, priority: -Int(name) })
+  timeline = Table.new(kinds, [
+    :crossing(:word, :word, :trim),
+    :containing(:speech, :word, :nest),
+    :crossing(:speech, :word, :trim),
+    :crossing(:speech, :speech, :merge),
+    :containing(:speech, :speech, :merge),
+    :containing(:music, :word, :trim),
+    :containing(:music, :music, :nest),
+  ])
+
+  started = Clock.monotonic()
+  settled = timeline.settle(candidates)
+  Console.print("{shape}: {candidates.size} candidates in {(Clock.monotonic() - started).ms()} ms")
+  settled
+}
+
+fn expect_spans(shape: Str, candidates: [Candidate<Label>], expected: Int) {
+  spans = settle_timed(shape, candidates).spans.size
+  if spans != expected { fail WrongCount { shape, spans, expected } }
+}
+
+fn main() {
+  var rng = random.new(1)
+  scattered = List.filled_by(size, _ => {
+    start = rng.below(size * 5)
+    kind = Label.all[rng.below(3)]
+    Candidate { start, end: start + 1 + rng.below(30), kind, confidence: rng.float() }
+  })
+
+  _ = settle_timed("scattered", scattered)
+
+  words = List.filled_by(size / 2, at => {
+    Candidate { start: at * 10 + 2, end: at * 10 + 8, kind: Label.word, confidence: rng.float() }
+  })
+
+  windows = List.filled_by(size / 2, at => {
+    Candidate { start: at * 10, end: at * 10 + 20, kind: Label.speech }
+  })
+
+  whole = Candidate { start: 0, end: size * 5, kind: Label.music }
+  expect_spans("a chain of merges around words", words + windows, words.size + 1)
+  expect_spans("one span split by every word", words + [whole], words.size * 2 + 1)
+
+  bursts = words.map(word => Candidate { ..word, kind: :speech })
+  bridge = Candidate { ..whole, kind: :speech, confidence: -1.0 }
+  expect_spans("one span that merges all the others", bursts + [bridge], 1)
+
+  // Here every two spans overlap, so the work does grow with the square of their number.
+  rings = List.filled_by(3_000, at => Candidate { start: -at, end: at + 1, kind: Label.music })
+  expect_spans("each span inside the next", rings, rings.size)
+}
