@@ -117,9 +117,10 @@ pub data Span<K> {
 }
 
 pub data Settlement<K> {
-  spans: List<Span<K>>,  // In reading order, so a span comes just before those that it holds.
-  roots: List<Size>,     // The spans that have no parent.
-  fates: List<Fate>,     // One for each candidate, in the order that they were supplied.
+  spans: List<Span<K>>,       // In reading order, so a span comes just before those that it holds.
+  roots: List<Size>,          // The spans that have no parent.
+  fates: List<Fate>,          // One for each candidate, in the order that they were supplied.
+  sources: List<List<Size>>,  // For each span, the candidates that are in it, strongest first.
 }
 
 // Settles the candidates from the strongest to the weakest. One is stronger than another if its
@@ -154,7 +155,52 @@ pub fn Table.settle(self, candidates: [Candidate<K>]) -> Settlement<K> fails Can
   }
 
   fates = contenders.map(contender => records[contender].fate(placements))
-  Settlement { spans, roots, fates }
+  var sources = List.filled(spans.size, List<Size>())
+  for at, each in fates {
+    for span in each.spans { sources[span].push(at) }
+  }
+
+  for edit members in sources { members.sort_by(at => contenders[at].key()) }
+  Settlement { spans, roots, fates, sources }
+}
+
+// Says in a sentence what became of the candidate at this position in the input.
+pub fn Settlement.explain<K: Shown>(self, candidate: Size) -> Text {
+  require candidate < @fates.size
+
+  Fate { outcome, spans, losses } = @fates[candidate]
+  homes = spans.map(at => @describe(at)).join(" and ")
+  reasons = losses.map(loss => @explain_loss(loss)).join("; ")
+  match outcome {
+    :kept => "kept as {homes}"
+    :merged => "merged into {homes}"
+    :trimmed => "trimmed, and lives on in {homes}: {reasons}"
+    :dropped => "dropped: {reasons}"
+  }
+}
+
+fn Settlement.explain_loss<K: Shown>(self, loss: Loss) -> Text {
+  how = match loss.overlap {
+    :crosses => "which it crossed"
+    :inside => "which it was inside"
+    :around => "which it contained"
+    :same => "whose extent it shared"
+  }
+
+  why: Text = match loss.reason {
+    :no_rule => "the table has no rule for that"
+    :drop_rule => "the table says to drop"
+    :trim_rule => "the table says to trim"
+    :indivisible => "the table says to trim, but its kind is indivisible"
+    :merge_blocked_by(at) => "the table says to merge, but {@describe(at)} was in the way"
+  }
+
+  "lost {loss.start}..{loss.end} to {@describe(loss.winner)}, {how} ({why})"
+}
+
+fn Settlement.describe<K: Shown>(self, at: Size) -> Text {
+  span = @spans[at]
+  "{span.kind} {span.start}..{span.end}"
 }
 
 fn Table.contender(self, candidate: Candidate<K>, at: Size) -> Contender fails CandidateError {

@@ -23,7 +23,7 @@ pub fn Score.confidence(self) -> F64 {
 pub data Contender { region: Region, priority: Int, score: Score }
 
 // The stronger contender has the lower key. Only equal contenders have equal keys.
-fn Contender.key(self) -> (Int, u64, u64, Int, Int) {
+pub fn Contender.key(self) -> (Int, u64, u64, Int, Int) {
   (~@priority, ~@score.bits, ~@region.extent.length(), @region.extent.start, @region.kind)
 }
 

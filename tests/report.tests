@@ -1,0 +1,48 @@
+import ./helpers { found, table_with }
+import ./worlds { random_world }
+
+test "each outcome and each reason is explained" {
+  settled = table_with([
+    :crossing(:link, :name, :merge),
+    :crossing(:date, :name, :merge),
+    :crossing(:link, :number, :trim),
+    :containing(:sentence, :link, :trim),
+    :containing(:link, :date, :drop),
+  ])
+    .settle([
+      found(:link, 0, 5),
+      found(:date, 8, 12),
+      found(:name, 10, 14),
+      found(:name, 4, 9, 0.5),
+      found(:number, -2, 2),
+      found(:sentence, -5, 7),
+      found(:date, 1, 3),
+      found(:name, 0, 5),
+    ])
+
+  expect List.filled_by(settled.fates.size, at => settled.explain(at)) == [
+    "kept as link 0..5",
+    "kept as date 8..14",
+    "merged into date 8..14",
+    "dropped: lost 4..9 to link 0..5, which it crossed "
+      + "(the table says to merge, but date 8..14 was in the way)",
+    "dropped: lost -2..2 to link 0..5, which it crossed "
+      + "(the table says to trim, but its kind is indivisible)",
+    "trimmed, and lives on in sentence -5..0 and sentence 5..7: "
+      + "lost 0..5 to link 0..5, which it contained (the table says to trim)",
+    "dropped: lost 1..3 to link 0..5, which it was inside (the table says to drop)",
+    "dropped: lost 0..5 to link 0..5, whose extent it shared (the table has no rule for that)",
+  ]
+}
+
+test "a span's sources are the candidates in it, led by the one that it takes after" (seed: Size) {
+  world = random_world(seed)
+  settled = world.settled()
+  for at, span in settled.spans {
+    members =
+      List.filled_by(settled.fates.size, i => Size(i)).filter(i => settled.fates[i].spans.has(at))
+    expect settled.sources[at].sorted() == members
+    lead = world.candidates[settled.sources[at][0]]
+    expect lead.kind == span.kind and lead.confidence == span.confidence
+  }
+}
