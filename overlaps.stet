@@ -9,7 +9,7 @@ import ./core/extent { Extent }
 import ./core/fate { Record }
 import ./core/forest
 import ./core/precedence { Contender, Score }
-import ./core/rulebook { Region, Rulebook, Traits }
+import ./core/rulebook { CrossingAction, Region, Rulebook, Traits }
 
 // What becomes of the weaker of two spans that overlap: :drop, :trim, :merge or :nest.
 pub type Action = rulebook.Action
@@ -62,7 +62,7 @@ pub fn Table.new(kinds: [Kind<K>], rules: [Rule<K>]) -> Table<K> fails TableErro
     if numbers.put(kind.name, at) is not none { fail :repeated_kind(at) }
   }
 
-  var crossing = Map<(Size, Size), Action>(), containing = Map<(Size, Size), Action>()
+  var crossing = Map<(Size, Size), CrossingAction>(), containing = Map<(Size, Size), Action>()
   for at, rule in rules {
     (first, second, action) = match rule {
       :crossing(first, second, action) | :containing(first, second, action) =>
@@ -71,8 +71,8 @@ pub fn Table.new(kinds: [Kind<K>], rules: [Rule<K>]) -> Table<K> fails TableErro
 
     a = numbers.get(first) else fail :unknown_kind(at)
     b = numbers.get(second) else fail :unknown_kind(at)
-    if rule is :crossing(_, _, :nest) { fail :crossing_nests(at) }
-    replaced = match rule {
+    replaced: Action? = match rule {
+      :crossing(_, _, :nest) => fail :crossing_nests(at)
       :crossing(_, _, _) => crossing.put((min(a, b), max(a, b)), action)
       :containing(_, _, _) => containing.put((a, b), action)
     }

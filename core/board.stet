@@ -13,27 +13,90 @@ type Slot = standing(Survivor) | merged_into(Size)
 pub data Placement { position: Size, is_merged: Bool }
 
 pub type Board { pub readonly rules: Rulebook, slots: List<Slot>, index: Index }
+  // No two survivors cross, and none is inside another unless the rules let it nest there.
+  claim every i, first in @slots {
+    every j, second in @slots {
+      if i != j and first is :standing(a) and second is :standing(b) {
+        @rules.get_along(a.region, b.region)
+      }
+    }
+  }
 
-pub fn Board.new(take rules: Rulebook) -> Board { Board { rules, slots: [], index: Index() } }
+  // The index has just the survivors.
+  claim every id, slot in @slots {
+    match slot {
+      :standing(survivor) => survivor.id == id and @index.extents.get(id) == survivor.region.extent
+      :merged_into(_) => not @index.extents.has(id)
+    }
+  }
+
+  claim every id, _ in @index.extents { 0 <= id < @slots.size }
+
+pub spec fn Board.at(self, id: Int) -> Survivor? {
+  if 0 <= id < @slots.size and @slots[id] is :standing(survivor) { survivor } else { none }
+}
+
+pub fn Board.new(take rules: Rulebook) -> Board {
+  claim identical(result.rules, old rules)
+
+  Board { rules, slots: [], index: Index() }
+}
 
 pub fn Board.next_id(self) -> Size { @slots.size }
 
 // Returns the survivors that overlap an extent, in no particular order.
 pub fn Board.overlapping(self, extent: Extent) -> List<Survivor> {
+  claim every found in result {
+    @at(found.id) == found and found.region.extent.overlaps(extent)
+  }
+
+  claim every id in 0..@next_id() {
+    if @at(id) is some(survivor) and survivor.region.extent.overlaps(extent) {
+      result.has(survivor)
+    }
+  }
+
   @index.overlapping(extent).map(id => standing(@slots[id]))
 }
 
 // Gives out the next id, and puts the span that holds that newcomer on the board, in place of the
 // survivors that it merged with. The span's id is the lowest of all those.
 pub fn Board.admit(edit self, span: Survivor, replaced: Set<Size>) {
+  proved require span.id == @next_id() or replaced.has(span.id)
+  proved require every id in replaced { @at(id) is not none }
+  proved require @has_room_for(span.region, replaced)
+  claim identical(@rules, old @rules)
+
   @slots.push(:merged_into(span.id))
+  spec before = @slots
   for id in replaced {
+    invariant @slots.size == before.size
+    invariant every i, slot in @slots {
+      if replaced.has(i) and not _rest.has(i) { slot is :merged_into(_) } else { slot == before[i] }
+    }
+
+    invariant every i, slot in @slots {
+      match slot {
+        :standing(survivor) => @index.extents.get(i) == survivor.region.extent
+        :merged_into(_) => not @index.extents.has(i)
+      }
+    }
+
+    invariant every i, _ in @index.extents { 0 <= i < @slots.size }
+
     @index.remove(id, standing(@slots[id]).region.extent)
     @slots[id] = :merged_into(span.id)
   }
 
   @slots[span.id] = :standing(span)
   @index.add(span.id, span.region.extent)
+}
+
+// Whether a region gets along with every survivor, apart from those that it would replace.
+pub spec fn Board.has_room_for(self, region: Region, replaced: Set<Size>) -> Bool {
+  every id in 0..@next_id() {
+    if @at(id) is some(other) and not replaced.has(id) { @rules.get_along(region, other.region) }
+  }
 }
 
 // Returns the survivors by their starts, with each one ahead of those that it holds.

@@ -7,38 +7,121 @@ import sorted { SortedMap }
 import ./extent { Extent }
 
 // `ends` maps each extent's reach, start and id to its end.
-pub type Index { ends: SortedMap<(u64, Int, Int), Int>, reaches: List<u64> }
+pub type Index {
+  ends: SortedMap<(u64, Int, Int), Int>,
+  reaches: List<u64>,
+  pub readonly extents: ProofOnly<SpecMap<Int, Extent>>,
+}
+  claim @ends.is_valid()
+  claim every id, extent in @extents {
+    id >= 0
+      and @reaches.has(reach_of(extent))
+      and @ends.get((reach_of(extent), extent.start, id)) == extent.end
+  }
 
-pub fn Index.new() -> Index { Index { ends: SortedMap.new(), reaches: [] } }
+  claim every entry in @ends.entries() {
+    @extents.get(entry.key.2) is some(extent)
+      and entry.key.0 == reach_of(extent)
+      and entry.key.1 == extent.start
+      and entry.value == extent.end
+  }
+
+pub fn Index.new() -> Index {
+  claim every id: Int { not result.extents.has(id) }
+
+  Index { ends: SortedMap.new(), reaches: [], extents: proof_only(SpecMap<Int, Extent>()) }
+}
 
 pub fn Index.add(edit self, id: Size, extent: Extent) {
+  proved require not @extents.has(id)
+  claim @extents == (old @extents).with_entry(id, extent)
+
+  @extents = proof_only(@extents.with_entry(id, extent))
   reach = reach_of(extent)
   @reaches.push_unique(reach)
   _ = @ends.put((reach, extent.start, id), extent.end)
 }
 
 pub fn Index.remove(edit self, id: Size, extent: Extent) {
+  proved require @extents.get(id) == extent
+  claim @extents == (old @extents).without(id)
+
+  @extents = proof_only(@extents.without(id))
   _ = @ends.remove((reach_of(extent), extent.start, id))
 }
 
 // Returns the ids of the extents that overlap this one, in no particular order.
 pub fn Index.overlapping(self, extent: Extent) -> List<Int> {
+  claim every id in result { @extents.get(id) is some(found) and found.overlaps(extent) }
+  claim every id, other in @extents {
+    if other.overlaps(extent) { result.has(id) }
+  }
+
   var ids = List<Int>()
-  for reach in @reaches {
-    earliest = Int(max(i128(extent.start) - i128(reach), i128(Int.min_value())))
-    for entry in @ends.iter().at_least((reach, earliest, 0)).less_than((reach, extent.end, 0)) {
-      if entry.value > extent.start { ids.push(entry.key.2) }
+  for at, reach in @reaches {
+    invariant every id in ids { @overlaps_at(id, extent) }
+    invariant every id, other in @extents {
+      if other.overlaps(extent) and @reaches[..at].has(reach_of(other)) { ids.has(id) }
     }
+
+    @search_group(reach, extent, edit ids)
   }
 
   ids
 }
 
+fn Index.search_group(self, reach: u64, extent: Extent, edit ids: List<Int>) {
+  claim every id in old ids { ids.has(id) }
+  claim every id in ids { (old ids).has(id) or @overlaps_at(id, extent) }
+  claim every id, other in @extents {
+    if other.overlaps(extent) and reach_of(other) == reach { ids.has(id) }
+  }
+
+  earliest = Int(max(i128(extent.start) - i128(reach), i128(Int.min_value())))
+  nearby = @ends.iter().at_least((reach, earliest, 0)).less_than((reach, extent.end, 0))
+  spec entries = nearby.entries()
+  prove every entry in entries {
+    if entry.value > extent.start { @overlaps_at(entry.key.2, extent) }
+  }
+
+  prove every id, other in @extents {
+    if other.overlaps(extent) and reach_of(other) == reach {
+      any entry in entries { entry.key.2 == id and entry.value == other.end }
+    }
+  }
+
+  for entry in nearby {
+    invariant _rest.is_valid() and not _rest.is_reversed()
+    invariant every id in old ids { ids.has(id) }
+    invariant every id in ids { (old ids).has(id) or @overlaps_at(id, extent) }
+    invariant _rest.entries().size <= entries.size
+      and _rest.entries() == entries[entries.size - _rest.entries().size..]
+    invariant every i in 0..entries.size - _rest.entries().size {
+      if entries[i].value > extent.start { ids.has(entries[i].key.2) }
+    }
+
+    if entry.value > extent.start { ids.push(entry.key.2) }
+  }
+}
+
+spec fn Index.overlaps_at(self, id: Int, extent: Extent) -> Bool {
+  @extents.get(id) is some(found) and found.overlaps(extent)
+}
+
 // Rounds the length up to one less than a power of 8. Finer groups would mean more searches, and
 // coarser ones more extents to skip.
 fn reach_of(extent: Extent) -> u64 {
+  claim never panics
+  claim terminates
+  claim result >= extent.end - extent.start
+
   length = extent.length()
   var reach: u64 = 7
-  while reach < length { reach = (reach <<% 3) | 7 }
+  while reach < length {
+    decreases u64.max_value() - reach
+
+    reach = if reach < 1 << 61 { reach * 8 + 7 } else { u64.max_value() }
+  }
+
   reach
 }

@@ -17,8 +17,16 @@ type Draft { merged: Survivor, members: Set<Size>, unchecked: Extent }
 // Grows a newcomer until nothing else merges with it. The merge is blocked by the strongest
 // survivor that it then overlaps and can't nest with.
 pub fn plan(board: Board, newcomer: Survivor) -> Plan {
+  proved require newcomer.id == board.next_id()
+  claim if result is :go_ahead(merger) {
+    is_on_board(board, merger.merged, merger.members)
+      and board.has_room_for(merger.merged.region, merger.members)
+  }
+
   var draft = Draft { merged: newcomer, members: Set(), unchecked: newcomer.region.extent }
   loop {
+    invariant draft.is_sound(board)
+
     region = draft.merged.region
     rivals = board.overlapping(draft.unchecked).filter(rival => not draft.members.has(rival.id))
     joiners = rivals.filter(rival => board.rules.action(region, rival.region) == :merge)
@@ -31,14 +39,23 @@ pub fn plan(board: Board, newcomer: Survivor) -> Plan {
     // A stronger joiner gives the span its kind, so the others have to be asked again. Otherwise
     // a weak bridge could fuse two kinds that the table keeps apart.
     if strongest.id < draft.merged.id {
-      draft.absorb(strongest)
+      draft.absorb(strongest, proof_only(board))
     } else {
-      for joiner in joiners { draft.absorb(joiner) }
+      spec first = draft
+      for joiner in joiners {
+        invariant draft.is_sound(board) and draft.unchecked.covers(first.unchecked)
+
+        draft.absorb(joiner, proof_only(board))
+      }
     }
   }
 }
 
-fn Draft.absorb(edit self, joiner: Survivor) {
+fn Draft.absorb(edit self, joiner: Survivor, board: ProofOnly<Board>) {
+  proved require @is_sound(board)
+  proved require board.at(joiner.id) == joiner and joiner.region.extent.overlaps(@unchecked)
+  claim @is_sound(board) and @unchecked.covers(old @unchecked)
+
   (lead, follower) = if joiner.id < @merged.id { (joiner, @merged) } else { (@merged, joiner) }
 
   // What the follower holds is about to be held by another kind.
@@ -49,4 +66,21 @@ fn Draft.absorb(edit self, joiner: Survivor) {
   @merged = lead
   @merged.region.extent = lead.region.extent.hull(follower.region.extent)
   @members.add(joiner.id)
+}
+
+spec fn is_on_board(board: Board, merged: Survivor, members: Set<Size>) -> Bool {
+  (merged.id == board.next_id() or members.has(merged.id))
+    and every id in members { board.at(id) is not none }
+}
+
+spec fn Draft.is_sound(self, board: Board) -> Bool {
+  is_on_board(board, @merged, @members)
+    and @merged.region.extent.covers(@unchecked)
+    and every id in 0..board.next_id() {
+      if board.at(id) is some(other) and not @members.has(id) {
+        other.region.extent.overlaps(@unchecked)
+          or not other.region.extent.overlaps(@merged.region.extent)
+          or board.rules.can_hold(@merged.region, other.region)
+      }
+    }
 }

@@ -5,6 +5,8 @@ import ./extent { Extent }
 // What becomes of the weaker of two spans that overlap.
 pub type Action = drop | trim | merge | nest
 
+pub type CrossingAction = Action where it != :nest
+
 pub data Traits { priority: Int, is_indivisible: Bool }
 
 // An extent and its kind, which is all that the rules look at.
@@ -14,14 +16,14 @@ pub type Rulebook {
   pub readonly kinds: List<Traits>,
   // Of two spans that have the same extent, the one whose kind has the lower layer is the outer.
   pub readonly layers: List<(Int, Size)>,
-  crossing: Map<(Size, Size), Action>,
+  crossing: Map<(Size, Size), CrossingAction>,
   containing: Map<(Size, Size), Action>,
 }
 
 // The keys of crossing have the lower kind first, and those of containing have the outer first.
 pub fn Rulebook.new(
   take kinds: List<Traits>,
-  take crossing: Map<(Size, Size), Action>,
+  take crossing: Map<(Size, Size), CrossingAction>,
   take containing: Map<(Size, Size), Action>,
 ) -> Rulebook {
   Rulebook { layers: layers_of(kinds.size, containing), kinds, crossing, containing }
@@ -30,6 +32,8 @@ pub fn Rulebook.new(
 // Returns what the table says about two regions that overlap, or none if it has no rule for them.
 // It makes no difference which of the two is given first.
 pub fn Rulebook.action(self, a: Region, b: Region) -> Action? {
+  claim if result == :nest { @can_hold(a, b) or @can_hold(b, a) }
+
   match a.extent.against(b.extent) {
     :crosses => @crossing.get((min(a.kind, b.kind), max(a.kind, b.kind)))
     :around => @containing.get((a.kind, b.kind))
@@ -52,6 +56,24 @@ fn Rulebook.action_on_same_extent(self, outer: Size, inner: Size) -> Action? {
   if forward == :merge or backward == :merge { return :merge }
   if forward == :trim or backward == :trim { return :trim }
   if forward == :drop or backward == :drop { :drop } else { none }
+}
+
+pub spec fn Rulebook.lets_nest(self, outer: Size, inner: Size) -> Bool {
+  @containing.get((outer, inner)) == :nest
+}
+
+pub spec fn Rulebook.can_hold(self, outer: Region, inner: Region) -> Bool {
+  outer.extent.start <= inner.extent.start
+    and inner.extent.end <= outer.extent.end
+    and @lets_nest(outer.kind, inner.kind)
+}
+
+// Whether two regions may both survive.
+pub spec fn Rulebook.get_along(self, a: Region, b: Region) -> Bool {
+  a.extent.end <= b.extent.start
+    or b.extent.end <= a.extent.start
+    or @can_hold(a, b)
+    or @can_hold(b, a)
 }
 
 // Orders the kinds so that one which can hold another, and can't be held by it, comes first. That
