@@ -3,13 +3,13 @@
 
 pub module
 
-import ./core/board { Board }
-import ./core/contest
+import ./core/board { Survivor }
 import ./core/extent { Extent }
-import ./core/fate { Record }
+import ./core/fate
 import ./core/forest
 import ./core/precedence { Contender, Score }
 import ./core/rulebook { CrossingAction, Region, Rulebook, Traits }
+import ./core/tournament
 
 // What becomes of the weaker of two spans that overlap: :drop, :trim, :merge or :nest.
 pub type Action = rulebook.Action
@@ -54,16 +54,42 @@ TableError is Shown {
 
 // The kinds and the rules between them. Build it once, and settle any number of sequences by it.
 pub type Table<K: Key + Copy + Owned> { names: List<K>, numbers: Map<K, Size>, rulebook: Rulebook }
+  claim every at, name in @names { @numbers.get(name) == at }
 
 // Where there's no rule for an overlap, the weaker span is dropped.
 pub fn Table.new(kinds: [Kind<K>], rules: [Rule<K>]) -> Table<K> fails TableError {
+  claim if succeeds {
+    every outer: K {
+      every inner: K {
+        result.lets_nest(outer, inner) == rules.has(:containing(outer, inner, :nest))
+      }
+    }
+  }
+
   var numbers = Map<K, Size>()
   for at, kind in kinds {
+    invariant every i in 0..at { numbers.get(kinds[i].name) == i }
+    invariant every name, i in numbers { i < at and kinds[i].name == name }
+
     if numbers.put(kind.name, at) is not none { fail :repeated_kind(at) }
   }
 
   var crossing = Map<(Size, Size), CrossingAction>(), containing = Map<(Size, Size), Action>()
   for at, rule in rules {
+    invariant every earlier in rules[..at] {
+      if earlier is :containing(outer, inner, wanted) {
+        numbers.get(outer) is some(i)
+          and numbers.get(inner) is some(j)
+          and containing.get((i, j)) == wanted
+      }
+    }
+
+    invariant every key, wanted in containing {
+      key.0 < kinds.size
+        and key.1 < kinds.size
+        and rules[..at].has(:containing(kinds[key.0].name, kinds[key.1].name, wanted))
+    }
+
     (first, second, action) = match rule {
       :crossing(first, second, action) | :containing(first, second, action) =>
         (first, second, action)
@@ -127,19 +153,37 @@ pub data Settlement<K> {
 // kind has a higher priority, or else if it has a higher confidence, is longer, starts earlier, or
 // has a kind that's listed earlier. Candidates that are equal in every way share one fate.
 pub fn Table.settle(self, candidates: [Candidate<K>]) -> Settlement<K> fails CandidateError {
+  // Any two spans are separate, or one is inside the other and the table lets it nest there.
+  claim if succeeds { @all_get_along(result.spans) }
+
   var contenders = List<Contender>()
   for at, candidate in candidates { contenders.push(@contender(candidate, at)) }
 
-  var board = Board(@rulebook), records = Map<Contender, Record>()
-  for contender in precedence.ranked(contenders) {
-    records[contender] = contest.enter(edit board, contender)
-  }
+  results = tournament.run(@rulebook, precedence.ranked(contenders))
+  (spans, roots) = @forest_of(results.survivors)
+  fates = contenders.map(contender => results.fates[contender])
+  Settlement { sources: sources_of(spans.size, contenders, fates), spans, roots, fates }
+}
 
-  survivors = board.in_reading_order()
-  placements = board.placements_in(survivors)
+fn Table.contender(self, candidate: Candidate<K>, at: Size) -> Contender fails CandidateError {
+  kind = @numbers.get(candidate.kind) else fail :unknown_kind(at)
+  if candidate.start >= candidate.end { fail :empty_span(at) }
+  score = Score.of(candidate.confidence) else fail :confidence_is_nan(at)
+  region = Region { extent: Extent { start: candidate.start, end: candidate.end }, kind }
+  Contender { region, priority: @rulebook.kinds[kind].priority, score }
+}
+
+// Returns the spans and the roots.
+fn Table.forest_of(self, survivors: [Survivor]) -> (List<Span<K>>, List<Size>) {
+  claim result.0.size == survivors.size
+  claim every at, span in result.0 { @is_span_of(span, survivors[at].region) }
+
   parents = forest.parents_of(survivors.map(survivor => survivor.region.extent))
   var spans = List<Span<K>>(), roots = List<Size>()
   for at, survivor in survivors {
+    invariant spans.size == at
+    invariant every i, span in spans { @is_span_of(span, survivors[i].region) }
+
     Region { extent: Extent { start, end }, kind } = survivor.region
     confidence = survivor.score.confidence()
     spans.push(Span {
@@ -154,14 +198,17 @@ pub fn Table.settle(self, candidates: [Candidate<K>]) -> Settlement<K> fails Can
     if parents[at] is some(parent) { spans[parent].children.push(at) } else { roots.push(at) }
   }
 
-  fates = contenders.map(contender => records[contender].fate(placements))
-  var sources = List.filled(spans.size, List<Size>())
+  (spans, roots)
+}
+
+fn sources_of(span_count: Size, contenders: [Contender], fates: [Fate]) -> List<List<Size>> {
+  var sources = List.filled(span_count, List<Size>())
   for at, each in fates {
     for span in each.spans { sources[span].push(at) }
   }
 
   for edit members in sources { members.sort_by(at => contenders[at].key()) }
-  Settlement { spans, roots, fates, sources }
+  sources
 }
 
 // Says in a sentence what became of the candidate at this position in the input.
@@ -203,10 +250,27 @@ fn Settlement.describe<K: Shown>(self, at: Size) -> Text {
   "{span.kind} {span.start}..{span.end}"
 }
 
-fn Table.contender(self, candidate: Candidate<K>, at: Size) -> Contender fails CandidateError {
-  kind = @numbers.get(candidate.kind) else fail :unknown_kind(at)
-  if candidate.start >= candidate.end { fail :empty_span(at) }
-  score = Score.of(candidate.confidence) else fail :confidence_is_nan(at)
-  region = Region { extent: Extent { start: candidate.start, end: candidate.end }, kind }
-  Contender { region, priority: @rulebook.kinds[kind].priority, score }
+// The claims above are written in terms of these definitions, which are never compiled.
+
+// Whether the table has the rule :containing(outer, inner, :nest).
+pub spec fn Table.lets_nest(self, outer: K, inner: K) -> Bool {
+  @numbers.get(outer) is some(a) and @numbers.get(inner) is some(b) and @rulebook.lets_nest(a, b)
+}
+
+pub spec fn Table.all_get_along(self, spans: [Span<K>]) -> Bool {
+  every i, a in spans {
+    every j, b in spans {
+      i == j or a.end <= b.start or b.end <= a.start or @can_hold(a, b) or @can_hold(b, a)
+    }
+  }
+}
+
+spec fn Table.can_hold(self, outer: Span<K>, inner: Span<K>) -> Bool {
+  outer.start <= inner.start and inner.end <= outer.end and @lets_nest(outer.kind, inner.kind)
+}
+
+spec fn Table.is_span_of(self, span: Span<K>, region: Region) -> Bool {
+  span.start == region.extent.start
+    and span.end == region.extent.end
+    and @numbers.get(span.kind) == region.kind
 }

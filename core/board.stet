@@ -99,8 +99,16 @@ pub spec fn Board.has_room_for(self, region: Region, replaced: Set<Size>) -> Boo
   }
 }
 
+pub spec fn all_get_along(rules: Rulebook, survivors: [Survivor]) -> Bool {
+  every i, a in survivors {
+    every j, b in survivors { i == j or rules.get_along(a.region, b.region) }
+  }
+}
+
 // Returns the survivors by their starts, with each one ahead of those that it holds.
 pub fn Board.in_reading_order(self) -> List<Survivor> {
+  claim all_get_along(@rules, result)
+
   @survivors().sorted_by(survivor => {
     region = survivor.region
     (region.extent.start, ~region.extent.end, @rules.layers[region.kind])
@@ -132,5 +140,7 @@ fn standing(slot: Slot) -> Survivor {
 }
 
 fn Board.survivors(self) -> List<Survivor> {
+  claim all_get_along(@rules, result)
+
   @slots.filter_map(slot => if slot is :standing(survivor) { survivor } else { none })
 }

@@ -14,6 +14,8 @@ data Cut { remains: List<Extent>, losses: List<Loss> }
 
 // Puts whatever survives of a contender on the board.
 pub fn enter(edit board: Board, contender: Contender) -> Record {
+  claim identical(board.rules, old board.rules)
+
   var survivors = List<Size>(), losses = List<Loss>()
 
   // What's left after a trim lies differently against its neighbors, so it's judged again.
@@ -33,6 +35,8 @@ pub fn enter(edit board: Board, contender: Contender) -> Record {
 }
 
 fn judge(edit board: Board, region: Region, score: Score) -> Verdict {
+  claim identical(board.rules, old board.rules)
+
   rivals = board.overlapping(region.extent)
   if fatal_loss(board.rules, region, rivals) is some(loss) { return :dropped(loss) }
 
