@@ -59,6 +59,10 @@ pub type Table<K: Key + Copy + Owned> { names: List<K>, numbers: Map<K, Size>, r
 // Where there's no rule for an overlap, the weaker span is dropped.
 pub fn Table.new(kinds: [Kind<K>], rules: [Rule<K>]) -> Table<K> fails TableError {
   claim if succeeds {
+    every kind in kinds { result.is_indivisible(kind.name) == kind.is_indivisible }
+  }
+
+  claim if succeeds {
     every outer: K {
       every inner: K {
         result.lets_nest(outer, inner) == rules.has(:containing(outer, inner, :nest))
@@ -153,24 +157,45 @@ pub data Settlement<K> {
 // kind has a higher priority, or else if it has a higher confidence, is longer, starts earlier, or
 // has a kind that's listed earlier. Candidates that are equal in every way share one fate.
 pub fn Table.settle(self, candidates: [Candidate<K>]) -> Settlement<K> fails CandidateError {
+  claim succeeds == every candidate in candidates { @accepts(candidate) }
+
   // Any two spans are separate, or one is inside the other and the table lets it nest there.
   claim if succeeds { @all_get_along(result.spans) }
 
-  var contenders = List<Contender>()
-  for at, candidate in candidates { contenders.push(@contender(candidate, at)) }
+  // Every candidate has a fate. One that's kept or merged is all there, in the span that its fate
+  // names. Any other has a reason, and an indivisible one is never trimmed.
+  claim if succeeds { result.fates.size == candidates.size }
+  claim if succeeds {
+    every at, fate in result.fates { @is_fair(candidates[at], fate, result.spans) }
+  }
 
+  contenders = @contenders_of(candidates)
   results = tournament.run(@rulebook, precedence.ranked(contenders))
   (spans, roots) = @forest_of(results.survivors)
   fates = contenders.map(contender => results.fates[contender])
   Settlement { sources: sources_of(spans.size, contenders, fates), spans, roots, fates }
 }
 
-fn Table.contender(self, candidate: Candidate<K>, at: Size) -> Contender fails CandidateError {
-  kind = @numbers.get(candidate.kind) else fail :unknown_kind(at)
-  if candidate.start >= candidate.end { fail :empty_span(at) }
-  score = Score.of(candidate.confidence) else fail :confidence_is_nan(at)
-  region = Region { extent: Extent { start: candidate.start, end: candidate.end }, kind }
-  Contender { region, priority: @rulebook.kinds[kind].priority, score }
+fn Table.contenders_of(self, candidates: [Candidate<K>]) -> List<Contender> fails CandidateError {
+  claim succeeds == every candidate in candidates { @accepts(candidate) }
+  claim if succeeds {
+    result.size == candidates.size
+      and every at, each in result { @stands_for(each, candidates[at]) }
+  }
+
+  var contenders = List<Contender>()
+  for at, candidate in candidates {
+    invariant contenders.size == at
+    invariant every i, each in contenders { @stands_for(each, candidates[i]) }
+
+    kind = @numbers.get(candidate.kind) else fail :unknown_kind(at)
+    if candidate.start >= candidate.end { fail :empty_span(at) }
+    score = Score.of(candidate.confidence) else fail :confidence_is_nan(at)
+    region = Region { extent: Extent { start: candidate.start, end: candidate.end }, kind }
+    contenders.push(Contender { region, priority: @rulebook.kinds[kind].priority, score })
+  }
+
+  contenders
 }
 
 // Returns the spans and the roots.
@@ -257,12 +282,46 @@ pub spec fn Table.lets_nest(self, outer: K, inner: K) -> Bool {
   @numbers.get(outer) is some(a) and @numbers.get(inner) is some(b) and @rulebook.lets_nest(a, b)
 }
 
+pub spec fn Table.is_indivisible(self, kind: K) -> Bool {
+  @numbers.get(kind) is some(number) and @rulebook.is_indivisible(number)
+}
+
 pub spec fn Table.all_get_along(self, spans: [Span<K>]) -> Bool {
   every i, a in spans {
     every j, b in spans {
       i == j or a.end <= b.start or b.end <= a.start or @can_hold(a, b) or @can_hold(b, a)
     }
   }
+}
+
+pub spec fn Table.accepts(self, candidate: Candidate<K>) -> Bool {
+  @numbers.has(candidate.kind)
+    and candidate.start < candidate.end
+    and not candidate.confidence.is_nan()
+}
+
+pub spec fn Table.is_fair(self, candidate: Candidate<K>, fate: Fate, spans: [Span<K>]) -> Bool {
+  match fate.outcome {
+    :kept | :merged => fate.losses.is_empty()
+      and fate.spans is [at]
+      and at < spans.size
+      and is_all_in(candidate, spans[at])
+    :trimmed => fate.losses.size > 0 and not @is_indivisible(candidate.kind)
+    :dropped => fate.losses.size > 0
+  }
+}
+
+spec fn is_all_in<K>(candidate: Candidate<K>, span: Span<K>) -> Bool {
+  span.start <= candidate.start and candidate.end <= span.end
+}
+
+spec fn Table.stands_for(self, contender: Contender, candidate: Candidate<K>) -> Bool {
+  Region { extent, kind } = contender.region
+  extent.start == candidate.start
+    and extent.end == candidate.end
+    and @numbers.get(candidate.kind) == kind
+    and @rulebook.kinds.get(kind)?.priority == contender.priority
+    and Score.of(candidate.confidence) == contender.score
 }
 
 spec fn Table.can_hold(self, outer: Span<K>, inner: Span<K>) -> Bool {

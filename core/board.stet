@@ -12,7 +12,13 @@ type Slot = standing(Survivor) | merged_into(Size)
 // Where an id ended up in the forest, and whether that's because a stronger span took it in.
 pub data Placement { position: Size, is_merged: Bool }
 
-pub type Board { pub readonly rules: Rulebook, slots: List<Slot>, index: Index }
+pub type Board {
+  pub readonly rules: Rulebook,
+  slots: List<Slot>,
+  index: Index,
+  // For each id, the extent that it has, or that it had when it was merged away.
+  pub readonly ground: ProofOnly<List<Extent>>,
+}
   // No two survivors cross, and none is inside another unless the rules let it nest there.
   claim every i, first in @slots {
     every j, second in @slots {
@@ -32,6 +38,15 @@ pub type Board { pub readonly rules: Rulebook, slots: List<Slot>, index: Index }
 
   claim every id, _ in @index.extents { 0 <= id < @slots.size }
 
+  // What was merged away is covered by the stronger span that took it in.
+  claim @ground.size == @slots.size
+  claim every id, slot in @slots {
+    match slot {
+      :standing(survivor) => @ground[id] == survivor.region.extent
+      :merged_into(stronger) => stronger < id and @ground[stronger].covers(@ground[id])
+    }
+  }
+
 pub spec fn Board.at(self, id: Int) -> Survivor? {
   if 0 <= id < @slots.size and @slots[id] is :standing(survivor) { survivor } else { none }
 }
@@ -39,7 +54,7 @@ pub spec fn Board.at(self, id: Int) -> Survivor? {
 pub fn Board.new(take rules: Rulebook) -> Board {
   claim identical(result.rules, old rules)
 
-  Board { rules, slots: [], index: Index() }
+  Board { rules, slots: [], index: Index(), ground: proof_only([]) }
 }
 
 pub fn Board.next_id(self) -> Size { @slots.size }
@@ -62,17 +77,23 @@ pub fn Board.overlapping(self, extent: Extent) -> List<Survivor> {
 // Gives out the next id, and puts the span that holds that newcomer on the board, in place of the
 // survivors that it merged with. The span's id is the lowest of all those.
 pub fn Board.admit(edit self, span: Survivor, replaced: Set<Size>) {
-  proved require span.id == @next_id() or replaced.has(span.id)
-  proved require every id in replaced { @at(id) is not none }
+  proved require @can_replace(span, replaced)
   proved require @has_room_for(span.region, replaced)
   claim identical(@rules, old @rules)
+  claim @ground.size == old @ground.size + 1 and @ground[old @ground.size] == span.region.extent
+  claim only_grew(old @ground, @ground)
 
+  @ground = proof_only((@ground + [span.region.extent]).with_item_at(span.id, span.region.extent))
   @slots.push(:merged_into(span.id))
   spec before = @slots
   for id in replaced {
     invariant @slots.size == before.size
     invariant every i, slot in @slots {
-      if replaced.has(i) and not _rest.has(i) { slot is :merged_into(_) } else { slot == before[i] }
+      if replaced.has(i) and not _rest.has(i) {
+        slot == :merged_into(span.id)
+      } else {
+        slot == before[i]
+      }
     }
 
     invariant every i, slot in @slots {
@@ -92,11 +113,34 @@ pub fn Board.admit(edit self, span: Survivor, replaced: Set<Size>) {
   @index.add(span.id, span.region.extent)
 }
 
+// Whether a span covers some survivors, and has the lowest of their ids and the next one.
+pub spec fn Board.can_replace(self, span: Survivor, replaced: Set<Size>) -> Bool {
+  (span.id == @next_id() or replaced.has(span.id)) and every id in replaced {
+    span.id <= id and @at(id) is some(other) and span.region.extent.covers(other.region.extent)
+  }
+}
+
+// If this holds across a change, no survivor has lost anything.
+pub spec fn only_grew(before: [Extent], after: [Extent]) -> Bool {
+  before.size <= after.size and every id, extent in before { after[id].covers(extent) }
+}
+
+// Whether a list has all the survivors, and nothing else.
+pub spec fn Board.is_listed_by(self, order: [Survivor]) -> Bool {
+  (every survivor in order { @at(survivor.id) == survivor }) and every id in 0..@next_id() {
+    if @at(id) is some(survivor) { order.has(survivor) }
+  }
+}
+
 // Whether a region gets along with every survivor, apart from those that it would replace.
 pub spec fn Board.has_room_for(self, region: Region, replaced: Set<Size>) -> Bool {
   every id in 0..@next_id() {
     if @at(id) is some(other) and not replaced.has(id) { @rules.get_along(region, other.region) }
   }
+}
+
+pub spec fn is_within(extent: Extent, survivors: [Survivor], position: Int) -> Bool {
+  0 <= position < survivors.size and survivors[position].region.extent.covers(extent)
 }
 
 pub spec fn all_get_along(rules: Rulebook, survivors: [Survivor]) -> Bool {
@@ -107,7 +151,7 @@ pub spec fn all_get_along(rules: Rulebook, survivors: [Survivor]) -> Bool {
 
 // Returns the survivors by their starts, with each one ahead of those that it holds.
 pub fn Board.in_reading_order(self) -> List<Survivor> {
-  claim all_get_along(@rules, result)
+  claim all_get_along(@rules, result) and @is_listed_by(result)
 
   @survivors().sorted_by(survivor => {
     region = survivor.region
@@ -117,11 +161,23 @@ pub fn Board.in_reading_order(self) -> List<Survivor> {
 
 // Returns the placement of each id, given a list of all the survivors.
 pub fn Board.placements_in(self, order: [Survivor]) -> List<Placement> {
+  proved require @is_listed_by(order)
+  claim result.size == @ground.size
+  claim every id, placement in result { is_within(@ground[id], order, placement.position) }
+
   var positions = List.filled(@slots.size, Size(0))
-  for position, survivor in order { positions[survivor.id] = position }
+  for position, survivor in order {
+    invariant positions.size == @slots.size
+    invariant every earlier in order[..position] { order.get(positions[earlier.id]) == earlier }
+
+    positions[survivor.id] = position
+  }
 
   var placements = List<Placement>()
   for id, slot in @slots {
+    invariant placements.size == id
+    invariant every i, placement in placements { is_within(@ground[i], order, placement.position) }
+
     placements.push(match slot {
       :standing(_) => Placement { position: positions[id], is_merged: false }
       :merged_into(stronger) => Placement {
@@ -140,7 +196,7 @@ fn standing(slot: Slot) -> Survivor {
 }
 
 fn Board.survivors(self) -> List<Survivor> {
-  claim all_get_along(@rules, result)
+  claim all_get_along(@rules, result) and @is_listed_by(result)
 
   @slots.filter_map(slot => if slot is :standing(survivor) { survivor } else { none })
 }

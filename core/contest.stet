@@ -1,5 +1,5 @@
 // Settles one candidate against the stronger ones that have survived.
-import ./board { Board, Survivor }
+import ./board { Board, Survivor, only_grew }
 import ./extent { Extent }
 import ./fate { Loss, Reason, Record }
 import ./merge
@@ -14,13 +14,37 @@ data Cut { remains: List<Extent>, losses: List<Loss> }
 
 // Puts whatever survives of a contender on the board.
 pub fn enter(edit board: Board, contender: Contender) -> Record {
-  claim identical(board.rules, old board.rules)
+  claim identical(board.rules, old board.rules) and only_grew(old board.ground, board.ground)
+  claim result.is_true_to(contender.region.extent, board.ground)
+
+  // A dropped candidate leaves no trace, so it can't affect those that come after it.
+  claim if result.survivors.is_empty() { identical(board, old board) }
+
+  // An indivisible candidate loses everything or nothing.
+  claim if board.rules.is_indivisible(contender.region.kind) {
+    result.survivors.is_empty() or result.losses.is_empty()
+  }
 
   var survivors = List<Size>(), losses = List<Loss>()
 
   // What's left after a trim lies differently against its neighbors, so it's judged again.
   var pieces: List<Extent> = [contender.region.extent]
   while pieces.pop() is some(extent) {
+    invariant identical(board.rules, old board.rules) and only_grew(old board.ground, board.ground)
+    invariant if survivors.is_empty() { identical(board, old board) }
+    invariant if losses.is_empty() {
+      if survivors.is_empty() {
+        pieces == [contender.region.extent]
+      } else {
+        pieces.is_empty()
+          and Record { survivors, losses }.is_true_to(contender.region.extent, board.ground)
+      }
+    }
+
+    invariant if board.rules.is_indivisible(contender.region.kind) and not losses.is_empty() {
+      pieces.is_empty() and survivors.is_empty()
+    }
+
     match judge(edit board, Region { ..contender.region, extent }, contender.score) {
       :survived(id) => survivors.push(id)
       :dropped(loss) => losses.push(loss)
@@ -35,7 +59,14 @@ pub fn enter(edit board: Board, contender: Contender) -> Record {
 }
 
 fn judge(edit board: Board, region: Region, score: Score) -> Verdict {
-  claim identical(board.rules, old board.rules)
+  claim identical(board.rules, old board.rules) and only_grew(old board.ground, board.ground)
+  claim match result {
+    :survived(id) => id < board.ground.size and board.ground[id].covers(region.extent)
+    :dropped(_) => identical(board, old board)
+    :trimmed(cut) => identical(board, old board)
+      and cut.losses.size > 0
+      and not board.rules.is_indivisible(region.kind)
+  }
 
   rivals = board.overlapping(region.extent)
   if fatal_loss(board.rules, region, rivals) is some(loss) { return :dropped(loss) }
@@ -61,10 +92,16 @@ fn judge(edit board: Board, region: Region, score: Score) -> Verdict {
 
 // Takes from an extent all that the winners cover. Where those are nested, the outer one is named.
 fn cut_out(extent: Extent, winners: [Survivor]) -> Cut {
+  claim if winners.any(winner => winner.region.extent.overlaps(extent)) { result.losses.size > 0 }
+
   var remains = List<Extent>(), losses = List<Loss>(), done_to = extent.start
-  for winner in winners.sorted_by(
-    each => (each.region.extent.start, ~each.region.extent.end, each.id)
-  ) {
+  order = winners.sorted_by(each => (each.region.extent.start, ~each.region.extent.end, each.id))
+  for at, winner in order {
+    invariant if losses.is_empty() {
+      done_to == extent.start
+        and every earlier in order[..at] { not earlier.region.extent.overlaps(extent) }
+    }
+
     taken = winner.region.extent
     start = max(taken.start, done_to)
     end = min(taken.end, extent.end)

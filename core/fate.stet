@@ -1,6 +1,6 @@
 // What became of a candidate, and why.
 import ./board { Placement }
-import ./extent { Overlap }
+import ./extent { Extent, Overlap }
 
 pub type Outcome =
   | kept     // It's a span of the forest, which has grown if others merged into it.
@@ -26,8 +26,18 @@ pub data Fate { outcome: Outcome, spans: List<Size>, losses: List<Loss> }
 // may still move them.
 pub data Record { survivors: List<Size>, losses: List<Loss> }
 
+// A candidate that lost nothing has one survivor, which covers all of it.
+pub spec fn Record.is_true_to(self, extent: Extent, ground: [Extent]) -> Bool {
+  @losses.size > 0 or (@survivors is [id] and id < ground.size and ground[id].covers(extent))
+}
+
 // Returns the final fate, which names spans by their positions in the forest.
 pub fn Record.fate(self, placements: [Placement]) -> Fate {
+  claim (result.outcome == :dropped) == @survivors.is_empty()
+  claim (result.outcome == :trimmed) == (@survivors.size > 0 and @losses.size > 0)
+  claim result.losses.size == @losses.size
+  claim if @survivors is [id] { result.spans == [placements[id].position] }
+
   var spans = @survivors.map(id => placements[id].position)
   spans.sort()
   spans.dedup()

@@ -19,13 +19,14 @@ type Draft { merged: Survivor, members: Set<Size>, unchecked: Extent }
 pub fn plan(board: Board, newcomer: Survivor) -> Plan {
   proved require newcomer.id == board.next_id()
   claim if result is :go_ahead(merger) {
-    is_on_board(board, merger.merged, merger.members)
+    board.can_replace(merger.merged, merger.members)
       and board.has_room_for(merger.merged.region, merger.members)
+      and merger.merged.region.extent.covers(newcomer.region.extent)
   }
 
   var draft = Draft { merged: newcomer, members: Set(), unchecked: newcomer.region.extent }
   loop {
-    invariant draft.is_sound(board)
+    invariant draft.is_sound(board) and draft.unchecked.covers(newcomer.region.extent)
 
     region = draft.merged.region
     rivals = board.overlapping(draft.unchecked).filter(rival => not draft.members.has(rival.id))
@@ -68,13 +69,8 @@ fn Draft.absorb(edit self, joiner: Survivor, board: ProofOnly<Board>) {
   @members.add(joiner.id)
 }
 
-spec fn is_on_board(board: Board, merged: Survivor, members: Set<Size>) -> Bool {
-  (merged.id == board.next_id() or members.has(merged.id))
-    and every id in members { board.at(id) is not none }
-}
-
 spec fn Draft.is_sound(self, board: Board) -> Bool {
-  is_on_board(board, @merged, @members)
+  board.can_replace(@merged, @members)
     and @merged.region.extent.covers(@unchecked)
     and every id in 0..board.next_id() {
       if board.at(id) is some(other) and not @members.has(id) {

@@ -58,6 +58,10 @@ fn Rulebook.action_on_same_extent(self, outer: Size, inner: Size) -> Action? {
   if forward == :drop or backward == :drop { :drop } else { none }
 }
 
+pub spec fn Rulebook.is_indivisible(self, kind: Size) -> Bool {
+  kind < @kinds.size and @kinds[kind].is_indivisible
+}
+
 pub spec fn Rulebook.lets_nest(self, outer: Size, inner: Size) -> Bool {
   @containing.get((outer, inner)) == :nest
 }
