@@ -176,7 +176,8 @@ pub fn Table.settle(self, candidates: [Candidate<K>]) -> Settlement<K> fails Can
   Settlement { sources: sources_of(spans.size, contenders, fates), spans, roots, fates }
 }
 
-fn Table.contenders_of(self, candidates: [Candidate<K>]) -> List<Contender> fails CandidateError {
+internal fn Table.contenders_of(self, candidates: [Candidate<K>]) -> List<Contender>
+    fails CandidateError {
   claim succeeds == every candidate in candidates { @accepts(candidate) }
   claim if succeeds {
     result.size == candidates.size

@@ -30,7 +30,21 @@ pub fn Contender.key(self) -> (Int, u64, u64, Int, Int) {
 // Returns the contenders from the strongest to the weakest. Equal ones count as one, since only
 // their order in the input could choose between them.
 pub fn ranked(contenders: [Contender]) -> List<Contender> {
+  claim every each in result { contenders.has(each) }
+  claim every each in contenders { result.has(each) }
+  claim result.strictly_sorted((a, b) => a.key() < b.key())
+
   var order = contenders.sorted_by(contender => contender.key())
   order.dedup()
   order
+}
+
+pub proof fn ranking_ignores_order(a: [Contender], b: [Contender]) {
+  require every each in a { b.has(each) }
+  require every each in b { a.has(each) }
+  claim if ranked(a) returns first and ranked(b) returns second { first == second }
+
+  if ranked(a) returns first and ranked(b) returns second {
+    same_members_sorted(first, second, (x, y) => x.key() < y.key())
+  }
 }
