@@ -157,6 +157,7 @@ pub data Settlement<K> {
 // kind has a higher priority, or else if it has a higher confidence, is longer, starts earlier, or
 // has a kind that's listed earlier. Candidates that are equal in every way share one fate.
 pub fn Table.settle(self, candidates: [Candidate<K>]) -> Settlement<K> fails CandidateError {
+  claim terminates
   claim succeeds == every candidate in candidates { @accepts(candidate) }
 
   // Any two spans are separate, or one is inside the other and the table lets it nest there.

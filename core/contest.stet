@@ -30,6 +30,7 @@ pub fn enter(edit board: Board, contender: Contender) -> Record {
   // What's left after a trim lies differently against its neighbors, so it's judged again.
   var pieces: List<Extent> = [contender.region.extent]
   while pieces.pop() is some(extent) {
+    decreases total_length(pieces)
     invariant identical(board.rules, old board.rules) and only_grew(old board.ground, board.ground)
     invariant if survivors.is_empty() { identical(board, old board) }
     invariant if losses.is_empty() {
@@ -65,6 +66,7 @@ fn judge(edit board: Board, region: Region, score: Score) -> Verdict {
     :dropped(_) => identical(board, old board)
     :trimmed(cut) => identical(board, old board)
       and cut.losses.size > 0
+      and total_length(cut.remains) < total_length([region.extent])
       and not board.rules.is_indivisible(region.kind)
   }
 
@@ -92,11 +94,15 @@ fn judge(edit board: Board, region: Region, score: Score) -> Verdict {
 
 // Takes from an extent all that the winners cover. Where those are nested, the outer one is named.
 fn cut_out(extent: Extent, winners: [Survivor]) -> Cut {
-  claim if winners.any(winner => winner.region.extent.overlaps(extent)) { result.losses.size > 0 }
+  claim if winners.any(winner => winner.region.extent.overlaps(extent)) {
+    result.losses.size > 0 and total_length(result.remains) < extent.end - extent.start
+  }
 
   var remains = List<Extent>(), losses = List<Loss>(), done_to = extent.start
   order = winners.sorted_by(each => (each.region.extent.start, ~each.region.extent.end, each.id))
   for at, winner in order {
+    invariant extent.start <= done_to <= extent.end
+    invariant total_length(remains) + losses.size <= done_to - extent.start
     invariant if losses.is_empty() {
       done_to == extent.start
         and every earlier in order[..at] { not earlier.region.extent.overlaps(extent) }
@@ -137,4 +143,10 @@ fn whole_loss(region: Region, winner: Survivor, reason: Reason) -> Loss {
   extent = region.extent
   overlap = extent.against(winner.region.extent)
   Loss { start: extent.start, end: extent.end, winner: winner.id, overlap, reason }
+}
+
+spec fn total_length(extents: [Extent]) -> Int {
+  claim result >= 0
+
+  extents.sum(extent => extent.end - extent.start)
 }

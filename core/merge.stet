@@ -26,8 +26,10 @@ pub fn plan(board: Board, newcomer: Survivor) -> Plan {
 
   var draft = Draft { merged: newcomer, members: Set(), unchecked: newcomer.region.extent }
   loop {
+    decreases board.next_id() - draft.members.size
     invariant draft.is_sound(board) and draft.unchecked.covers(newcomer.region.extent)
 
+    proof pigeonhole_in_range(draft.members.keys(), id => id, 0, board.next_id())
     region = draft.merged.region
     rivals = board.overlapping(draft.unchecked).filter(rival => not draft.members.has(rival.id))
     joiners = rivals.filter(rival => board.rules.action(region, rival.region) == :merge)
@@ -43,7 +45,13 @@ pub fn plan(board: Board, newcomer: Survivor) -> Plan {
       draft.absorb(strongest, proof_only(board))
     } else {
       spec first = draft
-      for joiner in joiners {
+      for at, joiner in joiners {
+        invariant if at == 0 {
+          identical(draft, first)
+        } else {
+          draft.members.size > first.members.size
+        }
+
         invariant draft.is_sound(board) and draft.unchecked.covers(first.unchecked)
 
         draft.absorb(joiner, proof_only(board))
