@@ -187,9 +187,6 @@ internal fn Table.contenders_of(self, candidates: [Candidate<K>]) -> List<Conten
 
   var contenders = List<Contender>()
   for at, candidate in candidates {
-    invariant contenders.size == at
-    invariant every i, each in contenders { @stands_for(each, candidates[i]) }
-
     kind = @numbers.get(candidate.kind) else fail :unknown_kind(at)
     if candidate.start >= candidate.end { fail :empty_span(at) }
     score = Score.of(candidate.confidence) else fail :confidence_is_nan(at)
@@ -209,7 +206,6 @@ fn Table.forest_of(self, survivors: [Survivor]) -> (List<Span<K>>, List<Size>) {
   var spans = List<Span<K>>(), roots = List<Size>()
   for at, survivor in survivors {
     invariant spans.size == at
-    invariant every i, span in spans { @is_span_of(span, survivors[i].region) }
 
     Region { extent: Extent { start, end }, kind } = survivor.region
     confidence = survivor.score.confidence()

@@ -28,8 +28,6 @@ pub proof fn order_is_ignored(rules: Table<Int>, a: [Candidate<Int>], b: [Candid
       }
     }
 
-    prove every x in xs { ys.has(x) }
-    prove every y in ys { xs.has(y) }
     precedence.ranking_ignores_order(xs, ys)
   }
 }

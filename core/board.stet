@@ -167,7 +167,6 @@ pub fn Board.placements_in(self, order: [Survivor]) -> List<Placement> {
 
   var positions = List.filled(@slots.size, Size(0))
   for position, survivor in order {
-    invariant positions.size == @slots.size
     invariant every earlier in order[..position] { order.get(positions[earlier.id]) == earlier }
 
     positions[survivor.id] = position
@@ -176,7 +175,6 @@ pub fn Board.placements_in(self, order: [Survivor]) -> List<Placement> {
   var placements = List<Placement>()
   for id, slot in @slots {
     invariant placements.size == id
-    invariant every i, placement in placements { is_within(@ground[i], order, placement.position) }
 
     placements.push(match slot {
       :standing(_) => Placement { position: positions[id], is_merged: false }

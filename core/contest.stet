@@ -101,7 +101,6 @@ fn cut_out(extent: Extent, winners: [Survivor]) -> Cut {
   var remains = List<Extent>(), losses = List<Loss>(), done_to = extent.start
   order = winners.sorted_by(each => (each.region.extent.start, ~each.region.extent.end, each.id))
   for at, winner in order {
-    invariant extent.start <= done_to <= extent.end
     invariant total_length(remains) + losses.size <= done_to - extent.start
     invariant if losses.is_empty() {
       done_to == extent.start

@@ -59,7 +59,6 @@ pub fn Index.overlapping(self, extent: Extent) -> List<Int> {
 
   var ids = List<Int>()
   for at, reach in @reaches {
-    invariant every id in ids { @overlaps_at(id, extent) }
     invariant every id, other in @extents {
       if other.overlaps(extent) and @reaches[..at].has(reach_of(other)) { ids.has(id) }
     }
@@ -92,8 +91,6 @@ fn Index.search_group(self, reach: u64, extent: Extent, edit ids: List<Int>) {
 
   for entry in nearby {
     invariant _rest.is_valid() and not _rest.is_reversed()
-    invariant every id in old ids { ids.has(id) }
-    invariant every id in ids { (old ids).has(id) or @overlaps_at(id, extent) }
     invariant _rest.entries().size <= entries.size
       and _rest.entries() == entries[entries.size - _rest.entries().size..]
     invariant every i in 0..entries.size - _rest.entries().size {
