@@ -66,3 +66,22 @@ If a candidate meets several winners, dropping comes first, then trimming, then 
 | `fates[i]` | What became of candidate i. Its `outcome` is `:kept`, `:merged`, `:trimmed` or `:dropped`, and its `spans` hold what's left of it. Each of its `losses` has the stretch that was lost, the `winner`, the `overlap` and the `reason`. |
 | `explain(i)` | The same in words. |
 | `sources[s]` | The candidates that are in span s, strongest first. Use it to get back to your own data. |
+
+## Speed
+A million candidates that each overlap a few others take about 3 seconds and 400 MB. The time grows with the number of candidates, and with the number of survivors that each one overlaps. So it's quadratic if thousands of spans each cover thousands of others.
+
+## What's proved
+These hold for every call that returns. They're checked for kinds that are Ints, and apart from the last, for a variant.
+- Any two surviving spans are separate, or one is inside the other and your table has a rule that lets it nest there.
+- A candidate of an indivisible kind is never trimmed.
+- Every candidate has a fate. One that's kept or merged lies wholly within the span that its fate names, and one that's trimmed or dropped has at least one reason.
+- A candidate that's dropped leaves the survivors exactly as it found them, so the next one meets no trace of it.
+- `settle` never loops forever, and fails only for the three kinds of bad candidate above.
+- The same candidates in any order give the same `spans` and `roots`, and give each candidate the same fate.
+
+## What's only tested
+The proofs don't say that the right span wins, or that the table's action is the one that's taken. Those are tested by examples, and against a slow, plain version on thousands of random tables. These are tested too:
+- Leaving dropped candidates out of the input changes no span and no other fate.
+- The `parent`, `children`, `roots` and `sources` agree with the spans and the fates.
+- A candidate's losses and spans account for all of it, and each loss names a winner that's no weaker.
+- Nothing panics. The package's own indexes are checked at run time, and `explain` requires the position of a candidate.
