@@ -71,7 +71,7 @@ If a candidate meets several winners, dropping comes first, then trimming, then 
 A million candidates that each overlap a few others take about 3 seconds and 400 MB. The time grows with the number of candidates, and with the number of survivors that each one overlaps. So it's quadratic if thousands of spans each cover thousands of others.
 
 ## What's proved
-These hold for every call that returns. They're checked for kinds that are Ints, and apart from the last, for a variant.
+These hold for every call that returns. They're checked for kinds that are Ints, and apart from the last, for Texts and a variant too.
 - Any two surviving spans are separate, or one is inside the other and your table has a rule that lets it nest there.
 - A candidate of an indivisible kind is never trimmed.
 - Every candidate has a fate. One that's kept or merged lies wholly within the span that its fate names, and one that's trimmed or dropped has at least one reason.

@@ -59,6 +59,12 @@ pub type Table<K: Key + Copy + Owned> { names: List<K>, numbers: Map<K, Size>, r
 // Where there's no rule for an overlap, the weaker span is dropped.
 pub fn Table.new(kinds: [Kind<K>], rules: [Rule<K>]) -> Table<K> fails TableError {
   claim if succeeds {
+    every name: K {
+      result.has_kind(name) == kinds.any(kind => kind.name == name)
+    }
+  }
+
+  claim if succeeds {
     every kind in kinds { result.is_indivisible(kind.name) == kind.is_indivisible }
   }
 
@@ -275,6 +281,8 @@ fn Settlement.describe<K: Shown>(self, at: Size) -> Text {
 
 // The claims above are written in terms of these definitions, which are never compiled.
 
+pub spec fn Table.has_kind(self, kind: K) -> Bool { @numbers.has(kind) }
+
 // Whether the table has the rule :containing(outer, inner, :nest).
 pub spec fn Table.lets_nest(self, outer: K, inner: K) -> Bool {
   @numbers.get(outer) is some(a) and @numbers.get(inner) is some(b) and @rulebook.lets_nest(a, b)
@@ -293,7 +301,7 @@ pub spec fn Table.all_get_along(self, spans: [Span<K>]) -> Bool {
 }
 
 pub spec fn Table.accepts(self, candidate: Candidate<K>) -> Bool {
-  @numbers.has(candidate.kind)
+  @has_kind(candidate.kind)
     and candidate.start < candidate.end
     and not candidate.confidence.is_nan()
 }

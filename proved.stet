@@ -1,6 +1,6 @@
-// This file is only here for its proofs, which compare two calls. Users can't import it.
+// This file is only here for its proofs. Users can't import it.
 import ./core/precedence
-import ./overlaps { Candidate, Table }
+import ./overlaps { Candidate, Kind, Rule, Settlement, Table }
 
 // Two lists that hold the same candidates, in any order and with any repeats, give the same forest,
 // and give each candidate the same fate.
@@ -30,4 +30,21 @@ pub proof fn order_is_ignored(rules: Table<Int>, a: [Candidate<Int>], b: [Candid
 
     precedence.ranking_ignores_order(xs, ys)
   }
+}
+
+// A generic function's claims are proved for the types that it's called with.
+pub fn settle_ints(
+  kinds: [Kind<Int>],
+  rules: [Rule<Int>],
+  found: [Candidate<Int>],
+) -> Settlement<Int> {
+  Table.new(kinds, rules).settle(found)
+}
+
+pub fn settle_texts(
+  kinds: [Kind<Text>],
+  rules: [Rule<Text>],
+  found: [Candidate<Text>],
+) -> Settlement<Text> {
+  Table.new(kinds, rules).settle(found)
 }
