@@ -3,6 +3,8 @@
 
 pub module
 
+part terms
+
 import ./core/board { Survivor }
 import ./core/extent { Extent }
 import ./core/fate
@@ -277,65 +279,4 @@ fn Settlement.explain_loss<K: Shown>(self, loss: Loss) -> Text {
 fn Settlement.describe<K: Shown>(self, at: Size) -> Text {
   span = @spans[at]
   "{span.kind} {span.start}..{span.end}"
-}
-
-// The claims above are written in terms of these definitions, which are never compiled.
-
-pub spec fn Table.has_kind(self, kind: K) -> Bool { @numbers.has(kind) }
-
-// Whether the table has the rule :containing(outer, inner, :nest).
-pub spec fn Table.lets_nest(self, outer: K, inner: K) -> Bool {
-  @numbers.get(outer) is some(a) and @numbers.get(inner) is some(b) and @rulebook.lets_nest(a, b)
-}
-
-pub spec fn Table.is_indivisible(self, kind: K) -> Bool {
-  @numbers.get(kind) is some(number) and @rulebook.is_indivisible(number)
-}
-
-pub spec fn Table.all_get_along(self, spans: [Span<K>]) -> Bool {
-  every i, a in spans {
-    every j, b in spans {
-      i == j or a.end <= b.start or b.end <= a.start or @can_hold(a, b) or @can_hold(b, a)
-    }
-  }
-}
-
-pub spec fn Table.accepts(self, candidate: Candidate<K>) -> Bool {
-  @has_kind(candidate.kind)
-    and candidate.start < candidate.end
-    and not candidate.confidence.is_nan()
-}
-
-pub spec fn Table.is_fair(self, candidate: Candidate<K>, fate: Fate, spans: [Span<K>]) -> Bool {
-  match fate.outcome {
-    :kept | :merged => fate.losses.is_empty()
-      and fate.spans is [at]
-      and at < spans.size
-      and is_all_in(candidate, spans[at])
-    :trimmed => fate.losses.size > 0 and not @is_indivisible(candidate.kind)
-    :dropped => fate.losses.size > 0
-  }
-}
-
-spec fn is_all_in<K>(candidate: Candidate<K>, span: Span<K>) -> Bool {
-  span.start <= candidate.start and candidate.end <= span.end
-}
-
-spec fn Table.stands_for(self, contender: Contender, candidate: Candidate<K>) -> Bool {
-  Region { extent, kind } = contender.region
-  extent.start == candidate.start
-    and extent.end == candidate.end
-    and @numbers.get(candidate.kind) == kind
-    and @rulebook.kinds.get(kind)?.priority == contender.priority
-    and Score.of(candidate.confidence) == contender.score
-}
-
-spec fn Table.can_hold(self, outer: Span<K>, inner: Span<K>) -> Bool {
-  outer.start <= inner.start and inner.end <= outer.end and @lets_nest(outer.kind, inner.kind)
-}
-
-spec fn Table.is_span_of(self, span: Span<K>, region: Region) -> Bool {
-  span.start == region.extent.start
-    and span.end == region.extent.end
-    and @numbers.get(span.kind) == region.kind
 }
