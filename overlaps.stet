@@ -60,6 +60,9 @@ pub type Table<K: Key + Copy + Owned> { names: List<K>, numbers: Map<K, Size>, r
 
 // Where there's no rule for an overlap, the weaker span is dropped.
 pub fn Table.new(kinds: [Kind<K>], rules: [Rule<K>]) -> Table<K> fails TableError {
+  claim succeeds == makes_sense(kinds, rules)
+
+  // The table has just the kinds that it was given, each as it was given.
   claim if succeeds {
     every name: K {
       result.has_kind(name) == kinds.any(kind => kind.name == name)
@@ -67,7 +70,34 @@ pub fn Table.new(kinds: [Kind<K>], rules: [Rule<K>]) -> Table<K> fails TableErro
   }
 
   claim if succeeds {
-    every kind in kinds { result.is_indivisible(kind.name) == kind.is_indivisible }
+    every at, kind in kinds {
+      result.position_of(kind.name) == at
+        and result.priority_of(kind.name) == kind.priority
+        and result.is_indivisible(kind.name) == kind.is_indivisible
+    }
+  }
+
+  // It has just the rules that it was given, and one for crossing goes both ways.
+  claim if succeeds {
+    every a: K {
+      every b: K {
+        every action: Action {
+          (result.crossing_rule(a, b) == action)
+            == (rules.has(:crossing(a, b, action)) or rules.has(:crossing(b, a, action)))
+        }
+      }
+    }
+  }
+
+  claim if succeeds {
+    every outer: K {
+      every inner: K {
+        every action: Action {
+          (result.containing_rule(outer, inner) == action)
+            == rules.has(:containing(outer, inner, action))
+        }
+      }
+    }
   }
 
   claim if succeeds {
@@ -100,6 +130,20 @@ pub fn Table.new(kinds: [Kind<K>], rules: [Rule<K>]) -> Table<K> fails TableErro
       key.0 < kinds.size
         and key.1 < kinds.size
         and rules[..at].has(:containing(kinds[key.0].name, kinds[key.1].name, wanted))
+    }
+
+    invariant every earlier in rules[..at] {
+      if earlier is :crossing(first, second, wanted) {
+        numbers.get(first) is some(i)
+          and numbers.get(second) is some(j)
+          and crossing.get((min(i, j), max(i, j))) == wanted
+      }
+    }
+
+    invariant every key, wanted in crossing {
+      key.0 <= key.1 < kinds.size
+        and (rules[..at].has(:crossing(kinds[key.0].name, kinds[key.1].name, wanted))
+          or rules[..at].has(:crossing(kinds[key.1].name, kinds[key.0].name, wanted)))
     }
 
     (first, second, action) = match rule {

@@ -1,7 +1,50 @@
 // The terms that the claims in overlaps.stet are written in. None of this is compiled.
 part of overlaps
 
+// No kind is listed twice, and each rule is about listed kinds, can be followed, and agrees with
+// the other rules.
+pub spec fn makes_sense<K: Key + Copy + Owned>(kinds: [Kind<K>], rules: [Rule<K>]) -> Bool {
+  (every j, later in kinds {
+    every earlier in kinds[..j] { earlier.name != later.name }
+  })
+    and (every rule in rules { can_be_followed(kinds, rule) })
+    and every j, later in rules {
+      every earlier in rules[..j] { not disagree(earlier, later) }
+    }
+}
+
+spec fn can_be_followed<K: Key + Copy + Owned>(kinds: [Kind<K>], rule: Rule<K>) -> Bool {
+  match rule {
+    :crossing(_, _, :nest) => false
+    :crossing(a, b, _) | :containing(a, b, _) =>
+      kinds.any(kind => kind.name == a) and kinds.any(kind => kind.name == b)
+  }
+}
+
+spec fn disagree<K: Key + Copy + Owned>(first: Rule<K>, second: Rule<K>) -> Bool {
+  match (first, second) {
+    (:crossing(a, b, x), :crossing(c, d, y)) => x != y and (a == c and b == d or a == d and b == c)
+    (:containing(a, b, x), :containing(c, d, y)) => x != y and a == c and b == d
+    else => false
+  }
+}
+
 pub spec fn Table.has_kind(self, kind: K) -> Bool { @numbers.has(kind) }
+
+// Where the kind stood in the list that the table was made from.
+pub spec fn Table.position_of(self, kind: K) -> Size? { @numbers.get(kind) }
+
+pub spec fn Table.priority_of(self, kind: K) -> Int? {
+  @rulebook.kinds.get(try @numbers.get(kind))?.priority
+}
+
+pub spec fn Table.crossing_rule(self, a: K, b: K) -> Action? {
+  @rulebook.crossing_rule(try @numbers.get(a), try @numbers.get(b))
+}
+
+pub spec fn Table.containing_rule(self, outer: K, inner: K) -> Action? {
+  @rulebook.containing_rule(try @numbers.get(outer), try @numbers.get(inner))
+}
 
 // Whether the table has the rule :containing(outer, inner, :nest).
 pub spec fn Table.lets_nest(self, outer: K, inner: K) -> Bool {

@@ -62,8 +62,16 @@ pub spec fn Rulebook.is_indivisible(self, kind: Size) -> Bool {
   kind < @kinds.size and @kinds[kind].is_indivisible
 }
 
+pub spec fn Rulebook.crossing_rule(self, a: Size, b: Size) -> Action? {
+  @crossing.get((min(a, b), max(a, b)))
+}
+
+pub spec fn Rulebook.containing_rule(self, outer: Size, inner: Size) -> Action? {
+  @containing.get((outer, inner))
+}
+
 pub spec fn Rulebook.lets_nest(self, outer: Size, inner: Size) -> Bool {
-  @containing.get((outer, inner)) == :nest
+  @containing_rule(outer, inner) == :nest
 }
 
 pub spec fn Rulebook.can_hold(self, outer: Region, inner: Region) -> Bool {
