@@ -215,6 +215,11 @@ pub fn Table.settle(self, candidates: [Candidate<K>]) -> Settlement<K> fails Can
   // Any two spans are separate, or one is inside the other and the table lets it nest there.
   claim if succeeds { @all_get_along(result.spans) }
 
+  // The spans are in reading order, none is empty, and their links agree with their extents.
+  claim if succeeds {
+    @is_in_reading_order(result.spans) and is_forest(result.spans, result.roots)
+  }
+
   // Every candidate has a fate. One that's kept or merged is all there, in the span that its fate
   // names. Any other has a reason, and an indivisible one is never trimmed.
   claim if succeeds { result.fates.size == candidates.size }
@@ -251,13 +256,20 @@ internal fn Table.contenders_of(self, candidates: [Candidate<K>]) -> List<Conten
 
 // Returns the spans and the roots.
 fn Table.forest_of(self, survivors: [Survivor]) -> (List<Span<K>>, List<Size>) {
-  claim result.0.size == survivors.size
+  proved require board.is_in_reading_order(@rulebook, survivors)
+  claim result.0.size == survivors.size and is_forest(result.0, result.1)
   claim every at, span in result.0 { @is_span_of(span, survivors[at].region) }
 
   parents = forest.parents_of(survivors.map(survivor => survivor.region.extent))
   var spans = List<Span<K>>(), roots = List<Size>()
   for at, survivor in survivors {
     invariant spans.size == at
+    invariant every i, span in spans {
+      @is_span_of(span, survivors[i].region) and span.parent == parents[i]
+    }
+
+    invariant are_children_of(none, roots, spans)
+    invariant every i, span in spans { are_children_of(i, span.children, spans) }
 
     Region { extent: Extent { start, end }, kind } = survivor.region
     confidence = survivor.score.confidence()

@@ -63,6 +63,46 @@ pub spec fn Table.all_get_along(self, spans: [Span<K>]) -> Bool {
   }
 }
 
+// Each span ends before each later one starts, or else holds it, as the table allows.
+pub spec fn Table.is_in_reading_order(self, spans: [Span<K>]) -> Bool {
+  every j, later in spans {
+    every earlier in spans[..j] { earlier.end <= later.start or @can_hold(earlier, later) }
+  }
+}
+
+pub spec fn is_forest<K>(spans: [Span<K>], roots: [Size]) -> Bool {
+  are_children_of(none, roots, spans) and every at, span in spans {
+    span.start < span.end
+      and has_right_parent(spans, at)
+      and are_children_of(at, span.children, spans)
+  }
+}
+
+// Whether a list has just the spans with this parent, once each and in order.
+spec fn are_children_of<K>(parent: Int?, children: [Size], spans: [Span<K>]) -> Bool {
+  children.strictly_sorted((a, b) => a < b)
+    and (every child in children { child < spans.size and spans[child].parent == parent })
+    and every at, span in spans {
+      if span.parent == parent { children.has(at) }
+    }
+}
+
+// A span's parent is the last earlier span that covers it. Any spans between the two are over by
+// the time that it starts.
+spec fn has_right_parent<K>(spans: [Span<K>], at: Int) -> Bool {
+  require 0 <= at < spans.size
+
+  span = spans[at]
+  if span.parent is some(above) {
+    above < at
+      and spans[above].start <= span.start
+      and span.end <= spans[above].end
+      and every i in above + 1..at { spans[i].end <= span.start }
+  } else {
+    every i in 0..at { spans[i].end <= span.start }
+  }
+}
+
 pub spec fn Table.accepts(self, candidate: Candidate<K>) -> Bool {
   @has_kind(candidate.kind)
     and candidate.start < candidate.end

@@ -143,15 +143,25 @@ pub spec fn is_within(extent: Extent, survivors: [Survivor], position: Int) -> B
   0 <= position < survivors.size and survivors[position].region.extent.covers(extent)
 }
 
-pub spec fn all_get_along(rules: Rulebook, survivors: [Survivor]) -> Bool {
+spec fn all_get_along(rules: Rulebook, survivors: [Survivor]) -> Bool {
   every i, a in survivors {
     every j, b in survivors { i == j or rules.get_along(a.region, b.region) }
   }
 }
 
+// Each survivor ends before each later one starts, or else holds it.
+pub spec fn is_in_reading_order(rules: Rulebook, survivors: [Survivor]) -> Bool {
+  every j, later in survivors {
+    every earlier in survivors[..j] {
+      earlier.region.extent.end <= later.region.extent.start
+        or rules.can_hold(earlier.region, later.region)
+    }
+  }
+}
+
 // Returns the survivors by their starts, with each one ahead of those that it holds.
 pub fn Board.in_reading_order(self) -> List<Survivor> {
-  claim all_get_along(@rules, result) and @is_listed_by(result)
+  claim is_in_reading_order(@rules, result) and @is_listed_by(result)
 
   @survivors().sorted_by(survivor => {
     region = survivor.region

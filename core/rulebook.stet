@@ -19,6 +19,8 @@ pub type Rulebook {
   crossing: Map<(Size, Size), CrossingAction>,
   containing: Map<(Size, Size), Action>,
 }
+  claim @layers.size == @kinds.size
+  claim every kind, layer in @layers { layer.1 == kind }
 
 // The keys of crossing have the lower kind first, and those of containing have the outer first.
 pub fn Rulebook.new(
@@ -78,6 +80,11 @@ pub spec fn Rulebook.can_hold(self, outer: Region, inner: Region) -> Bool {
   outer.extent.start <= inner.extent.start
     and inner.extent.end <= outer.extent.end
     and @lets_nest(outer.kind, inner.kind)
+    and (outer.extent != inner.extent or @is_above(outer.kind, inner.kind))
+}
+
+spec fn Rulebook.is_above(self, outer: Size, inner: Size) -> Bool {
+  outer < @layers.size and inner < @layers.size and @layers[outer] < @layers[inner]
 }
 
 // Whether two regions may both survive.

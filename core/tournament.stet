@@ -1,5 +1,5 @@
 // Settles all the contenders, one after another.
-import ./board { Board, Survivor, all_get_along, is_within }
+import ./board { Board, Survivor, is_in_reading_order, is_within }
 import ./contest
 import ./fate { Fate, Record }
 import ./precedence { Contender }
@@ -10,7 +10,7 @@ pub data Results { survivors: List<Survivor>, fates: Map<Contender, Fate> }
 
 // The contenders have to be ranked, from the strongest to the weakest.
 pub fn run(rules: Rulebook, contenders: [Contender]) -> Results {
-  claim all_get_along(rules, result.survivors)
+  claim is_in_reading_order(rules, result.survivors)
   claim every contender, fate in result.fates { is_fair(rules, contender, fate, result.survivors) }
 
   var board = Board(rules), records = List<Record>()
