@@ -3,11 +3,11 @@
 
 pub module
 
-part terms
+part terms, proofs/settling
 
 import ./core/board { Survivor }
 import ./core/extent { Extent }
-import ./core/fate
+import ./core/fate { times_lost }
 import ./core/forest
 import ./core/precedence { Contender, Score }
 import ./core/rulebook { CrossingAction, Region, Rulebook, Traits }
@@ -227,10 +227,19 @@ pub fn Table.settle(self, candidates: [Candidate<K>]) -> Settlement<K> fails Can
     every at, fate in result.fates { @is_fair(candidates[at], fate, result.spans) }
   }
 
+  // Whatever part of a candidate didn't survive was lost to a span that did, and that overlaps it.
+  claim if succeeds {
+    every at, fate in result.fates { accounts_for(candidates[at], fate, result.spans) }
+  }
+
   contenders = @contenders_of(candidates)
   results = tournament.run(@rulebook, precedence.ranked(contenders))
   (spans, roots) = @forest_of(results.survivors)
   fates = contenders.map(contender => results.fates[contender])
+  prove every at, each in fates { accounts_for(candidates[at], each, spans) } by {
+    @account_holds_for_spans(candidates[at], contenders[at], each, spans, results.survivors)
+  }
+
   Settlement { sources: sources_of(spans.size, contenders, fates), spans, roots, fates }
 }
 

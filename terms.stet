@@ -115,9 +115,37 @@ pub spec fn Table.is_fair(self, candidate: Candidate<K>, fate: Fate, spans: [Spa
       and fate.spans is [at]
       and at < spans.size
       and is_all_in(candidate, spans[at])
-    :trimmed => fate.losses.size > 0 and not @is_indivisible(candidate.kind)
-    :dropped => fate.losses.size > 0
+    :trimmed => fate.spans.size > 0 and fate.losses.size > 0 and not @is_indivisible(candidate.kind)
+    :dropped => fate.spans.is_empty() and fate.losses.size > 0
   }
+}
+
+// A fate names only spans that overlap its candidate, in reading order. Each position of the
+// candidate is lost just once, or else is in one of those spans.
+pub spec fn accounts_for<K>(candidate: Candidate<K>, fate: Fate, spans: [Span<K>]) -> Bool {
+  opaque
+
+  fate.is_in_order()
+    and (every at in fate.spans {
+      at < spans.size and spans[at].start < candidate.end and candidate.start < spans[at].end
+    })
+    and (every loss in fate.losses {
+      candidate.start <= loss.start < loss.end <= candidate.end and names_its_winner(loss, spans)
+    })
+    and every position in candidate.start..candidate.end {
+      times_lost(fate.losses, position) == 1
+        or times_lost(fate.losses, position) == 0
+          and any at in fate.spans { spans[at].start <= position < spans[at].end }
+    }
+}
+
+// The winner is a span that overlaps what was lost, and covers it if it trimmed it.
+spec fn names_its_winner<K>(loss: Loss, spans: [Span<K>]) -> Bool {
+  spans.get(loss.winner) is some(winner)
+    and winner.start < loss.end
+    and loss.start < winner.end
+    and (if loss.reason == :trim_rule { winner.start <= loss.start and loss.end <= winner.end })
+    and if loss.reason is :merge_blocked_by(blocker) { blocker < spans.size }
 }
 
 spec fn is_all_in<K>(candidate: Candidate<K>, span: Span<K>) -> Bool {

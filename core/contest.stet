@@ -1,7 +1,7 @@
 // Settles one candidate against the stronger ones that have survived.
 import ./board { Board, Survivor, only_grew }
 import ./extent { Extent }
-import ./fate { Loss, Reason, Record }
+import ./fate { Loss, Reason, Record, is_split_into, times_held, times_lost }
 import ./merge
 import ./precedence { Contender, Score }
 import ./rulebook { Region, Rulebook }
@@ -15,7 +15,7 @@ data Cut { remains: List<Extent>, losses: List<Loss> }
 // Puts whatever survives of a contender on the board.
 pub fn enter(edit board: Board, contender: Contender) -> Record {
   claim identical(board.rules, old board.rules) and only_grew(old board.ground, board.ground)
-  claim result.is_true_to(contender.region.extent, board.ground)
+  claim result.is_true_to(board.ground) and result.accounts_for(contender.region.extent)
 
   // A dropped candidate leaves no trace, so it can't affect those that come after it.
   claim if result.survivors.is_empty() { identical(board, old board) }
@@ -26,6 +26,7 @@ pub fn enter(edit board: Board, contender: Contender) -> Record {
   }
 
   var survivors = List<Size>(), losses = List<Loss>()
+  spec var placed: [Extent] = []
 
   // What's left after a trim lies differently against its neighbors, so it's judged again.
   var pieces: List<Extent> = [contender.region.extent]
@@ -33,21 +34,19 @@ pub fn enter(edit board: Board, contender: Contender) -> Record {
     decreases total_length(pieces)
     invariant identical(board.rules, old board.rules) and only_grew(old board.ground, board.ground)
     invariant if survivors.is_empty() { identical(board, old board) }
-    invariant if losses.is_empty() {
-      if survivors.is_empty() {
-        pieces == [contender.region.extent]
-      } else {
-        pieces.is_empty()
-          and Record { survivors, losses }.is_true_to(contender.region.extent, board.ground)
-      }
-    }
+    invariant Record { survivors, losses, pieces: proof_only(placed) }.is_true_to(board.ground)
+    invariant is_split_into(contender.region.extent, placed + pieces, losses)
+    invariant if losses.is_empty() { placed + pieces == [contender.region.extent] }
 
     invariant if board.rules.is_indivisible(contender.region.kind) and not losses.is_empty() {
       pieces.is_empty() and survivors.is_empty()
     }
 
     match judge(edit board, Region { ..contender.region, extent }, contender.score) {
-      :survived(id) => survivors.push(id)
+      :survived(id) => {
+        survivors.push(id)
+        spec placed = placed + [extent]
+      }
       :dropped(loss) => losses.push(loss)
       :trimmed(cut) => {
         losses.extend(cut.losses)
@@ -56,18 +55,23 @@ pub fn enter(edit board: Board, contender: Contender) -> Record {
     }
   }
 
-  Record { survivors, losses }
+  Record { survivors, losses, pieces: proof_only(placed) }
 }
 
 fn judge(edit board: Board, region: Region, score: Score) -> Verdict {
   claim identical(board.rules, old board.rules) and only_grew(old board.ground, board.ground)
   claim match result {
     :survived(id) => id < board.ground.size and board.ground[id].covers(region.extent)
-    :dropped(_) => identical(board, old board)
+    :dropped(loss) => identical(board, old board)
+      and loss.start == region.extent.start
+      and loss.end == region.extent.end
+      and loss.is_true_to(board.ground)
     :trimmed(cut) => identical(board, old board)
       and cut.losses.size > 0
       and total_length(cut.remains) < total_length([region.extent])
       and not board.rules.is_indivisible(region.kind)
+      and is_split_into(region.extent, cut.remains, cut.losses)
+      and every loss in cut.losses { loss.is_true_to(board.ground) }
   }
 
   rivals = board.overlapping(region.extent)
@@ -98,9 +102,24 @@ fn cut_out(extent: Extent, winners: [Survivor]) -> Cut {
     result.losses.size > 0 and total_length(result.remains) < extent.end - extent.start
   }
 
+  claim is_split_into(extent, result.remains, result.losses)
+  claim every loss in result.losses {
+    any winner in winners { is_cut_by(loss, extent, winner) }
+  }
+
   var remains = List<Extent>(), losses = List<Loss>(), done_to = extent.start
   order = winners.sorted_by(each => (each.region.extent.start, ~each.region.extent.end, each.id))
   for at, winner in order {
+    invariant extent.start <= done_to <= extent.end
+    invariant every position: Int {
+      times_held(remains, position) + times_lost(losses, position)
+        == Int(extent.start <= position < done_to)
+    }
+
+    invariant every loss in losses {
+      any each in winners { is_cut_by(loss, extent, each) }
+    }
+
     invariant total_length(remains) + losses.size <= done_to - extent.start
     invariant if losses.is_empty() {
       done_to == extent.start
@@ -119,6 +138,14 @@ fn cut_out(extent: Extent, winners: [Survivor]) -> Cut {
 
   if done_to < extent.end { remains.push(Extent { start: done_to, end: extent.end }) }
   Cut { remains, losses }
+}
+
+spec fn is_cut_by(loss: Loss, extent: Extent, winner: Survivor) -> Bool {
+  taken = winner.region.extent
+  max(extent.start, taken.start) <= loss.start < loss.end <= min(extent.end, taken.end)
+    and loss.winner == winner.id
+    and loss.overlap == extent.against(taken)
+    and loss.reason == :trim_rule
 }
 
 // Returns the loss of the whole region to the strongest rival that drops it, if any does.

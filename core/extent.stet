@@ -11,6 +11,8 @@ pub fn Extent.overlaps(self, other: Extent) -> Bool { @start < other.end and oth
 
 pub fn Extent.covers(self, other: Extent) -> Bool { @start <= other.start and other.end <= @end }
 
+pub spec fn Extent.has(self, position: Int) -> Bool { @start <= position < @end }
+
 // Returns the shortest extent that covers both.
 pub fn Extent.hull(self, other: Extent) -> Extent {
   Extent { start: min(@start, other.start), end: max(@end, other.end) }

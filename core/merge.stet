@@ -24,6 +24,8 @@ pub fn plan(board: Board, newcomer: Survivor) -> Plan {
       and merger.merged.region.extent.covers(newcomer.region.extent)
   }
 
+  claim if result is :blocked_by(id) { board.at(id) is not none }
+
   var draft = Draft { merged: newcomer, members: Set(), unchecked: newcomer.region.extent }
   loop {
     decreases board.next_id() - draft.members.size
