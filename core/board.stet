@@ -1,7 +1,9 @@
 // The spans that have survived so far.
+part proofs/pieces
+
 import ./extent { Extent }
 import ./index { Index }
-import ./precedence { Score }
+import ./precedence { Contender, Score }
 import ./rulebook { Region, Rulebook }
 
 // Survivors are numbered as they arrive, so the stronger of two has the lower id.
@@ -12,12 +14,18 @@ type Slot = standing(Survivor) | merged_into(Size)
 // Where an id ended up in the forest, and whether that's because a stronger span took it in.
 pub data Placement { position: Size, is_merged: Bool }
 
+// The piece of a contender that an id was given out for.
+pub spec data Arrival { contender: Contender, extent: Extent }
+
 pub type Board {
   pub readonly rules: Rulebook,
   slots: List<Slot>,
   index: Index,
   // For each id, the extent that it has, or that it had when it was merged away.
   pub readonly ground: ProofOnly<List<Extent>>,
+  pub readonly arrivals: ProofOnly<List<Arrival>>,
+  // For each id, the survivor that it's now part of.
+  pub readonly homes: ProofOnly<List<Size>>,
 }
   // No two survivors cross, and none is inside another unless the rules let it nest there.
   claim every i, first in @slots {
@@ -47,14 +55,57 @@ pub type Board {
     }
   }
 
+  // A survivor takes after the first piece in it, and is made of nothing but its pieces.
+  claim @arrivals.size == @slots.size and @homes.size == @slots.size
+  claim every id, slot in @slots {
+    match slot {
+      :standing(survivor) => @homes[id] == id and survivor.takes_after(@arrivals[id].contender)
+      :merged_into(stronger) => @homes[id] == @homes[stronger]
+    }
+  }
+
+  claim every id, home in @homes { home <= id and @slots[home] is :standing(_) }
+  claim every id, slot in @slots {
+    if slot is :standing(survivor) { is_made_of(survivor.region.extent, id, @arrivals, @homes) }
+  }
+
+  // The pieces arrived from the strongest to the weakest.
+  claim every id, later in @arrivals { none_is_beaten(@arrivals[..id], later.contender) }
+
+pub spec fn Survivor.takes_after(self, contender: Contender) -> Bool {
+  @region.kind == contender.region.kind and @score == contender.score
+}
+
+pub spec fn none_is_beaten(arrivals: [Arrival], contender: Contender) -> Bool {
+  every arrival in arrivals { not contender.beats(arrival.contender) }
+}
+
+// Whether an extent is made of the pieces that have this home.
+pub spec fn is_made_of(extent: Extent, home: Int, arrivals: [Arrival], homes: [Size]) -> Bool {
+  opaque
+
+  every position in extent.start..extent.end {
+    any id, arrival in arrivals {
+      homes.get(id) == home and arrival.extent.carries(position, extent)
+    }
+  }
+}
+
 pub spec fn Board.at(self, id: Int) -> Survivor? {
   if 0 <= id < @slots.size and @slots[id] is :standing(survivor) { survivor } else { none }
 }
 
 pub fn Board.new(take rules: Rulebook) -> Board {
-  claim identical(result.rules, old rules)
+  claim identical(result.rules, old rules) and result.arrivals.is_empty()
 
-  Board { rules, slots: [], index: Index(), ground: proof_only([]) }
+  Board {
+    rules,
+    slots: [],
+    index: Index(),
+    ground: proof_only([]),
+    arrivals: proof_only([]),
+    homes: proof_only([]),
+  }
 }
 
 pub fn Board.next_id(self) -> Size { @slots.size }
@@ -76,13 +127,22 @@ pub fn Board.overlapping(self, extent: Extent) -> List<Survivor> {
 
 // Gives out the next id, and puts the span that holds that newcomer on the board, in place of the
 // survivors that it merged with. The span's id is the lowest of all those.
-pub fn Board.admit(edit self, span: Survivor, replaced: Set<Size>) {
+pub fn Board.admit(edit self, span: Survivor, replaced: Set<Size>, arrival: ProofOnly<Arrival>) {
   proved require @can_replace(span, replaced)
+  proved require @is_union(span, replaced, arrival.extent)
+  proved require span.takes_after((@arrivals + [arrival])[span.id].contender)
+  proved require none_is_beaten(@arrivals, arrival.contender)
   proved require @has_room_for(span.region, replaced)
   claim identical(@rules, old @rules)
   claim @ground.size == old @ground.size + 1 and @ground[old @ground.size] == span.region.extent
   claim only_grew(old @ground, @ground)
+  claim @arrivals == old @arrivals + [arrival]
 
+  spec homes = @homes.map(home => if replaced.has(home) { span.id } else { home }) + [span.id]
+  proof @merger_is_made_of_its_pieces(span, replaced, arrival, homes)
+  proof @others_keep_their_pieces(replaced, arrival, homes)
+  @homes = proof_only(homes)
+  @arrivals = proof_only(@arrivals + [arrival])
   @ground = proof_only((@ground + [span.region.extent]).with_item_at(span.id, span.region.extent))
   @slots.push(:merged_into(span.id))
   spec before = @slots
@@ -117,6 +177,16 @@ pub fn Board.admit(edit self, span: Survivor, replaced: Set<Size>) {
 pub spec fn Board.can_replace(self, span: Survivor, replaced: Set<Size>) -> Bool {
   (span.id == @next_id() or replaced.has(span.id)) and every id in replaced {
     span.id <= id and @at(id) is some(other) and span.region.extent.covers(other.region.extent)
+  }
+}
+
+// Whether a span is made of a newcomer's extent and the survivors that it would replace.
+pub spec fn Board.is_union(self, span: Survivor, replaced: Set<Size>, newcomer: Extent) -> Bool {
+  whole = span.region.extent
+  every position in whole.start..whole.end {
+    newcomer.carries(position, whole) or any id in replaced {
+      @at(id) is some(member) and member.region.extent.carries(position, whole)
+    }
   }
 }
 

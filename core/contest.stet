@@ -1,9 +1,9 @@
 // Settles one candidate against the stronger ones that have survived.
-import ./board { Board, Survivor, only_grew }
+import ./board { Arrival, Board, Survivor, none_is_beaten, only_grew }
 import ./extent { Extent }
 import ./fate { Loss, Reason, Record, is_split_into, times_held, times_lost }
 import ./merge
-import ./precedence { Contender, Score }
+import ./precedence { Contender }
 import ./rulebook { Region, Rulebook }
 
 // What one look at the rivals decides about a piece of a candidate.
@@ -14,8 +14,10 @@ data Cut { remains: List<Extent>, losses: List<Loss> }
 
 // Puts whatever survives of a contender on the board.
 pub fn enter(edit board: Board, contender: Contender) -> Record {
+  proved require none_is_beaten(board.arrivals, contender)
   claim identical(board.rules, old board.rules) and only_grew(old board.ground, board.ground)
   claim result.is_true_to(board.ground) and result.accounts_for(contender.region.extent)
+  claim have_arrived(contender, result, old board.arrivals, board.arrivals)
 
   // A dropped candidate leaves no trace, so it can't affect those that come after it.
   claim if result.survivors.is_empty() { identical(board, old board) }
@@ -31,10 +33,14 @@ pub fn enter(edit board: Board, contender: Contender) -> Record {
   // What's left after a trim lies differently against its neighbors, so it's judged again.
   var pieces: List<Extent> = [contender.region.extent]
   while pieces.pop() is some(extent) {
+    spec record = Record { survivors, losses, pieces: proof_only(placed) }
+
     decreases total_length(pieces)
     invariant identical(board.rules, old board.rules) and only_grew(old board.ground, board.ground)
     invariant if survivors.is_empty() { identical(board, old board) }
-    invariant Record { survivors, losses, pieces: proof_only(placed) }.is_true_to(board.ground)
+    invariant record.is_true_to(board.ground)
+    invariant have_arrived(contender, record, old board.arrivals, board.arrivals)
+    invariant none_is_beaten(board.arrivals, contender)
     invariant is_split_into(contender.region.extent, placed + pieces, losses)
     invariant if losses.is_empty() { placed + pieces == [contender.region.extent] }
 
@@ -42,7 +48,7 @@ pub fn enter(edit board: Board, contender: Contender) -> Record {
       pieces.is_empty() and survivors.is_empty()
     }
 
-    match judge(edit board, Region { ..contender.region, extent }, contender.score) {
+    match judge(edit board, contender, extent) {
       :survived(id) => {
         survivors.push(id)
         spec placed = placed + [extent]
@@ -58,39 +64,59 @@ pub fn enter(edit board: Board, contender: Contender) -> Record {
   Record { survivors, losses, pieces: proof_only(placed) }
 }
 
-fn judge(edit board: Board, region: Region, score: Score) -> Verdict {
+// Whether the record's pieces are just those that were added to the list.
+pub spec fn have_arrived(
+  contender: Contender,
+  record: Record,
+  before: [Arrival],
+  after: [Arrival],
+) -> Bool {
+  before.is_prefix_of(after)
+    and record.survivors == range_list(before.size, after.size)
+    and record.pieces.size == record.survivors.size
+    and every at, extent in record.pieces {
+      after[before.size + at] == Arrival { contender, extent }
+    }
+}
+
+fn judge(edit board: Board, contender: Contender, extent: Extent) -> Verdict {
+  proved require none_is_beaten(board.arrivals, contender)
   claim identical(board.rules, old board.rules) and only_grew(old board.ground, board.ground)
   claim match result {
-    :survived(id) => id < board.ground.size and board.ground[id].covers(region.extent)
+    :survived(id) => id == old board.arrivals.size
+      and board.arrivals == old board.arrivals + [Arrival { contender, extent }]
+      and board.ground[id].covers(extent)
     :dropped(loss) => identical(board, old board)
-      and loss.start == region.extent.start
-      and loss.end == region.extent.end
+      and loss.start == extent.start
+      and loss.end == extent.end
       and loss.is_true_to(board.ground)
     :trimmed(cut) => identical(board, old board)
       and cut.losses.size > 0
-      and total_length(cut.remains) < total_length([region.extent])
-      and not board.rules.is_indivisible(region.kind)
-      and is_split_into(region.extent, cut.remains, cut.losses)
+      and total_length(cut.remains) < total_length([extent])
+      and not board.rules.is_indivisible(contender.region.kind)
+      and is_split_into(extent, cut.remains, cut.losses)
       and every loss in cut.losses { loss.is_true_to(board.ground) }
   }
 
-  rivals = board.overlapping(region.extent)
+  region = Region { ..contender.region, extent }
+  rivals = board.overlapping(extent)
   if fatal_loss(board.rules, region, rivals) is some(loss) { return :dropped(loss) }
 
   trimmers = rivals.filter(rival => board.rules.action(region, rival.region) == :trim)
-  if not trimmers.is_empty() { return :trimmed(cut_out(region.extent, trimmers)) }
+  if not trimmers.is_empty() { return :trimmed(cut_out(extent, trimmers)) }
 
-  newcomer = Survivor { id: board.next_id(), region, score }
+  newcomer = Survivor { id: board.next_id(), region, score: contender.score }
+  spec arrival = Arrival { contender, extent }
   hosts = rivals.filter(rival => board.rules.action(region, rival.region) == :merge)
   host = hosts.min_by(rival => rival.id) else {
-    board.admit(newcomer, Set())
+    board.admit(newcomer, Set(), proof_only(arrival))
     return :survived(newcomer.id)
   }
 
   match merge.plan(board, newcomer) {
     :blocked_by(blocker) => :dropped(whole_loss(region, host, :merge_blocked_by(blocker)))
     :go_ahead(merger) => {
-      board.admit(merger.merged, merger.members)
+      board.admit(merger.merged, merger.members, proof_only(arrival))
       :survived(newcomer.id)
     }
   }

@@ -22,6 +22,7 @@ pub fn plan(board: Board, newcomer: Survivor) -> Plan {
     board.can_replace(merger.merged, merger.members)
       and board.has_room_for(merger.merged.region, merger.members)
       and merger.merged.region.extent.covers(newcomer.region.extent)
+      and is_merger_of(board, newcomer, merger.merged, merger.members)
   }
 
   claim if result is :blocked_by(id) { board.at(id) is not none }
@@ -30,6 +31,7 @@ pub fn plan(board: Board, newcomer: Survivor) -> Plan {
   loop {
     decreases board.next_id() - draft.members.size
     invariant draft.is_sound(board) and draft.unchecked.covers(newcomer.region.extent)
+    invariant is_merger_of(board, newcomer, draft.merged, draft.members)
 
     proof pigeonhole_in_range(draft.members.keys(), id => id, 0, board.next_id())
     region = draft.merged.region
@@ -44,7 +46,7 @@ pub fn plan(board: Board, newcomer: Survivor) -> Plan {
     // A stronger joiner gives the span its kind, so the others have to be asked again. Otherwise
     // a weak bridge could fuse two kinds that the table keeps apart.
     if strongest.id < draft.merged.id {
-      draft.absorb(strongest, proof_only(board))
+      draft.absorb(strongest, proof_only(board), proof_only(newcomer))
     } else {
       spec first = draft
       for at, joiner in joiners {
@@ -55,17 +57,24 @@ pub fn plan(board: Board, newcomer: Survivor) -> Plan {
         }
 
         invariant draft.is_sound(board) and draft.unchecked.covers(first.unchecked)
+        invariant is_merger_of(board, newcomer, draft.merged, draft.members)
 
-        draft.absorb(joiner, proof_only(board))
+        draft.absorb(joiner, proof_only(board), proof_only(newcomer))
       }
     }
   }
 }
 
-fn Draft.absorb(edit self, joiner: Survivor, board: ProofOnly<Board>) {
-  proved require @is_sound(board)
+fn Draft.absorb(
+  edit self,
+  joiner: Survivor,
+  board: ProofOnly<Board>,
+  newcomer: ProofOnly<Survivor>,
+) {
+  proved require @is_sound(board) and is_merger_of(board, newcomer, @merged, @members)
   proved require board.at(joiner.id) == joiner and joiner.region.extent.overlaps(@unchecked)
   claim @is_sound(board) and @unchecked.covers(old @unchecked)
+  claim is_merger_of(board, newcomer, @merged, @members)
 
   (lead, follower) = if joiner.id < @merged.id { (joiner, @merged) } else { (@merged, joiner) }
 
@@ -89,4 +98,18 @@ spec fn Draft.is_sound(self, board: Board) -> Bool {
           or board.rules.can_hold(@merged.region, other.region)
       }
     }
+}
+
+// Whether a span is made of the newcomer and the members, and has the kind and score of the one
+// whose id it has.
+pub spec fn is_merger_of(
+  board: Board,
+  newcomer: Survivor,
+  merged: Survivor,
+  members: Set<Size>,
+) -> Bool {
+  lead = board.at(merged.id) else newcomer
+  merged.region.kind == lead.region.kind
+    and merged.score == lead.score
+    and board.is_union(merged, members, newcomer.region.extent)
 }

@@ -27,6 +27,8 @@ pub fn Contender.key(self) -> (Int, u64, u64, Int, Int) {
   (~@priority, ~@score.bits, ~@region.extent.length(), @region.extent.start, @region.kind)
 }
 
+pub spec fn Contender.beats(self, other: Contender) -> Bool { @key() < other.key() }
+
 // Returns the contenders from the strongest to the weakest. Equal ones count as one, since only
 // their order in the input could choose between them.
 pub fn ranked(contenders: [Contender]) -> List<Contender> {

@@ -11,8 +11,8 @@ import ./rulebook { Rulebook }
 // The survivors are in reading order, and the fates name them by their positions in it.
 pub data Results { survivors: List<Survivor>, fates: Map<Contender, Fate> }
 
-// The contenders have to be ranked, from the strongest to the weakest.
 pub fn run(rules: Rulebook, contenders: [Contender]) -> Results {
+  proved require contenders.strictly_sorted((a, b) => a.key() < b.key())
   claim is_in_reading_order(rules, result.survivors)
   claim every contender, fate in result.fates { is_fair(rules, contender, fate, result.survivors) }
   claim every contender, fate in result.fates {
@@ -22,6 +22,7 @@ pub fn run(rules: Rulebook, contenders: [Contender]) -> Results {
   var board = Board(rules), records = List<Record>()
   for at, contender in contenders {
     invariant identical(board.rules, rules) and records.size == at
+    invariant every arrival in board.arrivals { contenders[..at].has(arrival.contender) }
     invariant every i, record in records {
       record.is_true_to(board.ground)
         and record.accounts_for(contenders[i].region.extent)
