@@ -232,12 +232,35 @@ pub fn Table.settle(self, candidates: [Candidate<K>]) -> Settlement<K> fails Can
     every at, fate in result.fates { accounts_for(candidates[at], fate, result.spans) }
   }
 
+  // Each span's sources are just the candidates whose fates name it, and it covers nothing but what
+  // they found and didn't lose.
+  claim if succeeds { result.sources.size == result.spans.size }
+  claim if succeeds {
+    every at, sources in result.sources { are_sources_of(at, sources, result.fates) }
+  }
+
+  claim if succeeds {
+    every at, span in result.spans { was_found(span, at, candidates, result.fates) }
+  }
+
   contenders = @contenders_of(candidates)
   results = tournament.run(@rulebook, precedence.ranked(contenders))
   (spans, roots) = @forest_of(results.survivors)
   fates = contenders.map(contender => results.fates[contender])
   prove every at, each in fates { accounts_for(candidates[at], each, spans) } by {
     @account_holds_for_spans(candidates[at], contenders[at], each, spans, results.survivors)
+  }
+
+  prove every at, span in spans { was_found(span, at, candidates, fates) } by {
+    @span_was_found(
+      span,
+      at,
+      results.survivors[at].region.extent,
+      candidates,
+      contenders,
+      fates,
+      results.fates,
+    )
   }
 
   Settlement { sources: sources_of(spans.size, contenders, fates), spans, roots, fates }
@@ -298,12 +321,32 @@ fn Table.forest_of(self, survivors: [Survivor]) -> (List<Span<K>>, List<Size>) {
 }
 
 fn sources_of(span_count: Size, contenders: [Contender], fates: [Fate]) -> List<List<Size>> {
+  proved require every each in fates { each.is_in_order() }
+  claim result.size == span_count
+  claim every at, sources in result { are_sources_of(at, sources, fates) }
+
   var sources = List.filled(span_count, List<Size>())
   for at, each in fates {
-    for span in each.spans { sources[span].push(at) }
+    invariant sources.size == span_count
+    invariant every span, members in sources { are_sources_of(span, members, fates[..at]) }
+
+    spec before = sources
+    for done, span in each.spans {
+      invariant sources.size == span_count
+      invariant every i, members in sources {
+        members == if each.spans[..done].has(i) { before[i] + [at] } else { before[i] }
+      }
+
+      sources[span].push(at)
+    }
   }
 
-  for edit members in sources { members.sort_by(at => contenders[at].key()) }
+  for edit members in sources {
+    invariant every span, list in sources { are_sources_of(span, list, fates) }
+
+    members.sort_by(at => contenders[at].key())
+  }
+
   sources
 }
 

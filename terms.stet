@@ -148,6 +148,38 @@ spec fn names_its_winner<K>(loss: Loss, spans: [Span<K>]) -> Bool {
     and if loss.reason is :merge_blocked_by(blocker) { blocker < spans.size }
 }
 
+// Whether a list has just the candidates whose fates name this span, once each.
+pub spec fn are_sources_of(span: Int, sources: [Size], fates: [Fate]) -> Bool {
+  (every source in sources { source < fates.size and fates[source].spans.has(span) })
+    and (every at, fate in fates {
+      if fate.spans.has(span) { sources.has(at) }
+    })
+    and every j, later in sources {
+      every earlier in sources[..j] { earlier != later }
+    }
+}
+
+// Each position of the span comes from a candidate that's in the span, and that didn't lose that
+// position. It also has the span's next position, so candidates that only touch are never joined.
+pub spec fn was_found<K>(
+  span: Span<K>,
+  at: Int,
+  candidates: [Candidate<K>],
+  fates: [Fate],
+) -> Bool {
+  opaque
+
+  every position in span.start..span.end {
+    any i, candidate in candidates {
+      fates.get(i) is some(fate)
+        and fate.spans.has(at)
+        and candidate.start <= position
+        and min(position + 2, span.end) <= candidate.end
+        and times_lost(fate.losses, position) == 0
+    }
+  }
+}
+
 spec fn is_all_in<K>(candidate: Candidate<K>, span: Span<K>) -> Bool {
   span.start <= candidate.start and candidate.end <= span.end
 }

@@ -244,6 +244,9 @@ pub fn Board.placements_in(self, order: [Survivor]) -> List<Placement> {
   proved require @is_listed_by(order)
   claim result.size == @ground.size
   claim every id, placement in result { is_within(@ground[id], order, placement.position) }
+  claim every id, placement in result {
+    order.get(placement.position)?.id == @homes[id] and placement.is_merged == (@homes[id] != id)
+  }
 
   var positions = List.filled(@slots.size, Size(0))
   for position, survivor in order {

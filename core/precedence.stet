@@ -29,12 +29,16 @@ pub fn Contender.key(self) -> (Int, u64, u64, Int, Int) {
 
 pub spec fn Contender.beats(self, other: Contender) -> Bool { @key() < other.key() }
 
+pub spec fn is_ranked(contenders: [Contender]) -> Bool {
+  contenders.strictly_sorted((a, b) => a.key() < b.key())
+}
+
 // Returns the contenders from the strongest to the weakest. Equal ones count as one, since only
 // their order in the input could choose between them.
 pub fn ranked(contenders: [Contender]) -> List<Contender> {
   claim every each in result { contenders.has(each) }
   claim every each in contenders { result.has(each) }
-  claim result.strictly_sorted((a, b) => a.key() < b.key())
+  claim is_ranked(result)
 
   var order = contenders.sorted_by(contender => contender.key())
   order.dedup()

@@ -1,60 +1,108 @@
 // Settles all the contenders, one after another.
 part proofs/results
 
-import ./board { Board, Placement, Survivor, is_in_reading_order, is_within }
+import ./board { Arrival, Board, Placement, Survivor, is_in_reading_order, is_made_of, is_within }
 import ./contest
 import ./extent { Extent }
 import ./fate { Fate, Record, times_held, times_lost }
-import ./precedence { Contender }
+import ./precedence { Contender, is_ranked }
 import ./rulebook { Rulebook }
 
 // The survivors are in reading order, and the fates name them by their positions in it.
 pub data Results { survivors: List<Survivor>, fates: Map<Contender, Fate> }
 
+// The board that the contenders left, and each one's record.
+data Played { board: Board, records: List<Record> }
+
 pub fn run(rules: Rulebook, contenders: [Contender]) -> Results {
-  proved require contenders.strictly_sorted((a, b) => a.key() < b.key())
+  proved require is_ranked(contenders)
   claim is_in_reading_order(rules, result.survivors)
+  claim every contender, _ in result.fates { contenders.has(contender) }
   claim every contender, fate in result.fates { is_fair(rules, contender, fate, result.survivors) }
   claim every contender, fate in result.fates {
     accounts_for(contender.region.extent, fate, extents_of(result.survivors))
   }
 
+  claim every at, survivor in result.survivors {
+    was_found(survivor.region.extent, at, result.fates)
+  }
+
+  played = play(rules, contenders)
+  survivors = played.board.in_reading_order()
+  placements = played.board.placements_in(survivors)
+  fates = fates_of(contenders, played.records, placements)
+  spec ending = Ending { contenders, played, survivors, placements, fates }
+  proof ending.fates_are_fair()
+  proof ending.spans_were_found()
+  Results { survivors, fates }
+}
+
+fn play(rules: Rulebook, contenders: [Contender]) -> Played {
+  proved require is_ranked(contenders)
+  claim identical(result.board.rules, rules)
+    and is_history(contenders, result.board, result.records)
+
   var board = Board(rules), records = List<Record>()
   for at, contender in contenders {
-    invariant identical(board.rules, rules) and records.size == at
-    invariant every arrival in board.arrivals { contenders[..at].has(arrival.contender) }
-    invariant every i, record in records {
-      record.is_true_to(board.ground)
-        and record.accounts_for(contenders[i].region.extent)
-        and if rules.is_indivisible(contenders[i].region.kind) {
-          record.survivors.is_empty() or record.losses.is_empty()
-        }
-    }
+    invariant identical(board.rules, rules) and is_history(contenders[..at], board, records)
 
     records.push(contest.enter(edit board, contender))
   }
 
-  survivors = board.in_reading_order()
-  placements = board.placements_in(survivors)
+  Played { board, records }
+}
+
+fn fates_of(
+  contenders: [Contender],
+  records: [Record],
+  placements: [Placement],
+) -> Map<Contender, Fate> {
+  proved require is_ranked(contenders) and records.size == contenders.size
+  claim are_fates_of(result, contenders, records, placements)
+
   var fates = Map<Contender, Fate>()
   for at, record in records {
-    invariant every contender, fate in fates {
-      is_fair(rules, contender, fate, survivors)
-        and accounts_for(contender.region.extent, fate, extents_of(survivors))
-    }
+    invariant are_fates_of(fates, contenders[..at], records[..at], placements)
 
-    fate = record.fate(placements)
-    proof nothing_goes_missing(
-      contenders[at].region.extent,
-      record,
-      board.ground,
-      placements,
-      extents_of(survivors),
-    )
-    fates[contenders[at]] = fate
+    fates[contenders[at]] = record.fate(placements)
   }
 
-  Results { survivors, fates }
+  fates
+}
+
+spec fn are_fates_of(
+  fates: Map<Contender, Fate>,
+  contenders: [Contender],
+  records: [Record],
+  placements: [Placement],
+) -> Bool {
+  records.size == contenders.size
+    and (every contender, _ in fates { contenders.has(contender) })
+    and every at, record in records {
+      record.fate(placements) returns _ and fates.get(contenders[at]) == record.fate(placements)
+    }
+}
+
+// Each record is true of its contender, and each piece on the board is in one of them.
+spec fn is_history(contenders: [Contender], board: Board, records: [Record]) -> Bool {
+  records.size == contenders.size
+    and (every at, record in records { is_record_of(contenders[at], board, record) })
+    and every id, arrival in board.arrivals {
+      any at, record in records {
+        contenders[at] == arrival.contender and record.survivors.has(id)
+      }
+    }
+}
+
+spec fn is_record_of(contender: Contender, board: Board, record: Record) -> Bool {
+  record.is_true_to(board.ground)
+    and record.accounts_for(contender.region.extent)
+    and (every at, id in record.survivors {
+      board.arrivals.get(id) == Arrival { contender, extent: record.pieces[at] }
+    })
+    and if board.rules.is_indivisible(contender.region.kind) {
+      record.survivors.is_empty() or record.losses.is_empty()
+    }
 }
 
 pub spec fn is_fair(
@@ -92,4 +140,18 @@ pub spec fn accounts_for(extent: Extent, fate: Fate, spans: [Extent]) -> Bool {
         or times_lost(fate.losses, position) == 0
           and any at in fate.spans { spans[at].has(position) }
     }
+}
+
+// Each position of the span at this place in the forest comes from a contender that's in the span,
+// and that didn't lose that position.
+pub spec fn was_found(span: Extent, at: Size, fates: Map<Contender, Fate>) -> Bool {
+  opaque
+
+  every position in span.start..span.end {
+    any contender, fate in fates {
+      fate.spans.has(at)
+        and contender.region.extent.carries(position, span)
+        and times_lost(fate.losses, position) == 0
+    }
+  }
 }

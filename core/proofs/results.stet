@@ -1,6 +1,103 @@
 // Lemmas that carry what's known of the board and the records over to the results.
 part of tournament
 
+// All that `run` has worked out by its last line.
+spec data Ending {
+  contenders: [Contender],
+  played: Played,
+  survivors: [Survivor],
+  placements: [Placement],
+  fates: Map<Contender, Fate>,
+}
+
+spec fn Ending.is_sound(self) -> Bool {
+  board = @played.board
+  is_ranked(@contenders)
+    and is_history(@contenders, board, @played.records)
+    and board.is_listed_by(@survivors)
+    and (every i, a in @survivors {
+      every b in @survivors[..i] { a.id != b.id }
+    })
+    and @placements.size == board.homes.size
+    and (every id, placement in @placements {
+      is_within(board.ground[id], @survivors, placement.position)
+        and @survivors[placement.position].id == board.homes[id]
+        and placement.is_merged == (board.homes[id] != id)
+    })
+    and are_fates_of(@fates, @contenders, @played.records, @placements)
+}
+
+proof fn Ending.fates_are_fair(self) {
+  require @is_sound()
+  claim every contender, fate in @fates {
+    is_fair(@played.board.rules, contender, fate, @survivors)
+      and accounts_for(contender.region.extent, fate, extents_of(@survivors))
+  } by {
+    if @contenders.find(contender) is some(at) {
+      nothing_goes_missing(
+        contender.region.extent,
+        @played.records[at],
+        @played.board.ground,
+        @placements,
+        extents_of(@survivors),
+      )
+    }
+  }
+}
+
+// A piece that arrived is in its contender's fate, and none of it is lost.
+proof fn Ending.piece_is_in_its_fate(self, id: Size) {
+  require @is_sound(), id < @placements.size
+
+  spec arrival = @played.board.arrivals[id]
+  claim @fates.get(arrival.contender) is some(fate)
+    and fate.spans.has(@placements[id].position)
+    and arrival.contender.region.extent.covers(arrival.extent)
+    and every position in arrival.extent.start..arrival.extent.end {
+      times_lost(fate.losses, position) == 0
+    }
+
+  prove every record in @played.records {
+    every each in record.survivors {
+      if each == id {
+        every position in arrival.extent.start..arrival.extent.end {
+          times_lost(record.losses, position) == 0
+        }
+      }
+    }
+  } by {
+    prove every position in arrival.extent.start..arrival.extent.end {
+      if record.survivors.has(id) { times_held(record.pieces, position) > 0 }
+    }
+  }
+}
+
+proof fn Ending.spans_were_found(self) {
+  require @is_sound()
+  claim every at, survivor in @survivors { was_found(survivor.region.extent, at, @fates) } by {
+    board = @played.board
+    span = survivor.region.extent
+    prove is_made_of(span, survivor.id, board.arrivals, board.homes)
+    prove every id, arrival in board.arrivals {
+      if board.homes[id] == survivor.id {
+        @fates.get(arrival.contender) is some(fate)
+          and fate.spans.has(at)
+          and every position in span.start..span.end {
+            if arrival.extent.carries(position, span) {
+              arrival.contender.region.extent.carries(position, span)
+                and times_lost(fate.losses, position) == 0
+            }
+          }
+      }
+    } by {
+      @piece_is_in_its_fate(id)
+    }
+
+    unfold is_made_of(span, survivor.id, board.arrivals, board.homes)
+    unfold was_found(span, at, @fates)
+  }
+}
+
 proof fn nothing_goes_missing(
   extent: Extent,
   record: Record,
