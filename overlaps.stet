@@ -57,6 +57,7 @@ TableError is Shown {
 // The kinds and the rules between them. Build it once, and settle any number of sequences by it.
 pub type Table<K: Key + Copy + Owned> { names: List<K>, numbers: Map<K, Size>, rulebook: Rulebook }
   claim every at, name in @names { @numbers.get(name) == at }
+  claim every name, at in @numbers { @names.get(at) == name }
 
 // Where there's no rule for an overlap, the weaker span is dropped.
 pub fn Table.new(kinds: [Kind<K>], rules: [Rule<K>]) -> Table<K> fails TableError {
@@ -243,10 +244,19 @@ pub fn Table.settle(self, candidates: [Candidate<K>]) -> Settlement<K> fails Can
     every at, span in result.spans { was_found(span, at, candidates, result.fates) }
   }
 
+  // A span has the kind and confidence of its first source, which is the strongest. That one is
+  // kept, and the weaker ones are merged, unless they lost something.
+  claim if succeeds {
+    every at, span in result.spans {
+      @is_led_by_strongest(span, result.sources[at], candidates, result.fates)
+    }
+  }
+
   contenders = @contenders_of(candidates)
   results = tournament.run(@rulebook, precedence.ranked(contenders))
   (spans, roots) = @forest_of(results.survivors)
   fates = contenders.map(contender => results.fates[contender])
+  sources = sources_of(spans.size, contenders, fates)
   prove every at, each in fates { accounts_for(candidates[at], each, spans) } by {
     @account_holds_for_spans(candidates[at], contenders[at], each, spans, results.survivors)
   }
@@ -263,7 +273,11 @@ pub fn Table.settle(self, candidates: [Candidate<K>]) -> Settlement<K> fails Can
     )
   }
 
-  Settlement { sources: sources_of(spans.size, contenders, fates), spans, roots, fates }
+  prove every at, span in spans { @is_led_by_strongest(span, sources[at], candidates, fates) } by {
+    @span_is_led(span, at, sources[at], candidates, contenders, fates, results)
+  }
+
+  Settlement { sources, spans, roots, fates }
 }
 
 internal fn Table.contenders_of(self, candidates: [Candidate<K>]) -> List<Contender>
@@ -290,14 +304,14 @@ internal fn Table.contenders_of(self, candidates: [Candidate<K>]) -> List<Conten
 fn Table.forest_of(self, survivors: [Survivor]) -> (List<Span<K>>, List<Size>) {
   proved require board.is_in_reading_order(@rulebook, survivors)
   claim result.0.size == survivors.size and is_forest(result.0, result.1)
-  claim every at, span in result.0 { @is_span_of(span, survivors[at].region) }
+  claim every at, span in result.0 { @is_span_of(span, survivors[at]) }
 
   parents = forest.parents_of(survivors.map(survivor => survivor.region.extent))
   var spans = List<Span<K>>(), roots = List<Size>()
   for at, survivor in survivors {
     invariant spans.size == at
     invariant every i, span in spans {
-      @is_span_of(span, survivors[i].region) and span.parent == parents[i]
+      @is_span_of(span, survivors[i]) and span.parent == parents[i]
     }
 
     invariant are_children_of(none, roots, spans)
@@ -322,8 +336,10 @@ fn Table.forest_of(self, survivors: [Survivor]) -> (List<Span<K>>, List<Size>) {
 
 fn sources_of(span_count: Size, contenders: [Contender], fates: [Fate]) -> List<List<Size>> {
   proved require every each in fates { each.is_in_order() }
+  proved require contenders.size == fates.size
   claim result.size == span_count
   claim every at, sources in result { are_sources_of(at, sources, fates) }
+  claim every sources in result { are_strongest_first(sources, contenders) }
 
   var sources = List.filled(span_count, List<Size>())
   for at, each in fates {
@@ -341,7 +357,8 @@ fn sources_of(span_count: Size, contenders: [Contender], fates: [Fate]) -> List<
     }
   }
 
-  for edit members in sources {
+  for done, edit members in sources {
+    invariant every list in sources[..done] { are_strongest_first(list, contenders) }
     invariant every span, list in sources { are_sources_of(span, list, fates) }
 
     members.sort_by(at => contenders[at].key())

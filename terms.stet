@@ -180,6 +180,38 @@ pub spec fn was_found<K>(
   }
 }
 
+// The order of precedence.
+pub spec fn Table.is_stronger(self, a: Candidate<K>, b: Candidate<K>) -> Bool {
+  opaque
+
+  first = @priority_of(a.kind) else return false
+  second = @priority_of(b.kind) else return false
+  if first != second { return first > second }
+  if a.confidence != b.confidence { return a.confidence > b.confidence }
+  if a.end - a.start != b.end - b.start { return a.end - a.start > b.end - b.start }
+  if a.start != b.start { return a.start < b.start }
+  @position_of(a.kind) is some(i) and @position_of(b.kind) is some(j) and i < j
+}
+
+pub spec fn Table.is_led_by_strongest(
+  self,
+  span: Span<K>,
+  sources: [Size],
+  candidates: [Candidate<K>],
+  fates: [Fate],
+) -> Bool {
+  opaque
+
+  if sources.any(source => source >= min(candidates.size, fates.size)) { return false }
+  if sources.is_empty() { return false }
+  lead = candidates[sources[0]]
+  span.kind == lead.kind and span.confidence == lead.confidence and every j, source in sources {
+    (every earlier in sources[..j] { not @is_stronger(candidates[source], candidates[earlier]) })
+      and fates[source].outcome
+        != if @is_stronger(lead, candidates[source]) { :kept } else { :merged }
+  }
+}
+
 spec fn is_all_in<K>(candidate: Candidate<K>, span: Span<K>) -> Bool {
   span.start <= candidate.start and candidate.end <= span.end
 }
@@ -197,8 +229,16 @@ spec fn Table.can_hold(self, outer: Span<K>, inner: Span<K>) -> Bool {
   outer.start <= inner.start and inner.end <= outer.end and @lets_nest(outer.kind, inner.kind)
 }
 
-spec fn Table.is_span_of(self, span: Span<K>, region: Region) -> Bool {
+spec fn Table.is_span_of(self, span: Span<K>, survivor: Survivor) -> Bool {
+  region = survivor.region
   span.start == region.extent.start
     and span.end == region.extent.end
     and @numbers.get(span.kind) == region.kind
+    and identical(span.confidence, survivor.score.confidence())
+}
+
+spec fn are_strongest_first(sources: [Size], contenders: [Contender]) -> Bool {
+  (every source in sources { source < contenders.size }) and every j, later in sources {
+    every earlier in sources[..j] { not contenders[later].beats(contenders[earlier]) }
+  }
 }

@@ -81,6 +81,10 @@ pub fn Record.fate(self, placements: [Placement]) -> Fate {
   claim (result.outcome == :trimmed) == (@survivors.size > 0 and @losses.size > 0)
   claim result.losses.size == @losses.size
   claim if @survivors is [id] { result.spans == [placements[id].position] }
+  claim if @survivors is [id] and @losses.is_empty() {
+    (result.outcome == :merged) == placements[id].is_merged
+  }
+
   claim result.is_in_order()
   claim every id in @survivors { result.spans.has(placements[id].position) }
   claim every at in result.spans {

@@ -54,3 +54,13 @@ pub proof fn ranking_ignores_order(a: [Contender], b: [Contender]) {
     same_members_sorted(first, second, (x, y) => x.key() < y.key())
   }
 }
+
+pub proof fn scores_sort_as_confidences(a: F64, b: F64) {
+  claim if Score.of(a) is some(x) and Score.of(b) is some(y) {
+    (x.bits < y.bits) == (a < b) and (x.bits == y.bits) == (a == b)
+  }
+}
+
+pub proof fn score_gives_back(confidence: F64) {
+  claim if Score.of(confidence) is some(score) { score.confidence() == confidence }
+}

@@ -9,7 +9,11 @@ import ./precedence { Contender, is_ranked }
 import ./rulebook { Rulebook }
 
 // The survivors are in reading order, and the fates name them by their positions in it.
-pub data Results { survivors: List<Survivor>, fates: Map<Contender, Fate> }
+pub data Results {
+  survivors: List<Survivor>,
+  fates: Map<Contender, Fate>,
+  leads: ProofOnly<List<Contender>>,  // The strongest contender in each survivor.
+}
 
 // The board that the contenders left, and each one's record.
 data Played { board: Board, records: List<Record> }
@@ -27,6 +31,11 @@ pub fn run(rules: Rulebook, contenders: [Contender]) -> Results {
     was_found(survivor.region.extent, at, result.fates)
   }
 
+  claim result.leads.size == result.survivors.size
+  claim every at, survivor in result.survivors {
+    is_led_by(survivor, at, result.leads[at], result.fates)
+  }
+
   played = play(rules, contenders)
   survivors = played.board.in_reading_order()
   placements = played.board.placements_in(survivors)
@@ -34,7 +43,8 @@ pub fn run(rules: Rulebook, contenders: [Contender]) -> Results {
   spec ending = Ending { contenders, played, survivors, placements, fates }
   proof ending.fates_are_fair()
   proof ending.spans_were_found()
-  Results { survivors, fates }
+  proof ending.spans_are_led()
+  Results { survivors, fates, leads: proof_only(ending.leads()) }
 }
 
 fn play(rules: Rulebook, contenders: [Contender]) -> Played {
@@ -154,4 +164,20 @@ pub spec fn was_found(span: Extent, at: Size, fates: Map<Contender, Fate>) -> Bo
         and times_lost(fate.losses, position) == 0
     }
   }
+}
+
+// The span takes after the strongest contender in it. Any other that lost nothing is merged.
+pub spec fn is_led_by(
+  span: Survivor,
+  at: Size,
+  lead: Contender,
+  fates: Map<Contender, Fate>,
+) -> Bool {
+  span.takes_after(lead)
+    and (fates.get(lead) is some(led) and led.spans.has(at))
+    and every other, fate in fates {
+      if fate.spans.has(at) {
+        not other.beats(lead) and fate.outcome != if other == lead { :merged } else { :kept }
+      }
+    }
 }

@@ -98,6 +98,34 @@ proof fn Ending.spans_were_found(self) {
   }
 }
 
+spec fn Ending.leads(self) -> [Contender] {
+  require @is_sound()
+
+  @survivors.map(survivor => @played.board.arrivals[survivor.id].contender)
+}
+
+proof fn Ending.spans_are_led(self) {
+  require @is_sound()
+  claim every at, survivor in @survivors { is_led_by(survivor, at, @leads()[at], @fates) } by {
+    board = @played.board
+    lead = board.arrivals[survivor.id].contender
+    @piece_is_in_its_fate(survivor.id)
+    prove @placements[survivor.id].position == at
+    prove every other, fate in @fates {
+      if fate.spans.has(at) {
+        not other.beats(lead) and fate.outcome != if other == lead { :merged } else { :kept }
+      }
+    } by {
+      if @contenders.find(other) is some(i) {
+        record = @played.records[i]
+        prove any id in record.survivors { board.homes[id] == survivor.id }
+        prove (other == lead) == record.survivors.has(survivor.id)
+        prove not other.beats(lead)
+      }
+    }
+  }
+}
+
 proof fn nothing_goes_missing(
   extent: Extent,
   record: Record,
