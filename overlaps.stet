@@ -6,12 +6,13 @@ pub module
 part terms, proofs/settling
 
 import ./core/board { Survivor }
+import ./core/contest
 import ./core/extent { Extent }
 import ./core/fate { times_lost }
 import ./core/forest
 import ./core/precedence { Contender, Score }
 import ./core/rulebook { CrossingAction, Region, Rulebook, Traits }
-import ./core/tournament
+import ./core/tournament { Results }
 
 // What becomes of the weaker of two spans that overlap: :drop, :trim, :merge or :nest.
 pub type Action = rulebook.Action
@@ -252,32 +253,29 @@ pub fn Table.settle(self, candidates: [Candidate<K>]) -> Settlement<K> fails Can
     }
   }
 
+  // Nothing is lost but to a stronger span, for a reason that the table gives.
+  claim if succeeds {
+    every at, fate in result.fates {
+      every loss in fate.losses {
+        @is_deserved(candidates[at], loss, candidates, result.sources)
+      }
+    }
+  }
+
   contenders = @contenders_of(candidates)
   results = tournament.run(@rulebook, precedence.ranked(contenders))
   (spans, roots) = @forest_of(results.survivors)
   fates = contenders.map(contender => results.fates[contender])
   sources = sources_of(spans.size, contenders, fates)
-  prove every at, each in fates { accounts_for(candidates[at], each, spans) } by {
-    @account_holds_for_spans(candidates[at], contenders[at], each, spans, results.survivors)
+  settled = Settlement { spans, roots, fates, sources }
+  proof {
+    @fates_account_for_candidates(settled, candidates, contenders, results)
+    @spans_were_found(settled, candidates, contenders, results)
+    @spans_are_led(settled, candidates, contenders, results)
+    @losses_are_deserved(settled, candidates, contenders, results)
   }
 
-  prove every at, span in spans { was_found(span, at, candidates, fates) } by {
-    @span_was_found(
-      span,
-      at,
-      results.survivors[at].region.extent,
-      candidates,
-      contenders,
-      fates,
-      results.fates,
-    )
-  }
-
-  prove every at, span in spans { @is_led_by_strongest(span, sources[at], candidates, fates) } by {
-    @span_is_led(span, at, sources[at], candidates, contenders, fates, results)
-  }
-
-  Settlement { sources, spans, roots, fates }
+  settled
 }
 
 internal fn Table.contenders_of(self, candidates: [Candidate<K>]) -> List<Contender>

@@ -212,6 +212,64 @@ pub spec fn Table.is_led_by_strongest(
   }
 }
 
+// Whether the loser had to take this loss.
+pub spec fn Table.is_deserved(
+  self,
+  loser: Candidate<K>,
+  loss: Loss,
+  candidates: [Candidate<K>],
+  sources: [List<Size>],
+) -> Bool {
+  opaque
+
+  // The winner takes after a stronger candidate.
+  (lead_of(loss.winner, candidates, sources) is some(lead) and @is_stronger(lead, loser))
+    // The reason is what the table says about one of the stronger candidates in the winner.
+    and (any at, rival in candidates {
+      sources[loss.winner].has(at)
+        and @is_stronger(rival, loser)
+        and @gives_reason(loser.kind, rival.kind, loss)
+    })
+    // A stronger candidate has some of what was lost, so it isn't just a merge that reached it.
+    and (any rival in candidates {
+      @is_stronger(rival, loser) and rival.start < loss.end and loss.start < rival.end
+    })
+    // No weaker span gets in the way of a merge.
+    and if loss.reason is :merge_blocked_by(at) {
+      lead_of(at, candidates, sources) is some(blocker) and not @is_stronger(loser, blocker)
+    }
+}
+
+spec fn lead_of<K>(span: Size, candidates: [Candidate<K>], sources: [List<Size>]) -> Candidate<K>? {
+  members = sources.get(span) else return none
+  first = members.first() else return none
+  candidates.get(first)
+}
+
+spec fn Table.gives_reason(self, loser: K, winner: K, loss: Loss) -> Bool {
+  overlap = loss.overlap
+  match loss.reason {
+    // Spans with the same extent can't always follow a rule to nest.
+    :no_rule => every action: Action {
+      if @says(action, loser, overlap, winner) { action == :nest and overlap == :same }
+    }
+    :drop_rule => @says(:drop, loser, overlap, winner)
+    :trim_rule => @says(:trim, loser, overlap, winner) and not @is_indivisible(loser)
+    :indivisible => @says(:trim, loser, overlap, winner) and @is_indivisible(loser)
+    :merge_blocked_by(_) => @says(:merge, loser, overlap, winner)
+  }
+}
+
+// Whether there's a rule with this action for a span of kind a that lies so against one of kind b.
+spec fn Table.says(self, action: Action, a: K, overlap: Overlap, b: K) -> Bool {
+  match overlap {
+    :crosses => @crossing_rule(a, b) == action
+    :around => @containing_rule(a, b) == action
+    :inside => @containing_rule(b, a) == action
+    :same => @containing_rule(a, b) == action or @containing_rule(b, a) == action
+  }
+}
+
 spec fn is_all_in<K>(candidate: Candidate<K>, span: Span<K>) -> Bool {
   span.start <= candidate.start and candidate.end <= span.end
 }

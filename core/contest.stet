@@ -1,5 +1,7 @@
 // Settles one candidate against the stronger ones that have survived.
-import ./board { Arrival, Board, Survivor, none_is_beaten, only_grew }
+part proofs/losses
+
+import ./board { Arrival, Board, Survivor, none_is_beaten, only_grew, is_made_of }
 import ./extent { Extent }
 import ./fate { Loss, Reason, Record, is_split_into, times_held, times_lost }
 import ./merge
@@ -14,10 +16,11 @@ data Cut { remains: List<Extent>, losses: List<Loss> }
 
 // Puts whatever survives of a contender on the board.
 pub fn enter(edit board: Board, contender: Contender) -> Record {
-  proved require none_is_beaten(board.arrivals, contender)
+  proved require every arrival in board.arrivals { arrival.contender.beats(contender) }
   claim identical(board.rules, old board.rules) and only_grew(old board.ground, board.ground)
   claim result.is_true_to(board.ground) and result.accounts_for(contender.region.extent)
   claim have_arrived(contender, result, old board.arrivals, board.arrivals)
+  claim every loss in result.losses { is_deserved(board.rules, contender, loss, board.arrivals) }
 
   // A dropped candidate leaves no trace, so it can't affect those that come after it.
   claim if result.survivors.is_empty() { identical(board, old board) }
@@ -41,6 +44,7 @@ pub fn enter(edit board: Board, contender: Contender) -> Record {
     invariant record.is_true_to(board.ground)
     invariant have_arrived(contender, record, old board.arrivals, board.arrivals)
     invariant none_is_beaten(board.arrivals, contender)
+    invariant every loss in losses { is_deserved(board.rules, contender, loss, board.arrivals) }
     invariant is_split_into(contender.region.extent, placed + pieces, losses)
     invariant if losses.is_empty() { placed + pieces == [contender.region.extent] }
 
@@ -48,6 +52,11 @@ pub fn enter(edit board: Board, contender: Contender) -> Record {
       pieces.is_empty() and survivors.is_empty()
     }
 
+    prove every piece in placed { not piece.overlaps(extent) } by {
+      prove times_held(placed + pieces + [extent], max(piece.start, extent.start)) <= 1
+    }
+
+    proof losses_are_deserved(board, contender, extent)
     match judge(edit board, contender, extent) {
       :survived(id) => {
         survivors.push(id)
@@ -89,13 +98,15 @@ fn judge(edit board: Board, contender: Contender, extent: Extent) -> Verdict {
     :dropped(loss) => identical(board, old board)
       and loss.start == extent.start
       and loss.end == extent.end
-      and loss.is_true_to(board.ground)
+      and is_judged_rightly(board, Region { ..contender.region, extent }, loss)
     :trimmed(cut) => identical(board, old board)
       and cut.losses.size > 0
       and total_length(cut.remains) < total_length([extent])
       and not board.rules.is_indivisible(contender.region.kind)
       and is_split_into(extent, cut.remains, cut.losses)
-      and every loss in cut.losses { loss.is_true_to(board.ground) }
+      and every loss in cut.losses {
+        is_judged_rightly(board, Region { ..contender.region, extent }, loss)
+      }
   }
 
   region = Region { ..contender.region, extent }
@@ -119,6 +130,47 @@ fn judge(edit board: Board, contender: Contender, extent: Extent) -> Verdict {
       board.admit(merger.merged, merger.members, proof_only(arrival))
       :survived(newcomer.id)
     }
+  }
+}
+
+// What's true of a piece's loss on the board that it was judged on.
+spec fn is_judged_rightly(board: Board, piece: Region, loss: Loss) -> Bool {
+  loss.is_true_to(board.ground)
+    and board.at(loss.winner) is some(winner)
+    and loss.overlap == piece.extent.against(winner.region.extent)
+    and gives_reason(board.rules, piece.kind, winner.region.kind, loss)
+}
+
+// The winner is stronger, and the table gives the reason for the two kinds. A stronger contender
+// has some of what was lost, and no weaker one blocks a merge.
+pub spec fn is_deserved(
+  rules: Rulebook,
+  loser: Contender,
+  loss: Loss,
+  arrivals: [Arrival],
+) -> Bool {
+  opaque
+
+  arrivals.get(loss.winner) is some(winner)
+    and winner.contender.beats(loser)
+    and gives_reason(rules, loser.region.kind, winner.contender.region.kind, loss)
+    and (any arrival in arrivals {
+      arrival.contender.beats(loser)
+        and arrival.extent.start < loss.end
+        and loss.start < arrival.extent.end
+    })
+    and if loss.reason is :merge_blocked_by(id) {
+      arrivals.get(id) is some(blocker) and not loser.beats(blocker.contender)
+    }
+}
+
+pub spec fn gives_reason(rules: Rulebook, loser: Size, winner: Size, loss: Loss) -> Bool {
+  match loss.reason {
+    :no_rule => rules.is_silent(loser, loss.overlap, winner)
+    :drop_rule => rules.says(:drop, loser, loss.overlap, winner)
+    :trim_rule => rules.says(:trim, loser, loss.overlap, winner) and not rules.is_indivisible(loser)
+    :indivisible => rules.says(:trim, loser, loss.overlap, winner) and rules.is_indivisible(loser)
+    :merge_blocked_by(_) => rules.says(:merge, loser, loss.overlap, winner)
   }
 }
 
@@ -176,6 +228,17 @@ spec fn is_cut_by(loss: Loss, extent: Extent, winner: Survivor) -> Bool {
 
 // Returns the loss of the whole region to the strongest rival that drops it, if any does.
 fn fatal_loss(rules: Rulebook, region: Region, rivals: [Survivor]) -> Loss? {
+  claim if result is some(loss) {
+    any winner in rivals {
+      loss.start == region.extent.start
+        and loss.end == region.extent.end
+        and loss.winner == winner.id
+        and loss.overlap == region.extent.against(winner.region.extent)
+        and loss.reason is :no_rule | :drop_rule | :indivisible
+        and gives_reason(rules, region.kind, winner.region.kind, loss)
+    }
+  }
+
   winner = try rivals
     .filter(rival => reason_to_drop(rules, region, rival.region) is not none)
     .min_by(rival => rival.id)

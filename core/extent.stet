@@ -29,6 +29,14 @@ pub fn Extent.length(self) -> u64 { u64(i128(@end) - i128(@start)) }
 
 // Says how this extent lies against one that it overlaps.
 pub fn Extent.against(self, other: Extent) -> Overlap {
+  claim match result {
+    :same => self == other
+    :inside => self != other and other.start <= @start and @end <= other.end
+    :around => self != other and @start <= other.start and other.end <= @end
+    :crosses =>
+      @start < other.start and @end < other.end or other.start < @start and other.end < @end
+  }
+
   overlap_of(@covers(other), other.covers(self))
 }
 

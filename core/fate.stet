@@ -127,7 +127,7 @@ fn renumbered(loss: Loss, placements: [Placement]) -> Loss {
 }
 
 // Whether two losses are the same, but the first names spans by position and the second by id.
-spec fn is_renumbered(loss: Loss, first: Loss, placements: [Placement]) -> Bool {
+internal spec fn is_renumbered(loss: Loss, first: Loss, placements: [Placement]) -> Bool {
   loss.start == first.start
     and loss.end == first.end
     and loss.overlap == first.overlap

@@ -1,6 +1,6 @@
 // The user's table, with each kind replaced by its position in the table's list of kinds.
 import graph { Graph }
-import ./extent { Extent }
+import ./extent { Extent, Overlap }
 
 // What becomes of the weaker of two spans that overlap.
 pub type Action = drop | trim | merge | nest
@@ -35,6 +35,8 @@ pub fn Rulebook.new(
 // It makes no difference which of the two is given first.
 pub fn Rulebook.action(self, a: Region, b: Region) -> Action? {
   claim if result == :nest { @can_hold(a, b) or @can_hold(b, a) }
+  claim if result is some(action) { @says(action, a.kind, a.extent.against(b.extent), b.kind) }
+  claim if result is none { @is_silent(a.kind, a.extent.against(b.extent), b.kind) }
 
   match a.extent.against(b.extent) {
     :crosses => @crossing.get((min(a.kind, b.kind), max(a.kind, b.kind)))
@@ -70,6 +72,23 @@ pub spec fn Rulebook.crossing_rule(self, a: Size, b: Size) -> Action? {
 
 pub spec fn Rulebook.containing_rule(self, outer: Size, inner: Size) -> Action? {
   @containing.get((outer, inner))
+}
+
+// Whether there's a rule with this action for a span of kind a that lies so against one of kind b.
+pub spec fn Rulebook.says(self, action: Action, a: Size, overlap: Overlap, b: Size) -> Bool {
+  match overlap {
+    :crosses => @crossing_rule(a, b) == action
+    :around => @containing_rule(a, b) == action
+    :inside => @containing_rule(b, a) == action
+    :same => @containing_rule(a, b) == action or @containing_rule(b, a) == action
+  }
+}
+
+// Spans with the same extent can't always follow a rule to nest.
+pub spec fn Rulebook.is_silent(self, a: Size, overlap: Overlap, b: Size) -> Bool {
+  every action: Action {
+    if @says(action, a, overlap, b) { action == :nest and overlap == :same }
+  }
 }
 
 pub spec fn Rulebook.lets_nest(self, outer: Size, inner: Size) -> Bool {

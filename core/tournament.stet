@@ -4,7 +4,7 @@ part proofs/results
 import ./board { Arrival, Board, Placement, Survivor, is_in_reading_order, is_made_of, is_within }
 import ./contest
 import ./extent { Extent }
-import ./fate { Fate, Record, times_held, times_lost }
+import ./fate { Fate, Loss, Record, is_renumbered, times_held, times_lost }
 import ./precedence { Contender, is_ranked }
 import ./rulebook { Rulebook }
 
@@ -36,6 +36,12 @@ pub fn run(rules: Rulebook, contenders: [Contender]) -> Results {
     is_led_by(survivor, at, result.leads[at], result.fates)
   }
 
+  claim every contender, fate in result.fates {
+    every loss in fate.losses {
+      is_deserved(rules, contender, loss, result.fates, result.leads)
+    }
+  }
+
   played = play(rules, contenders)
   survivors = played.board.in_reading_order()
   placements = played.board.placements_in(survivors)
@@ -44,6 +50,7 @@ pub fn run(rules: Rulebook, contenders: [Contender]) -> Results {
   proof ending.fates_are_fair()
   proof ending.spans_were_found()
   proof ending.spans_are_led()
+  proof ending.losses_are_deserved()
   Results { survivors, fates, leads: proof_only(ending.leads()) }
 }
 
@@ -109,6 +116,9 @@ spec fn is_record_of(contender: Contender, board: Board, record: Record) -> Bool
     and record.accounts_for(contender.region.extent)
     and (every at, id in record.survivors {
       board.arrivals.get(id) == Arrival { contender, extent: record.pieces[at] }
+    })
+    and (every loss in record.losses {
+      contest.is_deserved(board.rules, contender, loss, board.arrivals)
     })
     and if board.rules.is_indivisible(contender.region.kind) {
       record.survivors.is_empty() or record.losses.is_empty()
@@ -179,5 +189,31 @@ pub spec fn is_led_by(
       if fate.spans.has(at) {
         not other.beats(lead) and fate.outcome != if other == lead { :merged } else { :kept }
       }
+    }
+}
+
+// What contest.is_deserved says of ids, said of the spans that they ended up in.
+pub spec fn is_deserved(
+  rules: Rulebook,
+  loser: Contender,
+  loss: Loss,
+  fates: Map<Contender, Fate>,
+  leads: [Contender],
+) -> Bool {
+  opaque
+
+  (leads.get(loss.winner) is some(lead) and lead.beats(loser))
+    and (any rival, fate in fates {
+      rival.beats(loser)
+        and fate.spans.has(loss.winner)
+        and contest.gives_reason(rules, loser.region.kind, rival.region.kind, loss)
+    })
+    and (any rival, _ in fates {
+      rival.beats(loser)
+        and rival.region.extent.start < loss.end
+        and loss.start < rival.region.extent.end
+    })
+    and if loss.reason is :merge_blocked_by(at) {
+      leads.get(at) is some(blocker) and not loser.beats(blocker)
     }
 }

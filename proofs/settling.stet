@@ -1,96 +1,148 @@
 // Lemmas that carry what core/ proves of contenders and survivors over to candidates and spans.
 part of overlaps
 
-proof fn Table.account_holds_for_spans(
+// How `settle` puts its answer together.
+spec fn Table.is_made_from(
   self,
-  candidate: Candidate<K>,
-  contender: Contender,
-  fate: Fate,
-  spans: [Span<K>],
-  survivors: [Survivor],
-) {
-  require @stands_for(contender, candidate), spans.size == survivors.size
-  require every at, span in spans { @is_span_of(span, survivors[at]) }
-  require tournament.accounts_for(contender.region.extent, fate, tournament.extents_of(survivors))
-  claim accounts_for(candidate, fate, spans)
-
-  unfold tournament.accounts_for(contender.region.extent, fate, tournament.extents_of(survivors))
-  unfold accounts_for(candidate, fate, spans)
-}
-
-proof fn Table.span_was_found(
-  self,
-  span: Span<K>,
-  at: Size,
-  extent: Extent,
+  settled: Settlement<K>,
   candidates: [Candidate<K>],
   contenders: [Contender],
-  fates: [Fate],
-  by_contender: Map<Contender, Fate>,
-) {
-  require span.start == extent.start, span.end == extent.end
-  require contenders.size == candidates.size, fates.size == candidates.size
-  require every i, each in contenders {
-    @stands_for(each, candidates[i]) and by_contender.get(each) == fates[i]
-  }
-
-  require every each, _ in by_contender { contenders.has(each) }
-  require tournament.was_found(extent, at, by_contender)
-  claim was_found(span, at, candidates, fates)
-
-  unfold tournament.was_found(extent, at, by_contender)
-  unfold was_found(span, at, candidates, fates)
+  results: Results,
+) -> Bool {
+  Settlement { spans, fates, sources, .. } = settled
+  contenders.size == candidates.size
+    and fates.size == candidates.size
+    and (every at, each in contenders {
+      @stands_for(each, candidates[at]) and results.fates.get(each) == fates[at]
+    })
+    and (every each, _ in results.fates { contenders.has(each) })
+    and spans.size == results.survivors.size
+    and spans.size == results.leads.size
+    and spans.size == sources.size
+    and every at, span in spans {
+      @is_span_of(span, results.survivors[at])
+        and are_sources_of(at, sources[at], fates)
+        and are_strongest_first(sources[at], contenders)
+    }
 }
 
 // The keys that the code sorts by give the order of precedence.
-proof fn Table.keys_follow_precedence(
-  self,
-  a: Candidate<K>,
-  b: Candidate<K>,
-  x: Contender,
-  y: Contender,
-) {
-  require @stands_for(x, a), @stands_for(y, b)
-  claim @is_stronger(a, b) == x.beats(y)
-
-  precedence.scores_sort_as_confidences(b.confidence, a.confidence)
-  unfold @is_stronger(a, b)
+proof fn Table.keys_follow_precedence(self, candidates: [Candidate<K>], contenders: [Contender]) {
+  require contenders.size == candidates.size
+  require every at, each in contenders { @stands_for(each, candidates[at]) }
+  claim every i, a in candidates {
+    every j, b in candidates { @is_stronger(a, b) == contenders[i].beats(contenders[j]) }
+  } by {
+    precedence.scores_sort_as_confidences(b.confidence, a.confidence)
+    unfold @is_stronger(a, b)
+  }
 }
 
-proof fn Table.span_is_led(
+proof fn Table.fates_account_for_candidates(
   self,
-  span: Span<K>,
-  at: Size,
-  sources: [Size],
+  settled: Settlement<K>,
   candidates: [Candidate<K>],
   contenders: [Contender],
-  fates: [Fate],
-  results: tournament.Results,
+  results: Results,
 ) {
-  require at < results.survivors.size,
-    at < results.leads.size,
-    @is_span_of(span, results.survivors[at])
-  require contenders.size == candidates.size, fates.size == candidates.size
-  require every i, each in contenders {
-    @stands_for(each, candidates[i]) and results.fates.get(each) == fates[i]
+  require @is_made_from(settled, candidates, contenders, results)
+
+  spec extents = tournament.extents_of(results.survivors)
+
+  require every each, fate in results.fates {
+    tournament.accounts_for(each.region.extent, fate, extents)
   }
 
-  require every each, _ in results.fates { contenders.has(each) }
-  require are_sources_of(at, sources, fates), are_strongest_first(sources, contenders)
-  require tournament.is_led_by(results.survivors[at], at, results.leads[at], results.fates)
-  claim @is_led_by_strongest(span, sources, candidates, fates)
+  claim every at, fate in settled.fates { accounts_for(candidates[at], fate, settled.spans) } by {
+    unfold tournament.accounts_for(contenders[at].region.extent, fate, extents)
+    unfold accounts_for(candidates[at], fate, settled.spans)
+  }
+}
 
-  lead = results.leads[at]
-  prove any source in sources { contenders[source] == lead }
-  prove contenders[sources[0]] == lead
-  precedence.score_gives_back(candidates[sources[0]].confidence)
-  prove every i in sources {
-    every j in sources {
-      @is_stronger(candidates[i], candidates[j]) == contenders[i].beats(contenders[j])
+proof fn Table.spans_were_found(
+  self,
+  settled: Settlement<K>,
+  candidates: [Candidate<K>],
+  contenders: [Contender],
+  results: Results,
+) {
+  require @is_made_from(settled, candidates, contenders, results)
+  require every at, survivor in results.survivors {
+    tournament.was_found(survivor.region.extent, at, results.fates)
+  }
+
+  claim every at, span in settled.spans { was_found(span, at, candidates, settled.fates) } by {
+    unfold tournament.was_found(results.survivors[at].region.extent, at, results.fates)
+    unfold was_found(span, at, candidates, settled.fates)
+  }
+}
+
+proof fn Table.spans_are_led(
+  self,
+  settled: Settlement<K>,
+  candidates: [Candidate<K>],
+  contenders: [Contender],
+  results: Results,
+) {
+  require @is_made_from(settled, candidates, contenders, results)
+  require every at, survivor in results.survivors {
+    tournament.is_led_by(survivor, at, results.leads[at], results.fates)
+  }
+
+  claim every at, sources in settled.sources {
+    sources.size > 0 and contenders[sources[0]] == results.leads[at]
+  } by {
+    prove any source in sources { contenders[source] == results.leads[at] }
+  }
+
+  claim every at, span in settled.spans {
+    @is_led_by_strongest(span, settled.sources[at], candidates, settled.fates)
+  } by {
+    sources = settled.sources[at]
+    prove any source in sources { contenders[source] == results.leads[at] }
+    prove contenders[sources[0]] == results.leads[at]
+    precedence.score_gives_back(candidates[sources[0]].confidence)
+    @keys_follow_precedence(candidates, contenders)
+    unfold @is_led_by_strongest(span, sources, candidates, settled.fates)
+  }
+}
+
+proof fn Table.losses_are_deserved(
+  self,
+  settled: Settlement<K>,
+  candidates: [Candidate<K>],
+  contenders: [Contender],
+  results: Results,
+) {
+  require @is_made_from(settled, candidates, contenders, results)
+  require every at, sources in settled.sources {
+    sources.size > 0 and contenders[sources[0]] == results.leads[at]
+  }
+
+  require every each, fate in results.fates {
+    every loss in fate.losses {
+      tournament.is_deserved(@rulebook, each, loss, results.fates, results.leads)
+    }
+  }
+
+  claim every at, fate in settled.fates {
+    every loss in fate.losses {
+      @is_deserved(candidates[at], loss, candidates, settled.sources)
     }
   } by {
-    @keys_follow_precedence(candidates[i], candidates[j], contenders[i], contenders[j])
-  }
+    @keys_follow_precedence(candidates, contenders)
+    prove every i, rival in candidates {
+      if contest.gives_reason(
+        @rulebook,
+        contenders[at].region.kind,
+        contenders[i].region.kind,
+        loss,
+      ) {
+        @gives_reason(candidates[at].kind, rival.kind, loss)
+      }
+    }
 
-  unfold @is_led_by_strongest(span, sources, candidates, fates)
+    unfold tournament.is_deserved(@rulebook, contenders[at], loss, results.fates, results.leads)
+    unfold @is_deserved(candidates[at], loss, candidates, settled.sources)
+  }
 }

@@ -126,6 +126,43 @@ proof fn Ending.spans_are_led(self) {
   }
 }
 
+proof fn Ending.losses_are_deserved(self) {
+  require @is_sound()
+  claim every contender, fate in @fates {
+    every loss in fate.losses {
+      is_deserved(@played.board.rules, contender, loss, @fates, @leads())
+    }
+  } by {
+    if @contenders.find(contender) is some(at) {
+      if @played.records[at].losses.first_where(each => is_renumbered(loss, each, @placements))
+          is some(first) {
+        @loss_is_deserved(contender, loss, first)
+      }
+    }
+  }
+}
+
+proof fn Ending.loss_is_deserved(self, loser: Contender, loss: Loss, first: Loss) {
+  require @is_sound(), is_renumbered(loss, first, @placements)
+  require contest.is_deserved(@played.board.rules, loser, first, @played.board.arrivals)
+  claim is_deserved(@played.board.rules, loser, loss, @fates, @leads())
+
+  board = @played.board
+  unfold contest.is_deserved(board.rules, loser, first, board.arrivals)
+  @piece_is_in_its_fate(first.winner)
+  prove every id, arrival in board.arrivals {
+    @fates.has(arrival.contender) and arrival.contender.region.extent.covers(arrival.extent)
+  } by {
+    @piece_is_in_its_fate(id)
+  }
+
+  prove every id, arrival in board.arrivals {
+    not arrival.contender.beats(@leads()[@placements[id].position])
+  }
+
+  unfold is_deserved(board.rules, loser, loss, @fates, @leads())
+}
+
 proof fn nothing_goes_missing(
   extent: Extent,
   record: Record,

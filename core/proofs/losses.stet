@@ -1,0 +1,43 @@
+// Lemmas that say why a loss is deserved.
+part of contest
+
+// The winner has a piece that overlaps the loss, and its first piece is no weaker than that one.
+proof fn losses_are_deserved(board: Board, contender: Contender, extent: Extent) {
+  require none_is_beaten(board.arrivals, contender)
+  require every arrival in board.arrivals {
+    if arrival.extent.overlaps(extent) { arrival.contender.beats(contender) }
+  }
+
+  claim every loss: Loss {
+    if extent.start <= loss.start < loss.end <= extent.end
+        and is_judged_rightly(board, Region { ..contender.region, extent }, loss) {
+      is_deserved(board.rules, contender, loss, board.arrivals)
+    }
+  } by {
+    winner = board.ground[loss.winner]
+    position = max(loss.start, winner.start)
+    prove any id, arrival in board.arrivals {
+      board.homes[id] == loss.winner and arrival.extent.carries(position, winner)
+    } by {
+      unfold is_made_of(winner, loss.winner, board.arrivals, board.homes)
+    }
+
+    unfold is_deserved(board.rules, contender, loss, board.arrivals)
+  }
+}
+
+pub proof fn stays_deserved(
+  rules: Rulebook,
+  loser: Contender,
+  loss: Loss,
+  before: [Arrival],
+  after: [Arrival],
+) {
+  about is_deserved(rules, loser, loss, before), is_deserved(rules, loser, loss, after)
+  claim if is_deserved(rules, loser, loss, before) and before.is_prefix_of(after) {
+    is_deserved(rules, loser, loss, after)
+  }
+
+  unfold is_deserved(rules, loser, loss, before)
+  unfold is_deserved(rules, loser, loss, after)
+}
