@@ -262,6 +262,13 @@ pub fn Table.settle(self, candidates: [Candidate<K>]) -> Settlement<K> fails Can
     }
   }
 
+  // A candidate that overlaps no other is kept, just as it was found.
+  claim if succeeds {
+    every at, candidate in candidates {
+      if is_alone(at, candidates) { is_kept_as_found(candidate, result.fates[at], result.spans) }
+    }
+  }
+
   contenders = @contenders_of(candidates)
   results = tournament.run(@rulebook, precedence.ranked(contenders))
   (spans, roots) = @forest_of(results.survivors)
@@ -273,6 +280,7 @@ pub fn Table.settle(self, candidates: [Candidate<K>]) -> Settlement<K> fails Can
     @spans_were_found(settled, candidates, contenders, results)
     @spans_are_led(settled, candidates, contenders, results)
     @losses_are_deserved(settled, candidates, contenders, results)
+    @lone_candidates_are_kept(settled, candidates)
   }
 
   settled

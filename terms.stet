@@ -169,14 +169,22 @@ pub spec fn was_found<K>(
 ) -> Bool {
   opaque
 
-  every position in span.start..span.end {
-    any i, candidate in candidates {
-      fates.get(i) is some(fate)
-        and fate.spans.has(at)
-        and candidate.start <= position
-        and min(position + 2, span.end) <= candidate.end
-        and times_lost(fate.losses, position) == 0
-    }
+  every position in span.start..span.end { is_carried(position, span, at, candidates, fates) }
+}
+
+spec fn is_carried<K>(
+  position: Int,
+  span: Span<K>,
+  at: Int,
+  candidates: [Candidate<K>],
+  fates: [Fate],
+) -> Bool {
+  any i, candidate in candidates {
+    fates.get(i) is some(fate)
+      and fate.spans.has(at)
+      and candidate.start <= position
+      and min(position + 2, span.end) <= candidate.end
+      and times_lost(fate.losses, position) == 0
   }
 }
 
@@ -268,6 +276,26 @@ spec fn Table.says(self, action: Action, a: K, overlap: Overlap, b: K) -> Bool {
     :inside => @containing_rule(b, a) == action
     :same => @containing_rule(a, b) == action or @containing_rule(b, a) == action
   }
+}
+
+pub spec fn is_alone<K>(at: Int, candidates: [Candidate<K>]) -> Bool {
+  candidates.get(at) is some(candidate) and every i, other in candidates {
+    i == at or other.end <= candidate.start or candidate.end <= other.start
+  }
+}
+
+pub spec fn is_kept_as_found<K: Equal>(
+  candidate: Candidate<K>,
+  fate: Fate,
+  spans: [Span<K>],
+) -> Bool {
+  fate.outcome == :kept
+    and fate.spans is [at]
+    and spans.get(at) is some(span)
+    and span.start == candidate.start
+    and span.end == candidate.end
+    and span.kind == candidate.kind
+    and span.confidence == candidate.confidence
 }
 
 spec fn is_all_in<K>(candidate: Candidate<K>, span: Span<K>) -> Bool {

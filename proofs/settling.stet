@@ -146,3 +146,64 @@ proof fn Table.losses_are_deserved(
     unfold @is_deserved(candidates[at], loss, candidates, settled.sources)
   }
 }
+
+// This follows from the other claims of `settle`, and needs nothing from core/.
+proof fn Table.lone_candidates_are_kept(self, settled: Settlement<K>, candidates: [Candidate<K>]) {
+  require settled.fates.size == candidates.size, settled.sources.size == settled.spans.size
+  require every at, fate in settled.fates {
+    candidates[at].start < candidates[at].end
+      and @is_fair(candidates[at], fate, settled.spans)
+      and accounts_for(candidates[at], fate, settled.spans)
+      and every loss in fate.losses {
+        @is_deserved(candidates[at], loss, candidates, settled.sources)
+      }
+  }
+
+  require every at, span in settled.spans {
+    are_sources_of(at, settled.sources[at], settled.fates)
+      and was_found(span, at, candidates, settled.fates)
+      and @is_led_by_strongest(span, settled.sources[at], candidates, settled.fates)
+  }
+
+  claim every at, candidate in candidates {
+    if is_alone(at, candidates) {
+      is_kept_as_found(candidate, settled.fates[at], settled.spans)
+    }
+  } by {
+    fate = settled.fates[at]
+    prove not @is_stronger(candidate, candidate) by { unfold @is_stronger(candidate, candidate) }
+    prove every loss in fate.losses { false } by {
+      unfold accounts_for(candidate, fate, settled.spans)
+      unfold @is_deserved(candidate, loss, candidates, settled.sources)
+    }
+
+    home = fate.spans[0]
+    span = settled.spans[home]
+    span_ends_with_candidate(span, home, at, candidates, settled.fates)
+    unfold @is_led_by_strongest(span, settled.sources[home], candidates, settled.fates)
+    lead = settled.sources[home][0]
+    prove lead == at by {
+      unfold accounts_for(candidates[lead], settled.fates[lead], settled.spans)
+    }
+  }
+}
+
+// A span that went further would have a candidate that crosses the edge.
+proof fn span_ends_with_candidate<K>(
+  span: Span<K>,
+  home: Int,
+  at: Int,
+  candidates: [Candidate<K>],
+  fates: [Fate],
+) {
+  require is_alone(at, candidates), candidates[at].start < candidates[at].end
+  require is_all_in(candidates[at], span), was_found(span, home, candidates, fates)
+  claim span.start == candidates[at].start and span.end == candidates[at].end
+
+  unfold was_found(span, home, candidates, fates)
+  prove if span.start < candidates[at].start {
+    is_carried(candidates[at].start - 1, span, home, candidates, fates)
+  }
+
+  prove is_carried(candidates[at].end - 1, span, home, candidates, fates)
+}
