@@ -56,7 +56,11 @@ TableError is Shown {
 }
 
 // The kinds and the rules between them. Build it once, and settle any number of sequences by it.
-pub type Table<K: Key + Copy + Owned> { names: List<K>, numbers: Map<K, Size>, rulebook: Rulebook }
+pub type Table<K: Key + Copy + Owned> {
+  names: List<K>,
+  numbers: Map<K, Size>,
+  internal readonly rulebook: Rulebook,
+}
   claim every at, name in @names { @numbers.get(name) == at }
   claim every name, at in @numbers { @names.get(at) == name }
 

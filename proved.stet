@@ -1,6 +1,7 @@
 // This file is only here for its proofs. Users can't import it.
 import ./core/precedence
-import ./overlaps { Candidate, Kind, Rule, Settlement, Table }
+import ./core/tournament
+import ./overlaps { Candidate, Fate, Kind, Outcome, Rule, Settlement, Table }
 
 // Two lists that hold the same candidates, in any order and with any repeats, give the same forest,
 // and give each candidate the same fate.
@@ -29,6 +30,60 @@ pub proof fn order_is_ignored(rules: Table<Int>, a: [Candidate<Int>], b: [Candid
     }
 
     precedence.ranking_ignores_order(xs, ys)
+  }
+}
+
+// Leave out any of the candidates that were dropped, and the forest and the other fates are the
+// same.
+pub proof fn dropped_candidates_change_nothing(
+  rules: Table<Int>,
+  all: [Candidate<Int>],
+  fewer: [Candidate<Int>],
+) {
+  require every y in fewer {
+    any x in all { identical(x, y) }
+  }
+
+  claim if rules.settle(all) returns first
+      and rules.settle(fewer) returns second
+      and lacks_only_dropped(all, first.fates, fewer) {
+    identical(first.spans, second.spans) and first.roots == second.roots and every i, x in all {
+      every j, y in fewer {
+        if identical(x, y) { first.fates[i] == second.fates[j] }
+      }
+    }
+  }
+
+  if rules.contenders_of(all) returns xs and rules.contenders_of(fewer) returns ys {
+    prove every i, x in all {
+      every j, y in fewer {
+        if identical(x, y) { xs[i] == ys[j] }
+      }
+    }
+
+    if precedence.ranked(xs) returns a
+        and precedence.ranked(ys) returns b
+        and tournament.run(rules.rulebook, a) returns one
+        and tournament.run(rules.rulebook, b) returns two
+        and rules.settle(all) returns first
+        and rules.settle(fewer) returns second
+        and lacks_only_dropped(all, first.fates, fewer) {
+      prove every i, x in xs { one.fates.get(x) == first.fates[i] }
+      prove every j, y in ys { two.fates.get(y) == second.fates[j] }
+      prove every i, x in xs { ys.has(x) or first.fates[i].outcome == :dropped }
+      prove every each in a {
+        b.has(each) or one.fates.get(each)?.outcome == Outcome.dropped
+      }
+
+      tournament.dropped_contenders_change_nothing(rules.rulebook, a, b)
+      prove one.survivors == two.survivors
+    }
+  }
+}
+
+spec fn lacks_only_dropped(all: [Candidate<Int>], fates: [Fate], fewer: [Candidate<Int>]) -> Bool {
+  every at, x in all {
+    fates.get(at)?.outcome == Outcome.dropped or any y in fewer { identical(x, y) }
   }
 }
 

@@ -1,10 +1,10 @@
 // Settles all the contenders, one after another.
-part proofs/results
+part proofs/results, proofs/replay
 
 import ./board { Arrival, Board, Placement, Survivor, is_in_reading_order, is_made_of, is_within }
 import ./contest
 import ./extent { Extent }
-import ./fate { Fate, Loss, Record, is_renumbered, times_held, times_lost }
+import ./fate { Fate, Loss, Outcome, Record, is_renumbered, times_held, times_lost }
 import ./precedence { Contender, is_ranked }
 import ./rulebook { Rulebook }
 
@@ -16,7 +16,11 @@ pub data Results {
 }
 
 // The board that the contenders left, and each one's record.
-data Played { board: Board, records: List<Record> }
+data Played {
+  board: Board,
+  records: List<Record>,
+  boards: ProofOnly<List<Board>>,  // The board before each contender, and after the last.
+}
 
 pub fn run(rules: Rulebook, contenders: [Contender]) -> Results {
   proved require is_ranked(contenders)
@@ -42,6 +46,9 @@ pub fn run(rules: Rulebook, contenders: [Contender]) -> Results {
     }
   }
 
+  claim play(rules, contenders) returns _
+    and are_read_from(play(rules, contenders), contenders, result)
+
   played = play(rules, contenders)
   survivors = played.board.in_reading_order()
   placements = played.board.placements_in(survivors)
@@ -58,15 +65,25 @@ fn play(rules: Rulebook, contenders: [Contender]) -> Played {
   proved require is_ranked(contenders)
   claim identical(result.board.rules, rules)
     and is_history(contenders, result.board, result.records)
+  claim result.is_replay_of(rules, contenders)
 
   var board = Board(rules), records = List<Record>()
+  spec var boards: [Board] = [board]
   for at, contender in contenders {
+    spec so_far = Played { board, records, boards: proof_only(boards) }
+
     invariant identical(board.rules, rules) and is_history(contenders[..at], board, records)
+    invariant so_far.is_replay_of(rules, contenders[..at])
 
     records.push(contest.enter(edit board, contender))
+    prove is_turn(boards[at], contender, records[at], board) by {
+      unfold is_turn(boards[at], contender, records[at], board)
+    }
+
+    spec boards = boards + [board]
   }
 
-  Played { board, records }
+  Played { board, records, boards: proof_only(boards) }
 }
 
 fn fates_of(
