@@ -257,6 +257,11 @@ pub fn Table.settle(self, candidates: [Candidate<K>]) -> Settlement<K> fails Can
     }
   }
 
+  // Candidates share a span only if the table says to merge them.
+  claim if succeeds {
+    every sources in result.sources { @were_merged_by_rule(sources, candidates) }
+  }
+
   // Nothing is lost but to a stronger span, for a reason that the table gives.
   claim if succeeds {
     every at, fate in result.fates {
@@ -284,6 +289,7 @@ pub fn Table.settle(self, candidates: [Candidate<K>]) -> Settlement<K> fails Can
     @spans_were_found(settled, candidates, contenders, results)
     @spans_are_led(settled, candidates, contenders, results)
     @losses_are_deserved(settled, candidates, contenders, results)
+    @merges_follow_rules(settled, candidates, contenders, results)
     @lone_candidates_are_kept(settled, candidates)
   }
 

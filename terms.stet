@@ -220,6 +220,27 @@ pub spec fn Table.is_led_by_strongest(
   }
 }
 
+// Each source that's weaker than the first has a rule to merge with a stronger source.
+pub spec fn Table.were_merged_by_rule(self, sources: [Size], candidates: [Candidate<K>]) -> Bool {
+  opaque
+
+  (every source in sources { source < candidates.size }) and every source in sources {
+    candidate = candidates[source]
+    if @is_stronger(candidates[sources[0]], candidate) {
+      any host in sources {
+        @is_stronger(candidates[host], candidate)
+          and @lets_merge(candidate.kind, candidates[host].kind)
+      }
+    }
+  }
+}
+
+spec fn Table.lets_merge(self, a: K, b: K) -> Bool {
+  @crossing_rule(a, b) == :merge
+    or @containing_rule(a, b) == :merge
+    or @containing_rule(b, a) == :merge
+}
+
 // Whether the loser had to take this loss.
 pub spec fn Table.is_deserved(
   self,

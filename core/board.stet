@@ -69,6 +69,9 @@ pub type Board {
     if slot is :standing(survivor) { is_made_of(survivor.region.extent, id, @arrivals, @homes) }
   }
 
+  // Nothing is merged without a rule.
+  claim every id, home in @homes { home == id or joined_by_rule(@rules, id, @arrivals, @homes) }
+
   // The pieces arrived from the strongest to the weakest.
   claim every id, later in @arrivals { none_is_beaten(@arrivals[..id], later.contender) }
 
@@ -88,6 +91,16 @@ pub spec fn is_made_of(extent: Extent, home: Int, arrivals: [Arrival], homes: [S
     any id, arrival in arrivals {
       homes.get(id) == home and arrival.extent.carries(position, extent)
     }
+  }
+}
+
+// Whether a piece has a rule to merge with an earlier one in its survivor.
+pub spec fn joined_by_rule(rules: Rulebook, id: Int, arrivals: [Arrival], homes: [Size]) -> Bool {
+  opaque
+
+  0 <= id < arrivals.size and id < homes.size and any host in 0..id {
+    homes[host] == homes[id]
+      and rules.lets_merge(arrivals[id].contender.region.kind, arrivals[host].contender.region.kind)
   }
 }
 
@@ -131,6 +144,7 @@ pub fn Board.admit(edit self, span: Survivor, replaced: Set<Size>, arrival: Proo
   proved require @can_replace(span, replaced)
   proved require @is_union(span, replaced, arrival.extent)
   proved require span.takes_after((@arrivals + [arrival])[span.id].contender)
+  proved require @follows_rules(span, replaced, arrival.contender.region.kind)
   proved require none_is_beaten(@arrivals, arrival.contender)
   proved require @has_room_for(span.region, replaced)
   claim identical(@rules, old @rules)
@@ -141,6 +155,7 @@ pub fn Board.admit(edit self, span: Survivor, replaced: Set<Size>, arrival: Proo
   spec homes = @homes.map(home => if replaced.has(home) { span.id } else { home }) + [span.id]
   proof @merger_is_made_of_its_pieces(span, replaced, arrival, homes)
   proof @others_keep_their_pieces(replaced, arrival, homes)
+  proof @merges_keep_their_rules(span, replaced, arrival, homes)
   @homes = proof_only(homes)
   @arrivals = proof_only(@arrivals + [arrival])
   @ground = proof_only((@ground + [span.region.extent]).with_item_at(span.id, span.region.extent))
@@ -187,6 +202,26 @@ pub spec fn Board.is_union(self, span: Survivor, replaced: Set<Size>, newcomer: 
     newcomer.carries(position, whole) or any id in replaced {
       @at(id) is some(member) and member.region.extent.carries(position, whole)
     }
+  }
+}
+
+// Whether the newcomer and the survivors that a span would replace each have a rule to merge with
+// a stronger one of them, apart from the strongest.
+pub spec fn Board.follows_rules(
+  self,
+  span: Survivor,
+  replaced: Set<Size>,
+  newcomer_kind: Size,
+) -> Bool {
+  (span.id == @next_id() or @has_host(@next_id(), newcomer_kind, replaced))
+    and every id in replaced {
+      span.id == id or @at(id) is some(member) and @has_host(id, member.region.kind, replaced)
+    }
+}
+
+spec fn Board.has_host(self, id: Size, kind: Size, hosts: Set<Size>) -> Bool {
+  any host in hosts {
+    host < id and @at(host) is some(other) and @rules.lets_merge(kind, other.region.kind)
   }
 }
 

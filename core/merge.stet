@@ -57,6 +57,7 @@ pub fn plan(board: Board, newcomer: Survivor) -> Plan {
         }
 
         invariant draft.is_sound(board) and draft.unchecked.covers(first.unchecked)
+        invariant draft.merged.id == first.merged.id
         invariant is_merger_of(board, newcomer, draft.merged, draft.members)
 
         draft.absorb(joiner, proof_only(board), proof_only(newcomer))
@@ -73,8 +74,10 @@ fn Draft.absorb(
 ) {
   proved require @is_sound(board) and is_merger_of(board, newcomer, @merged, @members)
   proved require board.at(joiner.id) == joiner and joiner.region.extent.overlaps(@unchecked)
+  proved require board.rules.lets_merge(@merged.region.kind, joiner.region.kind)
   claim @is_sound(board) and @unchecked.covers(old @unchecked)
   claim is_merger_of(board, newcomer, @merged, @members)
+  claim @merged.id == min(old @merged.id, joiner.id)
 
   (lead, follower) = if joiner.id < @merged.id { (joiner, @merged) } else { (@merged, joiner) }
 
@@ -100,8 +103,8 @@ spec fn Draft.is_sound(self, board: Board) -> Bool {
     }
 }
 
-// Whether a span is made of the newcomer and the members, and has the kind and score of the one
-// whose id it has.
+// Whether a span is made of the newcomer and the members, as the rules allow, and has the kind and
+// score of the one whose id it has.
 pub spec fn is_merger_of(
   board: Board,
   newcomer: Survivor,
@@ -112,4 +115,5 @@ pub spec fn is_merger_of(
   merged.region.kind == lead.region.kind
     and merged.score == lead.score
     and board.is_union(merged, members, newcomer.region.extent)
+    and board.follows_rules(merged, members, newcomer.region.kind)
 }

@@ -84,6 +84,12 @@ pub spec fn Rulebook.says(self, action: Action, a: Size, overlap: Overlap, b: Si
   }
 }
 
+pub spec fn Rulebook.lets_merge(self, a: Size, b: Size) -> Bool {
+  @crossing_rule(a, b) == :merge
+    or @containing_rule(a, b) == :merge
+    or @containing_rule(b, a) == :merge
+}
+
 // Spans with the same extent can't always follow a rule to nest.
 pub spec fn Rulebook.is_silent(self, a: Size, overlap: Overlap, b: Size) -> Bool {
   every action: Action {

@@ -46,6 +46,12 @@ pub fn run(rules: Rulebook, contenders: [Contender]) -> Results {
     }
   }
 
+  claim every contender, fate in result.fates {
+    every at in fate.spans {
+      result.leads.get(at) == contender or was_merged_by_rule(rules, contender, at, result.fates)
+    }
+  }
+
   claim play(rules, contenders) returns _
     and are_read_from(play(rules, contenders), contenders, result)
 
@@ -58,6 +64,7 @@ pub fn run(rules: Rulebook, contenders: [Contender]) -> Results {
   proof ending.spans_were_found()
   proof ending.spans_are_led()
   proof ending.losses_are_deserved()
+  proof ending.merges_follow_rules()
   Results { survivors, fates, leads: proof_only(ending.leads()) }
 }
 
@@ -233,4 +240,19 @@ pub spec fn is_deserved(
     and if loss.reason is :merge_blocked_by(at) {
       leads.get(at) is some(blocker) and not loser.beats(blocker)
     }
+}
+
+pub spec fn was_merged_by_rule(
+  rules: Rulebook,
+  contender: Contender,
+  at: Size,
+  fates: Map<Contender, Fate>,
+) -> Bool {
+  opaque
+
+  any host, fate in fates {
+    fate.spans.has(at)
+      and host.beats(contender)
+      and rules.lets_merge(contender.region.kind, host.region.kind)
+  }
 }

@@ -147,6 +147,42 @@ proof fn Table.losses_are_deserved(
   }
 }
 
+proof fn Table.merges_follow_rules(
+  self,
+  settled: Settlement<K>,
+  candidates: [Candidate<K>],
+  contenders: [Contender],
+  results: Results,
+) {
+  require @is_made_from(settled, candidates, contenders, results)
+  require every at, sources in settled.sources {
+    sources.size > 0 and contenders[sources[0]] == results.leads[at]
+  }
+
+  require every each, fate in results.fates {
+    every at in fate.spans {
+      results.leads.get(at) == each
+        or tournament.was_merged_by_rule(@rulebook, each, at, results.fates)
+    }
+  }
+
+  claim every at, sources in settled.sources { @were_merged_by_rule(sources, candidates) } by {
+    @keys_follow_precedence(candidates, contenders)
+    prove every source in sources {
+      if contenders[source] != results.leads[at] {
+        any host in sources {
+          contenders[host].beats(contenders[source])
+            and @rulebook.lets_merge(contenders[source].region.kind, contenders[host].region.kind)
+        }
+      }
+    } by {
+      unfold tournament.was_merged_by_rule(@rulebook, contenders[source], at, results.fates)
+    }
+
+    unfold @were_merged_by_rule(sources, candidates)
+  }
+}
+
 // This follows from the other claims of `settle`, and needs nothing from core/.
 proof fn Table.lone_candidates_are_kept(self, settled: Settlement<K>, candidates: [Candidate<K>]) {
   require settled.fates.size == candidates.size, settled.sources.size == settled.spans.size

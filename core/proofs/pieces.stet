@@ -51,3 +51,54 @@ proof fn Board.others_keep_their_pieces(
     unfold is_made_of(@ground[id], id, @arrivals + [arrival], homes)
   }
 }
+
+proof fn Board.merges_keep_their_rules(
+  self,
+  span: Survivor,
+  replaced: Set<Size>,
+  arrival: Arrival,
+  homes: [Size],
+) {
+  require @can_replace(span, replaced),
+    @follows_rules(span, replaced, arrival.contender.region.kind)
+  require homes.size == @homes.size + 1, homes[@homes.size] == span.id
+  require every id, home in @homes {
+    homes[id] == if replaced.has(home) { span.id } else { home }
+  }
+
+  claim every id, home in homes {
+    home == id or joined_by_rule(@rules, id, @arrivals + [arrival], homes)
+  } by {
+    unfold joined_by_rule(@rules, id, @arrivals, @homes)
+    unfold joined_by_rule(@rules, id, @arrivals + [arrival], homes)
+    cases id == @homes.size, replaced.has(id)
+  }
+}
+
+// Two pieces of one contender may merge, so this follows the rules back to a stronger contender.
+pub proof fn Board.piece_has_stronger_host(self, id: Int) {
+  require 0 <= id < @arrivals.size
+
+  spec contender = @arrivals[id].contender
+
+  decreases id
+
+  claim contender == @arrivals[@homes[id]].contender or any host, arrival in @arrivals {
+    @homes[host] == @homes[id]
+      and arrival.contender.beats(contender)
+      and @rules.lets_merge(contender.region.kind, arrival.contender.region.kind)
+  }
+
+  unfold joined_by_rule(@rules, id, @arrivals, @homes)
+  prove every host in 0..id {
+    if @homes[host] == @homes[id] and @arrivals[host].contender == contender {
+      contender == @arrivals[@homes[id]].contender or any other, arrival in @arrivals {
+        @homes[other] == @homes[id]
+          and arrival.contender.beats(contender)
+          and @rules.lets_merge(contender.region.kind, arrival.contender.region.kind)
+      }
+    }
+  } by {
+    @piece_has_stronger_host(host)
+  }
+}

@@ -163,6 +163,43 @@ proof fn Ending.loss_is_deserved(self, loser: Contender, loss: Loss, first: Loss
   unfold is_deserved(board.rules, loser, loss, @fates, @leads())
 }
 
+proof fn Ending.merges_follow_rules(self) {
+  require @is_sound()
+  claim every contender, fate in @fates {
+    every at in fate.spans {
+      @leads().get(at) == contender
+        or was_merged_by_rule(@played.board.rules, contender, at, @fates)
+    }
+  } by {
+    if @contenders.find(contender) is some(i) {
+      if @played.records[i].survivors.first_where(id => @placements[id].position == at)
+          is some(id) {
+        @piece_was_merged_by_rule(id)
+      }
+    }
+  }
+}
+
+proof fn Ending.piece_was_merged_by_rule(self, id: Size) {
+  require @is_sound(), id < @placements.size
+
+  spec board = @played.board
+  spec at = @placements[id].position
+  spec contender = board.arrivals[id].contender
+  claim @leads().get(at) == contender or was_merged_by_rule(board.rules, contender, at, @fates)
+
+  board.piece_has_stronger_host(id)
+  prove every host, arrival in board.arrivals {
+    if board.homes[host] == board.homes[id] {
+      @fates.get(arrival.contender) is some(fate) and fate.spans.has(at)
+    }
+  } by {
+    @piece_is_in_its_fate(host)
+  }
+
+  unfold was_merged_by_rule(board.rules, contender, at, @fates)
+}
+
 proof fn nothing_goes_missing(
   extent: Extent,
   record: Record,
