@@ -268,10 +268,7 @@ pub spec fn is_in_reading_order(rules: Rulebook, survivors: [Survivor]) -> Bool 
 pub fn Board.in_reading_order(self) -> List<Survivor> {
   claim is_in_reading_order(@rules, result) and @is_listed_by(result)
 
-  @survivors().sorted_by(survivor => {
-    region = survivor.region
-    (region.extent.start, ~region.extent.end, @rules.layers[region.kind])
-  })
+  @survivors().sorted_by(survivor => @rules.reading_key(survivor.region))
 }
 
 // Returns the placement of each id, given a list of all the survivors.

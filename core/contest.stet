@@ -114,7 +114,7 @@ fn judge(edit board: Board, contender: Contender, extent: Extent) -> Verdict {
   if fatal_loss(board.rules, region, rivals) is some(loss) { return :dropped(loss) }
 
   trimmers = rivals.filter(rival => board.rules.action(region, rival.region) == :trim)
-  if not trimmers.is_empty() { return :trimmed(cut_out(extent, trimmers)) }
+  if not trimmers.is_empty() { return :trimmed(cut_out(board.rules, extent, trimmers)) }
 
   newcomer = Survivor { id: board.next_id(), region, score: contender.score }
   spec arrival = Arrival { contender, extent }
@@ -175,7 +175,7 @@ pub spec fn gives_reason(rules: Rulebook, loser: Size, winner: Size, loss: Loss)
 }
 
 // Takes from an extent all that the winners cover. Where those are nested, the outer one is named.
-fn cut_out(extent: Extent, winners: [Survivor]) -> Cut {
+fn cut_out(rules: Rulebook, extent: Extent, winners: [Survivor]) -> Cut {
   claim if winners.any(winner => winner.region.extent.overlaps(extent)) {
     result.losses.size > 0 and total_length(result.remains) < extent.end - extent.start
   }
@@ -186,7 +186,7 @@ fn cut_out(extent: Extent, winners: [Survivor]) -> Cut {
   }
 
   var remains = List<Extent>(), losses = List<Loss>(), done_to = extent.start
-  order = winners.sorted_by(each => (each.region.extent.start, ~each.region.extent.end, each.id))
+  order = winners.sorted_by(each => rules.reading_key(each.region))
   for at, winner in order {
     invariant extent.start <= done_to <= extent.end
     invariant every position: Int {

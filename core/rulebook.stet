@@ -62,6 +62,11 @@ fn Rulebook.action_on_same_extent(self, outer: Size, inner: Size) -> Action? {
   if forward == :drop or backward == :drop { :drop } else { none }
 }
 
+// Sorts regions by their starts, with each one ahead of those that it holds.
+pub fn Rulebook.reading_key(self, region: Region) -> (Int, Int, (Int, Size)) {
+  (region.extent.start, ~region.extent.end, @layers[region.kind])
+}
+
 pub spec fn Rulebook.is_indivisible(self, kind: Size) -> Bool {
   kind < @kinds.size and @kinds[kind].is_indivisible
 }

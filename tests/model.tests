@@ -1,10 +1,17 @@
 // A slow, plain version of settling, which looks at every survivor at every step. It calls nothing
 // of the package's.
-import overlaps { Action, Candidate, Outcome }
+import overlaps { Action, Candidate, Fate, Loss, Outcome, Overlap, Reason }
 import ./worlds { World, random_world }
 
-// A survivor, with the candidates that are in it. The first of those leads it.
-data Plain { start: Int, end: Int, kind: Int, confidence: F64, members: List<Candidate<Int>> }
+// What's left of a candidate from this start on.
+data Piece { candidate: Candidate<Int>, start: Int }
+
+// A survivor, with the pieces that are in it. The first of those leads it.
+data Plain { start: Int, end: Int, kind: Int, confidence: F64, pieces: List<Piece> }
+
+// A loss that names each span by a piece that's in it.
+data Defeat { start: Int, end: Int, winner: Piece, overlap: Overlap, cause: Cause }
+type Cause = rule(Reason) | blocked_by(Piece)
 
 fn containing_rule(world: World, outer: Int, inner: Int) -> Action? {
   Action.all.first_where(action => world.rules.has(:containing(outer, inner, action)))
@@ -28,60 +35,90 @@ fn depth(world: World, kind: Int) -> Int {
 }
 
 // Spans that are apart get along as well as those that nest.
-fn action_between(world: World, a: Plain, b: Plain) -> Action {
+fn action_between(world: World, a: Plain, b: Plain) -> Action? {
   if a.end <= b.start or b.end <= a.start { return :nest }
   if a.start == b.start and a.end == b.end {
     is_a_outer = (depth(world, a.kind), a.kind) < (depth(world, b.kind), b.kind)
     (outer, inner) = if is_a_outer { (a.kind, b.kind) } else { (b.kind, a.kind) }
     if outer != inner and containing_rule(world, outer, inner) == :nest { return :nest }
     both = [containing_rule(world, outer, inner), containing_rule(world, inner, outer)]
-    return if both.has(:merge) { :merge } else if both.has(:trim) { :trim } else { :drop }
+    return [Action.merge, :trim, :drop].first_where(action => both.has(action))
   }
 
-  if a.start <= b.start and b.end <= a.end {
-    return containing_rule(world, a.kind, b.kind) else :drop
-  }
+  if a.start <= b.start and b.end <= a.end { return containing_rule(world, a.kind, b.kind) }
 
-  if b.start <= a.start and a.end <= b.end {
-    return containing_rule(world, b.kind, a.kind) else :drop
-  }
+  if b.start <= a.start and a.end <= b.end { return containing_rule(world, b.kind, a.kind) }
 
   Action.all.first_where(action => {
     world.rules.has(:crossing(a.kind, b.kind, action))
       or world.rules.has(:crossing(b.kind, a.kind, action))
-  }) else :drop
+  })
 }
 
-// The survivors are from the strongest to the weakest. Returns how many positions the piece lost.
-fn place(world: World, edit survivors: List<Plain>, piece: Plain) -> Int {
-  if survivors.any(rival => action_between(world, piece, rival) == :drop) {
-    return piece.end - piece.start
+// Of spans that overlap, the outermost has the lowest key.
+fn reading_key(world: World, span: Plain) -> (Int, Int, Int, Int) {
+  (span.start, -span.end, depth(world, span.kind), span.kind)
+}
+
+fn defeat(loser: Plain, winner: Plain, take cause: Cause) -> Defeat {
+  overlap: Overlap = if loser.start == winner.start and loser.end == winner.end {
+    :same
+  } else if winner.start <= loser.start and loser.end <= winner.end {
+    :inside
+  } else if loser.start <= winner.start and winner.end <= loser.end {
+    :around
+  } else {
+    :crosses
+  }
+
+  Defeat { start: loser.start, end: loser.end, winner: winner.pieces[0], overlap, cause }
+}
+
+// The survivors are from the strongest to the weakest. Returns the losses from left to right.
+fn place(
+  world: World,
+  edit survivors: List<Plain>,
+  candidate: Candidate<Int>,
+  start: Int,
+  end: Int,
+) -> List<Defeat> {
+  Candidate { kind, confidence, .. } = candidate
+  piece = Plain { start, end, kind, confidence, pieces: [Piece { candidate, start }] }
+  for rival in survivors {
+    action = action_between(world, piece, rival) else return [defeat(piece, rival, :rule(:no_rule))]
+    if action == :drop { return [defeat(piece, rival, :rule(:drop_rule))] }
+    if action == :trim and world.kinds[kind].is_indivisible {
+      return [defeat(piece, rival, :rule(:indivisible))]
+    }
   }
 
   trimmers = survivors.filter(rival => action_between(world, piece, rival) == :trim)
   if trimmers.is_empty() {
-    survivors = after_merging(world, survivors + [piece]) else return piece.end - piece.start
-    return 0
+    blocker = merge_in(world, edit survivors, piece) else return []
+    hosts = survivors.filter(rival => action_between(world, piece, rival) == :merge)
+    return [defeat(piece, hosts[0], :blocked_by(blocker))]
   }
 
-  if world.kinds[piece.kind].is_indivisible { return piece.end - piece.start }
-  var lost = 0, start = piece.start
-  for position in piece.start..=piece.end {
-    is_taken = trimmers.any(rival => rival.start <= position < rival.end)
-    if position < piece.end and not is_taken { continue }
-    if position < piece.end { lost += 1 }
-    if start < position {
-      lost += place(world, edit survivors, Plain { ..piece, start, end: position })
+  var defeats = List<Defeat>(), at = start
+  while at < end {
+    from = at
+    takers = trimmers.filter(rival => rival.start <= from < rival.end)
+    if takers.min_by(rival => reading_key(world, rival)) is some(winner) {
+      at = min(winner.end, end)
+      defeats.push(Defeat { ..defeat(piece, winner, :rule(:trim_rule)), start: from, end: at })
+    } else {
+      while at < end and not trimmers.any(rival => rival.start == at) { at += 1 }
+      defeats.append(place(world, edit survivors, candidate, from, at))
     }
-
-    start = position + 1
   }
 
-  lost
+  defeats
 }
 
-// Merges the last span with all that it can. Returns none if it then clashes with another.
-fn after_merging(world: World, take spans: List<Plain>) -> List<Plain>? {
+// Adds a piece, and merges it with all that it can. If it would then clash with others, this
+// changes nothing and returns the strongest of those.
+fn merge_in(world: World, edit survivors: List<Plain>, piece: Plain) -> Piece? {
+  var spans = survivors + [piece]
   var lead = spans.size - 1, others = List.filled_by(lead, at => Int(at))
   loop {
     var joiners = others.filter(at => action_between(world, spans[lead], spans[at]) == :merge)
@@ -92,18 +129,20 @@ fn after_merging(world: World, take spans: List<Plain>) -> List<Plain>? {
       lead = min(lead, joiner)
       spans[lead].start = min(spans[lead].start, follower.start)
       spans[lead].end = max(spans[lead].end, follower.end)
-      spans[lead].members.extend(follower.members)
+      spans[lead].pieces.extend(follower.pieces)
     }
 
     others.retain(at => not joiners.has(at))
   }
 
-  if others.any(at => action_between(world, spans[lead], spans[at]) != :nest) { return none }
-  (others + [lead]).sorted().map(at => spans[at])
+  blockers = others.filter(at => action_between(world, spans[lead], spans[at]) != :nest)
+  if blockers.first() is some(at) { return spans[at].pieces[0] }
+  survivors = (others + [lead]).sorted().map(at => spans[at])
+  none
 }
 
-// Returns the survivors in reading order, and each candidate's outcome.
-fn settle_plainly(world: World) -> (List<Plain>, List<Outcome>) {
+// Returns the survivors in reading order, and each candidate's fate.
+fn settle_plainly(world: World) -> (List<Plain>, List<Fate>) {
   order = world.candidates.sorted_by(each => {
     (
       -world.kinds[each.kind].priority,
@@ -114,42 +153,66 @@ fn settle_plainly(world: World) -> (List<Plain>, List<Outcome>) {
     )
   })
 
-  var survivors = List<Plain>(), losers = List<Candidate<Int>>()
+  var survivors = List<Plain>(), defeats = List<(Candidate<Int>, Defeat)>()
   for at, candidate in order {
     if order[..at].has(candidate) { continue }
-    Candidate { start, end, kind, confidence } = candidate
-    piece = Plain { start, end, kind, confidence, members: [candidate] }
-    if place(world, edit survivors, piece) > 0 { losers.push(candidate) }
+    for each in place(world, edit survivors, candidate, candidate.start, candidate.end) {
+      defeats.push((candidate, each))
+    }
   }
 
-  outcomes = world.candidates.map(candidate => {
-    home = survivors.first_where(each => each.members.has(candidate)) else return Outcome.dropped
-    if losers.has(candidate) {
-      :trimmed
-    } else if home.members[0] == candidate {
-      :kept
-    } else {
-      :merged
-    }
+  survivors.sort_by(each => reading_key(world, each))
+  fates = world.candidates.map(candidate => {
+    losses = defeats.filter(each => each.0 == candidate).map(each => loss_of(survivors, each.1))
+    fate_of(survivors, candidate, losses)
   })
 
-  (
-    survivors.sorted_by(each => (each.start, -each.end, depth(world, each.kind), each.kind)),
-    outcomes,
-  )
+  (survivors, fates)
+}
+
+fn home_of(survivors: [Plain], piece: Piece) -> Size {
+  survivors.find_where(each => each.pieces.has(piece)) else panic("a survivor has gone")
+}
+
+fn loss_of(survivors: [Plain], lost: Defeat) -> Loss {
+  reason: Reason = match lost.cause {
+    :rule(given) => given
+    :blocked_by(blocker) => :merge_blocked_by(home_of(survivors, blocker))
+  }
+
+  Loss {
+    start: lost.start,
+    end: lost.end,
+    winner: home_of(survivors, lost.winner),
+    overlap: lost.overlap,
+    reason,
+  }
+}
+
+fn fate_of(survivors: [Plain], candidate: Candidate<Int>, take losses: List<Loss>) -> Fate {
+  spans = List
+    .filled_by(survivors.size, at => Size(at))
+    .filter(at => survivors[at].pieces.any(piece => piece.candidate == candidate))
+  outcome: Outcome = if spans.is_empty() {
+    :dropped
+  } else if losses.size > 0 {
+    :trimmed
+  } else if survivors[spans[0]].pieces[0].candidate == candidate {
+    :kept
+  } else {
+    :merged
+  }
+
+  Fate { outcome, spans, losses }
 }
 
 fn expect_agreement(world: World) {
   settled = world.settled()
-  (survivors, outcomes) = settle_plainly(world)
+  (survivors, fates) = settle_plainly(world)
   expect settled.spans.map(span => (span.start, span.end, span.kind, span.confidence))
     == survivors.map(span => (span.start, span.end, span.kind, span.confidence))
-  expect settled.fates.map(fate => fate.outcome) == outcomes
-  for at, candidate in world.candidates {
-    homes =
-      List.filled_by(survivors.size, i => Size(i)).filter(i => survivors[i].members.has(candidate))
-    expect settled.fates[at].spans == homes
-  }
+  expect settled.fates.size == fates.size
+  for at, fate in fates { expect settled.fates[at] == fate }
 }
 
 test "settling agrees with the plain version on fixed worlds" {

@@ -57,3 +57,17 @@ test "what's left after a trim is judged again" {
   losses = [lost(0, 10, 0, :crosses, :no_rule), lost(10, 15, 1, :around, :trim_rule)]
   expect settled.fates[0] == Fate { outcome: :trimmed, spans: [2], losses }
 }
+
+test "of nested winners the outermost is named, even if they have the same extent" {
+  trimming = table_with([
+    :containing(:date, :link, :nest),
+    :crossing(:link, :name, :trim),
+    :crossing(:date, :name, :trim),
+  ])
+
+  for link_start in [0, 2] {
+    settled = trimming.settle([found(:name, 3, 9), found(:link, link_start, 5), found(:date, 0, 5)])
+    expect outline(settled) == "date 0..5 (link {link_start}..5), name 5..9"
+    expect settled.fates[0].losses == [lost(3, 5, 0, :crosses, :trim_rule)]
+  }
+}
