@@ -1,5 +1,6 @@
-import overlaps { Candidate, Kind, Table }
+import overlaps { Candidate, Fate, Kind, Loss, Span, Table }
 import ./helpers { found, outline, table_with }
+import ./worlds { World, random_world }
 
 const lowest = Int.min_value()
 const highest = Int.max_value()
@@ -37,5 +38,49 @@ test "kinds may be named by text, and one table settles many sequences" {
     ])
 
     expect settled.explain(1) == "merged into speech {start}..7"
+  }
+}
+
+// A world's positions are from -5 to 77, so the largest step takes them over most of Int's range.
+fn stretched(position: Int, step: Int) -> Int { (position - 36) * step }
+
+test "stretching the sequence changes nothing but the positions" {
+  for seed in 0..2_000 {
+    step = (1 << (seed % 58)) + seed / 58
+    world = random_world(seed)
+    candidates = world.candidates.map(each => {
+      Candidate { ..each, start: stretched(each.start, step), end: stretched(each.end, step) }
+    })
+
+    small = world.settled()
+    large = World { ..world, candidates }.settled()
+    expect large.roots == small.roots and large.sources == small.sources
+    expect large.spans == small.spans.map(span => {
+      Span { ..span, start: stretched(span.start, step), end: stretched(span.end, step) }
+    })
+
+    expect large.fates == small.fates.map(fate => Fate {
+      ..fate,
+      losses: fate.losses.map(loss => {
+        Loss { ..loss, start: stretched(loss.start, step), end: stretched(loss.end, step) }
+      }),
+    })
+  }
+}
+
+// The proofs say nothing about a call that panics.
+test "any positions and confidences are settled and explained" (
+  seed: Size,
+  found_at: List<(Int, Int, u8, F64)>,
+) {
+  world = random_world(seed)
+  candidates = found_at.filter_map(((a, b, kind, confidence)) => {
+    if a == b or confidence.is_nan() { return none }
+    Candidate { start: min(a, b), end: max(a, b), kind: Int(kind) % world.kinds.size, confidence }
+  })
+
+  settled = World { ..world, candidates }.settled()
+  for at in 0..candidates.size {
+    expect settled.explain(at).starts_with(settled.fates[at].outcome.name)
   }
 }

@@ -1,4 +1,5 @@
-import ./helpers { found, lost, outline, table_with }
+import overlaps { Rule }
+import ./helpers { Label, found, lost, outline, table_with }
 
 test "a weak span can hold stronger ones, and a strong one weaker ones" {
   nesting = table_with([
@@ -34,4 +35,23 @@ test "a sentence that is nothing but a link still holds it" {
   nesting = table_with([:containing(:sentence, :link, :nest)])
   settled = nesting.settle([found(:link, 0, 10), found(:sentence, 0, 10)])
   expect outline(settled) == "sentence 0..10 (link 0..10)"
+}
+
+test "spans with the same extent nest by any rule, unless one-way rules form a circle" {
+  pairs: List<(Label, Label)> = [(:link, :date), (:date, :name), (:name, :link)]
+  forward = pairs.filter(_ => each(true, false))
+  backward = pairs.filter(_ => each(true, false))
+  is_circle = forward.size + backward.size == 3 and (forward.is_empty() or backward.is_empty())
+  holds = forward + backward.map(((a, b)) => (b, a))
+  nesting = table_with(holds.map(((outer, inner)) => Rule.containing(outer, inner, :nest)))
+  for (outer, inner) in holds {
+    spans = nesting.settle([found(outer, 0, 5), found(inner, 0, 5)]).spans
+
+    // A circle is broken at the rule whose outer kind is listed later.
+    if is_circle and Int(outer) > Int(inner) {
+      expect spans.size == 1
+    } else {
+      expect spans.size == 2 and holds.has((spans[0].kind, spans[1].kind))
+    }
+  }
 }

@@ -1,3 +1,4 @@
+import overlaps { CandidateError, TableError }
 import ./helpers { found, table_with }
 import ./worlds { random_world }
 
@@ -45,4 +46,26 @@ test "a span's sources are the candidates in it, led by the one that it takes af
     lead = world.candidates[settled.sources[at][0]]
     expect lead.kind == span.kind and lead.confidence == span.confidence
   }
+}
+
+test "each refusal says what's wrong, and where" {
+  table_errors: List<TableError> = [
+    :repeated_kind(1),
+    :unknown_kind(2),
+    :conflicting_rule(3),
+    :crossing_nests(4),
+  ]
+  expect table_errors.map(error => "{error}") == [
+    "kind 1 has the same name as an earlier one",
+    "rule 2 names a kind that isn't in the table",
+    "rule 3 contradicts an earlier rule",
+    "rule 4 asks for spans that cross to nest",
+  ]
+
+  candidate_errors: List<CandidateError> = [:unknown_kind(1), :empty_span(2), :confidence_is_nan(3)]
+  expect candidate_errors.map(error => "{error}") == [
+    "candidate 1 has a kind that isn't in the table",
+    "candidate 2 doesn't end after it starts",
+    "candidate 3 has a confidence that isn't a number",
+  ]
 }
