@@ -71,17 +71,39 @@ If a candidate meets several winners, dropping comes first, then trimming, then 
 A million candidates that each overlap a few others take about 3 seconds and 400 MB. The time grows with the number of candidates, and with the number of survivors that each one overlaps. So it's quadratic if thousands of spans each cover thousands of others.
 
 ## What's proved
-These hold for every call that returns. They're checked for kinds that are Ints, and apart from the last, for Texts and a variant too.
-- Any two surviving spans are separate, or one is inside the other and your table has a rule that lets it nest there.
-- A candidate of an indivisible kind is never trimmed.
-- Every candidate has a fate. One that's kept or merged lies wholly within the span that its fate names, and one that's trimmed or dropped has at least one reason.
-- A candidate that's dropped leaves the survivors exactly as it found them, so the next one meets no trace of it.
+These hold for every call that returns. The claims are on `Table.new` and `Table.settle` in overlaps.stet, in the terms that terms.stet defines. They're proved for kinds that are Ints, Texts and a variant, apart from those that compare two calls, which are in proved.stet and are proved for Ints.
+
+**The table**
+- `Table.new` fails only for the four mistakes above, and always does for those. The table then has just the kinds, priorities and rules that you gave it.
 - `settle` never loops forever, and fails only for the three kinds of bad candidate above.
+
+**The forest**
+- Any two spans are separate, or the earlier one covers the later and your table has a rule that lets it hold that kind. No span is empty.
+- A span's `parent` is the last earlier span that covers it. `children` and `roots` list just the spans with that parent, or with none, in order.
+- Every position of a span comes from one of its `sources`, which didn't lose that position. So nothing of a dropped candidate is left, and no span bridges a gap or joins candidates that only touch.
+- A span's `sources` are just the candidates whose fates name it, strongest first, and it has the kind and confidence of the first. Each weaker one has a rule to merge with a stronger one of them.
+
+**The fates**
+- Every candidate has a fate. One that's kept or merged lies wholly within one span, and it's `:kept` if it's the strongest there. One that's trimmed has spans and losses, and one that's dropped has only losses.
+- Each position of a candidate is lost just once, or else is in one of its spans.
+- A candidate of an indivisible kind is never trimmed.
+- A loss names a span of the forest that overlaps the lost stretch, and that takes after a stronger candidate. Its `reason` is what your table says about that `overlap`, between the loser and one of the stronger candidates in that span.
+- A candidate loses nothing unless it overlaps a stronger one, and one that overlaps no other is kept just as it was found.
+
+**Two calls**
+- Leaving out any of the dropped candidates changes neither `spans` nor `roots`, nor any other candidate's fate.
 - The same candidates in any order give the same `spans` and `roots`, and give each candidate the same fate.
 
+The proofs assume the claims of Stet's own libraries, and that memory doesn't run out. `stet prove` also lists `entered` as assumed to return. That only repeats a call that `settle` has already made.
+
 ## What's only tested
-The proofs don't say that the right span wins, or that the table's action is the one that's taken. Those are tested by examples, and against a slow, plain version on thousands of random tables. These are tested too:
-- Leaving dropped candidates out of the input changes no span and no other fate.
-- The `parent`, `children`, `roots` and `sources` agree with the spans and the fates.
-- A candidate's losses and spans account for all of it, and each loss names a winner that's no weaker.
-- Nothing panics. The package's own indexes are checked at run time, and `explain` requires the position of a candidate.
+The proofs say that the table allows each loss, merge and nesting, but not which one is chosen where it allows several. These are tested by examples, and by comparing every span and fate with a slow, plain version on thousands of random tables:
+- Dropping comes before trimming, and trimming before merging, and the right one of several winners or blockers is named.
+- A trim takes just what the winners cover, and what's left is judged again.
+- A merge follows the rule for the way that the two spans overlap, goes as far as it should, and is only called off if a span is really in the way.
+- Which rule applies to two spans with the same extent, and which of them is the outer if each can hold the other.
+- A loss's `overlap` is how the two lay at the time. That's proved where the loss is recorded, but the claims of `settle` leave it out, since the winner may have grown since.
+
+These are tested too:
+- The words of `explain` and of the errors, and which mistake an error names.
+- Nothing panics, with positions from all over Int's range. The package's own indexes are checked at run time, and `explain` requires the position of a candidate.
