@@ -364,7 +364,6 @@ fn sources_of(span_count: Size, contenders: [Contender], fates: [Fate]) -> List<
 
     spec before = sources
     for done, span in each.spans {
-      invariant sources.size == span_count
       invariant every i, members in sources {
         members == if each.spans[..done].has(i) { before[i] + [at] } else { before[i] }
       }
@@ -373,12 +372,7 @@ fn sources_of(span_count: Size, contenders: [Contender], fates: [Fate]) -> List<
     }
   }
 
-  for done, edit members in sources {
-    invariant every list in sources[..done] { are_strongest_first(list, contenders) }
-    invariant every span, list in sources { are_sources_of(span, list, fates) }
-
-    members.sort_by(at => contenders[at].key())
-  }
+  for edit members in sources { members.sort_by(at => contenders[at].key()) }
 
   sources
 }

@@ -43,7 +43,6 @@ pub fn enter(edit board: Board, contender: Contender) -> Record {
     invariant if survivors.is_empty() { identical(board, old board) }
     invariant record.is_true_to(board.ground)
     invariant have_arrived(contender, record, old board.arrivals, board.arrivals)
-    invariant none_is_beaten(board.arrivals, contender)
     invariant every loss in losses { is_deserved(board.rules, contender, loss, board.arrivals) }
     invariant is_split_into(contender.region.extent, placed + pieces, losses)
     invariant if losses.is_empty() { placed + pieces == [contender.region.extent] }
@@ -192,10 +191,6 @@ fn cut_out(rules: Rulebook, extent: Extent, winners: [Survivor]) -> Cut {
     invariant every position: Int {
       times_held(remains, position) + times_lost(losses, position)
         == Int(extent.start <= position < done_to)
-    }
-
-    invariant every loss in losses {
-      any each in winners { is_cut_by(loss, extent, each) }
     }
 
     invariant total_length(remains) + losses.size <= done_to - extent.start

@@ -9,13 +9,12 @@ pub fn parents_of(extents: [Extent]) -> List<Size?> {
 
   var parents = List<Size?>(), open = List<Size>()
   for at, extent in extents {
-    invariant parents.size == at
-    invariant every i, parent in parents { is_parent(extents, i, parent) }
     invariant open.strictly_sorted((a, b) => a < b) and every i in open { i < at }
-    invariant every i in 0..at { open.has(i) or extents[i].end <= extents[at - 1].start }
 
     while open.last() is some(top) and not extents[top].covers(extent) {
       invariant open.strictly_sorted((a, b) => a < b) and every i in open { i < at }
+
+      // An extent that's no longer open has ended, so it can't be the parent of any later one.
       invariant every i in 0..at { open.has(i) or extents[i].end <= extent.start }
 
       _ = open.pop()

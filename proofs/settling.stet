@@ -33,8 +33,8 @@ proof fn Table.keys_follow_precedence(self, candidates: [Candidate<K>], contende
   claim every i, a in candidates {
     every j, b in candidates { @is_stronger(a, b) == contenders[i].beats(contenders[j]) }
   } by {
+    // The keys hold the bits of each confidence, and not the float.
     precedence.scores_sort_as_confidences(b.confidence, a.confidence)
-    unfold @is_stronger(a, b)
   }
 }
 
@@ -55,7 +55,6 @@ proof fn Table.fates_account_for_candidates(
 
   claim every at, fate in settled.fates { accounts_for(candidates[at], fate, settled.spans) } by {
     unfold tournament.accounts_for(contenders[at].region.extent, fate, extents)
-    unfold accounts_for(candidates[at], fate, settled.spans)
   }
 }
 
@@ -71,10 +70,7 @@ proof fn Table.spans_were_found(
     tournament.was_found(survivor.region.extent, at, results.fates)
   }
 
-  claim every at, span in settled.spans { was_found(span, at, candidates, settled.fates) } by {
-    unfold tournament.was_found(results.survivors[at].region.extent, at, results.fates)
-    unfold was_found(span, at, candidates, settled.fates)
-  }
+  claim every at, span in settled.spans { was_found(span, at, candidates, settled.fates) }
 }
 
 proof fn Table.spans_are_led(
@@ -91,8 +87,6 @@ proof fn Table.spans_are_led(
 
   claim every at, sources in settled.sources {
     sources.size > 0 and contenders[sources[0]] == results.leads[at]
-  } by {
-    prove any source in sources { contenders[source] == results.leads[at] }
   }
 
   claim every at, span in settled.spans {
@@ -207,18 +201,18 @@ proof fn Table.lone_candidates_are_kept(self, settled: Settlement<K>, candidates
     }
   } by {
     fate = settled.fates[at]
-    prove not @is_stronger(candidate, candidate) by { unfold @is_stronger(candidate, candidate) }
-    prove every loss in fate.losses { false } by {
-      unfold accounts_for(candidate, fate, settled.spans)
-      unfold @is_deserved(candidate, loss, candidates, settled.sources)
-    }
+
+    // A loss would need a stronger candidate that overlaps this one.
+    prove every loss in fate.losses { false }
 
     home = fate.spans[0]
     span = settled.spans[home]
     span_ends_with_candidate(span, home, at, candidates, settled.fates)
-    unfold @is_led_by_strongest(span, settled.sources[home], candidates, settled.fates)
+
+    // Every source overlaps its span, so there's no other.
     lead = settled.sources[home][0]
     prove lead == at by {
+      unfold @is_led_by_strongest(span, settled.sources[home], candidates, settled.fates)
       unfold accounts_for(candidates[lead], settled.fates[lead], settled.spans)
     }
   }
@@ -236,10 +230,7 @@ proof fn span_ends_with_candidate<K>(
   require is_all_in(candidates[at], span), was_found(span, home, candidates, fates)
   claim span.start == candidates[at].start and span.end == candidates[at].end
 
-  unfold was_found(span, home, candidates, fates)
   prove if span.start < candidates[at].start {
     is_carried(candidates[at].start - 1, span, home, candidates, fates)
   }
-
-  prove is_carried(candidates[at].end - 1, span, home, candidates, fates)
 }

@@ -18,11 +18,7 @@ proof fn losses_are_deserved(board: Board, contender: Contender, extent: Extent)
     position = max(loss.start, winner.start)
     prove any id, arrival in board.arrivals {
       board.homes[id] == loss.winner and arrival.extent.carries(position, winner)
-    } by {
-      unfold is_made_of(winner, loss.winner, board.arrivals, board.homes)
     }
-
-    unfold is_deserved(board.rules, contender, loss, board.arrivals)
   }
 }
 
@@ -37,7 +33,4 @@ pub proof fn stays_deserved(
   claim if is_deserved(rules, loser, loss, before) and before.is_prefix_of(after) {
     is_deserved(rules, loser, loss, after)
   }
-
-  unfold is_deserved(rules, loser, loss, before)
-  unfold is_deserved(rules, loser, loss, after)
 }

@@ -16,22 +16,8 @@ proof fn Board.merger_is_made_of_its_pieces(
 
   claim is_made_of(span.region.extent, span.id, @arrivals + [arrival], homes)
 
-  whole = span.region.extent
   arrivals = @arrivals + [arrival]
   prove arrivals[@homes.size] == arrival
-  prove every member in replaced {
-    every position in whole.start..whole.end {
-      if @ground[member].carries(position, whole) {
-        any id, each in arrivals {
-          homes.get(id) == span.id and each.extent.carries(position, whole)
-        }
-      }
-    }
-  } by {
-    unfold is_made_of(@ground[member], member, @arrivals, @homes)
-  }
-
-  unfold is_made_of(whole, span.id, arrivals, homes)
 }
 
 proof fn Board.others_keep_their_pieces(
@@ -47,7 +33,6 @@ proof fn Board.others_keep_their_pieces(
       is_made_of(survivor.region.extent, id, @arrivals + [arrival], homes)
     }
   } by {
-    unfold is_made_of(@ground[id], id, @arrivals, @homes)
     unfold is_made_of(@ground[id], id, @arrivals + [arrival], homes)
   }
 }
@@ -89,7 +74,6 @@ pub proof fn Board.piece_has_stronger_host(self, id: Int) {
       and @rules.lets_merge(contender.region.kind, arrival.contender.region.kind)
   }
 
-  unfold joined_by_rule(@rules, id, @arrivals, @homes)
   prove every host in 0..id {
     if @homes[host] == @homes[id] and @arrivals[host].contender == contender {
       contender == @arrivals[@homes[id]].contender or any other, arrival in @arrivals {

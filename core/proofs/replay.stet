@@ -66,7 +66,6 @@ pub proof fn dropped_contenders_change_nothing(
       and every each in all {
         fewer.has(each) or first.fates.get(each)?.outcome == Outcome.dropped
       } {
-    prove every at, each in all { fewer.has(each) or a.records[at].survivors.is_empty() }
     stay_in_step(rules, all, fewer, a, b, 0, 0)
   }
 }
@@ -102,14 +101,9 @@ proof fn stay_in_step(
   if i < all.size {
     unfold is_turn(a.boards[i], all[i], a.records[i], a.boards[i + 1])
     if j < fewer.size and all[i] == fewer[j] {
-      unfold is_turn(b.boards[j], fewer[j], b.records[j], b.boards[j + 1])
       stay_in_step(rules, all, fewer, a, b, i + 1, j + 1)
     } else {
       stay_in_step(rules, all, fewer, a, b, i + 1, j)
-    }
-  } else {
-    prove j == fewer.size by {
-      if j < fewer.size { prove all.has(fewer[j]) }
     }
   }
 }

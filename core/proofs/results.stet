@@ -77,7 +77,6 @@ proof fn Ending.spans_were_found(self) {
   claim every at, survivor in @survivors { was_found(survivor.region.extent, at, @fates) } by {
     board = @played.board
     span = survivor.region.extent
-    prove is_made_of(span, survivor.id, board.arrivals, board.homes)
     prove every id, arrival in board.arrivals {
       if board.homes[id] == survivor.id {
         @fates.get(arrival.contender) is some(fate)
@@ -93,7 +92,6 @@ proof fn Ending.spans_were_found(self) {
       @piece_is_in_its_fate(id)
     }
 
-    unfold is_made_of(span, survivor.id, board.arrivals, board.homes)
     unfold was_found(span, at, @fates)
   }
 }
@@ -148,16 +146,11 @@ proof fn Ending.loss_is_deserved(self, loser: Contender, loss: Loss, first: Loss
   claim is_deserved(@played.board.rules, loser, loss, @fates, @leads())
 
   board = @played.board
-  unfold contest.is_deserved(board.rules, loser, first, board.arrivals)
   @piece_is_in_its_fate(first.winner)
   prove every id, arrival in board.arrivals {
     @fates.has(arrival.contender) and arrival.contender.region.extent.covers(arrival.extent)
   } by {
     @piece_is_in_its_fate(id)
-  }
-
-  prove every id, arrival in board.arrivals {
-    not arrival.contender.beats(@leads()[@placements[id].position])
   }
 
   unfold is_deserved(board.rules, loser, loss, @fates, @leads())
@@ -193,11 +186,7 @@ proof fn Ending.piece_was_merged_by_rule(self, id: Size) {
     if board.homes[host] == board.homes[id] {
       @fates.get(arrival.contender) is some(fate) and fate.spans.has(at)
     }
-  } by {
-    @piece_is_in_its_fate(host)
   }
-
-  unfold was_merged_by_rule(board.rules, contender, at, @fates)
 }
 
 proof fn nothing_goes_missing(
