@@ -80,7 +80,7 @@ These hold for every call that returns. The claims are on `Table.new` and `Table
 **The forest**
 - Any two spans are separate, or the earlier one covers the later and your table has a rule that lets it hold that kind. No span is empty.
 - A span's `parent` is the last earlier span that covers it. `children` and `roots` list just the spans with that parent, or with none, in order.
-- Every position of a span comes from one of its `sources`, which didn't lose that position. So nothing of a dropped candidate is left, and no span bridges a gap or joins candidates that only touch.
+- Every position of a span comes from one of its `sources`, which didn't lose that position. So nothing of a dropped candidate is left, and no span bridges a gap, or joins two candidates just because they touch.
 - A span's `sources` are just the candidates whose fates name it, strongest first, and it has the kind and confidence of the first. Each weaker one has a rule to merge with a stronger one of them.
 
 **The fates**

@@ -160,7 +160,7 @@ pub spec fn are_sources_of(span: Int, sources: [Size], fates: [Fate]) -> Bool {
 }
 
 // Each position of the span comes from a candidate that's in the span, and that didn't lose that
-// position. It also has the span's next position, so candidates that only touch are never joined.
+// position. It also has the span's next position, so touching alone never joins candidates.
 pub spec fn was_found<K>(
   span: Span<K>,
   at: Int,
