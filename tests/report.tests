@@ -36,6 +36,42 @@ test "each outcome and each reason is explained" {
   ]
 }
 
+test "a winner that grows later is described as the loser met it" {
+  settled = table_with([:crossing(:link, :name, :merge), :containing(:link, :date, :nest)])
+    .settle([found(:link, 0, 5), found(:date, 3, 8), found(:name, 4, 20)])
+
+  expect settled.explain(1)
+    == "dropped: lost 3..8 to link 0..5 (now part of link 0..20), which it crossed "
+      + "(the table has no rule for that)"
+}
+
+test "a winner that changes kind later is described as the loser met it" {
+  settled = table_with([
+    :crossing(:link, :sentence, :merge),
+    :crossing(:link, :date, :merge),
+    :containing(:link, :name, :nest),
+    :crossing(:date, :sentence, :merge),
+  ]).settle([found(:link, 0, 5), found(:date, 8, 20), found(:name, 12, 15), found(:sentence, 4, 9)])
+
+  expect settled.explain(2)
+    == "dropped: lost 12..15 to date 8..20 (now part of link 0..20), which it was inside "
+      + "(the table has no rule for that)"
+}
+
+test "a span that blocked a merge is described as it was then" {
+  settled = table_with([
+    :crossing(:link, :name, :merge),
+    :crossing(:date, :name, :merge),
+    :crossing(:link, :sentence, :merge),
+    :containing(:sentence, :date, :merge),
+    :containing(:link, :date, :merge),
+  ]).settle([found(:link, 0, 5), found(:date, 8, 12), found(:name, 4, 9), found(:sentence, 4, 12)])
+
+  expect settled.explain(2)
+    == "dropped: lost 4..9 to link 0..5 (now part of link 0..12), which it crossed "
+      + "(the table says to merge, but date 8..12 (now part of link 0..12) was in the way)"
+}
+
 test "a span's sources are the candidates in it, led by the one that it takes after" (seed: Size) {
   world = random_world(seed)
   settled = world.settled()
