@@ -143,16 +143,7 @@ fn merge_in(world: World, edit survivors: List<Plain>, piece: Plain) -> Piece? {
 
 // Returns the survivors in reading order, and each candidate's fate.
 fn settle_plainly(world: World) -> (List<Plain>, List<Fate>) {
-  order = world.candidates.sorted_by(each => {
-    (
-      -world.kinds[each.kind].priority,
-      -each.confidence,
-      each.start - each.end,
-      each.start,
-      each.kind,
-    )
-  })
-
+  order = world.candidates.sorted_by(each => world.rank(each))
   var survivors = List<Plain>(), defeats = List<(Candidate<Int>, Defeat)>()
   for at, candidate in order {
     if order[..at].has(candidate) { continue }

@@ -8,6 +8,12 @@ pub data World { kinds: List<Kind<Int>>, rules: List<Rule<Int>>, candidates: Lis
 
 pub fn World.settled(self) -> Settlement<Int> { Table.new(@kinds, @rules).settle(@candidates) }
 
+// The stronger of two candidates has the lower rank.
+pub fn World.rank(self, candidate: Candidate<Int>) -> (Int, F64, Int, Int, Int) {
+  Candidate { start, end, kind, confidence } = candidate
+  (-@kinds[kind].priority, -confidence, start - end, start, kind)
+}
+
 pub fn random_world(seed: Size) -> World {
   var rng = random.new(u64(seed))
   kinds = List.filled_by(1 + rng.below(4), name => Kind {
