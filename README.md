@@ -67,8 +67,10 @@ If a candidate meets several winners, dropping comes first, then trimming, then 
 | `explain(i)` | The same in words. |
 | `sources[s]` | The candidates that are in span s, strongest first. Use it to get back to your own data. |
 
+A `winner`, or a span that blocked a merge, has the `start`, `end` and `kind` that it had when the loser met it. Later merges may have grown it or changed its kind, so its `span` says where it ended up, and `explain` gives both, as in `lost 12..15 to date 8..20 (now part of link 0..20)`.
+
 ## Speed
-A million candidates that each overlap a few others take about 3 seconds and 400 MB. The time grows with the number of candidates, and with the number of survivors that each one overlaps. So it's quadratic if thousands of spans each cover thousands of others.
+A million candidates that each overlap a few others take about 3 seconds and 500 MB. The time grows with the number of candidates, and with the number of survivors that each one overlaps. So it's quadratic if thousands of spans each cover thousands of others.
 
 ## What's proved
 These hold for every call that returns. The claims are on `Table.new` and `Table.settle` in overlaps.stet, in the terms that terms.stet defines. They're proved for kinds that are Ints, Texts and a variant, apart from those that compare two calls, which are in proved.stet and are proved for Ints.
@@ -87,7 +89,7 @@ These hold for every call that returns. The claims are on `Table.new` and `Table
 - Every candidate has a fate. One that's kept or merged lies wholly within one span, and it's `:kept` if it's the strongest there. One that's trimmed has spans and losses, and one that's dropped has only losses.
 - Each position of a candidate is lost just once, or else is in one of its spans.
 - A candidate of an indivisible kind is never trimmed.
-- A loss names a span of the forest that overlaps the lost stretch, and that takes after a stronger candidate. Its `reason` is what your table says about that `overlap`, between the loser and one of the stronger candidates in that span.
+- A loss's `winner` overlaps the lost stretch, and lies within a span of the forest that takes after a stronger candidate. It has the kind of one of the stronger candidates in that span, and the `reason` is what your table says about that `overlap` between the two kinds.
 - A candidate loses nothing unless it overlaps a stronger one, and one that overlaps no other is kept just as it was found.
 
 **Two calls**

@@ -8,7 +8,7 @@ part terms, proofs/settling
 import ./core/board { Survivor }
 import ./core/contest
 import ./core/extent { Extent }
-import ./core/fate { times_lost }
+import ./core/fate { is_named, is_named_loss, times_lost }
 import ./core/forest
 import ./core/precedence { Contender, Score }
 import ./core/rulebook { CrossingAction, Region, Rulebook, Traits }
@@ -20,10 +20,11 @@ pub type Action = rulebook.Action
 // How a loser lay against its winner: :crosses, :inside, :around or :same.
 pub type Overlap = extent.Overlap
 
-pub type Fate = fate.Fate
+pub type Fate<K> = fate.Fate<K>
 pub type Outcome = fate.Outcome
-pub type Loss = fate.Loss
-pub type Reason = fate.Reason
+pub type Loss<K> = fate.Loss<K>
+pub type Reason<K> = fate.Reason<K>
+pub type Rival<K> = fate.Rival<K>
 
 // A kind of span. Its name may be a case of your own variant, a Text, or any other key.
 pub data Kind<K> {
@@ -207,7 +208,7 @@ pub data Span<K> {
 pub data Settlement<K> {
   spans: List<Span<K>>,       // In reading order, so a span comes just before those that it holds.
   roots: List<Size>,          // The spans that have no parent.
-  fates: List<Fate>,          // One for each candidate, in the order that they were supplied.
+  fates: List<Fate<K>>,       // One for each candidate, in the order that they were supplied.
   sources: List<List<Size>>,  // For each span, the candidates that are in it, strongest first.
 }
 
@@ -281,7 +282,7 @@ pub fn Table.settle(self, candidates: [Candidate<K>]) -> Settlement<K> fails Can
   contenders = @contenders_of(candidates)
   results = tournament.run(@rulebook, precedence.ranked(contenders))
   (spans, roots) = @forest_of(results.survivors)
-  fates = contenders.map(contender => results.fates[contender])
+  fates = contenders.map(contender => fate.named(results.fates[contender], @names))
   sources = sources_of(spans.size, contenders, fates)
   settled = Settlement { spans, roots, fates, sources }
   proof {
@@ -350,7 +351,7 @@ fn Table.forest_of(self, survivors: [Survivor]) -> (List<Span<K>>, List<Size>) {
   (spans, roots)
 }
 
-fn sources_of(span_count: Size, contenders: [Contender], fates: [Fate]) -> List<List<Size>> {
+fn sources_of<K>(span_count: Size, contenders: [Contender], fates: [Fate<K>]) -> List<List<Size>> {
   proved require every each in fates { each.is_in_order() }
   proved require contenders.size == fates.size
   claim result.size == span_count
@@ -378,7 +379,7 @@ fn sources_of(span_count: Size, contenders: [Contender], fates: [Fate]) -> List<
 }
 
 // Says in a sentence what became of the candidate at this position in the input.
-pub fn Settlement.explain<K: Shown>(self, candidate: Size) -> Text {
+pub fn Settlement.explain<K: Shown + Equal>(self, candidate: Size) -> Text {
   require candidate < @fates.size
 
   Fate { outcome, spans, losses } = @fates[candidate]
@@ -392,7 +393,7 @@ pub fn Settlement.explain<K: Shown>(self, candidate: Size) -> Text {
   }
 }
 
-fn Settlement.explain_loss<K: Shown>(self, loss: Loss) -> Text {
+fn Settlement.explain_loss<K: Shown + Equal>(self, loss: Loss<K>) -> Text {
   how = match loss.overlap {
     :crosses => "which it crossed"
     :inside => "which it was inside"
@@ -405,10 +406,19 @@ fn Settlement.explain_loss<K: Shown>(self, loss: Loss) -> Text {
     :drop_rule => "the table says to drop"
     :trim_rule => "the table says to trim"
     :indivisible => "the table says to trim, but its kind is indivisible"
-    :merge_blocked_by(at) => "the table says to merge, but {@describe(at)} was in the way"
+    :merge_blocked_by(blocker) =>
+      "the table says to merge, but {@describe_rival(blocker)} was in the way"
   }
 
-  "lost {loss.start}..{loss.end} to {@describe(loss.winner)}, {how} ({why})"
+  "lost {loss.start}..{loss.end} to {@describe_rival(loss.winner)}, {how} ({why})"
+}
+
+// The overlap and the rule are about the rival as it was, so that's what has to be named.
+fn Settlement.describe_rival<K: Shown + Equal>(self, rival: Rival<K>) -> Text {
+  span = @spans[rival.span]
+  now = @describe(rival.span)
+  if rival.start == span.start and rival.end == span.end and rival.kind == span.kind { return now }
+  "{rival.kind} {rival.start}..{rival.end} (now part of {now})"
 }
 
 fn Settlement.describe<K: Shown>(self, at: Size) -> Text {

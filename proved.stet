@@ -66,10 +66,7 @@ pub proof fn dropped_candidates_change_nothing(
         and tournament.run(rules.rulebook, a) returns one
         and tournament.run(rules.rulebook, b) returns two
         and rules.settle(all) returns first
-        and rules.settle(fewer) returns second
         and lacks_only_dropped(all, first.fates, fewer) {
-      prove every i, x in xs { one.fates.get(x) == first.fates[i] }
-      prove every j, y in ys { two.fates.get(y) == second.fates[j] }
       prove every i, x in xs { ys.has(x) or first.fates[i].outcome == :dropped }
       prove every each in a {
         b.has(each) or one.fates.get(each)?.outcome == Outcome.dropped
@@ -81,7 +78,11 @@ pub proof fn dropped_candidates_change_nothing(
   }
 }
 
-spec fn lacks_only_dropped(all: [Candidate<Int>], fates: [Fate], fewer: [Candidate<Int>]) -> Bool {
+spec fn lacks_only_dropped(
+  all: [Candidate<Int>],
+  fates: [Fate<Int>],
+  fewer: [Candidate<Int>],
+) -> Bool {
   every at, x in all {
     fates.get(at)?.outcome == Outcome.dropped or any y in fewer { identical(x, y) }
   }

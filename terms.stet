@@ -109,7 +109,7 @@ pub spec fn Table.accepts(self, candidate: Candidate<K>) -> Bool {
     and not candidate.confidence.is_nan()
 }
 
-pub spec fn Table.is_fair(self, candidate: Candidate<K>, fate: Fate, spans: [Span<K>]) -> Bool {
+pub spec fn Table.is_fair(self, candidate: Candidate<K>, fate: Fate<K>, spans: [Span<K>]) -> Bool {
   match fate.outcome {
     :kept | :merged => fate.losses.is_empty()
       and fate.spans is [at]
@@ -122,7 +122,7 @@ pub spec fn Table.is_fair(self, candidate: Candidate<K>, fate: Fate, spans: [Spa
 
 // A fate names only spans that overlap its candidate, in reading order. Each position of the
 // candidate is lost just once, or else is in one of those spans.
-pub spec fn accounts_for<K>(candidate: Candidate<K>, fate: Fate, spans: [Span<K>]) -> Bool {
+pub spec fn accounts_for<K>(candidate: Candidate<K>, fate: Fate<K>, spans: [Span<K>]) -> Bool {
   opaque
 
   fate.is_in_order()
@@ -139,17 +139,22 @@ pub spec fn accounts_for<K>(candidate: Candidate<K>, fate: Fate, spans: [Span<K>
     }
 }
 
-// The winner is a span that overlaps what was lost, and covers it if it trimmed it.
-spec fn names_its_winner<K>(loss: Loss, spans: [Span<K>]) -> Bool {
-  spans.get(loss.winner) is some(winner)
+// The winner overlapped what was lost, and covered it if it trimmed it. All of it is in its span.
+spec fn names_its_winner<K>(loss: Loss<K>, spans: [Span<K>]) -> Bool {
+  winner = loss.winner
+  lives_on(winner, spans)
     and winner.start < loss.end
     and loss.start < winner.end
-    and (if loss.reason == :trim_rule { winner.start <= loss.start and loss.end <= winner.end })
-    and if loss.reason is :merge_blocked_by(blocker) { blocker < spans.size }
+    and (if loss.reason is :trim_rule { winner.start <= loss.start and loss.end <= winner.end })
+    and if loss.reason is :merge_blocked_by(blocker) { lives_on(blocker, spans) }
+}
+
+spec fn lives_on<K>(rival: Rival<K>, spans: [Span<K>]) -> Bool {
+  spans.get(rival.span) is some(span) and span.start <= rival.start < rival.end <= span.end
 }
 
 // Whether a list has just the candidates whose fates name this span, once each.
-pub spec fn are_sources_of(span: Int, sources: [Size], fates: [Fate]) -> Bool {
+pub spec fn are_sources_of<K>(span: Int, sources: [Size], fates: [Fate<K>]) -> Bool {
   (every source in sources { source < fates.size and fates[source].spans.has(span) })
     and (every at, fate in fates {
       if fate.spans.has(span) { sources.has(at) }
@@ -165,7 +170,7 @@ pub spec fn was_found<K>(
   span: Span<K>,
   at: Int,
   candidates: [Candidate<K>],
-  fates: [Fate],
+  fates: [Fate<K>],
 ) -> Bool {
   opaque
 
@@ -177,7 +182,7 @@ spec fn is_carried<K>(
   span: Span<K>,
   at: Int,
   candidates: [Candidate<K>],
-  fates: [Fate],
+  fates: [Fate<K>],
 ) -> Bool {
   any i, candidate in candidates {
     fates.get(i) is some(fate)
@@ -206,7 +211,7 @@ pub spec fn Table.is_led_by_strongest(
   span: Span<K>,
   sources: [Size],
   candidates: [Candidate<K>],
-  fates: [Fate],
+  fates: [Fate<K>],
 ) -> Bool {
   opaque
 
@@ -245,27 +250,29 @@ spec fn Table.lets_merge(self, a: K, b: K) -> Bool {
 pub spec fn Table.is_deserved(
   self,
   loser: Candidate<K>,
-  loss: Loss,
+  loss: Loss<K>,
   candidates: [Candidate<K>],
   sources: [List<Size>],
 ) -> Bool {
   opaque
 
   // The winner takes after a stronger candidate.
-  (lead_of(loss.winner, candidates, sources) is some(lead) and @is_stronger(lead, loser))
-    // The reason is what the table says about one of the stronger candidates in the winner.
+  (lead_of(loss.winner.span, candidates, sources) is some(lead) and @is_stronger(lead, loser))
+    // It had the kind of one of the stronger candidates that are in it.
     and (any at, rival in candidates {
-      sources[loss.winner].has(at)
+      sources[loss.winner.span].has(at)
         and @is_stronger(rival, loser)
-        and @gives_reason(loser.kind, rival.kind, loss)
+        and rival.kind == loss.winner.kind
     })
+    // The reason is what the table says about that kind.
+    and @gives_reason(loser.kind, loss)
     // A stronger candidate has some of what was lost, so it isn't just a merge that reached it.
     and (any rival in candidates {
       @is_stronger(rival, loser) and rival.start < loss.end and loss.start < rival.end
     })
     // No weaker span gets in the way of a merge.
-    and if loss.reason is :merge_blocked_by(at) {
-      lead_of(at, candidates, sources) is some(blocker) and not @is_stronger(loser, blocker)
+    and if loss.reason is :merge_blocked_by(rival) {
+      lead_of(rival.span, candidates, sources) is some(blocker) and not @is_stronger(loser, blocker)
     }
 }
 
@@ -275,7 +282,8 @@ spec fn lead_of<K>(span: Size, candidates: [Candidate<K>], sources: [List<Size>]
   candidates.get(first)
 }
 
-spec fn Table.gives_reason(self, loser: K, winner: K, loss: Loss) -> Bool {
+spec fn Table.gives_reason(self, loser: K, loss: Loss<K>) -> Bool {
+  winner = loss.winner.kind
   overlap = loss.overlap
   match loss.reason {
     // Spans with the same extent can't always follow a rule to nest.
@@ -307,7 +315,7 @@ pub spec fn is_alone<K>(at: Int, candidates: [Candidate<K>]) -> Bool {
 
 pub spec fn is_kept_as_found<K: Equal>(
   candidate: Candidate<K>,
-  fate: Fate,
+  fate: Fate<K>,
   spans: [Span<K>],
 ) -> Bool {
   fate.outcome == :kept

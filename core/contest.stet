@@ -3,16 +3,16 @@ part proofs/losses
 
 import ./board { Arrival, Board, Survivor, none_is_beaten, only_grew, is_made_of }
 import ./extent { Extent }
-import ./fate { Loss, Reason, Record, is_split_into, times_held, times_lost }
+import ./fate { Loss, Reason, Record, Rival, is_split_into, times_held, times_lost }
 import ./merge
 import ./precedence { Contender }
 import ./rulebook { Region, Rulebook }
 
 // What one look at the rivals decides about a piece of a candidate.
-type Verdict = survived(Size) | dropped(Loss) | trimmed(Cut)
+type Verdict = survived(Size) | dropped(Loss<Size>) | trimmed(Cut)
 
 // The remains are from left to right.
-data Cut { remains: List<Extent>, losses: List<Loss> }
+data Cut { remains: List<Extent>, losses: List<Loss<Size>> }
 
 // Puts whatever survives of a contender on the board.
 pub fn enter(edit board: Board, contender: Contender) -> Record {
@@ -30,7 +30,7 @@ pub fn enter(edit board: Board, contender: Contender) -> Record {
     result.survivors.is_empty() or result.losses.is_empty()
   }
 
-  var survivors = List<Size>(), losses = List<Loss>()
+  var survivors = List<Size>(), losses = List<Loss<Size>>()
   spec var placed: [Extent] = []
 
   // What's left after a trim lies differently against its neighbors, so it's judged again.
@@ -124,7 +124,7 @@ fn judge(edit board: Board, contender: Contender, extent: Extent) -> Verdict {
   }
 
   match merge.plan(board, newcomer) {
-    :blocked_by(blocker) => :dropped(whole_loss(region, host, :merge_blocked_by(blocker)))
+    :blocked_by(blocker) => :dropped(whole_loss(region, host, :merge_blocked_by(rival_of(blocker))))
     :go_ahead(merger) => {
       board.admit(merger.merged, merger.members, proof_only(arrival))
       :survived(newcomer.id)
@@ -133,11 +133,15 @@ fn judge(edit board: Board, contender: Contender, extent: Extent) -> Verdict {
 }
 
 // What's true of a piece's loss on the board that it was judged on.
-spec fn is_judged_rightly(board: Board, piece: Region, loss: Loss) -> Bool {
+spec fn is_judged_rightly(board: Board, piece: Region, loss: Loss<Size>) -> Bool {
   loss.is_true_to(board.ground)
-    and board.at(loss.winner) is some(winner)
+    and board.at(loss.winner.span) is some(winner)
+    and loss.winner == rival_of(winner)
     and loss.overlap == piece.extent.against(winner.region.extent)
-    and gives_reason(board.rules, piece.kind, winner.region.kind, loss)
+    and gives_reason(board.rules, piece.kind, loss)
+    and if loss.reason is :merge_blocked_by(rival) {
+      board.at(rival.span) is some(blocker) and rival == rival_of(blocker)
+    }
 }
 
 // The winner is stronger, and the table gives the reason for the two kinds. A stronger contender
@@ -145,25 +149,27 @@ spec fn is_judged_rightly(board: Board, piece: Region, loss: Loss) -> Bool {
 pub spec fn is_deserved(
   rules: Rulebook,
   loser: Contender,
-  loss: Loss,
+  loss: Loss<Size>,
   arrivals: [Arrival],
 ) -> Bool {
   opaque
 
-  arrivals.get(loss.winner) is some(winner)
+  arrivals.get(loss.winner.span) is some(winner)
     and winner.contender.beats(loser)
-    and gives_reason(rules, loser.region.kind, winner.contender.region.kind, loss)
+    and winner.contender.region.kind == loss.winner.kind
+    and gives_reason(rules, loser.region.kind, loss)
     and (any arrival in arrivals {
       arrival.contender.beats(loser)
         and arrival.extent.start < loss.end
         and loss.start < arrival.extent.end
     })
-    and if loss.reason is :merge_blocked_by(id) {
-      arrivals.get(id) is some(blocker) and not loser.beats(blocker.contender)
+    and if loss.reason is :merge_blocked_by(rival) {
+      arrivals.get(rival.span) is some(blocker) and not loser.beats(blocker.contender)
     }
 }
 
-pub spec fn gives_reason(rules: Rulebook, loser: Size, winner: Size, loss: Loss) -> Bool {
+pub spec fn gives_reason(rules: Rulebook, loser: Size, loss: Loss<Size>) -> Bool {
+  winner = loss.winner.kind
   match loss.reason {
     :no_rule => rules.is_silent(loser, loss.overlap, winner)
     :drop_rule => rules.says(:drop, loser, loss.overlap, winner)
@@ -184,7 +190,7 @@ fn cut_out(rules: Rulebook, extent: Extent, winners: [Survivor]) -> Cut {
     any winner in winners { is_cut_by(loss, extent, winner) }
   }
 
-  var remains = List<Extent>(), losses = List<Loss>(), done_to = extent.start
+  var remains = List<Extent>(), losses = List<Loss<Size>>(), done_to = extent.start
   order = winners.sorted_by(each => rules.reading_key(each.region))
   for at, winner in order {
     invariant extent.start <= done_to <= extent.end
@@ -205,7 +211,7 @@ fn cut_out(rules: Rulebook, extent: Extent, winners: [Survivor]) -> Cut {
     if start >= end { continue }
     if done_to < start { remains.push(Extent { start: done_to, end: start }) }
     overlap = extent.against(taken)
-    losses.push(Loss { start, end, winner: winner.id, overlap, reason: :trim_rule })
+    losses.push(Loss { start, end, winner: rival_of(winner), overlap, reason: :trim_rule })
     done_to = end
   }
 
@@ -213,24 +219,24 @@ fn cut_out(rules: Rulebook, extent: Extent, winners: [Survivor]) -> Cut {
   Cut { remains, losses }
 }
 
-spec fn is_cut_by(loss: Loss, extent: Extent, winner: Survivor) -> Bool {
+spec fn is_cut_by(loss: Loss<Size>, extent: Extent, winner: Survivor) -> Bool {
   taken = winner.region.extent
   max(extent.start, taken.start) <= loss.start < loss.end <= min(extent.end, taken.end)
-    and loss.winner == winner.id
+    and loss.winner == rival_of(winner)
     and loss.overlap == extent.against(taken)
     and loss.reason == :trim_rule
 }
 
 // Returns the loss of the whole region to the strongest rival that drops it, if any does.
-fn fatal_loss(rules: Rulebook, region: Region, rivals: [Survivor]) -> Loss? {
+fn fatal_loss(rules: Rulebook, region: Region, rivals: [Survivor]) -> Loss<Size>? {
   claim if result is some(loss) {
     any winner in rivals {
       loss.start == region.extent.start
         and loss.end == region.extent.end
-        and loss.winner == winner.id
+        and loss.winner == rival_of(winner)
         and loss.overlap == region.extent.against(winner.region.extent)
         and loss.reason is :no_rule | :drop_rule | :indivisible
-        and gives_reason(rules, region.kind, winner.region.kind, loss)
+        and gives_reason(rules, region.kind, loss)
     }
   }
 
@@ -240,7 +246,7 @@ fn fatal_loss(rules: Rulebook, region: Region, rivals: [Survivor]) -> Loss? {
   whole_loss(region, winner, try reason_to_drop(rules, region, winner.region))
 }
 
-fn reason_to_drop(rules: Rulebook, loser: Region, winner: Region) -> Reason? {
+fn reason_to_drop(rules: Rulebook, loser: Region, winner: Region) -> Reason<Size>? {
   action = rules.action(loser, winner) else return :no_rule
   match action {
     :drop => :drop_rule
@@ -249,10 +255,15 @@ fn reason_to_drop(rules: Rulebook, loser: Region, winner: Region) -> Reason? {
   }
 }
 
-fn whole_loss(region: Region, winner: Survivor, reason: Reason) -> Loss {
+fn whole_loss(region: Region, winner: Survivor, reason: Reason<Size>) -> Loss<Size> {
   extent = region.extent
   overlap = extent.against(winner.region.extent)
-  Loss { start: extent.start, end: extent.end, winner: winner.id, overlap, reason }
+  Loss { start: extent.start, end: extent.end, winner: rival_of(winner), overlap, reason }
+}
+
+fn rival_of(survivor: Survivor) -> Rival<Size> {
+  Region { extent: Extent { start, end }, kind } = survivor.region
+  Rival { start, end, kind, span: survivor.id }
 }
 
 spec fn total_length(extents: [Extent]) -> Int {

@@ -7,7 +7,7 @@ pub data Merger {
   members: Set<Size>,  // The survivors that it replaces.
 }
 
-pub type Plan = go_ahead(Merger) | blocked_by(Size)
+pub type Plan = go_ahead(Merger) | blocked_by(Survivor)
 
 // A merger that's still growing. Every survivor that misses `unchecked` is known to be clear of
 // the merged span, or to nest in it. That keeps a long chain of merges from looking again at all
@@ -25,7 +25,7 @@ pub fn plan(board: Board, newcomer: Survivor) -> Plan {
       and is_merger_of(board, newcomer, merger.merged, merger.members)
   }
 
-  claim if result is :blocked_by(id) { board.at(id) is not none }
+  claim if result is :blocked_by(blocker) { board.at(blocker.id) == blocker }
 
   var draft = Draft { merged: newcomer, members: Set(), unchecked: newcomer.region.extent }
   loop {
@@ -39,7 +39,7 @@ pub fn plan(board: Board, newcomer: Survivor) -> Plan {
     joiners = rivals.filter(rival => board.rules.action(region, rival.region) == :merge)
     strongest = joiners.min_by(joiner => joiner.id) else {
       blockers = rivals.filter(rival => board.rules.action(region, rival.region) != :nest)
-      if blockers.min_by(each => each.id) is some(blocker) { return :blocked_by(blocker.id) }
+      if blockers.min_by(each => each.id) is some(blocker) { return :blocked_by(blocker) }
       return :go_ahead(Merger { merged: draft.merged, members: draft.members })
     }
 

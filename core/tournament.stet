@@ -11,7 +11,7 @@ import ./rulebook { Rulebook }
 // The survivors are in reading order, and the fates name them by their positions in it.
 pub data Results {
   survivors: List<Survivor>,
-  fates: Map<Contender, Fate>,
+  fates: Map<Contender, Fate<Size>>,
   leads: ProofOnly<List<Contender>>,  // The strongest contender in each survivor.
 }
 
@@ -97,11 +97,11 @@ fn fates_of(
   contenders: [Contender],
   records: [Record],
   placements: [Placement],
-) -> Map<Contender, Fate> {
+) -> Map<Contender, Fate<Size>> {
   proved require is_ranked(contenders) and records.size == contenders.size
   claim are_fates_of(result, contenders, records, placements)
 
-  var fates = Map<Contender, Fate>()
+  var fates = Map<Contender, Fate<Size>>()
   for at, record in records {
     invariant are_fates_of(fates, contenders[..at], records[..at], placements)
 
@@ -112,7 +112,7 @@ fn fates_of(
 }
 
 spec fn are_fates_of(
-  fates: Map<Contender, Fate>,
+  fates: Map<Contender, Fate<Size>>,
   contenders: [Contender],
   records: [Record],
   placements: [Placement],
@@ -152,7 +152,7 @@ spec fn is_record_of(contender: Contender, board: Board, record: Record) -> Bool
 pub spec fn is_fair(
   rules: Rulebook,
   contender: Contender,
-  fate: Fate,
+  fate: Fate<Size>,
   survivors: [Survivor],
 ) -> Bool {
   match fate.outcome {
@@ -171,7 +171,7 @@ pub spec fn extents_of(survivors: [Survivor]) -> [Extent] {
 }
 
 // Each position of the extent is lost once, or else is in one of the fate's spans.
-pub spec fn accounts_for(extent: Extent, fate: Fate, spans: [Extent]) -> Bool {
+pub spec fn accounts_for(extent: Extent, fate: Fate<Size>, spans: [Extent]) -> Bool {
   opaque
 
   fate.is_in_order()
@@ -188,7 +188,7 @@ pub spec fn accounts_for(extent: Extent, fate: Fate, spans: [Extent]) -> Bool {
 
 // Each position of the span at this place in the forest comes from a contender that's in the span,
 // and that didn't lose that position.
-pub spec fn was_found(span: Extent, at: Size, fates: Map<Contender, Fate>) -> Bool {
+pub spec fn was_found(span: Extent, at: Size, fates: Map<Contender, Fate<Size>>) -> Bool {
   opaque
 
   every position in span.start..span.end {
@@ -205,7 +205,7 @@ pub spec fn is_led_by(
   span: Survivor,
   at: Size,
   lead: Contender,
-  fates: Map<Contender, Fate>,
+  fates: Map<Contender, Fate<Size>>,
 ) -> Bool {
   span.takes_after(lead)
     and (fates.get(lead) is some(led) and led.spans.has(at))
@@ -220,25 +220,26 @@ pub spec fn is_led_by(
 pub spec fn is_deserved(
   rules: Rulebook,
   loser: Contender,
-  loss: Loss,
-  fates: Map<Contender, Fate>,
+  loss: Loss<Size>,
+  fates: Map<Contender, Fate<Size>>,
   leads: [Contender],
 ) -> Bool {
   opaque
 
-  (leads.get(loss.winner) is some(lead) and lead.beats(loser))
+  (leads.get(loss.winner.span) is some(lead) and lead.beats(loser))
     and (any rival, fate in fates {
       rival.beats(loser)
-        and fate.spans.has(loss.winner)
-        and contest.gives_reason(rules, loser.region.kind, rival.region.kind, loss)
+        and fate.spans.has(loss.winner.span)
+        and rival.region.kind == loss.winner.kind
     })
+    and contest.gives_reason(rules, loser.region.kind, loss)
     and (any rival, _ in fates {
       rival.beats(loser)
         and rival.region.extent.start < loss.end
         and loss.start < rival.region.extent.end
     })
-    and if loss.reason is :merge_blocked_by(at) {
-      leads.get(at) is some(blocker) and not loser.beats(blocker)
+    and if loss.reason is :merge_blocked_by(rival) {
+      leads.get(rival.span) is some(blocker) and not loser.beats(blocker)
     }
 }
 
@@ -246,7 +247,7 @@ pub spec fn was_merged_by_rule(
   rules: Rulebook,
   contender: Contender,
   at: Size,
-  fates: Map<Contender, Fate>,
+  fates: Map<Contender, Fate<Size>>,
 ) -> Bool {
   opaque
 

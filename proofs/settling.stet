@@ -13,7 +13,9 @@ spec fn Table.is_made_from(
   contenders.size == candidates.size
     and fates.size == candidates.size
     and (every at, each in contenders {
-      @stands_for(each, candidates[at]) and results.fates.get(each) == fates[at]
+      @stands_for(each, candidates[at])
+        and results.fates.get(each) is some(plain)
+        and is_named(fates[at], plain, @names)
     })
     and (every each, _ in results.fates { contenders.has(each) })
     and spans.size == results.survivors.size
@@ -54,7 +56,9 @@ proof fn Table.fates_account_for_candidates(
   }
 
   claim every at, fate in settled.fates { accounts_for(candidates[at], fate, settled.spans) } by {
-    unfold tournament.accounts_for(contenders[at].region.extent, fate, extents)
+    if results.fates.get(contenders[at]) is some(plain) {
+      unfold tournament.accounts_for(contenders[at].region.extent, plain, extents)
+    }
   }
 }
 
@@ -120,23 +124,17 @@ proof fn Table.losses_are_deserved(
   }
 
   claim every at, fate in settled.fates {
-    every loss in fate.losses {
+    every i, loss in fate.losses {
       @is_deserved(candidates[at], loss, candidates, settled.sources)
     }
   } by {
     @keys_follow_precedence(candidates, contenders)
-    prove every i, rival in candidates {
-      if contest.gives_reason(
-        @rulebook,
-        contenders[at].region.kind,
-        contenders[i].region.kind,
-        loss,
-      ) {
-        @gives_reason(candidates[at].kind, rival.kind, loss)
-      }
+    if results.fates.get(contenders[at]) is some(plain) {
+      first = plain.losses[i]
+      prove is_named_loss(loss, first, @names)
+      unfold tournament.is_deserved(@rulebook, contenders[at], first, results.fates, results.leads)
     }
 
-    unfold tournament.is_deserved(@rulebook, contenders[at], loss, results.fates, results.leads)
     unfold @is_deserved(candidates[at], loss, candidates, settled.sources)
   }
 }
@@ -224,7 +222,7 @@ proof fn span_ends_with_candidate<K>(
   home: Int,
   at: Int,
   candidates: [Candidate<K>],
-  fates: [Fate],
+  fates: [Fate<K>],
 ) {
   require is_alone(at, candidates), candidates[at].start < candidates[at].end
   require is_all_in(candidates[at], span), was_found(span, home, candidates, fates)

@@ -1,5 +1,5 @@
 import overlaps { Fate, Kind, Table }
-import ./helpers { Label, found, lost, outline, table_with }
+import ./helpers { Label, found, lost, met, outline, table_with }
 
 test "no candidates give an empty forest" {
   settled = table_with([]).settle([])
@@ -9,22 +9,25 @@ test "no candidates give an empty forest" {
 test "spans that are apart or only touch are all kept, in reading order" {
   settled = table_with([]).settle([found(:link, 9, 12), found(:date, -4, 0), found(:name, 0, 9)])
   expect outline(settled) == "date -4..0, name 0..9, link 9..12"
-  expect settled.fates[0] == Fate { outcome: :kept, spans: [2], losses: [] }
+  expect settled.fates[0] == Fate<Label> { outcome: :kept, spans: [2], losses: [] }
 }
 
 test "priority beats confidence, and the loser is told that there was no rule" {
   settled = table_with([]).settle([found(:date, 5, 9, 0.99), found(:link, 0, 20, 0.1)])
   expect outline(settled) == "link 0..20"
   expect settled.spans[0].confidence == 0.1
-  expect settled.fates[0]
-    == Fate { outcome: :dropped, spans: [], losses: [lost(5, 9, 0, :inside, :no_rule)] }
+  expect settled.fates[0] == Fate {
+    outcome: :dropped,
+    spans: [],
+    losses: [lost(5, 9, met(:link, 0, 20, 0), :inside, :no_rule)],
+  }
 }
 
 test "confidence decides between kinds of equal priority" {
   level = Table.new(Label.all.map(name => Kind { name }), [:crossing(:link, :date, :drop)])
   settled = level.settle([found(:link, 0, 20, 0.4), found(:date, 18, 22, 0.6)])
   expect outline(settled) == "date 18..22"
-  expect settled.fates[0].losses == [lost(0, 20, 0, :crosses, :drop_rule)]
+  expect settled.fates[0].losses == [lost(0, 20, met(:date, 18, 22, 0), :crosses, :drop_rule)]
 }
 
 test "a dropped span doesn't knock out the one behind it" {
@@ -34,7 +37,7 @@ test "a dropped span doesn't knock out the one behind it" {
 
 test "the strongest of several winners is named" {
   settled = table_with([]).settle([found(:date, 0, 5), found(:link, 6, 9), found(:name, 0, 12)])
-  expect settled.fates[2].losses == [lost(0, 12, 1, :around, :no_rule)]
+  expect settled.fates[2].losses == [lost(0, 12, met(:link, 6, 9, 1), :around, :no_rule)]
 }
 
 test "equal candidates share one span and one fate" {

@@ -1,4 +1,4 @@
-import overlaps { Candidate, Fate, Kind, Loss, Span, Table }
+import overlaps { Candidate, Fate, Kind, Loss, Reason, Rival, Span, Table }
 import ./helpers { found, outline, table_with }
 import ./worlds { World, random_world }
 
@@ -44,6 +44,20 @@ test "kinds may be named by text, and one table settles many sequences" {
 // A world's positions are from -5 to 77, so the largest step takes them over most of Int's range.
 fn stretched(position: Int, step: Int) -> Int { (position - 36) * step }
 
+fn stretched_rival(rival: Rival<Int>, step: Int) -> Rival<Int> {
+  Rival { ..rival, start: stretched(rival.start, step), end: stretched(rival.end, step) }
+}
+
+fn stretched_loss(loss: Loss<Int>, step: Int) -> Loss<Int> {
+  reason: Reason<Int> = match loss.reason {
+    :merge_blocked_by(blocker) => :merge_blocked_by(stretched_rival(blocker, step))
+    else => loss.reason
+  }
+
+  (start, end) = (stretched(loss.start, step), stretched(loss.end, step))
+  Loss { ..loss, start, end, winner: stretched_rival(loss.winner, step), reason }
+}
+
 test "stretching the sequence changes nothing but the positions" {
   for seed in 0..2_000 {
     step = (1 << (seed % 58)) + seed / 58
@@ -61,9 +75,7 @@ test "stretching the sequence changes nothing but the positions" {
 
     expect large.fates == small.fates.map(fate => Fate {
       ..fate,
-      losses: fate.losses.map(loss => {
-        Loss { ..loss, start: stretched(loss.start, step), end: stretched(loss.end, step) }
-      }),
+      losses: fate.losses.map(loss => stretched_loss(loss, step)),
     })
   }
 }

@@ -1,5 +1,5 @@
 // A small vocabulary for the examples.
-import overlaps { Candidate, Kind, Loss, Overlap, Reason, Rule, Settlement, Table }
+import overlaps { Candidate, Kind, Loss, Overlap, Reason, Rival, Rule, Settlement, Table }
 
 pub type Label = link | date | name | number | sentence
 
@@ -18,7 +18,17 @@ pub fn found(kind: Label, start: Int, end: Int, confidence: F64 = 1.0) -> Candid
   Candidate { start, end, kind, confidence }
 }
 
-pub fn lost(start: Int, end: Int, winner: Size, overlap: Overlap, reason: Reason) -> Loss {
+pub fn met(kind: Label, start: Int, end: Int, span: Size) -> Rival<Label> {
+  Rival { start, end, kind, span }
+}
+
+pub fn lost(
+  start: Int,
+  end: Int,
+  winner: Rival<Label>,
+  overlap: Overlap,
+  reason: Reason<Label>,
+) -> Loss<Label> {
   Loss { start, end, winner, overlap, reason }
 }
 

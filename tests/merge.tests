@@ -1,5 +1,5 @@
 import overlaps { Fate, Rule }
-import ./helpers { Label, found, lost, outline, table_with }
+import ./helpers { Label, found, lost, met, outline, table_with }
 
 const names_merge: List<Rule<Label>> = [
   :crossing(:name, :name, :merge),
@@ -10,7 +10,7 @@ test "a merged span covers both, and has the winner's kind and confidence" {
   merging = table_with([:crossing(:link, :name, :merge)])
   settled = merging.settle([found(:name, 3, 12, 0.9), found(:link, 0, 5, 0.2)])
   expect outline(settled) == "link 0..12" and settled.spans[0].confidence == 0.2
-  expect settled.fates[0] == Fate { outcome: :merged, spans: [0], losses: [] }
+  expect settled.fates[0] == Fate<Label> { outcome: :merged, spans: [0], losses: [] }
   expect settled.fates[1].outcome == :kept
 }
 
@@ -29,14 +29,15 @@ test "a bridge merges two survivors, and those that lost to either name the merg
 
   expect outline(settled) == "name 0..12" and settled.spans[0].confidence == 0.9
   expect settled.fates.map(fate => fate.outcome) == [:merged, :kept, :merged, :dropped]
-  expect settled.fates[3].losses[0].winner == 0
+  expect settled.fates[3].losses[0].winner == met(:name, 0, 12, 0)
 }
 
 test "a bridge can't fuse two kinds that don't merge with each other" {
   merging = table_with([:crossing(:link, :name, :merge), :crossing(:date, :name, :merge)])
   settled = merging.settle([found(:link, 0, 5), found(:date, 8, 12), found(:name, 4, 9)])
   expect outline(settled) == "link 0..5, date 8..12"
-  expect settled.fates[2].losses == [lost(4, 9, 0, :crosses, :merge_blocked_by(1))]
+  expect settled.fates[2].losses
+    == [lost(4, 9, met(:link, 0, 5, 0), :crosses, :merge_blocked_by(met(:date, 8, 12, 1)))]
 }
 
 test "a merge is called off if the merged span couldn't hold what the loser could" {
@@ -63,7 +64,8 @@ test "a merge is called off for a child that's far from the bridge" {
   ])
 
   expect outline(settled) == "link 0..5, date 8..20 (number 16..20)"
-  expect settled.fates[3].losses == [lost(4, 9, 0, :crosses, :merge_blocked_by(2))]
+  expect settled.fates[3].losses
+    == [lost(4, 9, met(:link, 0, 5, 0), :crosses, :merge_blocked_by(met(:number, 16, 20, 2)))]
 }
 
 test "a loser is trimmed first, and what's left of it merges" {
@@ -71,6 +73,9 @@ test "a loser is trimmed first, and what's left of it merges" {
     .settle([found(:link, 0, 5), found(:name, 8, 12, 0.9), found(:name, 3, 10, 0.5)])
 
   expect outline(settled) == "link 0..5, name 5..12"
-  expect settled.fates[2]
-    == Fate { outcome: :trimmed, spans: [1], losses: [lost(3, 5, 0, :crosses, :trim_rule)] }
+  expect settled.fates[2] == Fate {
+    outcome: :trimmed,
+    spans: [1],
+    losses: [lost(3, 5, met(:link, 0, 5, 0), :crosses, :trim_rule)],
+  }
 }

@@ -1,6 +1,6 @@
 // A slow, plain version of settling, which looks at every survivor at every step. It calls nothing
 // of the package's.
-import overlaps { Action, Candidate, Fate, Loss, Outcome, Overlap, Reason }
+import overlaps { Action, Candidate, Fate, Loss, Outcome, Overlap, Reason, Rival }
 import ./worlds { World, random_world }
 
 // What's left of a candidate from this start on.
@@ -9,9 +9,9 @@ data Piece { candidate: Candidate<Int>, start: Int }
 // A survivor, with the pieces that are in it. The first of those leads it.
 data Plain { start: Int, end: Int, kind: Int, confidence: F64, pieces: List<Piece> }
 
-// A loss that names each span by a piece that's in it.
-data Defeat { start: Int, end: Int, winner: Piece, overlap: Overlap, cause: Cause }
-type Cause = rule(Reason) | blocked_by(Piece)
+// A loss that has a copy of each span that it names.
+data Defeat { start: Int, end: Int, winner: Plain, overlap: Overlap, cause: Cause }
+type Cause = rule(Reason<Int>) | blocked_by(Plain)
 
 fn containing_rule(world: World, outer: Int, inner: Int) -> Action? {
   Action.all.first_where(action => world.rules.has(:containing(outer, inner, action)))
@@ -71,7 +71,7 @@ fn defeat(loser: Plain, winner: Plain, take cause: Cause) -> Defeat {
     :crosses
   }
 
-  Defeat { start: loser.start, end: loser.end, winner: winner.pieces[0], overlap, cause }
+  Defeat { start: loser.start, end: loser.end, winner, overlap, cause }
 }
 
 // The survivors are from the strongest to the weakest. Returns the losses from left to right.
@@ -117,7 +117,7 @@ fn place(
 
 // Adds a piece, and merges it with all that it can. If it would then clash with others, this
 // changes nothing and returns the strongest of those.
-fn merge_in(world: World, edit survivors: List<Plain>, piece: Plain) -> Piece? {
+fn merge_in(world: World, edit survivors: List<Plain>, piece: Plain) -> Plain? {
   var spans = survivors + [piece]
   var lead = spans.size - 1, others = List.filled_by(lead, at => Int(at))
   loop {
@@ -136,13 +136,13 @@ fn merge_in(world: World, edit survivors: List<Plain>, piece: Plain) -> Piece? {
   }
 
   blockers = others.filter(at => action_between(world, spans[lead], spans[at]) != :nest)
-  if blockers.first() is some(at) { return spans[at].pieces[0] }
+  if blockers.first() is some(at) { return spans[at] }
   survivors = (others + [lead]).sorted().map(at => spans[at])
   none
 }
 
 // Returns the survivors in reading order, and each candidate's fate.
-fn settle_plainly(world: World) -> (List<Plain>, List<Fate>) {
+fn settle_plainly(world: World) -> (List<Plain>, List<Fate<Int>>) {
   order = world.candidates.sorted_by(each => world.rank(each))
   var survivors = List<Plain>(), defeats = List<(Candidate<Int>, Defeat)>()
   for at, candidate in order {
@@ -161,26 +161,31 @@ fn settle_plainly(world: World) -> (List<Plain>, List<Fate>) {
   (survivors, fates)
 }
 
-fn home_of(survivors: [Plain], piece: Piece) -> Size {
-  survivors.find_where(each => each.pieces.has(piece)) else panic("a survivor has gone")
+fn rival_of(survivors: [Plain], met: Plain) -> Rival<Int> {
+  span = survivors.find_where(each => each.pieces.has(met.pieces[0])) else panic("it has gone")
+  Rival { start: met.start, end: met.end, kind: met.kind, span }
 }
 
-fn loss_of(survivors: [Plain], lost: Defeat) -> Loss {
-  reason: Reason = match lost.cause {
+fn loss_of(survivors: [Plain], lost: Defeat) -> Loss<Int> {
+  reason: Reason<Int> = match lost.cause {
     :rule(given) => given
-    :blocked_by(blocker) => :merge_blocked_by(home_of(survivors, blocker))
+    :blocked_by(blocker) => :merge_blocked_by(rival_of(survivors, blocker))
   }
 
   Loss {
     start: lost.start,
     end: lost.end,
-    winner: home_of(survivors, lost.winner),
+    winner: rival_of(survivors, lost.winner),
     overlap: lost.overlap,
     reason,
   }
 }
 
-fn fate_of(survivors: [Plain], candidate: Candidate<Int>, take losses: List<Loss>) -> Fate {
+fn fate_of(
+  survivors: [Plain],
+  candidate: Candidate<Int>,
+  take losses: List<Loss<Int>>,
+) -> Fate<Int> {
   spans = List
     .filled_by(survivors.size, at => Size(at))
     .filter(at => survivors[at].pieces.any(piece => piece.candidate == candidate))

@@ -1,5 +1,5 @@
 import overlaps { Rule }
-import ./helpers { Label, found, lost, outline, table_with }
+import ./helpers { Label, found, lost, met, outline, table_with }
 
 test "a weak span can hold stronger ones, and a strong one weaker ones" {
   nesting = table_with([
@@ -23,7 +23,7 @@ test "nesting needs the leave of every span above, and not just the nearest" {
   nesting = table_with([:containing(:link, :date, :nest), :containing(:date, :number, :nest)])
   settled = nesting.settle([found(:link, 0, 20), found(:date, 5, 15), found(:number, 5, 9)])
   expect outline(settled) == "link 0..20 (date 5..15)"
-  expect settled.fates[2].losses == [lost(5, 9, 0, :inside, :no_rule)]
+  expect settled.fates[2].losses == [lost(5, 9, met(:link, 0, 20, 0), :inside, :no_rule)]
 }
 
 test "a rule to nest doesn't let spans cross" {

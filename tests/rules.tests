@@ -96,7 +96,7 @@ test "every position of a candidate survives, or is lost once to a span that's n
       }
 
       for loss in fate.losses {
-        winner = settled.spans[loss.winner]
+        winner = settled.spans[loss.winner.span]
         expect start <= loss.start < loss.end <= end
         expect winner.start < loss.end and loss.start < winner.end
         expect strength(world, winner.kind, winner.confidence) >= strength(world, kind, confidence)
@@ -128,7 +128,6 @@ test "the random worlds reach every outcome and every reason" {
 
   reasons = fates.flat_map(fate => fate.losses.map(loss => loss.reason))
   expect reasons.count(reason => reason is :merge_blocked_by(_)) > 100
-  for wanted in [overlaps.Reason.no_rule, :drop_rule, :trim_rule, :indivisible] {
-    expect reasons.count(reason => reason == wanted) > 100
-  }
+  others: List<overlaps.Reason<Int>> = [:no_rule, :drop_rule, :trim_rule, :indivisible]
+  for wanted in others { expect reasons.count(reason => reason == wanted) > 100 }
 }

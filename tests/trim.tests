@@ -1,11 +1,14 @@
 import overlaps { Fate }
-import ./helpers { found, lost, outline, table_with }
+import ./helpers { found, lost, met, outline, table_with }
 
 test "a span that crosses winners is trimmed back to their edges" {
   trimming = table_with([:crossing(:link, :name, :trim)])
   settled = trimming.settle([found(:name, 3, 12), found(:link, 0, 5), found(:link, 10, 15)])
   expect outline(settled) == "link 0..5, name 5..10, link 10..15"
-  losses = [lost(3, 5, 0, :crosses, :trim_rule), lost(10, 12, 2, :crosses, :trim_rule)]
+  losses = [
+    lost(3, 5, met(:link, 0, 5, 0), :crosses, :trim_rule),
+    lost(10, 12, met(:link, 10, 15, 2), :crosses, :trim_rule),
+  ]
   expect settled.fates[0] == Fate { outcome: :trimmed, spans: [1], losses }
 }
 
@@ -19,7 +22,10 @@ test "a winner in the middle splits the loser, and both ends are kept" {
 test "a span that is trimmed to nothing is dropped" {
   trimming = table_with([:crossing(:link, :name, :trim)])
   settled = trimming.settle([found(:name, 3, 7), found(:link, 0, 5), found(:link, 5, 9)])
-  losses = [lost(3, 5, 0, :crosses, :trim_rule), lost(5, 7, 1, :crosses, :trim_rule)]
+  losses = [
+    lost(3, 5, met(:link, 0, 5, 0), :crosses, :trim_rule),
+    lost(5, 7, met(:link, 5, 9, 1), :crosses, :trim_rule),
+  ]
   expect settled.fates[0] == Fate { outcome: :dropped, spans: [], losses }
 }
 
@@ -27,7 +33,7 @@ test "an indivisible span is dropped whole, but may trim others" {
   trimming = table_with([:crossing(:link, :number, :trim), :crossing(:number, :sentence, :trim)])
   settled = trimming.settle([found(:number, 3, 8), found(:link, 0, 5)])
   expect outline(settled) == "link 0..5"
-  expect settled.fates[0].losses == [lost(3, 8, 0, :crosses, :indivisible)]
+  expect settled.fates[0].losses == [lost(3, 8, met(:link, 0, 5, 0), :crosses, :indivisible)]
   expect outline(trimming.settle([found(:number, 3, 8), found(:sentence, 0, 5)]))
     == "sentence 0..3, number 3..8"
 }
@@ -35,7 +41,7 @@ test "an indivisible span is dropped whole, but may trim others" {
 test "a rule to drop comes before a rule to trim" {
   trimming = table_with([:crossing(:link, :name, :trim)])
   settled = trimming.settle([found(:name, 3, 12), found(:link, 0, 5), found(:date, 10, 15)])
-  expect settled.fates[0].losses == [lost(3, 12, 1, :crosses, :no_rule)]
+  expect settled.fates[0].losses == [lost(3, 12, met(:date, 10, 15, 1), :crosses, :no_rule)]
 }
 
 test "the part that was trimmed away knocks out nothing" {
@@ -54,7 +60,10 @@ test "what's left after a trim is judged again" {
   // The sentence could hold the link, but once the date has split it, its left end crosses it.
   settled = trimming.settle([found(:sentence, 0, 20), found(:link, 5, 15), found(:date, 10, 15)])
   expect outline(settled) == "link 5..15 (date 10..15), sentence 15..20"
-  losses = [lost(0, 10, 0, :crosses, :no_rule), lost(10, 15, 1, :around, :trim_rule)]
+  losses = [
+    lost(0, 10, met(:link, 5, 15, 0), :crosses, :no_rule),
+    lost(10, 15, met(:date, 10, 15, 1), :around, :trim_rule),
+  ]
   expect settled.fates[0] == Fate { outcome: :trimmed, spans: [2], losses }
 }
 
@@ -68,6 +77,6 @@ test "of nested winners the outermost is named, even if they have the same exten
   for link_start in [0, 2] {
     settled = trimming.settle([found(:name, 3, 9), found(:link, link_start, 5), found(:date, 0, 5)])
     expect outline(settled) == "date 0..5 (link {link_start}..5), name 5..9"
-    expect settled.fates[0].losses == [lost(3, 5, 0, :crosses, :trim_rule)]
+    expect settled.fates[0].losses == [lost(3, 5, met(:date, 0, 5, 0), :crosses, :trim_rule)]
   }
 }

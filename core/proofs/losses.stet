@@ -8,16 +8,16 @@ proof fn losses_are_deserved(board: Board, contender: Contender, extent: Extent)
     if arrival.extent.overlaps(extent) { arrival.contender.beats(contender) }
   }
 
-  claim every loss: Loss {
+  claim every loss: Loss<Size> {
     if extent.start <= loss.start < loss.end <= extent.end
         and is_judged_rightly(board, Region { ..contender.region, extent }, loss) {
       is_deserved(board.rules, contender, loss, board.arrivals)
     }
   } by {
-    winner = board.ground[loss.winner]
+    winner = board.ground[loss.winner.span]
     position = max(loss.start, winner.start)
     prove any id, arrival in board.arrivals {
-      board.homes[id] == loss.winner and arrival.extent.carries(position, winner)
+      board.homes[id] == loss.winner.span and arrival.extent.carries(position, winner)
     }
   }
 }
@@ -25,7 +25,7 @@ proof fn losses_are_deserved(board: Board, contender: Contender, extent: Extent)
 pub proof fn stays_deserved(
   rules: Rulebook,
   loser: Contender,
-  loss: Loss,
+  loss: Loss<Size>,
   before: [Arrival],
   after: [Arrival],
 ) {

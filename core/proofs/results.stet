@@ -7,7 +7,7 @@ spec data Ending {
   played: Played,
   survivors: [Survivor],
   placements: [Placement],
-  fates: Map<Contender, Fate>,
+  fates: Map<Contender, Fate<Size>>,
 }
 
 spec fn Ending.is_sound(self) -> Bool {
@@ -140,13 +140,13 @@ proof fn Ending.losses_are_deserved(self) {
   }
 }
 
-proof fn Ending.loss_is_deserved(self, loser: Contender, loss: Loss, first: Loss) {
+proof fn Ending.loss_is_deserved(self, loser: Contender, loss: Loss<Size>, first: Loss<Size>) {
   require @is_sound(), is_renumbered(loss, first, @placements)
   require contest.is_deserved(@played.board.rules, loser, first, @played.board.arrivals)
   claim is_deserved(@played.board.rules, loser, loss, @fates, @leads())
 
   board = @played.board
-  @piece_is_in_its_fate(first.winner)
+  @piece_is_in_its_fate(first.winner.span)
   prove every id, arrival in board.arrivals {
     @fates.has(arrival.contender) and arrival.contender.region.extent.covers(arrival.extent)
   } by {
