@@ -37,6 +37,25 @@ test "a sentence that is nothing but a link still holds it" {
   expect outline(settled) == "sentence 0..10 (link 0..10)"
 }
 
+test "a span that can't nest in its own double isn't told that there's no rule" {
+  nesting = table_with([:containing(:name, :name, :nest)])
+  expect nesting.settle([found(:name, 0, 5), found(:name, 0, 5, 0.5)]).explain(1)
+    == "dropped: lost 0..5 to name 0..5, whose extent it shared "
+      + "(the table says to nest, but these kinds can't nest on one extent)"
+}
+
+test "a span that a circle of rules keeps from nesting isn't told that there's no rule" {
+  nesting = table_with([
+    :containing(:link, :date, :nest),
+    :containing(:date, :name, :nest),
+    :containing(:name, :link, :nest),
+  ])
+
+  expect nesting.settle([found(:link, 0, 5), found(:name, 0, 5)]).explain(1)
+    == "dropped: lost 0..5 to link 0..5, whose extent it shared "
+      + "(the table says to nest, but these kinds can't nest on one extent)"
+}
+
 test "spans with the same extent nest by any rule, unless one-way rules form a circle" {
   pairs: List<(Label, Label)> = [(:link, :date), (:date, :name), (:name, :link)]
   forward = pairs.filter(_ => each(true, false))
