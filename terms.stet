@@ -286,10 +286,7 @@ spec fn Table.gives_reason(self, loser: K, loss: Loss<K>) -> Bool {
   winner = loss.winner.kind
   overlap = loss.overlap
   match loss.reason {
-    // Spans with the same extent can't always follow a rule to nest.
-    :no_rule => every action: Action {
-      if @says(action, loser, overlap, winner) { action == :nest and overlap == :same }
-    }
+    :no_rule => every action: Action { not @says(action, loser, overlap, winner) }
     :drop_rule => @says(:drop, loser, overlap, winner)
     :trim_rule => @says(:trim, loser, overlap, winner) and not @is_indivisible(loser)
     :indivisible => @says(:trim, loser, overlap, winner) and @is_indivisible(loser)

@@ -67,7 +67,7 @@ fn expect_true_clause(world: World, loser: Candidate<Int>, clause: Str) {
 
   actions = actions_for(world, loser.kind, overlap, winner.kind)
   if clause.contains("the table has no rule") {
-    expect actions.all(action => action == :nest and overlap == :same)
+    expect actions.is_empty()
   } else {
     expect actions.any(action => clause.contains("the table says to {action}"))
   }
