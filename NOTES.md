@@ -23,5 +23,4 @@ SPEC.md is a brief, so these were decided here. Each could fairly have gone anot
 - A merge starts with the strongest survivor that the newcomer merges with. From there on the rules are those of the merged span's kind, so a weak bridge can't fuse two kinds that have no rule to merge.
 - An indivisible span may still be merged, or hold others, since it loses nothing by either.
 - Of two nested spans with the same extent, the outer is the kind that can hold the other. If each can, it's the one with fewer kinds above it by one-way nesting rules, and then the one that's listed first.
-- If one-way nesting rules form a circle (a holds b, b holds c, c holds a), spans of those kinds with the same extent nest only in the order that the kinds are listed. Two spans of one kind and extent never nest. In both cases a nesting rule counts as no rule.
 - A confidence of -0.0 is the same as 0.0.

@@ -54,7 +54,7 @@ Candidates are settled from the strongest to the weakest. The stronger of two is
 | `:merge` | The two become one span that covers both, with the winner's kind and confidence. That goes on to merge with any others that the table says it should. If it then can't nest with some span that it overlaps, the merge is called off and the newcomer is dropped. |
 | `:nest` | Both survive, one as the other's descendant. A span needs this rule with every span above it, and not just its parent. |
 
-If a candidate meets several winners, dropping comes first, then trimming, then merging. Two spans with the same extent each contain the other. They nest if they're of different kinds and a rule allows it, or else merge if a rule says to, and otherwise the weaker is dropped.
+If a candidate meets several winners, dropping comes first, then trimming, then merging. Two spans with the same extent each contain the other. They nest if a rule allows it, or else merge if a rule says to, and otherwise the weaker is dropped. But they can't nest if they're of one kind, or if the rule is part of a circle of one-way nesting rules (a holds b, b holds c, c holds a) and its outer kind is listed after its inner. If that leaves no rule to follow, the reason is `:cannot_nest`.
 
 `Table.new` fails for a kind that's listed twice, a rule about an unknown kind, two rules that disagree, or a rule that crossing spans nest.
 

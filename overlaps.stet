@@ -406,6 +406,7 @@ fn Settlement.explain_loss<K: Shown + Equal>(self, loss: Loss<K>) -> Text {
     :drop_rule => "the table says to drop"
     :trim_rule => "the table says to trim"
     :indivisible => "the table says to trim, but its kind is indivisible"
+    :cannot_nest => "the table says to nest, but these kinds can't nest on one extent"
     :merge_blocked_by(blocker) =>
       "the table says to merge, but {@describe_rival(blocker)} was in the way"
   }

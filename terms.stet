@@ -290,6 +290,10 @@ spec fn Table.gives_reason(self, loser: K, loss: Loss<K>) -> Bool {
     :drop_rule => @says(:drop, loser, overlap, winner)
     :trim_rule => @says(:trim, loser, overlap, winner) and not @is_indivisible(loser)
     :indivisible => @says(:trim, loser, overlap, winner) and @is_indivisible(loser)
+    // The kinds are the same, or the only rule between them is for one to hold the other.
+    :cannot_nest => overlap == :same
+      and (every action: Action { @says(action, loser, overlap, winner) == (action == :nest) })
+      and (loser == winner or @lets_nest(loser, winner) != @lets_nest(winner, loser))
     :merge_blocked_by(_) => @says(:merge, loser, overlap, winner)
   }
 }

@@ -175,6 +175,7 @@ pub spec fn gives_reason(rules: Rulebook, loser: Size, loss: Loss<Size>) -> Bool
     :drop_rule => rules.says(:drop, loser, loss.overlap, winner)
     :trim_rule => rules.says(:trim, loser, loss.overlap, winner) and not rules.is_indivisible(loser)
     :indivisible => rules.says(:trim, loser, loss.overlap, winner) and rules.is_indivisible(loser)
+    :cannot_nest => rules.cannot_nest(loser, loss.overlap, winner)
     :merge_blocked_by(_) => rules.says(:merge, loser, loss.overlap, winner)
   }
 }
@@ -235,7 +236,7 @@ fn fatal_loss(rules: Rulebook, region: Region, rivals: [Survivor]) -> Loss<Size>
         and loss.end == region.extent.end
         and loss.winner == rival_of(winner)
         and loss.overlap == region.extent.against(winner.region.extent)
-        and loss.reason is :no_rule | :drop_rule | :indivisible
+        and loss.reason is :no_rule | :drop_rule | :indivisible | :cannot_nest
         and gives_reason(rules, region.kind, loss)
     }
   }
@@ -247,7 +248,10 @@ fn fatal_loss(rules: Rulebook, region: Region, rivals: [Survivor]) -> Loss<Size>
 }
 
 fn reason_to_drop(rules: Rulebook, loser: Region, winner: Region) -> Reason<Size>? {
-  action = rules.action(loser, winner) else return :no_rule
+  action = rules.action(loser, winner) else {
+    return if rules.would_nest_on_one_extent(loser, winner) { :cannot_nest } else { :no_rule }
+  }
+
   match action {
     :drop => :drop_rule
     :trim if rules.kinds[loser.kind].is_indivisible => :indivisible

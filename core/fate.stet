@@ -17,6 +17,7 @@ pub type Reason<K> =
   | drop_rule                   // The table says to drop.
   | trim_rule                   // The table says to trim.
   | indivisible                 // The table says to trim, but this kind can't be.
+  | cannot_nest                 // The table says to nest, but these kinds can't on one extent.
   | merge_blocked_by(Rival<K>)  // The table says to merge, but this other span was in the way.
 
 // A stretch that a candidate lost, from start up to end. The overlap is how the candidate, or the
@@ -175,6 +176,7 @@ fn named_loss<K: Copy>(loss: Loss<Size>, names: [K]) -> Loss<K> {
     :drop_rule => :drop_rule
     :trim_rule => :trim_rule
     :indivisible => :indivisible
+    :cannot_nest => :cannot_nest
     :merge_blocked_by(blocker) => :merge_blocked_by(named_rival(blocker, names))
   }
 
@@ -207,6 +209,7 @@ pub spec fn is_named_loss<K>(loss: Loss<K>, first: Loss<Size>, names: [K]) -> Bo
       :drop_rule => loss.reason is :drop_rule
       :trim_rule => loss.reason is :trim_rule
       :indivisible => loss.reason is :indivisible
+      :cannot_nest => loss.reason is :cannot_nest
       :merge_blocked_by(blocker) =>
         loss.reason is :merge_blocked_by(rival) and is_named_rival(rival, blocker, names)
     }

@@ -31,12 +31,15 @@ pub fn Rulebook.new(
   Rulebook { layers: layers_of(kinds.size, containing), kinds, crossing, containing }
 }
 
-// Returns what the table says about two regions that overlap, or none if it has no rule for them.
-// It makes no difference which of the two is given first.
+// Returns what the table says about two regions that overlap, or none if it has no rule that they
+// can follow. It makes no difference which of the two is given first.
 pub fn Rulebook.action(self, a: Region, b: Region) -> Action? {
   claim if result == :nest { @can_hold(a, b) or @can_hold(b, a) }
   claim if result is some(action) { @says(action, a.kind, a.extent.against(b.extent), b.kind) }
-  claim if result is none { @is_silent(a.kind, a.extent.against(b.extent), b.kind) }
+  claim if result is none {
+    @is_silent(a.kind, a.extent.against(b.extent), b.kind)
+      or @cannot_nest(a.kind, a.extent.against(b.extent), b.kind)
+  }
 
   match a.extent.against(b.extent) {
     :crosses => @crossing.get((min(a.kind, b.kind), max(a.kind, b.kind)))
@@ -60,6 +63,12 @@ fn Rulebook.action_on_same_extent(self, outer: Size, inner: Size) -> Action? {
   if forward == :merge or backward == :merge { return :merge }
   if forward == :trim or backward == :trim { return :trim }
   if forward == :drop or backward == :drop { :drop } else { none }
+}
+
+// Whether two regions have the same extent, and a rule to nest one way round or the other.
+pub fn Rulebook.would_nest_on_one_extent(self, a: Region, b: Region) -> Bool {
+  a.extent == b.extent
+    and (@containing.get((a.kind, b.kind)) == :nest or @containing.get((b.kind, a.kind)) == :nest)
 }
 
 // Sorts regions by their starts, with each one ahead of those that it holds.
@@ -95,11 +104,15 @@ pub spec fn Rulebook.lets_merge(self, a: Size, b: Size) -> Bool {
     or @containing_rule(b, a) == :merge
 }
 
-// Spans with the same extent can't always follow a rule to nest.
 pub spec fn Rulebook.is_silent(self, a: Size, overlap: Overlap, b: Size) -> Bool {
-  every action: Action {
-    if @says(action, a, overlap, b) { action == :nest and overlap == :same }
-  }
+  every action: Action { not @says(action, a, overlap, b) }
+}
+
+// Spans with the same extent can't always follow a rule to nest.
+pub spec fn Rulebook.cannot_nest(self, a: Size, overlap: Overlap, b: Size) -> Bool {
+  overlap == :same
+    and (every action: Action { @says(action, a, overlap, b) == (action == :nest) })
+    and (a == b or @lets_nest(a, b) != @lets_nest(b, a))
 }
 
 pub spec fn Rulebook.lets_nest(self, outer: Size, inner: Size) -> Bool {

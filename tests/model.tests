@@ -85,7 +85,14 @@ fn place(
   Candidate { kind, confidence, .. } = candidate
   piece = Plain { start, end, kind, confidence, pieces: [Piece { candidate, start }] }
   for rival in survivors {
-    action = action_between(world, piece, rival) else return [defeat(piece, rival, :rule(:no_rule))]
+    action = action_between(world, piece, rival) else {
+      has_rule = piece.start == rival.start
+        and piece.end == rival.end
+        and (containing_rule(world, kind, rival.kind) else containing_rule(world, rival.kind, kind))
+          is not none
+      return [defeat(piece, rival, :rule(if has_rule { :cannot_nest } else { :no_rule }))]
+    }
+
     if action == :drop { return [defeat(piece, rival, :rule(:drop_rule))] }
     if action == :trim and world.kinds[kind].is_indivisible {
       return [defeat(piece, rival, :rule(:indivisible))]

@@ -128,6 +128,12 @@ test "the random worlds reach every outcome and every reason" {
 
   reasons = fates.flat_map(fate => fate.losses.map(loss => loss.reason))
   expect reasons.count(reason => reason is :merge_blocked_by(_)) > 100
-  others: List<overlaps.Reason<Int>> = [:no_rule, :drop_rule, :trim_rule, :indivisible]
+  others: List<overlaps.Reason<Int>> = [
+    :no_rule,
+    :drop_rule,
+    :trim_rule,
+    :indivisible,
+    :cannot_nest,
+  ]
   for wanted in others { expect reasons.count(reason => reason == wanted) > 100 }
 }
