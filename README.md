@@ -89,7 +89,8 @@ These hold for every call that returns. The claims are on `Table.new` and `Table
 - Every candidate has a fate. One that's kept or merged lies wholly within one span, and it's `:kept` if it's the strongest there. One that's trimmed has spans and losses, and one that's dropped has only losses.
 - Each position of a candidate is lost just once, or else is in one of its spans.
 - A candidate of an indivisible kind is never trimmed.
-- A loss's `winner` overlaps the lost stretch, and lies within a span of the forest that takes after a stronger candidate. It has the kind of one of the stronger candidates in that span, and the `reason` is what your table says about that `overlap` between the two kinds.
+- A loss's `winner` overlaps the lost stretch, and lies within a span of the forest that takes after a stronger candidate. It has the kind of one of the stronger candidates in that span, and the `reason` is what your table says about that `overlap` between the two kinds. So `:no_rule` means that there really is none.
+- A loss's `overlap` is how the lost stretch lies against the `winner`. For a trim, it's how some piece of the candidate that has that stretch lies.
 - A candidate loses nothing unless it overlaps a stronger one, and one that overlaps no other is kept just as it was found.
 
 **Two calls**
@@ -104,7 +105,7 @@ The proofs say that the table allows each loss, merge and nesting, but not which
 - A trim takes just what the winners cover, and what's left is judged again.
 - A merge follows the rule for the way that the two spans overlap, goes as far as it should, and is only called off if a span is really in the way.
 - Which rule applies to two spans with the same extent, and which of them is the outer if each can hold the other.
-- A loss's `overlap` is how the two lay at the time. That's proved where the loss is recorded, but the claims of `settle` leave it out, since the winner may have grown since.
+- A `winner` or a blocker is exactly a span that stood when the loser met it. That's proved where the loss is recorded, but the claims of `settle` would let it be any part of the span that it ended up in.
 
 These are tested too:
 - The words of `explain` and of the errors, and which mistake an error names.

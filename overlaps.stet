@@ -8,7 +8,7 @@ part terms, proofs/settling
 import ./core/board { Survivor }
 import ./core/contest
 import ./core/extent { Extent }
-import ./core/fate { is_named, is_named_loss, times_lost }
+import ./core/fate { befell_part_of, is_named, is_named_loss, times_lost }
 import ./core/forest
 import ./core/precedence { Contender, Score }
 import ./core/rulebook { CrossingAction, Region, Rulebook, Traits }

@@ -264,7 +264,8 @@ pub spec fn Table.is_deserved(
         and @is_stronger(rival, loser)
         and rival.kind == loss.winner.kind
     })
-    // The reason is what the table says about that kind.
+    // The two lay as the loss says, and the reason is what the table says about that.
+    and lay_as_told(loser, loss)
     and @gives_reason(loser.kind, loss)
     // A stronger candidate has some of what was lost, so it isn't just a merge that reached it.
     and (any rival in candidates {
@@ -274,6 +275,26 @@ pub spec fn Table.is_deserved(
     and if loss.reason is :merge_blocked_by(rival) {
       lead_of(rival.span, candidates, sources) is some(blocker) and not @is_stronger(loser, blocker)
     }
+}
+
+// The overlap is that of the piece that was judged. Only a trim takes less than all of a piece.
+spec fn lay_as_told<K>(loser: Candidate<K>, loss: Loss<K>) -> Bool {
+  opaque
+
+  any start in loser.start..=loss.start {
+    any end in loss.end..=loser.end { fits_piece(loss, start, end) }
+  }
+}
+
+spec fn fits_piece<K>(loss: Loss<K>, start: Int, end: Int) -> Bool {
+  (loss.reason is :trim_rule or start == loss.start and end == loss.end)
+    and loss.overlap == how_it_lies(start, end, loss.winner)
+}
+
+spec fn how_it_lies<K>(start: Int, end: Int, rival: Rival<K>) -> Overlap {
+  if start == rival.start and end == rival.end { return :same }
+  if rival.start <= start and end <= rival.end { return :inside }
+  if start <= rival.start and rival.end <= end { :around } else { :crosses }
 }
 
 spec fn lead_of<K>(span: Size, candidates: [Candidate<K>], sources: [List<Size>]) -> Candidate<K>? {

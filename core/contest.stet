@@ -3,7 +3,7 @@ part proofs/losses
 
 import ./board { Arrival, Board, Survivor, none_is_beaten, only_grew, is_made_of }
 import ./extent { Extent }
-import ./fate { Loss, Reason, Record, Rival, is_split_into, times_held, times_lost }
+import ./fate { Loss, Reason, Record, Rival, befell_part_of, is_split_into, times_held, times_lost }
 import ./merge
 import ./precedence { Contender }
 import ./rulebook { Region, Rulebook }
@@ -137,7 +137,7 @@ spec fn is_judged_rightly(board: Board, piece: Region, loss: Loss<Size>) -> Bool
   loss.is_true_to(board.ground)
     and board.at(loss.winner.span) is some(winner)
     and loss.winner == rival_of(winner)
-    and loss.overlap == piece.extent.against(winner.region.extent)
+    and loss.befell(piece.extent.start, piece.extent.end)
     and gives_reason(board.rules, piece.kind, loss)
     and if loss.reason is :merge_blocked_by(rival) {
       board.at(rival.span) is some(blocker) and rival == rival_of(blocker)
@@ -157,6 +157,7 @@ pub spec fn is_deserved(
   arrivals.get(loss.winner.span) is some(winner)
     and winner.contender.beats(loser)
     and winner.contender.region.kind == loss.winner.kind
+    and befell_part_of(loss, loser.region.extent)
     and gives_reason(rules, loser.region.kind, loss)
     and (any arrival in arrivals {
       arrival.contender.beats(loser)

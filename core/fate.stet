@@ -72,6 +72,30 @@ spec fn Rival.is_in(self, extents: [Extent]) -> Bool {
   extents.get(@span) is some(home) and home.start <= @start < @end <= home.end
 }
 
+// Whether a loss has the overlap of the piece from start to end, and takes all of it unless it's a
+// trim.
+internal spec fn Loss.befell(self, start: Int, end: Int) -> Bool {
+  start <= @start < @end <= end
+    and (@reason is :trim_rule or start == @start and end == @end)
+    and match @overlap {
+      :same => start == @winner.start and end == @winner.end
+      :inside =>
+        @winner.start <= start and end <= @winner.end and end - start < @winner.end - @winner.start
+      :around =>
+        start <= @winner.start and @winner.end <= end and end - start > @winner.end - @winner.start
+      :crosses =>
+        start < @winner.start and end < @winner.end or @winner.start < start and @winner.end < end
+    }
+}
+
+pub spec fn befell_part_of(loss: Loss<Size>, whole: Extent) -> Bool {
+  opaque
+
+  any start in whole.start..whole.end {
+    any end in start + 1..=whole.end { loss.befell(start, end) }
+  }
+}
+
 // Each piece is in its survivor, and each loss is to a survivor that's there.
 pub spec fn Record.is_true_to(self, ground: [Extent]) -> Bool {
   @pieces.size == @survivors.size

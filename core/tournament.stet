@@ -4,7 +4,7 @@ part proofs/results, proofs/replay
 import ./board { Arrival, Board, Placement, Survivor, is_in_reading_order, is_made_of, is_within }
 import ./contest
 import ./extent { Extent }
-import ./fate { Fate, Loss, Outcome, Record, is_renumbered, times_held, times_lost }
+import ./fate { Fate, Loss, Outcome, Record, befell_part_of, is_renumbered, times_held, times_lost }
 import ./precedence { Contender, is_ranked }
 import ./rulebook { Rulebook }
 
@@ -232,6 +232,7 @@ pub spec fn is_deserved(
         and fate.spans.has(loss.winner.span)
         and rival.region.kind == loss.winner.kind
     })
+    and befell_part_of(loss, loser.region.extent)
     and contest.gives_reason(rules, loser.region.kind, loss)
     and (any rival, _ in fates {
       rival.beats(loser)

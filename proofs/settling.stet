@@ -133,9 +133,25 @@ proof fn Table.losses_are_deserved(
       first = plain.losses[i]
       prove is_named_loss(loss, first, @names)
       unfold tournament.is_deserved(@rulebook, contenders[at], first, results.fates, results.leads)
+      overlap_is_true(candidates[at], contenders[at].region.extent, loss, first, @names)
     }
 
     unfold @is_deserved(candidates[at], loss, candidates, settled.sources)
+  }
+}
+
+proof fn overlap_is_true<K>(
+  loser: Candidate<K>,
+  extent: Extent,
+  loss: Loss<K>,
+  first: Loss<Size>,
+  names: [K],
+) {
+  require extent.start == loser.start, extent.end == loser.end
+  require is_named_loss(loss, first, names), befell_part_of(first, extent)
+  claim lay_as_told(loser, loss) by {
+    unfold befell_part_of(first, extent)
+    unfold lay_as_told(loser, loss)
   }
 }
 

@@ -3,7 +3,7 @@ part of contest
 
 // The winner has a piece that overlaps the loss, and its first piece is no weaker than that one.
 proof fn losses_are_deserved(board: Board, contender: Contender, extent: Extent) {
-  require none_is_beaten(board.arrivals, contender)
+  require none_is_beaten(board.arrivals, contender), contender.region.extent.covers(extent)
   require every arrival in board.arrivals {
     if arrival.extent.overlaps(extent) { arrival.contender.beats(contender) }
   }
