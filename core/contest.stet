@@ -245,7 +245,8 @@ fn fatal_loss(rules: Rulebook, region: Region, rivals: [Survivor]) -> Loss<Size>
   winner = try rivals
     .filter(rival => reason_to_drop(rules, region, rival.region) is not none)
     .min_by(rival => rival.id)
-  whole_loss(region, winner, try reason_to_drop(rules, region, winner.region))
+  reason = reason_to_drop(rules, region, winner.region) else panic("the winner has a reason")
+  whole_loss(region, winner, reason)
 }
 
 fn reason_to_drop(rules: Rulebook, loser: Region, winner: Region) -> Reason<Size>? {
