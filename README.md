@@ -70,7 +70,7 @@ If a candidate meets several winners, dropping comes first, then trimming, then 
 A `winner`, or a span that blocked a merge, has the `start`, `end` and `kind` that it had when the loser met it. Later merges may have grown it or changed its kind, so its `span` says where it ended up, and `explain` gives both, as in `lost 12..15 to date 8..20 (now part of link 0..20)`.
 
 ## Speed
-A million candidates that each overlap a few others take about 3 seconds and 500 MB. The time grows with the number of candidates, and with the number of survivors that each one overlaps. So it's quadratic if thousands of spans each cover thousands of others.
+A million candidates that each overlap a few others take about 3 seconds and 500 MB. The time grows with the number of candidates, and with the number of survivors that each one overlaps. So it's quadratic if thousands of spans each cover thousands of others. A merge that would change a survivor's kind also looks at every span that it holds, even if the merge is then called off. So 8,000 such merges with a span that holds 8,000 others take about a second.
 
 ## What's proved
 These hold for every call that returns. The claims are on `Table.new` and `Table.settle` in overlaps.stet, in the terms that terms.stet defines. They're proved for kinds that are Ints, Texts and a variant, apart from those that compare two calls, which are in proved.stet and are proved for Ints.
