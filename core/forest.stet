@@ -12,8 +12,6 @@ pub fn parents_of(extents: [Extent]) -> List<Size?> {
     invariant open.strictly_sorted((a, b) => a < b) and every i in open { i < at }
 
     while open.last() is some(top) and not extents[top].covers(extent) {
-      invariant open.strictly_sorted((a, b) => a < b) and every i in open { i < at }
-
       // An extent that's no longer open has ended, so it can't be the parent of any later one.
       invariant every i in 0..at { open.has(i) or extents[i].end <= extent.start }
 

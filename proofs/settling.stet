@@ -149,10 +149,7 @@ proof fn overlap_is_true<K>(
 ) {
   require extent.start == loser.start, extent.end == loser.end
   require is_named_loss(loss, first, names), befell_part_of(first, extent)
-  claim lay_as_told(loser, loss) by {
-    unfold befell_part_of(first, extent)
-    unfold lay_as_told(loser, loss)
-  }
+  claim lay_as_told(loser, loss)
 }
 
 proof fn Table.merges_follow_rules(

@@ -32,8 +32,6 @@ proof fn Board.others_keep_their_pieces(
     if slot is :standing(survivor) and not replaced.has(id) {
       is_made_of(survivor.region.extent, id, @arrivals + [arrival], homes)
     }
-  } by {
-    unfold is_made_of(@ground[id], id, @arrivals + [arrival], homes)
   }
 }
 

@@ -91,8 +91,6 @@ proof fn Ending.spans_were_found(self) {
     } by {
       @piece_is_in_its_fate(id)
     }
-
-    unfold was_found(span, at, @fates)
   }
 }
 
