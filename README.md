@@ -104,8 +104,8 @@ The proofs say that the table allows each loss, merge and nesting, but not which
 - Dropping comes before trimming, and trimming before merging, and the right one of several winners or blockers is named.
 - A trim takes just what the winners cover, and what's left is judged again.
 - A merge follows the rule for the way that the two spans overlap, goes as far as it should, and is only called off if a span is really in the way.
-- Which rule applies to two spans with the same extent, and which of them is the outer if each can hold the other.
-- A `winner` or a blocker is exactly a span that stood when the loser met it. That's proved where the loss is recorded, but the claims of `settle` would let it be any part of the span that it ended up in.
+- Which rule applies to two spans with the same extent, which of them is the outer if each can hold the other, and that spans of different kinds only get `:cannot_nest` in a circle of rules.
+- A `winner` or a blocker is exactly a span that stood when the loser met it. The claims of `settle` would let it be any part of the span that it ended up in.
 
 These are tested too:
 - The words of `explain` and of the errors, and which mistake an error names.
