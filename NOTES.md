@@ -1,28 +1,44 @@
 # Notes
 
 ## Open questions about the spec
-SPEC.md is a brief, so these were decided here. Each could fairly have gone another way.
+The ticket on joins leaves these open, so they were decided here.
 
-- **What is precedence?** The kind's priority, then the higher confidence, the longer span, the earlier start, and last the kind that the table lists first.
-- **What if the table has no rule for an overlap?** The weaker span is dropped, and its reason says that there was no rule.
-- **What does trimming do when the winner is in the middle of the loser?** It splits the loser, and both ends are kept.
-- **What if several winners ask for different things?** Dropping comes before trimming, trimming before merging, and merging before nesting. So a candidate is dropped whole even by a span in a part that would have been trimmed away: a name 5..20 that a link 0..10 trims is dropped by a date 6..9 in that link, if it has no rule for dates. Trimming first would keep 10..20.
-- **What if a merge would run into a third span?** The merge is called off and the newcomer is dropped, since a span that has survived is never cut or dropped later.
-- **What if nesting rules form a circle?** Spans with the same extent nest in one order that's fixed for the whole table. So if a quote holds a parenthesis, that holds a sentence, and a sentence holds a quote, listed in that order, then a sentence that's just a quote can't hold it, though there's no parenthesis in the input. Ordering only the spans that are there would keep both, and drop one only when the whole circle has one extent.
-- **Can a weak span merge two stronger ones that had nested?** Yes, if it merges with the inner one first, and that then crosses the outer and has a rule to merge. The alternative is to call that merge off.
+- **Does a source supply a stretch that it kept in another span?** Yes: it supplies all that it found and didn't lose. This only matters when one piece of a trimmed candidate joins across a later piece, which then nests in the gap. That stretch isn't listed as a gap, since one of the span's own sources found it. The alternative is to count only the pieces that went into the span.
+- **What if two spans have one extent, a join rule, and a rule to drop or trim for only one way of containing?** They merge. Each contains the other, the join rule counts as a merge rule for the way that has no rule, and on one extent merging comes before trimming and dropping. The alternative is to let the written rule decide.
 
 ## Rules that must always hold
+These hold with join rules or without.
+
 1. Any two surviving spans are separate, or one is inside the other and the table lets it nest there.
 2. A dropped span never knocks out another: leave it out of the input, and nothing else changes.
 3. A span of an indivisible kind is never trimmed.
 4. The order in which I supply candidates doesn't affect the result.
 5. Every candidate has a fate. Whatever part of it didn't survive has a reason, which names a span that did.
 6. A span never loses anything to a weaker one.
+7. No gap in a span is longer than a join rule between its sources' kinds allows.
+8. A join that's called off changes nothing.
 
 ## Other rules
+- Precedence goes by the kind's priority, then the higher confidence, the longer span, the earlier start, and last the kind that the table lists first.
+- If the table has no rule for an overlap, the weaker span is dropped, and its reason says that there was no rule.
+- A winner in the middle of a span that it trims splits that span, and both ends are kept.
+- If several winners ask for different things, dropping comes before trimming, trimming before merging, and merging before nesting. So a candidate is dropped whole even by a span in a part that would have been trimmed away.
+- A merge that would run into a third span is called off and the newcomer is dropped, since a span that has survived is never cut or dropped later.
+- Spans with the same extent nest in one order that's fixed for the whole table. So a circle of nesting rules is broken at the same rule, whichever of its kinds are in the input.
+- A weak span can merge two stronger ones that had nested, if it merges with the inner one first, and that then crosses the outer and has a rule to merge.
 - When several survivors would drop a candidate, or block its merge, the reason names the strongest. When nested survivors trim it, the reason names the outermost.
 - Each piece that a trim leaves is judged by itself, from left to right, with the precedence of the whole candidate. One piece may be dropped while another survives.
 - A merge starts with the strongest survivor that the newcomer merges with. From there on the rules are those of the merged span's kind, so a weak bridge between two spans fuses them only if their kinds have a rule to merge. Where three or more are fused, some two of them may have none.
-- An indivisible span may still be merged, or hold others, since it loses nothing by either.
+- An indivisible span may still be merged or joined, or hold others, since it loses nothing by any of those.
 - Of two nested spans with the same extent, the outer is the kind that can hold the other. If each can, it's the one with fewer kinds above it by one-way nesting rules, and then the one that's listed first.
 - A confidence of -0.0 is the same as 0.0.
+
+### Joins
+- A join rule names two kinds, in either order, and a greatest gap. Spans that touch have a gap of 0. A table is refused, naming the rule, for a negative gap, an unknown kind, or two different gaps for one pair.
+- A join rule counts as a merge rule for each way that its kinds can overlap that has no rule of its own.
+- As soon as a candidate or a trimmed piece has survived, the span that it's in tries to join, even if that span didn't grow. No other span does. What's judged later meets the joined span, gap and all.
+- A span's neighbor on each side is the nearest survivor there that's within the gap of a join rule for the two kinds, and of equally near ones the outermost. If that join is called off, no other survivor on that side is tried.
+- The stronger neighbor is tried first, or the left if they're equally strong. A span is as strong as its strongest source, however it has grown, so only pieces of one candidate are equally strong.
+- A joined span covers both and the gap, has the stronger one's kind and confidence, and goes on to merge as any merged span does. If it then can't nest with something that it overlaps, the join and its merges are called off, and the other neighbor is tried. After a join, the new span looks for neighbors afresh.
+- Fates, sources and explanations treat a join as a merge.
+- A span's gaps are the stretches that it covers but that none of its sources supplied, in order, each taken as far as it runs. What a source lost, it didn't supply.
