@@ -1,5 +1,5 @@
 // Settles competing labeled spans over one sequence, by a table that says which kinds win, nest,
-// merge or get trimmed.
+// merge, join or get trimmed.
 
 pub module
 
@@ -33,10 +33,12 @@ pub data Kind<K> {
   is_indivisible: Bool = false,  // Such a span is dropped where a rule would trim it.
 }
 
-// What to do with the weaker of two spans, whichever of the two kinds it has.
+// An action is done to the weaker of two spans, whichever of the two kinds it has. A rule for
+// joining also merges its kinds, in each way of overlapping that has no rule of its own.
 pub type Rule<K> =
   | crossing(K, K, Action)    // They overlap, and neither contains the other.
   | containing(K, K, Action)  // One of the first kind contains one of the second.
+  | joining(K, K, Int)        // They become one span if the gap between them is at most this.
 
 // Each case holds a position in the list of kinds or of rules.
 pub type TableError =
@@ -44,6 +46,7 @@ pub type TableError =
   | unknown_kind(Size)
   | conflicting_rule(Size)
   | crossing_nests(Size)
+  | negative_gap(Size)
 
 TableError is Shown {
   fn text(self) -> Text {
@@ -52,6 +55,7 @@ TableError is Shown {
       :unknown_kind(at) => "rule {at} names a kind that isn't in the table"
       :conflicting_rule(at) => "rule {at} contradicts an earlier rule"
       :crossing_nests(at) => "rule {at} asks for spans that cross to nest"
+      :negative_gap(at) => "rule {at} has a negative gap"
     }
   }
 }
@@ -115,6 +119,17 @@ pub fn Table.new(kinds: [Kind<K>], rules: [Rule<K>]) -> Table<K> fails TableErro
     }
   }
 
+  claim if succeeds {
+    every a: K {
+      every b: K {
+        every gap: Int {
+          (result.greatest_gap(a, b) == gap)
+            == (rules.has(:joining(a, b, gap)) or rules.has(:joining(b, a, gap)))
+        }
+      }
+    }
+  }
+
   var numbers = Map<K, Size>()
   for at, kind in kinds {
     invariant every i in 0..at { numbers.get(kinds[i].name) == i }
@@ -124,6 +139,7 @@ pub fn Table.new(kinds: [Kind<K>], rules: [Rule<K>]) -> Table<K> fails TableErro
   }
 
   var crossing = Map<(Size, Size), CrossingAction>(), containing = Map<(Size, Size), Action>()
+  var joining = Map<(Size, Size), Int>()
   for at, rule in rules {
     invariant every earlier in rules[..at] {
       if earlier is :containing(outer, inner, wanted) {
@@ -153,20 +169,39 @@ pub fn Table.new(kinds: [Kind<K>], rules: [Rule<K>]) -> Table<K> fails TableErro
           or rules[..at].has(:crossing(kinds[key.1].name, kinds[key.0].name, wanted)))
     }
 
-    (first, second, action) = match rule {
-      :crossing(first, second, action) | :containing(first, second, action) =>
-        (first, second, action)
+    invariant every earlier in rules[..at] {
+      if earlier is :joining(first, second, gap) {
+        gap >= 0
+          and numbers.get(first) is some(i)
+          and numbers.get(second) is some(j)
+          and joining.get((min(i, j), max(i, j))) == gap
+      }
+    }
+
+    invariant every key, gap in joining {
+      key.0 <= key.1 < kinds.size
+        and (rules[..at].has(:joining(kinds[key.0].name, kinds[key.1].name, gap))
+          or rules[..at].has(:joining(kinds[key.1].name, kinds[key.0].name, gap)))
+    }
+
+    (first, second) = match rule {
+      :crossing(first, second, _) | :containing(first, second, _) | :joining(first, second, _) =>
+        (first, second)
     }
 
     a = numbers.get(first) else fail :unknown_kind(at)
     b = numbers.get(second) else fail :unknown_kind(at)
-    replaced: Action? = match rule {
+    pair = (min(a, b), max(a, b))
+    is_conflict = match rule {
       :crossing(_, _, :nest) => fail :crossing_nests(at)
-      :crossing(_, _, _) => crossing.put((min(a, b), max(a, b)), action)
-      :containing(_, _, _) => containing.put((a, b), action)
+      :crossing(_, _, action) => crossing.put(pair, action) is some(earlier) and earlier != action
+      :containing(_, _, action) =>
+        containing.put((a, b), action) is some(earlier) and earlier != action
+      :joining(_, _, gap) if gap < 0 => fail :negative_gap(at)
+      :joining(_, _, gap) => joining.put(pair, gap) is some(earlier) and earlier != gap
     }
 
-    if replaced is some(earlier) and earlier != action { fail :conflicting_rule(at) }
+    if is_conflict { fail :conflicting_rule(at) }
   }
 
   traits =
@@ -174,7 +209,7 @@ pub fn Table.new(kinds: [Kind<K>], rules: [Rule<K>]) -> Table<K> fails TableErro
   Table {
     names: kinds.map(kind => kind.name),
     numbers,
-    rulebook: Rulebook(traits, crossing, containing),
+    rulebook: Rulebook(traits, crossing, containing, joining),
   }
 }
 

@@ -16,7 +16,8 @@ pub spec fn makes_sense<K: Key + Copy + Owned>(kinds: [Kind<K>], rules: [Rule<K>
 spec fn can_be_followed<K: Key + Copy + Owned>(kinds: [Kind<K>], rule: Rule<K>) -> Bool {
   match rule {
     :crossing(_, _, :nest) => false
-    :crossing(a, b, _) | :containing(a, b, _) =>
+    :joining(_, _, gap) if gap < 0 => false
+    :crossing(a, b, _) | :containing(a, b, _) | :joining(a, b, _) =>
       kinds.any(kind => kind.name == a) and kinds.any(kind => kind.name == b)
   }
 }
@@ -25,6 +26,7 @@ spec fn disagree<K: Key + Copy + Owned>(first: Rule<K>, second: Rule<K>) -> Bool
   match (first, second) {
     (:crossing(a, b, x), :crossing(c, d, y)) => x != y and (a == c and b == d or a == d and b == c)
     (:containing(a, b, x), :containing(c, d, y)) => x != y and a == c and b == d
+    (:joining(a, b, x), :joining(c, d, y)) => x != y and (a == c and b == d or a == d and b == c)
     else => false
   }
 }
@@ -44,6 +46,11 @@ pub spec fn Table.crossing_rule(self, a: K, b: K) -> Action? {
 
 pub spec fn Table.containing_rule(self, outer: K, inner: K) -> Action? {
   @rulebook.containing_rule(try @numbers.get(outer), try @numbers.get(inner))
+}
+
+// The gap of the rule for joining two kinds, if they have one.
+pub spec fn Table.greatest_gap(self, a: K, b: K) -> Int? {
+  @rulebook.greatest_gap(try @numbers.get(a), try @numbers.get(b))
 }
 
 // Whether the table has the rule :containing(outer, inner, :nest).
@@ -225,7 +232,7 @@ pub spec fn Table.is_led_by_strongest(
   }
 }
 
-// Each source that's weaker than the first has a rule to merge with a stronger source.
+// Each source that's weaker than the first has a rule to merge or join with a stronger source.
 pub spec fn Table.were_merged_by_rule(self, sources: [Size], candidates: [Candidate<K>]) -> Bool {
   opaque
 
@@ -244,6 +251,7 @@ spec fn Table.lets_merge(self, a: K, b: K) -> Bool {
   @crossing_rule(a, b) == :merge
     or @containing_rule(a, b) == :merge
     or @containing_rule(b, a) == :merge
+    or @greatest_gap(a, b) is not none
 }
 
 // Whether the loser had to take this loss.
@@ -320,12 +328,17 @@ spec fn Table.gives_reason(self, loser: K, loss: Loss<K>) -> Bool {
 }
 
 // Whether there's a rule with this action for a span of kind a that lies so against one of kind b.
+// A rule for joining counts as one to merge, wherever there's no other.
 spec fn Table.says(self, action: Action, a: K, overlap: Overlap, b: K) -> Bool {
+  fallback: Action? = if @greatest_gap(a, b) is none { none } else { :merge }
+  crosses = @crossing_rule(a, b) else fallback
+  around = @containing_rule(a, b) else fallback
+  inside = @containing_rule(b, a) else fallback
   match overlap {
-    :crosses => @crossing_rule(a, b) == action
-    :around => @containing_rule(a, b) == action
-    :inside => @containing_rule(b, a) == action
-    :same => @containing_rule(a, b) == action or @containing_rule(b, a) == action
+    :crosses => crosses == action
+    :around => around == action
+    :inside => inside == action
+    :same => around == action or inside == action
   }
 }
 

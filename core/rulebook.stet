@@ -18,17 +18,19 @@ pub type Rulebook {
   pub readonly layers: List<(Int, Size)>,
   crossing: Map<(Size, Size), CrossingAction>,
   containing: Map<(Size, Size), Action>,
+  joining: Map<(Size, Size), Int>,
 }
   claim @layers.size == @kinds.size
   claim every kind, layer in @layers { layer.1 == kind }
 
-// The keys of crossing have the lower kind first, and those of containing have the outer first.
+// The keys of crossing and joining have the lower kind first, and those of containing the outer.
 pub fn Rulebook.new(
   take kinds: List<Traits>,
   take crossing: Map<(Size, Size), CrossingAction>,
   take containing: Map<(Size, Size), Action>,
+  take joining: Map<(Size, Size), Int>,
 ) -> Rulebook {
-  Rulebook { layers: layers_of(kinds.size, containing), kinds, crossing, containing }
+  Rulebook { layers: layers_of(kinds.size, containing), kinds, crossing, containing, joining }
 }
 
 // Returns what the table says about two regions that overlap, or none if it has no rule that they
@@ -42,9 +44,9 @@ pub fn Rulebook.action(self, a: Region, b: Region) -> Action? {
   }
 
   match a.extent.against(b.extent) {
-    :crosses => @crossing.get((min(a.kind, b.kind), max(a.kind, b.kind)))
-    :around => @containing.get((a.kind, b.kind))
-    :inside => @containing.get((b.kind, a.kind))
+    :crosses => @action_on_crossing(a.kind, b.kind)
+    :around => @action_on_containing(a.kind, b.kind)
+    :inside => @action_on_containing(b.kind, a.kind)
     :same => if @layers[a.kind] < @layers[b.kind] {
       @action_on_same_extent(a.kind, b.kind)
     } else {
@@ -53,10 +55,28 @@ pub fn Rulebook.action(self, a: Region, b: Region) -> Action? {
   }
 }
 
+fn Rulebook.action_on_crossing(self, a: Size, b: Size) -> Action? {
+  if @crossing.get((min(a, b), max(a, b))) is some(action) { action } else { @implied_action(a, b) }
+}
+
+fn Rulebook.action_on_containing(self, outer: Size, inner: Size) -> Action? {
+  @containing.get((outer, inner)) else @implied_action(outer, inner)
+}
+
+// Kinds that join also merge, in each way of overlapping that has no rule of its own.
+fn Rulebook.implied_action(self, a: Size, b: Size) -> Action? {
+  if @greatest_gap(a, b) is none { none } else { :merge }
+}
+
+// Returns the longest gap that spans of these kinds join across, or none if they never join.
+pub fn Rulebook.greatest_gap(self, a: Size, b: Size) -> Int? {
+  @joining.get((min(a, b), max(a, b)))
+}
+
 // Each of the two contains the other, so both rules apply, and the one that loses less is followed.
 fn Rulebook.action_on_same_extent(self, outer: Size, inner: Size) -> Action? {
-  forward = @containing.get((outer, inner))
-  backward = @containing.get((inner, outer))
+  forward = @action_on_containing(outer, inner)
+  backward = @action_on_containing(inner, outer)
 
   // A span that's nested in its own double would tell the user nothing.
   if forward == :nest and outer != inner { return :nest }
@@ -90,11 +110,15 @@ pub spec fn Rulebook.containing_rule(self, outer: Size, inner: Size) -> Action? 
 
 // Whether there's a rule with this action for a span of kind a that lies so against one of kind b.
 pub spec fn Rulebook.says(self, action: Action, a: Size, overlap: Overlap, b: Size) -> Bool {
+  fallback: Action? = if @greatest_gap(a, b) is none { none } else { :merge }
+  crosses = @crossing_rule(a, b) else fallback
+  around = @containing_rule(a, b) else fallback
+  inside = @containing_rule(b, a) else fallback
   match overlap {
-    :crosses => @crossing_rule(a, b) == action
-    :around => @containing_rule(a, b) == action
-    :inside => @containing_rule(b, a) == action
-    :same => @containing_rule(a, b) == action or @containing_rule(b, a) == action
+    :crosses => crosses == action
+    :around => around == action
+    :inside => inside == action
+    :same => around == action or inside == action
   }
 }
 
@@ -102,6 +126,7 @@ pub spec fn Rulebook.lets_merge(self, a: Size, b: Size) -> Bool {
   @crossing_rule(a, b) == :merge
     or @containing_rule(a, b) == :merge
     or @containing_rule(b, a) == :merge
+    or @greatest_gap(a, b) is not none
 }
 
 pub spec fn Rulebook.is_silent(self, a: Size, overlap: Overlap, b: Size) -> Bool {

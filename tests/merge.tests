@@ -79,3 +79,25 @@ test "a loser is trimmed first, and what's left of it merges" {
     losses: [lost(3, 5, met(:link, 0, 5, 0), :crosses, :trim_rule)],
   }
 }
+
+test "a join rule merges its kinds, however they overlap" {
+  joining = table_with([:joining(:name, :link, 0)])
+  (start, end) = each((2, 6), (5, 7), (2, 10), (4, 8))
+  settled = joining.settle([found(:link, 4, 8), found(:name, start, end)])
+  expect outline(settled) == "link {min(start, 4)}..{max(end, 8)}"
+  expect settled.fates[1].outcome == :merged
+}
+
+test "a way of overlapping that has its own rule follows that, and not the join rule" {
+  rules: List<Rule<Label>> = [:containing(:link, :name, :drop), :joining(:link, :name, 0)]
+  link = found(:link, 4, 8)
+  expect table_with(rules).settle([link, found(:name, 5, 7)]).fates[1].losses
+    == [lost(5, 7, met(:link, 4, 8, 0), :inside, :drop_rule)]
+  expect outline(table_with(rules).settle([link, found(:name, 2, 10)])) == "link 2..10"
+
+  // On one extent the name also contains the link, which has no rule of its own.
+  expect table_with(rules).settle([link, found(:name, 4, 8)]).fates[1].outcome == :merged
+
+  dropping = table_with(rules + [:crossing(:name, :link, :drop)])
+  expect outline(dropping.settle([link, found(:name, 2, 6)])) == "link 4..8"
+}

@@ -90,12 +90,14 @@ test "each refusal says what's wrong, and where" {
     :unknown_kind(2),
     :conflicting_rule(3),
     :crossing_nests(4),
+    :negative_gap(5),
   ]
   expect table_errors.map(error => "{error}") == [
     "kind 1 has the same name as an earlier one",
     "rule 2 names a kind that isn't in the table",
     "rule 3 contradicts an earlier rule",
     "rule 4 asks for spans that cross to nest",
+    "rule 5 has a negative gap",
   ]
 
   candidate_errors: List<CandidateError> = [:unknown_kind(1), :empty_span(2), :confidence_is_nan(3)]

@@ -40,3 +40,19 @@ test "a rule may be repeated, and containing may differ each way round" {
     ],
   )
 }
+
+test "a join rule needs listed kinds, and a gap that isn't negative" {
+  expect table_of(["speech"], [:joining("speech", "music", 1)]) fails :unknown_kind(0)
+  expect table_of(["speech"], [:joining("music", "speech", 1)]) fails :unknown_kind(0)
+  expect table_of(["speech"], [:joining("speech", "speech", -1)]) fails :negative_gap(0)
+  _ = table_of(["speech"], [:joining("speech", "speech", each(0, Int.max_value()))])
+}
+
+test "two join rules for one pair have to give the same gap" {
+  names: List<Text> = ["speech", "music"]
+  expect table_of(names, [
+    :joining("speech", "music", 2),
+    :joining("music", "speech", 3),
+  ]) fails :conflicting_rule(1)
+  _ = table_of(names, [:joining("speech", "music", 2), :joining("music", "speech", 2)])
+}
