@@ -1,6 +1,7 @@
 // The spans that have survived so far.
 part proofs/pieces
 
+import ./edges { Edges, Side }
 import ./extent { Extent }
 import ./index { Index }
 import ./precedence { Contender, Score }
@@ -21,6 +22,7 @@ pub type Board {
   pub readonly rules: Rulebook,
   slots: List<Slot>,
   index: Index,
+  edges: Edges,  // It has just the survivors whose kinds have a rule to join.
   // For each id, the extent that it has, or that it had when it was merged away.
   pub readonly ground: ProofOnly<List<Extent>>,
   pub readonly arrivals: ProofOnly<List<Arrival>>,
@@ -115,6 +117,7 @@ pub fn Board.new(take rules: Rulebook) -> Board {
     rules,
     slots: [],
     index: Index(),
+    edges: Edges(),
     ground: proof_only([]),
     arrivals: proof_only([]),
     homes: proof_only([]),
@@ -138,6 +141,14 @@ pub fn Board.overlapping(self, extent: Extent) -> List<Survivor> {
   @index.overlapping(extent).map(id => standing(@slots[id]))
 }
 
+// Returns the nearest survivor of a kind that joins, on one side of an extent. Of equally near
+// ones, it's the outermost.
+pub fn Board.nearest(self, kind: Size, side: Side, extent: Extent) -> Survivor? {
+  claim if result is some(found) { @at(found.id) == found }
+
+  @edges.nearest(kind, side, extent).map(id => standing(@slots[id]))
+}
+
 // Gives out the next id, and puts the span that holds that newcomer on the board, in place of the
 // survivors that it merged with. The span's id is the lowest of all those.
 pub fn Board.admit(edit self, span: Survivor, replaced: Set<Size>, arrival: ProofOnly<Arrival>) {
@@ -150,7 +161,7 @@ pub fn Board.admit(edit self, span: Survivor, replaced: Set<Size>, arrival: Proo
   claim identical(@rules, old @rules)
   claim @ground.size == old @ground.size + 1 and @ground[old @ground.size] == span.region.extent
   claim only_grew(old @ground, @ground)
-  claim @arrivals == old @arrivals + [arrival]
+  claim @arrivals == old @arrivals + [arrival] and @at(span.id) == span
 
   spec homes = @homes.map(home => if replaced.has(home) { span.id } else { home }) + [span.id]
   proof @merger_is_made_of_its_pieces(span, replaced, arrival, homes)
@@ -160,10 +171,36 @@ pub fn Board.admit(edit self, span: Survivor, replaced: Set<Size>, arrival: Proo
   @arrivals = proof_only(@arrivals + [arrival])
   @ground = proof_only((@ground + [span.region.extent]).with_item_at(span.id, span.region.extent))
   @slots.push(:merged_into(span.id))
-  spec before = @slots
+  put_in_place(@rules, edit @slots, edit @index, edit @edges, span, replaced)
+}
+
+// Puts a joined span on the board, in place of the two that joined and any that it merged with. Its
+// id is the lowest of theirs.
+pub fn Board.join(edit self, span: Survivor, replaced: Set<Size>) {
+  proved require @can_replace(span, replaced) and replaced.has(span.id)
+  proved require span.takes_after(@arrivals[span.id].contender)
+  proved require @has_room_for(span.region, replaced)
+  claim identical(@rules, old @rules) and only_grew(old @ground, @ground)
+  claim @arrivals == old @arrivals and @at(span.id) == span
+
+  @homes = proof_only(@homes.map(home => if replaced.has(home) { span.id } else { home }))
+  @ground = proof_only(@ground.with_item_at(span.id, span.region.extent))
+  put_in_place(@rules, edit @slots, edit @index, edit @edges, span, replaced)
+}
+
+// This takes the board's parts, since the board's claims don't hold until it's done.
+fn put_in_place(
+  rules: Rulebook,
+  edit slots: List<Slot>,
+  edit index: Index,
+  edit edges: Edges,
+  span: Survivor,
+  replaced: Set<Size>,
+) {
+  spec before = slots
   for id in replaced {
-    invariant @slots.size == before.size
-    invariant every i, slot in @slots {
+    invariant slots.size == before.size
+    invariant every i, slot in slots {
       if replaced.has(i) and not _rest.has(i) {
         slot == :merged_into(span.id)
       } else {
@@ -171,21 +208,24 @@ pub fn Board.admit(edit self, span: Survivor, replaced: Set<Size>, arrival: Proo
       }
     }
 
-    invariant every i, slot in @slots {
+    invariant every i, slot in slots {
       match slot {
-        :standing(survivor) => @index.extents.get(i) == survivor.region.extent
-        :merged_into(_) => not @index.extents.has(i)
+        :standing(survivor) => index.extents.get(i) == survivor.region.extent
+        :merged_into(_) => not index.extents.has(i)
       }
     }
 
-    invariant every i, _ in @index.extents { 0 <= i < @slots.size }
+    invariant every i, _ in index.extents { 0 <= i < slots.size }
 
-    @index.remove(id, standing(@slots[id]).region.extent)
-    @slots[id] = :merged_into(span.id)
+    region = standing(slots[id]).region
+    index.remove(id, region.extent)
+    if rules.ever_joins(region.kind) { edges.remove(region) }
+    slots[id] = :merged_into(span.id)
   }
 
-  @slots[span.id] = :standing(span)
-  @index.add(span.id, span.region.extent)
+  slots[span.id] = :standing(span)
+  index.add(span.id, span.region.extent)
+  if rules.ever_joins(span.region.kind) { edges.add(span.id, span.region) }
 }
 
 // Whether a span covers some survivors, and has the lowest of their ids and the next one.

@@ -4,6 +4,7 @@ part proofs/losses
 import ./board { Arrival, Board, Survivor, none_is_beaten, only_grew, is_made_of }
 import ./extent { Extent }
 import ./fate { Loss, Reason, Record, Rival, befell_part_of, is_split_into, times_held, times_lost }
+import ./join
 import ./merge
 import ./precedence { Contender }
 import ./rulebook { Region, Rulebook }
@@ -120,6 +121,7 @@ fn judge(edit board: Board, contender: Contender, extent: Extent) -> Verdict {
   hosts = rivals.filter(rival => board.rules.action(region, rival.region) == :merge)
   host = hosts.min_by(rival => rival.id) else {
     board.admit(newcomer, Set(), proof_only(arrival))
+    join.with_neighbors(edit board, newcomer)
     return :survived(newcomer.id)
   }
 
@@ -127,6 +129,7 @@ fn judge(edit board: Board, contender: Contender, extent: Extent) -> Verdict {
     :blocked_by(blocker) => :dropped(whole_loss(region, host, :merge_blocked_by(rival_of(blocker))))
     :go_ahead(merger) => {
       board.admit(merger.merged, merger.members, proof_only(arrival))
+      join.with_neighbors(edit board, merger.merged)
       :survived(newcomer.id)
     }
   }

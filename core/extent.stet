@@ -24,6 +24,17 @@ pub fn Extent.hull(self, other: Extent) -> Extent {
   Extent { start: min(@start, other.start), end: max(@end, other.end) }
 }
 
+// Returns the distance between two extents, which is 0 if they touch and negative if they overlap.
+pub fn Extent.gap_to(self, other: Extent) -> i128 {
+  i128(max(@start, other.start)) - i128(min(@end, other.end))
+}
+
+// Returns the gap between two extents that don't overlap, with the nearest position of each. So it
+// isn't empty even if they touch.
+pub fn Extent.seam_with(self, other: Extent) -> Extent {
+  Extent { start: min(@end, other.end) - 1, end: max(@start, other.start) + 1 }
+}
+
 // This is unsigned, since the longest extents don't fit in an Int.
 pub fn Extent.length(self) -> u64 { u64(i128(@end) - i128(@start)) }
 

@@ -1,6 +1,8 @@
-// Works out what a merge would make, without changing the board, so that it can be called off.
+// Works out what a merge or a join would make, without changing the board, so that it can be called
+// off.
 import ./board { Board, Survivor }
 import ./extent { Extent }
+import ./rulebook { Region }
 
 pub data Merger {
   merged: Survivor,    // It has the id, kind and score of its strongest member.
@@ -14,8 +16,7 @@ pub type Plan = go_ahead(Merger) | blocked_by(Survivor)
 // that the span already holds.
 type Draft { merged: Survivor, members: Set<Size>, unchecked: Extent }
 
-// Grows a newcomer until nothing else merges with it. The merge is blocked by the strongest
-// survivor that it then overlaps and can't nest with.
+// Merges a newcomer with all that it can.
 pub fn plan(board: Board, newcomer: Survivor) -> Plan {
   proved require newcomer.id == board.next_id()
   claim if result is :go_ahead(merger) {
@@ -27,7 +28,27 @@ pub fn plan(board: Board, newcomer: Survivor) -> Plan {
 
   claim if result is :blocked_by(blocker) { board.at(blocker.id) == blocker }
 
-  var draft = Draft { merged: newcomer, members: Set(), unchecked: newcomer.region.extent }
+  draft = Draft { merged: newcomer, members: Set(), unchecked: newcomer.region.extent }
+  grow(board, draft, proof_only(newcomer))
+}
+
+// Makes one span of two survivors and the gap between them, and merges that with all that it can.
+pub fn plan_join(board: Board, a: Survivor, b: Survivor) -> Plan {
+  (lead, follower) = if a.id < b.id { (a, b) } else { (b, a) }
+
+  // Whatever overlaps one of the two and misses the seam is inside that one. So a span that grows
+  // by many joins doesn't look again at all that it holds.
+  seam = a.region.extent.seam_with(b.region.extent)
+  var draft = Draft { merged: lead, members: Set.of([lead.id]), unchecked: seam }
+  draft.merged.region.extent = lead.region.extent.hull(seam)
+  spec seed = Survivor { ..lead, region: Region { ..lead.region, extent: seam } }
+  draft.absorb(follower, proof_only(board), proof_only(seed))
+  grow(board, draft, proof_only(seed))
+}
+
+// Grows a draft until nothing else merges with it. It's blocked by the strongest survivor that it
+// then overlaps and can't nest with.
+fn grow(board: Board, take draft: Draft, newcomer: ProofOnly<Survivor>) -> Plan {
   loop {
     decreases board.next_id() - draft.members.size
     invariant draft.is_sound(board) and draft.unchecked.covers(newcomer.region.extent)

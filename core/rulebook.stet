@@ -16,6 +16,7 @@ pub type Rulebook {
   pub readonly kinds: List<Traits>,
   // Of two spans that have the same extent, the one whose kind has the lower layer is the outer.
   pub readonly layers: List<(Int, Size)>,
+  pub readonly partners: List<List<Size>>,  // For each kind, those that it has a rule to join.
   crossing: Map<(Size, Size), CrossingAction>,
   containing: Map<(Size, Size), Action>,
   joining: Map<(Size, Size), Int>,
@@ -30,7 +31,9 @@ pub fn Rulebook.new(
   take containing: Map<(Size, Size), Action>,
   take joining: Map<(Size, Size), Int>,
 ) -> Rulebook {
-  Rulebook { layers: layers_of(kinds.size, containing), kinds, crossing, containing, joining }
+  layers = layers_of(kinds.size, containing)
+  partners = partners_of(kinds.size, joining)
+  Rulebook { layers, partners, kinds, crossing, containing, joining }
 }
 
 // Returns what the table says about two regions that overlap, or none if it has no rule that they
@@ -72,6 +75,13 @@ fn Rulebook.implied_action(self, a: Size, b: Size) -> Action? {
 pub fn Rulebook.greatest_gap(self, a: Size, b: Size) -> Int? {
   @joining.get((min(a, b), max(a, b)))
 }
+
+// Whether two regions are apart, and within the gap of a rule to join their kinds.
+pub fn Rulebook.can_join(self, a: Region, b: Region) -> Bool {
+  @greatest_gap(a.kind, b.kind) is some(gap) and 0 <= a.extent.gap_to(b.extent) <= gap
+}
+
+pub fn Rulebook.ever_joins(self, kind: Size) -> Bool { not @partners[kind].is_empty() }
 
 // Each of the two contains the other, so both rules apply, and the one that loses less is followed.
 fn Rulebook.action_on_same_extent(self, outer: Size, inner: Size) -> Action? {
@@ -173,4 +183,14 @@ fn layers_of(kind_count: Size, containing: Map<(Size, Size), Action>) -> List<(I
 
   held_by = Graph.of_lists(holders)
   List.filled_by(kind_count, kind => (held_by.reachable([kind]).size, Size(kind)))
+}
+
+fn partners_of(kind_count: Size, joining: Map<(Size, Size), Int>) -> List<List<Size>> {
+  var partners = List.filled(kind_count, List<Size>())
+  for (a, b), _ in joining {
+    partners[a].push(b)
+    if a != b { partners[b].push(a) }
+  }
+
+  partners
 }

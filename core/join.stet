@@ -1,0 +1,61 @@
+// Joins a survivor with the neighbors that touch it, or lie a short gap away.
+import ./board { Board, Survivor, only_grew }
+import ./edges { Side }
+import ./merge
+import ./rulebook { Region }
+
+// Joins a span with its neighbors, and then what that makes with its own, until none can be joined.
+pub fn with_neighbors(edit board: Board, survivor: Survivor) {
+  proved require board.at(survivor.id) == survivor
+  claim identical(board.rules, old board.rules) and only_grew(old board.ground, board.ground)
+  claim board.arrivals == old board.arrivals
+
+  if not board.rules.ever_joins(survivor.region.kind) { return }
+  var span = survivor
+  while join_once(edit board, span) is some(joined) {
+    decreases u64.max_value() - span.region.extent.length()
+    invariant board.at(span.id) == span and board.arrivals == old board.arrivals
+    invariant identical(board.rules, old board.rules) and only_grew(old board.ground, board.ground)
+
+    span = joined
+  }
+}
+
+// Returns the joined span, or none if there's no neighbor or each join is called off.
+fn join_once(edit board: Board, span: Survivor) -> Survivor? {
+  proved require board.at(span.id) == span
+  claim identical(board.rules, old board.rules) and only_grew(old board.ground, board.ground)
+  claim board.arrivals == old board.arrivals
+  claim if result is some(joined) {
+    board.at(joined.id) == joined and joined.region.extent.length() > span.region.extent.length()
+  }
+
+  // A join that's called off changes nothing.
+  claim if result is none { identical(board, old board) }
+
+  // Only pieces of one candidate are equally strong, and of those the left has the lower id.
+  var neighbors = Side.all.filter_map(side => neighbor_on(board, side, span))
+  neighbors.sort_by(neighbor => neighbor.id)
+  for neighbor in neighbors {
+    if merge.plan_join(board, span, neighbor) is :go_ahead(merger) {
+      board.join(merger.merged, merger.members)
+      return merger.merged
+    }
+  }
+
+  none
+}
+
+// Returns the nearest survivor on this side that's within the gap of a join rule for the two kinds.
+// Of equally near ones, it's the outermost.
+fn neighbor_on(board: Board, side: Side, span: Survivor) -> Survivor? {
+  claim if result is some(neighbor) {
+    board.at(neighbor.id) == neighbor and board.rules.can_join(span.region, neighbor.region)
+  }
+
+  Region { extent, kind } = span.region
+  board.rules.partners[kind]
+    .filter_map(partner => board.nearest(partner, side, extent))
+    .filter(other => board.rules.can_join(span.region, other.region))
+    .min_by(other => (extent.gap_to(other.region.extent), board.rules.reading_key(other.region)))
+}

@@ -1,0 +1,204 @@
+// The numbered cases are those that the owner gave with the request for joins.
+import overlaps { Candidate, Fate, Kind, Rule, Settlement, Table }
+
+type Label = speech | music | beep | name | link | sentence | number | street | city
+
+const lowest = Int.min_value()
+const highest = Int.max_value()
+
+fn found(kind: Label, start: Int, end: Int, confidence: F64 = 1.0) -> Candidate<Label> {
+  Candidate { start, end, kind, confidence }
+}
+
+// Every priority is 0, apart from that of a kind which is singled out. The answer has to be the
+// same whichever candidate comes first, forward or backward.
+fn settle(
+  rules: [Rule<Label>],
+  candidates: [Candidate<Label>],
+  special: Kind<Label> = Kind { name: :speech },
+) -> Settlement<Label> {
+  kinds = Label.all.map(name => if name == special.name { special } else { Kind { name } })
+  joining = Table.new(kinds, rules)
+  settled = joining.settle(candidates)
+  for first in 0..candidates.size {
+    rotated = List.filled_by(candidates.size, at => (first + at) % candidates.size)
+    for order in [rotated, rotated.reversed()] {
+      again = joining.settle(order.map(at => candidates[at]))
+      expect again.spans == settled.spans and again.fates == order.map(at => settled.fates[at])
+    }
+  }
+
+  settled
+}
+
+// Writes each span as in "speech 0..9 (0.5)", after a ">" if it has a parent.
+fn spans_of(settled: Settlement<Label>) -> List<Text> {
+  settled.spans.map(span => {
+    mark = if span.parent is none { "" } else { "> " }
+    "{mark}{span.kind} {span.start}..{span.end} ({span.confidence})"
+  })
+}
+
+test "case 1: fragments join if they touch or are within the gap" {
+  settled = settle(
+    [:joining(:speech, :speech, 2)],
+    [
+      found(:speech, 0, 10, 0.6),
+      found(:speech, 10, 20, 0.9),
+      found(:speech, 22, 30, 0.7),
+      found(:speech, 33, 40, 0.8),
+    ],
+  )
+
+  expect spans_of(settled) == ["speech 0..30 (0.9)", "speech 33..40 (0.8)"]
+  expect settled.fates.map(fate => fate.outcome) == [:merged, :kept, :merged, :kept]
+  expect settled.sources == [[1, 2, 0], [3]]
+  expect settled.explain(0) == "merged into speech 0..30"
+}
+
+test "case 2: what's judged later meets the joined span, gap and all" {
+  rules: List<Rule<Label>> = [:joining(:speech, :speech, 3)]
+  candidates = [
+    found(:speech, 0, 10, 0.9),
+    found(:speech, 13, 20, 0.8),
+    found(:speech, 11, 12, 0.5),
+  ]
+  merged = settle(rules, candidates)
+  expect spans_of(merged) == ["speech 0..20 (0.9)"]
+  expect merged.fates[2].outcome == :merged
+
+  dropped = settle(rules + [:containing(:speech, :speech, :drop)], candidates)
+  expect spans_of(dropped) == ["speech 0..20 (0.9)"]
+  expect dropped.explain(2)
+    == "dropped: lost 11..12 to speech 0..20, which it was inside (the table says to drop)"
+}
+
+test "case 3: a stronger span in the gap calls a join off, unless it can nest" {
+  rules: List<Rule<Label>> = [:joining(:speech, :speech, 2)]
+  candidates = [found(:speech, 0, 10, 0.9), found(:speech, 12, 20, 0.8), found(:beep, 10, 12)]
+  strong = Kind { name: Label.beep, priority: 1 }
+  apart = settle(rules, candidates, strong)
+  expect spans_of(apart) == ["speech 0..10 (0.9)", "beep 10..12 (1)", "speech 12..20 (0.8)"]
+  expect apart.fates.all(fate => fate.outcome == :kept and fate.losses.is_empty())
+
+  nested = settle(rules + [:containing(:speech, :beep, :nest)], candidates, strong)
+  expect spans_of(nested) == ["speech 0..20 (0.9)", "> beep 10..12 (1)"]
+
+  dropped = settle(rules, candidates, Kind { name: Label.beep, priority: -1 })
+  expect spans_of(dropped) == ["speech 0..20 (0.9)"]
+  expect dropped.explain(2)
+    == "dropped: lost 10..12 to speech 0..20, which it was inside (the table has no rule for that)"
+}
+
+test "case 4: names join within a sentence, but not from one to the next" {
+  settled = settle(
+    [:joining(:name, :name, 1), :containing(:sentence, :name, :nest)],
+    [
+      found(:sentence, 0, 10),
+      found(:sentence, 11, 30),
+      found(:name, 6, 10, 0.9),
+      found(:name, 11, 14, 0.7),
+      found(:name, 15, 19, 0.8),
+    ],
+    Kind { name: Label.sentence, priority: 1 },
+  )
+
+  expect spans_of(settled)
+    == ["sentence 0..10 (1)", "> name 6..10 (0.9)", "sentence 11..30 (1)", "> name 11..19 (0.8)"]
+  expect settled.fates.all(fate => fate.losses.is_empty())
+}
+
+test "case 5: the stronger neighbor comes first, and the new span goes by its own kind" {
+  rules: List<Rule<Label>> = [:joining(:number, :street, 1), :joining(:number, :city, 1)]
+  candidates = [found(:city, 0, 6, 0.8), found(:number, 7, 9, 0.5), found(:street, 10, 20, 0.9)]
+  expect spans_of(settle(rules, candidates)) == ["city 0..6 (0.8)", "street 7..20 (0.9)"]
+  expect spans_of(settle(rules + [:joining(:street, :city, 1)], candidates))
+    == ["street 0..20 (0.9)"]
+}
+
+test "case 6: a trimmed piece joins, but not across what trimmed it" {
+  settled = settle(
+    [:joining(:music, :music, 5), :containing(:music, :beep, :trim)],
+    [found(:beep, 40, 42), found(:music, 0, 100, 0.5), found(:music, 103, 110, 0.9)],
+    Kind { name: Label.beep, priority: 1 },
+  )
+
+  expect spans_of(settled) == ["music 0..40 (0.5)", "beep 40..42 (1)", "music 42..110 (0.9)"]
+  Fate { outcome, spans, losses } = settled.fates[1]
+  expect outcome == :trimmed and spans == [0, 2]
+  expect losses.map(loss => (loss.start, loss.end)) == [(40, 42)]
+}
+
+test "case 7: a dropped candidate joins nothing" {
+  settled = settle(
+    [:joining(:name, :name, 1)],
+    [
+      found(:name, 0, 4, 0.9),
+      found(:name, 5, 11, 0.5),
+      found(:name, 12, 16, 0.8),
+      found(:link, 7, 9),
+    ],
+    Kind { name: Label.link, priority: 1 },
+  )
+
+  expect spans_of(settled) == ["name 0..4 (0.9)", "link 7..9 (1)", "name 12..16 (0.8)"]
+  expect settled.explain(1)
+    == "dropped: lost 5..11 to link 7..9, which it contained (the table has no rule for that)"
+}
+
+test "case 8: a gap may be as large as any position" {
+  rules: List<Rule<Label>> = [:joining(:speech, :speech, highest)]
+  last = found(:speech, highest - 1, highest)
+  expect settle(rules, [found(:speech, lowest, lowest + 1), last]).spans.size == 2
+  expect spans_of(settle(rules, [found(:speech, -1, 0), last])) == ["speech -1..{highest} (1)"]
+  expect settle(rules, [found(:speech, -2, -1), last]).spans.size == 1
+  expect settle(rules, [found(:speech, -3, -2), last]).spans.size == 2
+}
+
+test "of two neighbors that are pieces of one candidate, the left is tried first" {
+  settled = settle(
+    [
+      :containing(:music, :beep, :trim),
+      :joining(:music, :speech, 1),
+      :containing(:beep, :speech, :nest),
+      :crossing(:music, :beep, :merge),
+    ],
+    [found(:beep, 10, 14), found(:music, 0, 30, 0.9), found(:speech, 11, 13, 0.5)],
+  )
+
+  expect spans_of(settled) == ["beep 0..14 (1)", "music 14..30 (0.9)"]
+}
+
+test "of equally near neighbors only the outermost is tried" {
+  rules: List<Rule<Label>> = [
+    :containing(:sentence, :name, :nest),
+    :joining(:name, :city, 1),
+    :joining(:sentence, :city, 1),
+  ]
+
+  candidates = [found(:name, 6, 10), found(:sentence, 0, 10, 0.9), found(:city, 11, 15, 0.5)]
+  expect spans_of(settle(rules, candidates)) == ["sentence 0..15 (0.9)", "> name 6..10 (1)"]
+}
+
+test "a join that's called off takes its merges with it" {
+  rules: List<Rule<Label>> = [:joining(:speech, :speech, 5), :containing(:speech, :music, :merge)]
+  candidates = [
+    found(:speech, 0, 10, 0.9),
+    found(:speech, 15, 20, 0.8),
+    found(:music, 11, 12, 0.85),
+  ]
+  expect spans_of(settle(rules, candidates)) == ["speech 0..20 (0.9)"]
+
+  blocked = candidates[..] + [found(:beep, 13, 14)]
+  expect settle(rules, blocked) == settle(rules[1..], blocked)
+}
+
+test "an indivisible span may join" {
+  settled = settle(
+    [:joining(:number, :number, 0)],
+    [found(:number, 0, 3), found(:number, 3, 5)],
+    Kind { name: Label.number, is_indivisible: true },
+  )
+
+  expect spans_of(settled) == ["number 0..5 (1)"]
+}
