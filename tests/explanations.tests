@@ -33,17 +33,22 @@ table words_for(overlap: Overlap) -> Str {
 }
 
 fn actions_for(world: World, loser: Int, overlap: Overlap, winner: Int) -> List<Action> {
-  Action.all.filter(action => {
-    holds = world.rules.has(:containing(loser, winner, action))
-    is_held = world.rules.has(:containing(winner, loser, action))
-    match overlap {
-      :crosses => world.rules.has(:crossing(loser, winner, action))
-        or world.rules.has(:crossing(winner, loser, action))
-      :inside => is_held
-      :around => holds
-      :same => holds or is_held
-    }
+  crosses = Action.all.filter(action => {
+    world.rules.has(:crossing(loser, winner, action))
+      or world.rules.has(:crossing(winner, loser, action))
   })
+
+  holds = Action.all.filter(action => world.rules.has(:containing(loser, winner, action)))
+  is_held = Action.all.filter(action => world.rules.has(:containing(winner, loser, action)))
+  ways: List<List<Action>> = match overlap {
+    :crosses => [crosses]
+    :inside => [is_held]
+    :around => [holds]
+    :same => [holds, is_held]
+  }
+
+  joins = world.greatest_gap(loser, winner) is not none
+  ways.flat_map(actions => if actions.is_empty() and joins { [Action.merge] } else { actions })
 }
 
 // A clause is like "lost 3..8 to 2 0..5, which it crossed (the table says to drop)".
@@ -74,8 +79,9 @@ fn expect_true_clause(world: World, loser: Candidate<Int>, clause: Str) {
 }
 
 test "what an explanation says of a winner and of the table is true" {
+  has_joins = each(false, true)
   for seed in 0..2_000 {
-    world = random_world(seed)
+    world = random_world(seed, has_joins)
     settled = world.settled()
     for at, candidate in world.candidates {
       (_, clauses) = settled.explain(at).cut_text(": ")
@@ -88,8 +94,9 @@ test "what an explanation says of a winner and of the table is true" {
 }
 
 test "a dropped candidate's explanation names only spans that the stronger candidates leave" {
+  has_joins = each(false, true)
   for seed in 0..500 {
-    world = random_world(seed)
+    world = random_world(seed, has_joins)
     settled = world.settled()
     for at, candidate in world.candidates {
       if settled.fates[at].outcome != :dropped { continue }

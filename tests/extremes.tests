@@ -1,4 +1,4 @@
-import overlaps { Candidate, Fate, Kind, Loss, Reason, Rival, Span, Table }
+import overlaps { Candidate, Fate, Kind, Loss, Reason, Rival, Rule, Span, Table }
 import ./helpers { found, outline, table_with }
 import ./worlds { World, random_world }
 
@@ -58,16 +58,22 @@ fn stretched_loss(loss: Loss<Int>, step: Int) -> Loss<Int> {
   Loss { ..loss, start, end, winner: stretched_rival(loss.winner, step), reason }
 }
 
+fn stretched_rule(rule: Rule<Int>, step: Int) -> Rule<Int> {
+  if rule is :joining(a, b, gap) { :joining(a, b, gap * step) } else { rule }
+}
+
 test "stretching the sequence changes nothing but the positions" {
+  has_joins = each(false, true)
   for seed in 0..2_000 {
     step = (1 << (seed % 58)) + seed / 58
-    world = random_world(seed)
+    world = random_world(seed, has_joins)
     candidates = world.candidates.map(each => {
       Candidate { ..each, start: stretched(each.start, step), end: stretched(each.end, step) }
     })
 
     small = world.settled()
-    large = World { ..world, candidates }.settled()
+    rules = world.rules.map(rule => stretched_rule(rule, step))
+    large = World { ..world, rules, candidates }.settled()
     expect large.roots == small.roots and large.sources == small.sources
     expect large.spans == small.spans.map(span => {
       Span { ..span, start: stretched(span.start, step), end: stretched(span.end, step) }
@@ -83,15 +89,17 @@ test "stretching the sequence changes nothing but the positions" {
 // The proofs say nothing about a call that panics.
 test "any positions and confidences are settled and explained" (
   seed: Size,
+  step_bits: u8,
   found_at: List<(Int, Int, u8, F64)>,
 ) {
-  world = random_world(seed)
+  world = random_world(seed, each(false, true))
   candidates = found_at.filter_map(((a, b, kind, confidence)) => {
     if a == b or confidence.is_nan() { return none }
     Candidate { start: min(a, b), end: max(a, b), kind: Int(kind) % world.kinds.size, confidence }
   })
 
-  settled = World { ..world, candidates }.settled()
+  rules = world.rules.map(rule => stretched_rule(rule, 1 << (step_bits % 60)))
+  settled = World { ..world, rules, candidates }.settled()
   for at in 0..candidates.size {
     expect settled.explain(at).starts_with(settled.fates[at].outcome.name)
   }

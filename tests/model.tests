@@ -15,6 +15,7 @@ type Cause = rule(Reason<Int>) | blocked_by(Plain)
 
 fn containing_rule(world: World, outer: Int, inner: Int) -> Action? {
   Action.all.first_where(action => world.rules.has(:containing(outer, inner, action)))
+    else world.greatest_gap(outer, inner).map(_ => Action.merge)
 }
 
 // Counts the kinds from which a chain of one-way nesting rules leads to this one.
@@ -52,7 +53,7 @@ fn action_between(world: World, a: Plain, b: Plain) -> Action? {
   Action.all.first_where(action => {
     world.rules.has(:crossing(a.kind, b.kind, action))
       or world.rules.has(:crossing(b.kind, a.kind, action))
-  })
+  }) else world.greatest_gap(a.kind, b.kind).map(_ => Action.merge)
 }
 
 // Of spans that overlap, the outermost has the lowest key.
@@ -101,7 +102,11 @@ fn place(
 
   trimmers = survivors.filter(rival => action_between(world, piece, rival) == :trim)
   if trimmers.is_empty() {
-    blocker = merge_in(world, edit survivors, piece) else return []
+    blocker = merge_in(world, edit survivors, piece) else {
+      while join_once(world, edit survivors, piece.pieces[0]) {}
+      return []
+    }
+
     hosts = survivors.filter(rival => action_between(world, piece, rival) == :merge)
     return [defeat(piece, hosts[0], :blocked_by(blocker))]
   }
@@ -126,7 +131,53 @@ fn place(
 // changes nothing and returns the strongest of those.
 fn merge_in(world: World, edit survivors: List<Plain>, piece: Plain) -> Plain? {
   var spans = survivors + [piece]
-  var lead = spans.size - 1, others = List.filled_by(lead, at => Int(at))
+  if grow(world, edit spans, survivors.size) is some(blocker) { return blocker }
+  survivors = spans
+  none
+}
+
+// Joins the span that has this piece with one of its neighbors, if it can.
+fn join_once(world: World, edit survivors: List<Plain>, piece: Piece) -> Bool {
+  home = survivors.find_where(each => each.pieces.has(piece)) else panic("it has gone")
+  span = survivors[home]
+  left = neighbor(world, survivors, span, other => span.start - other.end)
+  right = neighbor(world, survivors, span, other => other.start - span.end)
+
+  // The sort is stable, so the left comes first if they're equally strong.
+  neighbors = [left, right].filter_map(at => at)
+  for at in neighbors.sorted_by(at => world.rank(survivors[at].pieces[0].candidate)) {
+    var spans = copy survivors
+    follower = spans.remove(max(home, at))
+    take_in(edit spans[min(home, at)], follower)
+    if grow(world, edit spans, min(home, at)) is none {
+      survivors = spans
+      return true
+    }
+  }
+
+  false
+}
+
+fn neighbor(world: World, survivors: [Plain], span: Plain, gap_to: fn(Plain) -> Int) -> Int? {
+  List
+    .filled_by(survivors.size, at => Int(at))
+    .filter(at => {
+      world.greatest_gap(span.kind, survivors[at].kind) is some(gap)
+        and 0 <= gap_to(survivors[at]) <= gap
+    })
+    .min_by(at => (gap_to(survivors[at]), reading_key(world, survivors[at])))
+}
+
+fn take_in(edit lead: Plain, follower: Plain) {
+  lead.start = min(lead.start, follower.start)
+  lead.end = max(lead.end, follower.end)
+  lead.pieces.extend(follower.pieces)
+}
+
+// Merges one of the spans with all that it can. If it then clashes with others, this returns the
+// strongest of those, and the spans are of no more use.
+fn grow(world: World, edit spans: List<Plain>, first: Int) -> Plain? {
+  var lead = first, others = List.filled_by(spans.size, at => Int(at)).filter(at => at != first)
   loop {
     var joiners = others.filter(at => action_between(world, spans[lead], spans[at]) == :merge)
     if joiners.is_empty() { break }
@@ -134,9 +185,7 @@ fn merge_in(world: World, edit survivors: List<Plain>, piece: Plain) -> Plain? {
     for joiner in joiners {
       follower = copy spans[max(lead, joiner)]
       lead = min(lead, joiner)
-      spans[lead].start = min(spans[lead].start, follower.start)
-      spans[lead].end = max(spans[lead].end, follower.end)
-      spans[lead].pieces.extend(follower.pieces)
+      take_in(edit spans[lead], follower)
     }
 
     others.retain(at => not joiners.has(at))
@@ -144,7 +193,7 @@ fn merge_in(world: World, edit survivors: List<Plain>, piece: Plain) -> Plain? {
 
   blockers = others.filter(at => action_between(world, spans[lead], spans[at]) != :nest)
   if blockers.first() is some(at) { return spans[at] }
-  survivors = (others + [lead]).sorted().map(at => spans[at])
+  spans = (others + [lead]).sorted().map(at => spans[at])
   none
 }
 
@@ -219,9 +268,10 @@ fn expect_agreement(world: World) {
 }
 
 test "settling agrees with the plain version on fixed worlds" {
-  for seed in 0..5_000 { expect_agreement(random_world(seed)) }
+  has_joins = each(false, true)
+  for seed in 0..5_000 { expect_agreement(random_world(seed, has_joins)) }
 }
 
 test "settling agrees with the plain version on generated worlds" (seed: Size) {
-  expect_agreement(random_world(seed))
+  for has_joins in [false, true] { expect_agreement(random_world(seed, has_joins)) }
 }

@@ -3,7 +3,8 @@ import overlaps { Candidate, Span }
 import random
 import ./worlds { World, random_world }
 
-const world_count = 2_000
+// With joins, two spans seldom share an extent, so it takes this many to meet that often.
+const world_count = 5_000
 
 fn covers(outer: Span<Int>, inner: Span<Int>) -> Bool {
   outer.start <= inner.start and inner.end <= outer.end
@@ -14,8 +15,9 @@ fn is_under(spans: [Span<Int>], at: Size, ancestor: Size) -> Bool {
 }
 
 test "survivors are separate, or nested as the table allows and as the forest shows" {
+  has_joins = each(false, true)
   for seed in 0..world_count {
-    world = random_world(seed)
+    world = random_world(seed, has_joins)
     settled = world.settled()
     spans = settled.spans
     for j, later in spans {
@@ -39,8 +41,9 @@ test "survivors are separate, or nested as the table allows and as the forest sh
 }
 
 test "leaving out dropped candidates changes nothing else" {
+  has_joins = each(false, true)
   for seed in 0..world_count {
-    world = random_world(seed)
+    world = random_world(seed, has_joins)
     settled = world.settled()
     var rng = random.new(u64(seed))
     staying = List
@@ -53,8 +56,9 @@ test "leaving out dropped candidates changes nothing else" {
 }
 
 test "an indivisible candidate is all in one span, or is dropped" {
+  has_joins = each(false, true)
   for seed in 0..world_count {
-    world = random_world(seed)
+    world = random_world(seed, has_joins)
     settled = world.settled()
     for at, candidate in world.candidates {
       fate = settled.fates[at]
@@ -67,8 +71,9 @@ test "an indivisible candidate is all in one span, or is dropped" {
 }
 
 test "the order of the candidates and of the rules doesn't matter" {
+  has_joins = each(false, true)
   for seed in 0..world_count {
-    world = random_world(seed)
+    world = random_world(seed, has_joins)
     settled = world.settled()
     var order = List.filled_by(world.candidates.size, at => at), rng = random.new(u64(seed))
     rng.shuffle(edit order)
@@ -84,8 +89,9 @@ fn strength(world: World, kind: Int, confidence: F64) -> (Int, F64) {
 }
 
 test "every position of a candidate survives, or is lost once to a span that's no weaker" {
+  has_joins = each(false, true)
   for seed in 0..world_count {
-    world = random_world(seed)
+    world = random_world(seed, has_joins)
     settled = world.settled()
     for at, Candidate { start, end, kind, confidence } in world.candidates {
       fate = settled.fates[at]
@@ -105,9 +111,9 @@ test "every position of a candidate survives, or is lost once to a span that's n
   }
 }
 
-test "a span covers nothing but what its candidates found and didn't lose" {
+test "without join rules, a span covers nothing but what its candidates found and didn't lose" {
   for seed in 0..world_count {
-    world = random_world(seed)
+    world = random_world(seed, false)
     settled = world.settled()
     for i, span in settled.spans {
       for position in span.start..span.end {
@@ -122,8 +128,10 @@ test "a span covers nothing but what its candidates found and didn't lose" {
 }
 
 test "the random worlds reach every outcome and every reason" {
-  fates =
-    List.filled_by(world_count, seed => random_world(seed)).flat_map(world => world.settled().fates)
+  has_joins = each(false, true)
+  fates = List
+    .filled_by(world_count, seed => random_world(seed, has_joins))
+    .flat_map(world => world.settled().fates)
   for outcome in overlaps.Outcome.all { expect fates.count(fate => fate.outcome == outcome) > 100 }
 
   reasons = fates.flat_map(fate => fate.losses.map(loss => loss.reason))

@@ -14,7 +14,15 @@ pub fn World.rank(self, candidate: Candidate<Int>) -> (Int, F64, Int, Int, Int) 
   (-@kinds[kind].priority, -confidence, start - end, start, kind)
 }
 
-pub fn random_world(seed: Size) -> World {
+pub fn World.greatest_gap(self, a: Int, b: Int) -> Int? {
+  for rule in @rules {
+    if rule is :joining(c, d, gap) and (a == c and b == d or a == d and b == c) { return gap }
+  }
+
+  none
+}
+
+pub fn random_world(seed: Size, has_joins: Bool) -> World {
   var rng = random.new(u64(seed))
   kinds = List.filled_by(1 + rng.below(4), name => Kind {
     name: Int(name),
@@ -42,5 +50,28 @@ pub fn random_world(seed: Size) -> World {
     Candidate { start, end, kind: Int(rng.below(kinds.size)), confidence: F64(rng.below(3)) / 2.0 }
   })
 
-  World { kinds, rules, candidates }
+  world = World { kinds, rules, candidates }
+  if has_joins { with_joins(world, edit rng) } else { world }
+}
+
+// Adds join rules, takes away some others so that those count as merge rules, and cuts some
+// candidates short so that there are gaps to join across.
+fn with_joins(take world: World, edit rng: random.Rng) -> World {
+  world.rules.retain(_ => rng.below(4) > 0)
+  for a in 0..world.kinds.size {
+    for b in 0..=a {
+      if rng.below(3) > 0 {
+        world.rules.push(:joining(a, b, rng.below(1 + rng.below(16))))
+      }
+    }
+  }
+
+  cut_in_four = rng.below(4)
+  for edit candidate in world.candidates {
+    if rng.below(4) < cut_in_four {
+      candidate.end = min(candidate.end, candidate.start + 1 + rng.below(3))
+    }
+  }
+
+  world
 }
