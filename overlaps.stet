@@ -230,6 +230,9 @@ CandidateError is Shown {
   }
 }
 
+// A stretch of a span, from start up to end, that a join covered and none of its sources supplied.
+pub type Gap = Extent
+
 // A span that survived. Its parent and children are positions in the settlement's spans.
 pub data Span<K> {
   start: Int,
@@ -238,6 +241,7 @@ pub data Span<K> {
   confidence: F64,
   parent: Size?,
   children: List<Size>,
+  gaps: List<Gap> = [],  // In order, and each as far as it runs.
 }
 
 pub data Settlement<K> {
@@ -316,7 +320,7 @@ pub fn Table.settle(self, candidates: [Candidate<K>]) -> Settlement<K> fails Can
 
   contenders = @contenders_of(candidates)
   results = tournament.run(@rulebook, precedence.ranked(contenders))
-  (spans, roots) = @forest_of(results.survivors)
+  (spans, roots) = @forest_of(results.survivors, results.gaps)
   fates = contenders.map(contender => fate.named(results.fates[contender], @names))
   sources = sources_of(spans.size, contenders, fates)
   settled = Settlement { spans, roots, fates, sources }
@@ -353,7 +357,7 @@ internal fn Table.contenders_of(self, candidates: [Candidate<K>]) -> List<Conten
 }
 
 // Returns the spans and the roots.
-fn Table.forest_of(self, survivors: [Survivor]) -> (List<Span<K>>, List<Size>) {
+fn Table.forest_of(self, survivors: [Survivor], gaps: [List<Gap>]) -> (List<Span<K>>, List<Size>) {
   proved require board.is_in_reading_order(@rulebook, survivors)
   claim result.0.size == survivors.size and is_forest(result.0, result.1)
   claim every at, span in result.0 { @is_span_of(span, survivors[at]) }
@@ -378,6 +382,7 @@ fn Table.forest_of(self, survivors: [Survivor]) -> (List<Span<K>>, List<Size>) {
       confidence,
       parent: parents[at],
       children: [],
+      gaps: gaps[at],
     })
 
     if parents[at] is some(parent) { spans[parent].children.push(at) } else { roots.push(at) }

@@ -81,6 +81,8 @@ pub fn Rulebook.can_join(self, a: Region, b: Region) -> Bool {
   @greatest_gap(a.kind, b.kind) is some(gap) and 0 <= a.extent.gap_to(b.extent) <= gap
 }
 
+pub fn Rulebook.has_joins(self) -> Bool { not @joining.is_empty() }
+
 pub fn Rulebook.ever_joins(self, kind: Size) -> Bool { not @partners[kind].is_empty() }
 
 // Each of the two contains the other, so both rules apply, and the one that loses less is followed.

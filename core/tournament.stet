@@ -5,12 +5,14 @@ import ./board { Arrival, Board, Placement, Survivor, is_in_reading_order, is_ma
 import ./contest
 import ./extent { Extent }
 import ./fate { Fate, Loss, Outcome, Record, befell_part_of, is_renumbered, times_held, times_lost }
+import ./gaps { gaps_in }
 import ./precedence { Contender, is_ranked }
 import ./rulebook { Rulebook }
 
 // The survivors are in reading order, and the fates name them by their positions in it.
 pub data Results {
   survivors: List<Survivor>,
+  gaps: List<List<Extent>>,  // Those of each survivor.
   fates: Map<Contender, Fate<Size>>,
   leads: ProofOnly<List<Contender>>,  // The strongest contender in each survivor.
 }
@@ -65,7 +67,13 @@ pub fn run(rules: Rulebook, contenders: [Contender]) -> Results {
   proof ending.spans_are_led()
   proof ending.losses_are_deserved()
   proof ending.merges_follow_rules()
-  Results { survivors, fates, leads: proof_only(ending.leads()) }
+  gaps = if rules.has_joins() {
+    gaps_in(survivors.map(survivor => survivor.region.extent), fates)
+  } else {
+    List.filled(survivors.size, List<Extent>())
+  }
+
+  Results { survivors, gaps, fates, leads: proof_only(ending.leads()) }
 }
 
 fn play(rules: Rulebook, contenders: [Contender]) -> Played {

@@ -1,4 +1,4 @@
-import overlaps { Candidate, Fate, Kind, Loss, Reason, Rival, Rule, Span, Table }
+import overlaps { Candidate, Fate, Gap, Kind, Loss, Reason, Rival, Rule, Span, Table }
 import ./helpers { found, outline, table_with }
 import ./worlds { World, random_world }
 
@@ -76,7 +76,11 @@ test "stretching the sequence changes nothing but the positions" {
     large = World { ..world, rules, candidates }.settled()
     expect large.roots == small.roots and large.sources == small.sources
     expect large.spans == small.spans.map(span => {
-      Span { ..span, start: stretched(span.start, step), end: stretched(span.end, step) }
+      gaps = span.gaps.map(gap => {
+        Gap { start: stretched(gap.start, step), end: stretched(gap.end, step) }
+      })
+
+      Span { ..span, start: stretched(span.start, step), end: stretched(span.end, step), gaps }
     })
 
     expect large.fates == small.fates.map(fate => Fate {

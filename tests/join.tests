@@ -31,11 +31,12 @@ fn settle(
   settled
 }
 
-// Writes each span as in "speech 0..9 (0.5)", after a ">" if it has a parent.
+// Writes each span as in "speech 0..9 (0.5) gap 3..4", after a ">" if it has a parent.
 fn spans_of(settled: Settlement<Label>) -> List<Text> {
   settled.spans.map(span => {
     mark = if span.parent is none { "" } else { "> " }
-    "{mark}{span.kind} {span.start}..{span.end} ({span.confidence})"
+    gaps = span.gaps.map(gap => " gap {gap.start}..{gap.end}").join("")
+    "{mark}{span.kind} {span.start}..{span.end} ({span.confidence}){gaps}"
   })
 }
 
@@ -50,7 +51,7 @@ test "case 1: fragments join if they touch or are within the gap" {
     ],
   )
 
-  expect spans_of(settled) == ["speech 0..30 (0.9)", "speech 33..40 (0.8)"]
+  expect spans_of(settled) == ["speech 0..30 (0.9) gap 20..22", "speech 33..40 (0.8)"]
   expect settled.fates.map(fate => fate.outcome) == [:merged, :kept, :merged, :kept]
   expect settled.sources == [[1, 2, 0], [3]]
   expect settled.explain(0) == "merged into speech 0..30"
@@ -64,11 +65,11 @@ test "case 2: what's judged later meets the joined span, gap and all" {
     found(:speech, 11, 12, 0.5),
   ]
   merged = settle(rules, candidates)
-  expect spans_of(merged) == ["speech 0..20 (0.9)"]
+  expect spans_of(merged) == ["speech 0..20 (0.9) gap 10..11 gap 12..13"]
   expect merged.fates[2].outcome == :merged
 
   dropped = settle(rules + [:containing(:speech, :speech, :drop)], candidates)
-  expect spans_of(dropped) == ["speech 0..20 (0.9)"]
+  expect spans_of(dropped) == ["speech 0..20 (0.9) gap 10..13"]
   expect dropped.explain(2)
     == "dropped: lost 11..12 to speech 0..20, which it was inside (the table says to drop)"
 }
@@ -82,10 +83,10 @@ test "case 3: a stronger span in the gap calls a join off, unless it can nest" {
   expect apart.fates.all(fate => fate.outcome == :kept and fate.losses.is_empty())
 
   nested = settle(rules + [:containing(:speech, :beep, :nest)], candidates, strong)
-  expect spans_of(nested) == ["speech 0..20 (0.9)", "> beep 10..12 (1)"]
+  expect spans_of(nested) == ["speech 0..20 (0.9) gap 10..12", "> beep 10..12 (1)"]
 
   dropped = settle(rules, candidates, Kind { name: Label.beep, priority: -1 })
-  expect spans_of(dropped) == ["speech 0..20 (0.9)"]
+  expect spans_of(dropped) == ["speech 0..20 (0.9) gap 10..12"]
   expect dropped.explain(2)
     == "dropped: lost 10..12 to speech 0..20, which it was inside (the table has no rule for that)"
 }
@@ -103,17 +104,21 @@ test "case 4: names join within a sentence, but not from one to the next" {
     Kind { name: Label.sentence, priority: 1 },
   )
 
-  expect spans_of(settled)
-    == ["sentence 0..10 (1)", "> name 6..10 (0.9)", "sentence 11..30 (1)", "> name 11..19 (0.8)"]
+  expect spans_of(settled) == [
+    "sentence 0..10 (1)",
+    "> name 6..10 (0.9)",
+    "sentence 11..30 (1)",
+    "> name 11..19 (0.8) gap 14..15",
+  ]
   expect settled.fates.all(fate => fate.losses.is_empty())
 }
 
 test "case 5: the stronger neighbor comes first, and the new span goes by its own kind" {
   rules: List<Rule<Label>> = [:joining(:number, :street, 1), :joining(:number, :city, 1)]
   candidates = [found(:city, 0, 6, 0.8), found(:number, 7, 9, 0.5), found(:street, 10, 20, 0.9)]
-  expect spans_of(settle(rules, candidates)) == ["city 0..6 (0.8)", "street 7..20 (0.9)"]
+  expect spans_of(settle(rules, candidates)) == ["city 0..6 (0.8)", "street 7..20 (0.9) gap 9..10"]
   expect spans_of(settle(rules + [:joining(:street, :city, 1)], candidates))
-    == ["street 0..20 (0.9)"]
+    == ["street 0..20 (0.9) gap 6..7 gap 9..10"]
 }
 
 test "case 6: a trimmed piece joins, but not across what trimmed it" {
@@ -123,7 +128,8 @@ test "case 6: a trimmed piece joins, but not across what trimmed it" {
     Kind { name: Label.beep, priority: 1 },
   )
 
-  expect spans_of(settled) == ["music 0..40 (0.5)", "beep 40..42 (1)", "music 42..110 (0.9)"]
+  expect spans_of(settled)
+    == ["music 0..40 (0.5)", "beep 40..42 (1)", "music 42..110 (0.9) gap 100..103"]
   Fate { outcome, spans, losses } = settled.fates[1]
   expect outcome == :trimmed and spans == [0, 2]
   expect losses.map(loss => (loss.start, loss.end)) == [(40, 42)]
@@ -150,7 +156,8 @@ test "case 8: a gap may be as large as any position" {
   rules: List<Rule<Label>> = [:joining(:speech, :speech, highest)]
   last = found(:speech, highest - 1, highest)
   expect settle(rules, [found(:speech, lowest, lowest + 1), last]).spans.size == 2
-  expect spans_of(settle(rules, [found(:speech, -1, 0), last])) == ["speech -1..{highest} (1)"]
+  expect spans_of(settle(rules, [found(:speech, -1, 0), last]))
+    == ["speech -1..{highest} (1) gap 0..{highest - 1}"]
   expect settle(rules, [found(:speech, -2, -1), last]).spans.size == 1
   expect settle(rules, [found(:speech, -3, -2), last]).spans.size == 2
 }
@@ -177,7 +184,8 @@ test "of equally near neighbors only the outermost is tried" {
   ]
 
   candidates = [found(:name, 6, 10), found(:sentence, 0, 10, 0.9), found(:city, 11, 15, 0.5)]
-  expect spans_of(settle(rules, candidates)) == ["sentence 0..15 (0.9)", "> name 6..10 (1)"]
+  expect spans_of(settle(rules, candidates))
+    == ["sentence 0..15 (0.9) gap 10..11", "> name 6..10 (1)"]
 }
 
 test "a join that's called off takes its merges with it" {
@@ -187,7 +195,7 @@ test "a join that's called off takes its merges with it" {
     found(:speech, 15, 20, 0.8),
     found(:music, 11, 12, 0.85),
   ]
-  expect spans_of(settle(rules, candidates)) == ["speech 0..20 (0.9)"]
+  expect spans_of(settle(rules, candidates)) == ["speech 0..20 (0.9) gap 10..11 gap 12..15"]
 
   blocked = candidates[..] + [found(:beep, 13, 14)]
   expect settle(rules, blocked) == settle(rules[1..], blocked)
@@ -201,4 +209,32 @@ test "an indivisible span may join" {
   )
 
   expect spans_of(settled) == ["number 0..5 (1)"]
+}
+
+test "what a source lost is a gap, and runs on into the gap beside it" {
+  settled = settle(
+    [
+      :joining(:speech, :music, 5),
+      :crossing(:music, :beep, :trim),
+      :containing(:speech, :beep, :nest),
+    ],
+    [found(:beep, 8, 12), found(:speech, 13, 20, 0.9), found(:music, 0, 10, 0.5)],
+  )
+
+  expect spans_of(settled) == ["speech 0..20 (0.9) gap 8..13", "> beep 8..12 (1)"]
+}
+
+test "what a source kept in another span isn't a gap" {
+  settled = settle(
+    [
+      :joining(:speech, :music, 9),
+      :containing(:music, :beep, :trim),
+      :containing(:speech, :beep, :nest),
+      :containing(:speech, :music, :nest),
+    ],
+    [found(:beep, 4, 6), found(:speech, 12, 20, 0.9), found(:music, 0, 10, 0.5)],
+  )
+
+  expect spans_of(settled)
+    == ["speech 0..20 (0.9) gap 4..6 gap 10..12", "> beep 4..6 (1)", "> music 6..10 (0.5)"]
 }

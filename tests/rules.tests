@@ -1,5 +1,5 @@
 // The rules in NOTES.md, each tried on many random worlds.
-import overlaps { Candidate, Span }
+import overlaps { Candidate, Gap, Settlement, Span }
 import random
 import ./worlds { World, random_world }
 
@@ -125,6 +125,45 @@ test "without join rules, a span covers nothing but what its candidates found an
       }
     }
   }
+}
+
+// Goes through a span one position at a time.
+fn plain_gaps(world: World, settled: Settlement<Int>, span: Size) -> List<Gap> {
+  var gaps = List<Gap>()
+  for position in settled.spans[span].start..settled.spans[span].end {
+    is_supplied = settled.sources[span].any(at => {
+      world.candidates[at].start <= position < world.candidates[at].end
+        and not settled.fates[at].losses.any(loss => loss.start <= position < loss.end)
+    })
+
+    if is_supplied { continue }
+    start = if gaps.last()?.end == position { gaps.remove(gaps.size - 1).start } else { position }
+    gaps.push(Gap { start, end: position + 1 })
+  }
+
+  gaps
+}
+
+test "a span's gaps are what no source supplied, and a join rule between its sources allows each" {
+  has_joins = each(false, true)
+  var gap_count = 0
+  for seed in 0..world_count {
+    world = random_world(seed, has_joins)
+    settled = world.settled()
+    for i, span in settled.spans {
+      expect span.gaps == plain_gaps(world, settled, i)
+      kinds = settled.sources[i].map(at => world.candidates[at].kind)
+      for gap in span.gaps {
+        gap_count += 1
+        expect span.start < gap.start and gap.end < span.end
+        expect kinds.any(a => {
+          kinds.any(b => world.greatest_gap(a, b) is some(most) and gap.end - gap.start <= most)
+        })
+      }
+    }
+  }
+
+  expect if has_joins { gap_count > 1_000 } else { gap_count == 0 }
 }
 
 test "the random worlds reach every outcome and every reason" {
