@@ -3,7 +3,8 @@ import overlaps { Candidate, Kind, Settlement, Table }
 
 type Label = link | date | phone | name | quote
 
-const line = `Ada King Lovelace wrote "see ex.org/1843-07-10 by 10 July 555 0100"`
+const line =
+  `Ada King Lovelace wrote "see ex.org/1843-07-10 by 10 July 555 0100" to Charles Babbage`
 
 // Stands in for a detector, which found these words.
 fn found(kind: Label, words: Str, confidence: F64) -> Candidate<Label> {
@@ -17,7 +18,8 @@ fn print_forest(settled: Settlement<Label>) {
   for span in settled.spans {
     depth: Size = if span.parent is some(parent) { depths[parent] + 1 } else { 0 }
     depths.push(depth)
-    Console.print("{"  ".repeat(depth)}{span.kind}: [{line[span.start..span.end]}]")
+    gaps = span.gaps.map(gap => ", with a gap at {gap.start}..{gap.end}").join("")
+    Console.print("{"  ".repeat(depth)}{span.kind}: [{line[span.start..span.end]}]{gaps}")
   }
 }
 
@@ -34,6 +36,7 @@ fn main() {
     :containing(:link, :date, :drop),
     :crossing(:phone, :date, :trim),
     :crossing(:name, :name, :merge),
+    :joining(:name, :name, 1),
     :containing(:quote, :link, :nest),
     :containing(:quote, :phone, :nest),
     :containing(:quote, :date, :nest),
@@ -47,6 +50,8 @@ fn main() {
     found(:date, "10 July 555", 0.7),
     found(:phone, "555 0100", 0.9),
     found(:quote, `"see ex.org/1843-07-10 by 10 July 555 0100"`, 1.0),
+    found(:name, "Charles", 0.7),
+    found(:name, "Babbage", 0.8),
   ]
 
   settled = rules.settle(candidates)
