@@ -10,6 +10,7 @@ import ./core/contest
 import ./core/extent { Extent }
 import ./core/fate { befell_part_of, is_named, is_named_loss, times_lost }
 import ./core/forest
+import ./core/gaps { are_gaps_of }
 import ./core/precedence { Contender, Score }
 import ./core/rulebook { CrossingAction, Region, Rulebook, Traits }
 import ./core/tournament { Results }
@@ -279,14 +280,24 @@ pub fn Table.settle(self, candidates: [Candidate<K>]) -> Settlement<K> fails Can
   }
 
   // Each span's sources are just the candidates whose fates name it, and it covers nothing but what
-  // they found and didn't lose.
+  // they found and didn't lose, and what a join rule for two of them lets it bridge.
   claim if succeeds { result.sources.size == result.spans.size }
   claim if succeeds {
     every at, sources in result.sources { are_sources_of(at, sources, result.fates) }
   }
 
   claim if succeeds {
-    every at, span in result.spans { was_found(span, at, candidates, result.fates) }
+    every at, span in result.spans { @was_found(span, at, candidates, result.fates) }
+  }
+
+  // A span's gaps are just the stretches that none of its sources supplied. None is at either end
+  // of it, or is longer than a join rule between its sources' kinds allows.
+  claim if succeeds {
+    every at, span in result.spans { lists_its_gaps(span, at, candidates, result.fates) }
+  }
+
+  claim if succeeds {
+    every at, span in result.spans { @allows_gaps(span, at, candidates, result.fates) }
   }
 
   // A span has the kind and confidence of its first source, which is the strongest. That one is
@@ -297,7 +308,7 @@ pub fn Table.settle(self, candidates: [Candidate<K>]) -> Settlement<K> fails Can
     }
   }
 
-  // Candidates share a span only if the table says to merge them.
+  // Candidates share a span only if the table says to merge or join them.
   claim if succeeds {
     every sources in result.sources { @were_merged_by_rule(sources, candidates) }
   }
@@ -311,10 +322,11 @@ pub fn Table.settle(self, candidates: [Candidate<K>]) -> Settlement<K> fails Can
     }
   }
 
-  // A candidate that overlaps no other is kept, just as it was found.
+  // A candidate that overlaps no other, and is beyond the gap of every join rule, is kept just as
+  // it was found.
   claim if succeeds {
     every at, candidate in candidates {
-      if is_alone(at, candidates) { is_kept_as_found(candidate, result.fates[at], result.spans) }
+      if @is_alone(at, candidates) { is_kept_as_found(candidate, result.fates[at], result.spans) }
     }
   }
 
@@ -327,6 +339,8 @@ pub fn Table.settle(self, candidates: [Candidate<K>]) -> Settlement<K> fails Can
   proof {
     @fates_account_for_candidates(settled, candidates, contenders, results)
     @spans_were_found(settled, candidates, contenders, results)
+    @gaps_are_listed(settled, candidates, contenders, results)
+    @gaps_are_allowed(settled, candidates)
     @spans_are_led(settled, candidates, contenders, results)
     @losses_are_deserved(settled, candidates, contenders, results)
     @merges_follow_rules(settled, candidates, contenders, results)
@@ -358,16 +372,16 @@ internal fn Table.contenders_of(self, candidates: [Candidate<K>]) -> List<Conten
 
 // Returns the spans and the roots.
 fn Table.forest_of(self, survivors: [Survivor], gaps: [List<Gap>]) -> (List<Span<K>>, List<Size>) {
-  proved require board.is_in_reading_order(@rulebook, survivors)
+  proved require board.is_in_reading_order(@rulebook, survivors) and gaps.size == survivors.size
   claim result.0.size == survivors.size and is_forest(result.0, result.1)
-  claim every at, span in result.0 { @is_span_of(span, survivors[at]) }
+  claim every at, span in result.0 { @is_span_of(span, survivors[at]) and span.gaps == gaps[at] }
 
   parents = forest.parents_of(survivors.map(survivor => survivor.region.extent))
   var spans = List<Span<K>>(), roots = List<Size>()
   for at, survivor in survivors {
     invariant spans.size == at
     invariant every i, span in spans {
-      @is_span_of(span, survivors[i]) and span.parent == parents[i]
+      @is_span_of(span, survivors[i]) and span.parent == parents[i] and span.gaps == gaps[i]
     }
 
     invariant are_children_of(none, roots, spans)

@@ -73,7 +73,7 @@ pub proof fn dropped_candidates_change_nothing(
       }
 
       tournament.dropped_contenders_change_nothing(rules.rulebook, a, b)
-      prove one.survivors == two.survivors
+      prove one.survivors == two.survivors and one.gaps == two.gaps
     }
   }
 }

@@ -172,8 +172,10 @@ pub spec fn are_sources_of<K>(span: Int, sources: [Size], fates: [Fate<K>]) -> B
 }
 
 // Each position of the span comes from a candidate that's in the span, and that didn't lose that
-// position. It also has the span's next position, so touching alone never joins candidates.
-pub spec fn was_found<K>(
+// position. It also has the span's next position, so touching alone never joins candidates. The
+// only exception is from one end of a bridge to the other.
+pub spec fn Table.was_found(
+  self,
   span: Span<K>,
   at: Int,
   candidates: [Candidate<K>],
@@ -181,7 +183,122 @@ pub spec fn was_found<K>(
 ) -> Bool {
   opaque
 
-  every position in span.start..span.end { is_carried(position, span, at, candidates, fates) }
+  every position in span.start..span.end {
+    is_carried(position, span, at, candidates, fates)
+      or @is_on_bridge(position, span, at, candidates, fates)
+  }
+}
+
+spec fn Table.is_on_bridge(
+  self,
+  position: Int,
+  span: Span<K>,
+  at: Int,
+  candidates: [Candidate<K>],
+  fates: [Fate<K>],
+) -> Bool {
+  any last in span.start..=position {
+    any next in position + 1..span.end { @is_bridge(last, next, at, candidates, fates) }
+  }
+}
+
+// Whether a span's sources supplied two positions, and have a rule to join across what's between.
+spec fn Table.is_bridge(
+  self,
+  last: Int,
+  next: Int,
+  at: Int,
+  candidates: [Candidate<K>],
+  fates: [Fate<K>],
+) -> Bool {
+  opaque
+
+  is_supplied(last, at, candidates, fates)
+    and is_supplied(next, at, candidates, fates)
+    and @sources_could_bridge(next - last - 1, at, candidates, fates)
+}
+
+// Whether one of a span's sources found a position, and didn't lose it.
+spec fn is_supplied<K>(
+  position: Int,
+  at: Int,
+  candidates: [Candidate<K>],
+  fates: [Fate<K>],
+) -> Bool {
+  any i, candidate in candidates {
+    fates.get(i) is some(fate)
+      and fate.spans.has(at)
+      and candidate.start <= position < candidate.end
+      and times_lost(fate.losses, position) == 0
+  }
+}
+
+// Whether a join rule between the kinds of a span's sources allows a gap of this length.
+spec fn Table.sources_could_bridge(
+  self,
+  length: Int,
+  at: Int,
+  candidates: [Candidate<K>],
+  fates: [Fate<K>],
+) -> Bool {
+  any i, a in candidates {
+    any j, b in candidates {
+      fates.get(i) is some(first)
+        and fates.get(j) is some(second)
+        and first.spans.has(at)
+        and second.spans.has(at)
+        and @lets_bridge(a.kind, b.kind, length)
+    }
+  }
+}
+
+// Whether a join rule between the kinds of any of the candidates does.
+spec fn Table.could_bridge(self, length: Int, candidates: [Candidate<K>]) -> Bool {
+  opaque
+
+  any a in candidates {
+    any b in candidates { @lets_bridge(a.kind, b.kind, length) }
+  }
+}
+
+spec fn Table.lets_bridge(self, a: K, b: K, length: Int) -> Bool {
+  @greatest_gap(a, b) is some(gap) and length <= gap
+}
+
+// The gaps are in order and don't touch, and have just the positions that no source supplied.
+pub spec fn lists_its_gaps<K>(
+  span: Span<K>,
+  at: Int,
+  candidates: [Candidate<K>],
+  fates: [Fate<K>],
+) -> Bool {
+  opaque
+
+  (every j, gap in span.gaps {
+    span.start <= gap.start
+      and gap.end <= span.end
+      and every earlier in span.gaps[..j] { earlier.end < gap.start }
+  })
+    and every position in span.start..span.end {
+      is_supplied(position, at, candidates, fates)
+        != any gap in span.gaps { gap.start <= position < gap.end }
+    }
+}
+
+pub spec fn Table.allows_gaps(
+  self,
+  span: Span<K>,
+  at: Int,
+  candidates: [Candidate<K>],
+  fates: [Fate<K>],
+) -> Bool {
+  opaque
+
+  every gap in span.gaps {
+    span.start < gap.start
+      and gap.end < span.end
+      and @sources_could_bridge(gap.end - gap.start, at, candidates, fates)
+  }
 }
 
 spec fn is_carried<K>(
@@ -276,8 +393,11 @@ pub spec fn Table.is_deserved(
     and lay_as_told(loser, loss)
     and @gives_reason(loser.kind, loss)
     // A stronger candidate has some of what was lost, so it isn't just a merge that reached it.
+    // Or else the loss is in a gap that a join rule can bridge, with a stronger one at its end.
     and (any rival in candidates {
-      @is_stronger(rival, loser) and rival.start < loss.end and loss.start < rival.end
+      @is_stronger(rival, loser)
+        and loss.start < rival.end
+        and (rival.start < loss.end or @could_bridge(rival.start - loss.start, candidates))
     })
     // No weaker span gets in the way of a merge.
     and if loss.reason is :merge_blocked_by(rival) {
@@ -342,9 +462,11 @@ spec fn Table.says(self, action: Action, a: K, overlap: Overlap, b: K) -> Bool {
   }
 }
 
-pub spec fn is_alone<K>(at: Int, candidates: [Candidate<K>]) -> Bool {
+// Whether a candidate overlaps no other, and is further from each than any join could bridge.
+pub spec fn Table.is_alone(self, at: Int, candidates: [Candidate<K>]) -> Bool {
   candidates.get(at) is some(candidate) and every i, other in candidates {
-    i == at or other.end <= candidate.start or candidate.end <= other.start
+    distance = max(candidate.start - other.end, other.start - candidate.end)
+    i == at or distance >= 0 and not @could_bridge(distance, candidates)
   }
 }
 

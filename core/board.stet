@@ -39,14 +39,7 @@ pub type Board {
   }
 
   // The index has just the survivors.
-  claim every id, slot in @slots {
-    match slot {
-      :standing(survivor) => survivor.id == id and @index.extents.get(id) == survivor.region.extent
-      :merged_into(_) => not @index.extents.has(id)
-    }
-  }
-
-  claim every id, _ in @index.extents { 0 <= id < @slots.size }
+  claim is_indexed(@slots, @index)
 
   // What was merged away is covered by the stronger span that took it in.
   claim @ground.size == @slots.size
@@ -57,7 +50,8 @@ pub type Board {
     }
   }
 
-  // A survivor takes after the first piece in it, and is made of nothing but its pieces.
+  // A survivor takes after the first piece in it, and is made of its pieces and the bridges
+  // between.
   claim @arrivals.size == @slots.size and @homes.size == @slots.size
   claim every id, slot in @slots {
     match slot {
@@ -68,7 +62,9 @@ pub type Board {
 
   claim every id, home in @homes { home <= id and @slots[home] is :standing(_) }
   claim every id, slot in @slots {
-    if slot is :standing(survivor) { is_made_of(survivor.region.extent, id, @arrivals, @homes) }
+    if slot is :standing(survivor) {
+      is_made_of(@rules, survivor.region.extent, id, @arrivals, @homes)
+    }
   }
 
   // Nothing is merged without a rule.
@@ -85,15 +81,71 @@ pub spec fn none_is_beaten(arrivals: [Arrival], contender: Contender) -> Bool {
   every arrival in arrivals { not contender.beats(arrival.contender) }
 }
 
-// Whether an extent is made of the pieces that have this home.
-pub spec fn is_made_of(extent: Extent, home: Int, arrivals: [Arrival], homes: [Size]) -> Bool {
+spec fn is_indexed(slots: [Slot], index: Index) -> Bool {
+  (every id, _ in index.extents { 0 <= id < slots.size }) and every id, slot in slots {
+    match slot {
+      :standing(survivor) => survivor.id == id and index.extents.get(id) == survivor.region.extent
+      :merged_into(_) => not index.extents.has(id)
+    }
+  }
+}
+
+// Whether an extent is made of the pieces that have this home, and of bridges between them.
+pub spec fn is_made_of(
+  rules: Rulebook,
+  extent: Extent,
+  home: Int,
+  arrivals: [Arrival],
+  homes: [Size],
+) -> Bool {
   opaque
 
   every position in extent.start..extent.end {
-    any id, arrival in arrivals {
-      homes.get(id) == home and arrival.extent.carries(position, extent)
-    }
+    is_carried(rules, position, extent, home, arrivals, homes)
   }
+}
+
+pub spec fn is_carried(
+  rules: Rulebook,
+  position: Int,
+  extent: Extent,
+  home: Int,
+  arrivals: [Arrival],
+  homes: [Size],
+) -> Bool {
+  (any id, arrival in arrivals {
+    homes.get(id) == home and arrival.extent.carries(position, extent)
+  })
+    or any last in extent.start..=position {
+      any next in position + 1..extent.end { is_bridge(rules, last, next, home, arrivals, homes) }
+    }
+}
+
+// Whether pieces with this home have both positions, and two have a rule to join across what's
+// between those.
+pub spec fn is_bridge(
+  rules: Rulebook,
+  last: Int,
+  next: Int,
+  home: Int,
+  arrivals: [Arrival],
+  homes: [Size],
+) -> Bool {
+  opaque
+
+  has_piece_at(last, home, arrivals, homes)
+    and has_piece_at(next, home, arrivals, homes)
+    and any i, a in arrivals {
+      any j, b in arrivals {
+        homes.get(i) == home
+          and homes.get(j) == home
+          and rules.lets_bridge(a.contender.region.kind, b.contender.region.kind, next - last - 1)
+      }
+    }
+}
+
+pub spec fn has_piece_at(position: Int, home: Int, arrivals: [Arrival], homes: [Size]) -> Bool {
+  any id, arrival in arrivals { homes.get(id) == home and arrival.extent.has(position) }
 }
 
 // Whether a piece has a rule to merge with an earlier one in its survivor.
@@ -155,7 +207,8 @@ pub fn Board.admit(edit self, span: Survivor, replaced: Set<Size>, arrival: Proo
   proved require @can_replace(span, replaced)
   proved require @is_union(span, replaced, arrival.extent)
   proved require span.takes_after((@arrivals + [arrival])[span.id].contender)
-  proved require @follows_rules(span, replaced, arrival.contender.region.kind)
+  proved require @follows_rules(span, replaced)
+  proved require @welcomes(span, replaced, arrival.contender.region.kind)
   proved require none_is_beaten(@arrivals, arrival.contender)
   proved require @has_room_for(span.region, replaced)
   claim identical(@rules, old @rules)
@@ -164,11 +217,13 @@ pub fn Board.admit(edit self, span: Survivor, replaced: Set<Size>, arrival: Proo
   claim @arrivals == old @arrivals + [arrival] and @at(span.id) == span
 
   spec homes = @homes.map(home => if replaced.has(home) { span.id } else { home }) + [span.id]
-  proof @merger_is_made_of_its_pieces(span, replaced, arrival, homes)
-  proof @others_keep_their_pieces(replaced, arrival, homes)
-  proof @merges_keep_their_rules(span, replaced, arrival, homes)
+  spec arrivals = @arrivals + [arrival]
+  proof @newcomer_fits_in(span, replaced, arrival, homes)
+  proof @merger_is_made_of_its_pieces(span, replaced, arrival.extent, arrivals, homes)
+  proof @others_keep_their_pieces(span, replaced, arrivals, homes)
+  proof @merges_keep_their_rules(span, replaced, arrivals, homes)
   @homes = proof_only(homes)
-  @arrivals = proof_only(@arrivals + [arrival])
+  @arrivals = proof_only(arrivals)
   @ground = proof_only((@ground + [span.region.extent]).with_item_at(span.id, span.region.extent))
   @slots.push(:merged_into(span.id))
   put_in_place(@rules, edit @slots, edit @index, edit @edges, span, replaced)
@@ -176,14 +231,21 @@ pub fn Board.admit(edit self, span: Survivor, replaced: Set<Size>, arrival: Proo
 
 // Puts a joined span on the board, in place of the two that joined and any that it merged with. Its
 // id is the lowest of theirs.
-pub fn Board.join(edit self, span: Survivor, replaced: Set<Size>) {
+pub fn Board.join(edit self, span: Survivor, replaced: Set<Size>, seam: ProofOnly<Extent>) {
   proved require @can_replace(span, replaced) and replaced.has(span.id)
+  proved require @is_seam(seam, replaced) and @is_union(span, replaced, seam)
   proved require span.takes_after(@arrivals[span.id].contender)
+  proved require @follows_rules(span, replaced)
   proved require @has_room_for(span.region, replaced)
   claim identical(@rules, old @rules) and only_grew(old @ground, @ground)
   claim @arrivals == old @arrivals and @at(span.id) == span
 
-  @homes = proof_only(@homes.map(home => if replaced.has(home) { span.id } else { home }))
+  spec homes = @homes.map(home => if replaced.has(home) { span.id } else { home })
+  proof @seam_is_a_bridge(span, replaced, seam, homes)
+  proof @merger_is_made_of_its_pieces(span, replaced, seam, @arrivals, homes)
+  proof @others_keep_their_pieces(span, replaced, @arrivals, homes)
+  proof @merges_keep_their_rules(span, replaced, @arrivals, homes)
+  @homes = proof_only(homes)
   @ground = proof_only(@ground.with_item_at(span.id, span.region.extent))
   put_in_place(@rules, edit @slots, edit @index, edit @edges, span, replaced)
 }
@@ -197,6 +259,20 @@ fn put_in_place(
   span: Survivor,
   replaced: Set<Size>,
 ) {
+  proved require is_indexed(slots, index) and span.id < slots.size
+  proved require replaced.has(span.id) or slots[span.id] is :merged_into(_)
+  proved require every id in replaced { id < slots.size and slots[id] is :standing(_) }
+  claim is_indexed(slots, index) and slots.size == (old slots).size
+  claim every id, slot in slots {
+    if id == span.id {
+      slot == :standing(span)
+    } else if replaced.has(id) {
+      slot == :merged_into(span.id)
+    } else {
+      slot == (old slots)[id]
+    }
+  }
+
   spec before = slots
   for id in replaced {
     invariant slots.size == before.size
@@ -208,14 +284,7 @@ fn put_in_place(
       }
     }
 
-    invariant every i, slot in slots {
-      match slot {
-        :standing(survivor) => index.extents.get(i) == survivor.region.extent
-        :merged_into(_) => not index.extents.has(i)
-      }
-    }
-
-    invariant every i, _ in index.extents { 0 <= i < slots.size }
+    invariant is_indexed(slots, index)
 
     region = standing(slots[id]).region
     index.remove(id, region.extent)
@@ -235,28 +304,43 @@ pub spec fn Board.can_replace(self, span: Survivor, replaced: Set<Size>) -> Bool
   }
 }
 
-// Whether a span is made of a newcomer's extent and the survivors that it would replace.
-pub spec fn Board.is_union(self, span: Survivor, replaced: Set<Size>, newcomer: Extent) -> Bool {
+// Whether a span is made of the survivors that it would replace and one more extent, which is a
+// newcomer's or a seam.
+pub spec fn Board.is_union(self, span: Survivor, replaced: Set<Size>, link: Extent) -> Bool {
   whole = span.region.extent
-  every position in whole.start..whole.end {
-    newcomer.carries(position, whole) or any id in replaced {
+  whole.covers(link) and every position in whole.start..whole.end {
+    link.carries(position, whole) or any id in replaced {
       @at(id) is some(member) and member.region.extent.carries(position, whole)
     }
   }
 }
 
-// Whether the newcomer and the survivors that a span would replace each have a rule to merge with
-// a stronger one of them, apart from the strongest.
-pub spec fn Board.follows_rules(
-  self,
-  span: Survivor,
-  replaced: Set<Size>,
-  newcomer_kind: Size,
-) -> Bool {
-  (span.id == @next_id() or @has_host(@next_id(), newcomer_kind, replaced))
-    and every id in replaced {
-      span.id == id or @at(id) is some(member) and @has_host(id, member.region.kind, replaced)
+// Whether an extent runs from the last position of one of these survivors to the first of another,
+// and the two have a rule to join across that gap.
+pub spec fn Board.is_seam(self, seam: Extent, members: Set<Size>) -> Bool {
+  any i in members {
+    any j in members {
+      @at(i) is some(left)
+        and @at(j) is some(right)
+        and left.region.extent.end == seam.start + 1
+        and right.region.extent.start == seam.end - 1
+        and seam.end - seam.start >= 2
+        and @rules.lets_bridge(left.region.kind, right.region.kind, seam.end - seam.start - 2)
     }
+  }
+}
+
+// Whether the survivors that a span would replace each have a rule to merge with a stronger one of
+// them, apart from the strongest.
+pub spec fn Board.follows_rules(self, span: Survivor, replaced: Set<Size>) -> Bool {
+  every id in replaced {
+    span.id == id or @at(id) is some(member) and @has_host(id, member.region.kind, replaced)
+  }
+}
+
+// Whether a newcomer of this kind stands alone, or has a rule to merge with one of the survivors.
+pub spec fn Board.welcomes(self, span: Survivor, replaced: Set<Size>, kind: Size) -> Bool {
+  span.id == @next_id() or @has_host(@next_id(), kind, replaced)
 }
 
 spec fn Board.has_host(self, id: Size, kind: Size, hosts: Set<Size>) -> Bool {

@@ -1,7 +1,9 @@
 // Settles one candidate against the stronger ones that have survived.
 part proofs/losses
 
-import ./board { Arrival, Board, Survivor, none_is_beaten, only_grew, is_made_of }
+import ./board {
+  Arrival, Board, Survivor, is_bridge, is_carried, is_made_of, none_is_beaten, only_grew,
+}
 import ./extent { Extent }
 import ./fate { Loss, Reason, Record, Rival, befell_part_of, is_split_into, times_held, times_lost }
 import ./join
@@ -52,8 +54,10 @@ pub fn enter(edit board: Board, contender: Contender) -> Record {
       pieces.is_empty() and survivors.is_empty()
     }
 
-    prove every piece in placed { not piece.overlaps(extent) } by {
-      prove times_held(placed + pieces + [extent], max(piece.start, extent.start)) <= 1
+    // The pieces are judged from left to right, so no join of the earlier ones can reach this one.
+    invariant pieces.strictly_sorted((a, b) => b.end <= a.start)
+    invariant every done in placed {
+      every piece in pieces { done.end <= piece.start }
     }
 
     proof losses_are_deserved(board, contender, extent)
@@ -104,6 +108,7 @@ fn judge(edit board: Board, contender: Contender, extent: Extent) -> Verdict {
       and total_length(cut.remains) < total_length([extent])
       and not board.rules.is_indivisible(contender.region.kind)
       and is_split_into(extent, cut.remains, cut.losses)
+      and cut.remains.strictly_sorted((a, b) => a.end <= b.start)
       and every loss in cut.losses {
         is_judged_rightly(board, Region { ..contender.region, extent }, loss)
       }
@@ -148,7 +153,7 @@ spec fn is_judged_rightly(board: Board, piece: Region, loss: Loss<Size>) -> Bool
 }
 
 // The winner is stronger, and the table gives the reason for the two kinds. A stronger contender
-// has some of what was lost, and no weaker one blocks a merge.
+// has some of what was lost or is just a bridge away, and no weaker one blocks a merge.
 pub spec fn is_deserved(
   rules: Rulebook,
   loser: Contender,
@@ -164,12 +169,22 @@ pub spec fn is_deserved(
     and gives_reason(rules, loser.region.kind, loss)
     and (any arrival in arrivals {
       arrival.contender.beats(loser)
-        and arrival.extent.start < loss.end
         and loss.start < arrival.extent.end
+        and (arrival.extent.start < loss.end
+          or could_bridge(rules, arrival.extent.start - loss.start, arrivals))
     })
     and if loss.reason is :merge_blocked_by(rival) {
       arrivals.get(rival.span) is some(blocker) and not loser.beats(blocker.contender)
     }
+}
+
+// Whether any two of the pieces have a rule to join across a gap of this length.
+pub spec fn could_bridge(rules: Rulebook, length: Int, arrivals: [Arrival]) -> Bool {
+  any a in arrivals {
+    any b in arrivals {
+      rules.lets_bridge(a.contender.region.kind, b.contender.region.kind, length)
+    }
+  }
 }
 
 pub spec fn gives_reason(rules: Rulebook, loser: Size, loss: Loss<Size>) -> Bool {
@@ -191,6 +206,7 @@ fn cut_out(rules: Rulebook, extent: Extent, winners: [Survivor]) -> Cut {
   }
 
   claim is_split_into(extent, result.remains, result.losses)
+  claim result.remains.strictly_sorted((a, b) => a.end <= b.start)
   claim every loss in result.losses {
     any winner in winners { is_cut_by(loss, extent, winner) }
   }
@@ -199,6 +215,8 @@ fn cut_out(rules: Rulebook, extent: Extent, winners: [Survivor]) -> Cut {
   order = winners.sorted_by(each => rules.reading_key(each.region))
   for at, winner in order {
     invariant extent.start <= done_to <= extent.end
+    invariant remains.strictly_sorted((a, b) => a.end <= b.start)
+    invariant every piece in remains { piece.end <= done_to }
     invariant every position: Int {
       times_held(remains, position) + times_lost(losses, position)
         == Int(extent.start <= position < done_to)

@@ -38,7 +38,8 @@ fn join_once(edit board: Board, span: Survivor) -> Survivor? {
   neighbors.sort_by(neighbor => neighbor.id)
   for neighbor in neighbors {
     if merge.plan_join(board, span, neighbor) is :go_ahead(merger) {
-      board.join(merger.merged, merger.members)
+      spec seam = span.region.extent.seam_with(neighbor.region.extent)
+      board.join(merger.merged, merger.members, proof_only(seam))
       return merger.merged
     }
   }

@@ -19,13 +19,7 @@ type Draft { merged: Survivor, members: Set<Size>, unchecked: Extent }
 // Merges a newcomer with all that it can.
 pub fn plan(board: Board, newcomer: Survivor) -> Plan {
   proved require newcomer.id == board.next_id()
-  claim if result is :go_ahead(merger) {
-    board.can_replace(merger.merged, merger.members)
-      and board.has_room_for(merger.merged.region, merger.members)
-      and merger.merged.region.extent.covers(newcomer.region.extent)
-      and is_merger_of(board, newcomer, merger.merged, merger.members)
-  }
-
+  claim if result is :go_ahead(merger) { merger.is_ready(board, newcomer) }
   claim if result is :blocked_by(blocker) { board.at(blocker.id) == blocker }
 
   draft = Draft { merged: newcomer, members: Set(), unchecked: newcomer.region.extent }
@@ -34,6 +28,16 @@ pub fn plan(board: Board, newcomer: Survivor) -> Plan {
 
 // Makes one span of two survivors and the gap between them, and merges that with all that it can.
 pub fn plan_join(board: Board, a: Survivor, b: Survivor) -> Plan {
+  proved require board.at(a.id) == a and board.at(b.id) == b
+  proved require board.rules.can_join(a.region, b.region)
+
+  spec link = a.region.extent.seam_with(b.region.extent)
+  claim if result is :go_ahead(merger) {
+    merger.members.has(a.id)
+      and merger.members.has(b.id)
+      and merger.is_ready(board, seed_of(if a.id < b.id { a } else { b }, link))
+  }
+
   (lead, follower) = if a.id < b.id { (a, b) } else { (b, a) }
 
   // Whatever overlaps one of the two and misses the seam is inside that one. So a span that grows
@@ -41,18 +45,25 @@ pub fn plan_join(board: Board, a: Survivor, b: Survivor) -> Plan {
   seam = a.region.extent.seam_with(b.region.extent)
   var draft = Draft { merged: lead, members: Set.of([lead.id]), unchecked: seam }
   draft.merged.region.extent = lead.region.extent.hull(seam)
-  spec seed = Survivor { ..lead, region: Region { ..lead.region, extent: seam } }
+  spec seed = seed_of(lead, seam)
   draft.absorb(follower, proof_only(board), proof_only(seed))
   grow(board, draft, proof_only(seed))
 }
 
 // Grows a draft until nothing else merges with it. It's blocked by the strongest survivor that it
 // then overlaps and can't nest with.
-fn grow(board: Board, take draft: Draft, newcomer: ProofOnly<Survivor>) -> Plan {
+fn grow(board: Board, take draft: Draft, seed: ProofOnly<Survivor>) -> Plan {
+  proved require draft.is_sound(board) and is_merger_of(board, seed, draft.merged, draft.members)
+  claim if result is :go_ahead(merger) {
+    merger.is_ready(board, seed) and every id in (old draft).members { merger.members.has(id) }
+  }
+
+  claim if result is :blocked_by(blocker) { board.at(blocker.id) == blocker }
+
   loop {
     decreases board.next_id() - draft.members.size
-    invariant draft.is_sound(board) and draft.unchecked.covers(newcomer.region.extent)
-    invariant is_merger_of(board, newcomer, draft.merged, draft.members)
+    invariant draft.is_sound(board) and every id in (old draft).members { draft.members.has(id) }
+    invariant is_merger_of(board, seed, draft.merged, draft.members)
 
     proof pigeonhole_in_range(draft.members.keys(), id => id, 0, board.next_id())
     region = draft.merged.region
@@ -67,7 +78,7 @@ fn grow(board: Board, take draft: Draft, newcomer: ProofOnly<Survivor>) -> Plan 
     // A stronger joiner gives the span its kind, so the others have to be asked again. Otherwise
     // a weak bridge could fuse two kinds that the table keeps apart.
     if strongest.id < draft.merged.id {
-      draft.absorb(strongest, proof_only(board), proof_only(newcomer))
+      draft.absorb(strongest, proof_only(board), proof_only(seed))
     } else {
       spec first = draft
       for at, joiner in joiners {
@@ -79,25 +90,21 @@ fn grow(board: Board, take draft: Draft, newcomer: ProofOnly<Survivor>) -> Plan 
 
         invariant draft.is_sound(board) and draft.unchecked.covers(first.unchecked)
         invariant draft.merged.id == first.merged.id
-        invariant is_merger_of(board, newcomer, draft.merged, draft.members)
+        invariant every id in first.members { draft.members.has(id) }
+        invariant is_merger_of(board, seed, draft.merged, draft.members)
 
-        draft.absorb(joiner, proof_only(board), proof_only(newcomer))
+        draft.absorb(joiner, proof_only(board), proof_only(seed))
       }
     }
   }
 }
 
-fn Draft.absorb(
-  edit self,
-  joiner: Survivor,
-  board: ProofOnly<Board>,
-  newcomer: ProofOnly<Survivor>,
-) {
-  proved require @is_sound(board) and is_merger_of(board, newcomer, @merged, @members)
+fn Draft.absorb(edit self, joiner: Survivor, board: ProofOnly<Board>, seed: ProofOnly<Survivor>) {
+  proved require @is_sound(board) and is_merger_of(board, seed, @merged, @members)
   proved require board.at(joiner.id) == joiner and joiner.region.extent.overlaps(@unchecked)
   proved require board.rules.lets_merge(@merged.region.kind, joiner.region.kind)
   claim @is_sound(board) and @unchecked.covers(old @unchecked)
-  claim is_merger_of(board, newcomer, @merged, @members)
+  claim is_merger_of(board, seed, @merged, @members)
   claim @merged.id == min(old @merged.id, joiner.id)
 
   (lead, follower) = if joiner.id < @merged.id { (joiner, @merged) } else { (@merged, joiner) }
@@ -124,17 +131,34 @@ spec fn Draft.is_sound(self, board: Board) -> Bool {
     }
 }
 
-// Whether a span is made of the newcomer and the members, as the rules allow, and has the kind and
-// score of the one whose id it has.
+// Whether a merger can go on the board.
+pub spec fn Merger.is_ready(self, board: Board, seed: Survivor) -> Bool {
+  board.can_replace(@merged, @members)
+    and board.has_room_for(@merged.region, @members)
+    and is_merger_of(board, seed, @merged, @members)
+}
+
+// A join has no newcomer, so the seam stands in for one, with the id of the stronger side.
+pub spec fn seed_of(lead: Survivor, seam: Extent) -> Survivor {
+  Survivor { ..lead, region: Region { ..lead.region, extent: seam } }
+}
+
+// Whether a span is made of the seed and the members, as the rules allow, and has the kind and
+// score of the one whose id it has. The seed is what it grew from, which is a newcomer or a seam.
 pub spec fn is_merger_of(
   board: Board,
-  newcomer: Survivor,
+  seed: Survivor,
   merged: Survivor,
   members: Set<Size>,
 ) -> Bool {
-  lead = board.at(merged.id) else newcomer
+  lead = board.at(merged.id) else seed
   merged.region.kind == lead.region.kind
     and merged.score == lead.score
-    and board.is_union(merged, members, newcomer.region.extent)
-    and board.follows_rules(merged, members, newcomer.region.kind)
+    and board.is_union(merged, members, seed.region.extent)
+    and board.follows_rules(merged, members)
+    and if seed.id == board.next_id() {
+      board.welcomes(merged, members, seed.region.kind)
+    } else {
+      members.has(merged.id)
+    }
 }

@@ -141,6 +141,11 @@ pub spec fn Rulebook.lets_merge(self, a: Size, b: Size) -> Bool {
     or @greatest_gap(a, b) is not none
 }
 
+// Whether spans of these kinds join across a gap of this length.
+pub spec fn Rulebook.lets_bridge(self, a: Size, b: Size, length: Int) -> Bool {
+  @greatest_gap(a, b) is some(gap) and length <= gap
+}
+
 pub spec fn Rulebook.is_silent(self, a: Size, overlap: Overlap, b: Size) -> Bool {
   every action: Action { not @says(action, a, overlap, b) }
 }

@@ -1,11 +1,14 @@
 // Settles all the contenders, one after another.
 part proofs/results, proofs/replay
 
-import ./board { Arrival, Board, Placement, Survivor, is_in_reading_order, is_made_of, is_within }
+import ./board {
+  Arrival, Board, Placement, Survivor, has_piece_at, is_bridge, is_in_reading_order, is_made_of,
+  is_within,
+}
 import ./contest
 import ./extent { Extent }
 import ./fate { Fate, Loss, Outcome, Record, befell_part_of, is_renumbered, times_held, times_lost }
-import ./gaps { gaps_in }
+import ./gaps { are_gaps_of, gaps_are_unique, gaps_in, is_supplied }
 import ./precedence { Contender, is_ranked }
 import ./rulebook { Rulebook }
 
@@ -34,7 +37,12 @@ pub fn run(rules: Rulebook, contenders: [Contender]) -> Results {
   }
 
   claim every at, survivor in result.survivors {
-    was_found(survivor.region.extent, at, result.fates)
+    was_found(rules, survivor.region.extent, at, result.fates)
+  }
+
+  claim result.gaps.size == result.survivors.size
+  claim every at, survivor in result.survivors {
+    are_gaps_of(result.gaps[at], survivor.region.extent, at, result.fates)
   }
 
   claim result.leads.size == result.survivors.size
@@ -70,6 +78,7 @@ pub fn run(rules: Rulebook, contenders: [Contender]) -> Results {
   gaps = if rules.has_joins() {
     gaps_in(survivors.map(survivor => survivor.region.extent), fates)
   } else {
+    proof no_joins_no_gaps(rules, survivors, fates)
     List.filled(survivors.size, List<Extent>())
   }
 
@@ -195,15 +204,42 @@ pub spec fn accounts_for(extent: Extent, fate: Fate<Size>, spans: [Extent]) -> B
 }
 
 // Each position of the span at this place in the forest comes from a contender that's in the span,
-// and that didn't lose that position.
-pub spec fn was_found(span: Extent, at: Size, fates: Map<Contender, Fate<Size>>) -> Bool {
+// and that didn't lose that position, or else it's on a bridge between two positions that do.
+pub spec fn was_found(
+  rules: Rulebook,
+  span: Extent,
+  at: Size,
+  fates: Map<Contender, Fate<Size>>,
+) -> Bool {
   opaque
 
   every position in span.start..span.end {
-    any contender, fate in fates {
+    (any contender, fate in fates {
       fate.spans.has(at)
         and contender.region.extent.carries(position, span)
         and times_lost(fate.losses, position) == 0
+    })
+      or any last in span.start..=position {
+        any next in position + 1..span.end { is_bridged(rules, last, next, at, fates) }
+      }
+  }
+}
+
+// What board.is_bridge says of pieces, said of the contenders in a span.
+pub spec fn is_bridged(
+  rules: Rulebook,
+  last: Int,
+  next: Int,
+  at: Size,
+  fates: Map<Contender, Fate<Size>>,
+) -> Bool {
+  opaque
+
+  is_supplied(last, at, fates) and is_supplied(next, at, fates) and any a, first in fates {
+    any b, second in fates {
+      first.spans.has(at)
+        and second.spans.has(at)
+        and rules.lets_bridge(a.region.kind, b.region.kind, next - last - 1)
     }
   }
 }
@@ -244,12 +280,21 @@ pub spec fn is_deserved(
     and contest.gives_reason(rules, loser.region.kind, loss)
     and (any rival, _ in fates {
       rival.beats(loser)
-        and rival.region.extent.start < loss.end
         and loss.start < rival.region.extent.end
+        and (rival.region.extent.start < loss.end
+          or could_bridge(rules, rival.region.extent.start - loss.start, fates))
     })
     and if loss.reason is :merge_blocked_by(rival) {
       leads.get(rival.span) is some(blocker) and not loser.beats(blocker)
     }
+}
+
+pub spec fn could_bridge(rules: Rulebook, length: Int, fates: Map<Contender, Fate<Size>>) -> Bool {
+  opaque
+
+  any a, _ in fates {
+    any b, _ in fates { rules.lets_bridge(a.region.kind, b.region.kind, length) }
+  }
 }
 
 pub spec fn was_merged_by_rule(

@@ -71,10 +71,89 @@ proof fn Table.spans_were_found(
 ) {
   require @is_made_from(settled, candidates, contenders, results)
   require every at, survivor in results.survivors {
-    tournament.was_found(survivor.region.extent, at, results.fates)
+    tournament.was_found(@rulebook, survivor.region.extent, at, results.fates)
   }
 
-  claim every at, span in settled.spans { was_found(span, at, candidates, settled.fates) }
+  claim every at, span in settled.spans { @was_found(span, at, candidates, settled.fates) } by {
+    prove every last in span.start..span.end {
+      every next in span.start..span.end {
+        if tournament.is_bridged(@rulebook, last, next, at, results.fates) {
+          @is_bridge(last, next, at, candidates, settled.fates)
+        }
+      }
+    } by {
+      @supplies_agree(settled, candidates, contenders, results, last, at)
+      @supplies_agree(settled, candidates, contenders, results, next, at)
+      unfold tournament.is_bridged(@rulebook, last, next, at, results.fates)
+      unfold @is_bridge(last, next, at, candidates, settled.fates)
+    }
+
+    unfold tournament.was_found(@rulebook, results.survivors[at].region.extent, at, results.fates)
+    unfold @was_found(span, at, candidates, settled.fates)
+  }
+}
+
+proof fn Table.supplies_agree(
+  self,
+  settled: Settlement<K>,
+  candidates: [Candidate<K>],
+  contenders: [Contender],
+  results: Results,
+  position: Int,
+  at: Size,
+) {
+  require @is_made_from(settled, candidates, contenders, results)
+  claim is_supplied(position, at, candidates, settled.fates)
+    == gaps.is_supplied(position, at, results.fates)
+}
+
+proof fn Table.gaps_are_listed(
+  self,
+  settled: Settlement<K>,
+  candidates: [Candidate<K>],
+  contenders: [Contender],
+  results: Results,
+) {
+  require @is_made_from(settled, candidates, contenders, results)
+  require every at, span in settled.spans {
+    are_gaps_of(span.gaps, results.survivors[at].region.extent, at, results.fates)
+  }
+
+  claim every at, span in settled.spans { lists_its_gaps(span, at, candidates, settled.fates) } by {
+    prove every position in span.start..span.end {
+      is_supplied(position, at, candidates, settled.fates)
+        == gaps.is_supplied(position, at, results.fates)
+    } by {
+      @supplies_agree(settled, candidates, contenders, results, position, at)
+    }
+
+    unfold are_gaps_of(span.gaps, results.survivors[at].region.extent, at, results.fates)
+    unfold lists_its_gaps(span, at, candidates, settled.fates)
+  }
+}
+
+// A gap's first position is on a bridge, and the gap can't have either end of that.
+proof fn Table.gaps_are_allowed(self, settled: Settlement<K>, candidates: [Candidate<K>]) {
+  require every at, span in settled.spans {
+    @was_found(span, at, candidates, settled.fates)
+      and lists_its_gaps(span, at, candidates, settled.fates)
+  }
+
+  claim every at, span in settled.spans { @allows_gaps(span, at, candidates, settled.fates) } by {
+    prove every gap in span.gaps {
+      span.start < gap.start
+        and gap.end < span.end
+        and @sources_could_bridge(gap.end - gap.start, at, candidates, settled.fates)
+    } by {
+      prove span.start <= gap.start and gap.end <= span.end
+      prove every position in gap.start..gap.end {
+        not is_supplied(position, at, candidates, settled.fates)
+      }
+
+      prove not is_carried(gap.start, span, at, candidates, settled.fates)
+      prove @is_on_bridge(gap.start, span, at, candidates, settled.fates)
+    }
+  }
 }
 
 proof fn Table.spans_are_led(
@@ -133,11 +212,34 @@ proof fn Table.losses_are_deserved(
       first = plain.losses[i]
       prove is_named_loss(loss, first, @names)
       unfold tournament.is_deserved(@rulebook, contenders[at], first, results.fates, results.leads)
+      prove every j, rival in candidates {
+        if tournament.could_bridge(@rulebook, rival.start - loss.start, results.fates) {
+          @could_bridge(rival.start - loss.start, candidates)
+        }
+      } by {
+        @bridges_agree(candidates, contenders, results, rival.start, loss.start)
+      }
+
       overlap_is_true(candidates[at], contenders[at].region.extent, loss, first, @names)
     }
 
     unfold @is_deserved(candidates[at], loss, candidates, settled.sources)
   }
+}
+
+proof fn Table.bridges_agree(
+  self,
+  candidates: [Candidate<K>],
+  contenders: [Contender],
+  results: Results,
+  end: Int,
+  start: Int,
+) {
+  require contenders.size == candidates.size,
+    every each, _ in results.fates { contenders.has(each) }
+  require every at, each in contenders { @stands_for(each, candidates[at]) }
+  require tournament.could_bridge(@rulebook, end - start, results.fates)
+  claim @could_bridge(end - start, candidates)
 }
 
 proof fn overlap_is_true<K>(
@@ -202,23 +304,23 @@ proof fn Table.lone_candidates_are_kept(self, settled: Settlement<K>, candidates
 
   require every at, span in settled.spans {
     are_sources_of(at, settled.sources[at], settled.fates)
-      and was_found(span, at, candidates, settled.fates)
+      and @was_found(span, at, candidates, settled.fates)
       and @is_led_by_strongest(span, settled.sources[at], candidates, settled.fates)
   }
 
   claim every at, candidate in candidates {
-    if is_alone(at, candidates) {
+    if @is_alone(at, candidates) {
       is_kept_as_found(candidate, settled.fates[at], settled.spans)
     }
   } by {
     fate = settled.fates[at]
 
-    // A loss would need a stronger candidate that overlaps this one.
+    // A loss would need a stronger candidate that overlaps this one, or is a bridge away.
     prove every loss in fate.losses { false }
 
     home = fate.spans[0]
     span = settled.spans[home]
-    span_ends_with_candidate(span, home, at, candidates, settled.fates)
+    @span_ends_with_candidate(span, home, at, candidates, settled.fates)
 
     // Every source overlaps its span, so there's no other.
     lead = settled.sources[home][0]
@@ -229,19 +331,22 @@ proof fn Table.lone_candidates_are_kept(self, settled: Settlement<K>, candidates
   }
 }
 
-// A span that went further would have a candidate that crosses the edge.
-proof fn span_ends_with_candidate<K>(
+// A span that went further would have a candidate that crosses the edge, or is a bridge away.
+proof fn Table.span_ends_with_candidate(
+  self,
   span: Span<K>,
   home: Int,
-  at: Int,
+  at: Size,
   candidates: [Candidate<K>],
   fates: [Fate<K>],
 ) {
-  require is_alone(at, candidates), candidates[at].start < candidates[at].end
-  require is_all_in(candidates[at], span), was_found(span, home, candidates, fates)
+  require @is_alone(at, candidates), candidates[at].start < candidates[at].end
+  require is_all_in(candidates[at], span), @was_found(span, home, candidates, fates)
   claim span.start == candidates[at].start and span.end == candidates[at].end
 
-  prove if span.start < candidates[at].start {
-    is_carried(candidates[at].start - 1, span, home, candidates, fates)
-  }
+  Candidate { start, end, .. } = candidates[at]
+  prove not @is_on_bridge(start - 1, span, home, candidates, fates)
+  prove not @is_on_bridge(end - 1, span, home, candidates, fates)
+  prove if span.start < start { is_carried(start - 1, span, home, candidates, fates) }
+  prove is_carried(end - 1, span, home, candidates, fates)
 }

@@ -1,11 +1,12 @@
 // Lemmas that say why a loss is deserved.
 part of contest
 
-// The winner has a piece that overlaps the loss, and its first piece is no weaker than that one.
+// The winner has a piece that ends after the loss starts, and its first piece is no weaker than
+// that one.
 proof fn losses_are_deserved(board: Board, contender: Contender, extent: Extent) {
   require none_is_beaten(board.arrivals, contender), contender.region.extent.covers(extent)
   require every arrival in board.arrivals {
-    if arrival.extent.overlaps(extent) { arrival.contender.beats(contender) }
+    if arrival.extent.end > extent.start { arrival.contender.beats(contender) }
   }
 
   claim every loss: Loss<Size> {
@@ -16,9 +17,22 @@ proof fn losses_are_deserved(board: Board, contender: Contender, extent: Extent)
   } by {
     winner = board.ground[loss.winner.span]
     position = max(loss.start, winner.start)
-    prove any id, arrival in board.arrivals {
-      board.homes[id] == loss.winner.span and arrival.extent.carries(position, winner)
-    }
+    prove is_carried(board.rules, position, winner, loss.winner.span, board.arrivals, board.homes)
+    piece_is_near(board, position, winner, loss.winner.span)
+    unfold is_deserved(board.rules, contender, loss, board.arrivals)
+  }
+}
+
+// A position that no piece has is on a bridge, which has a piece at its far end.
+proof fn piece_is_near(board: Board, position: Int, extent: Extent, home: Size) {
+  require extent.has(position)
+  require is_carried(board.rules, position, extent, home, board.arrivals, board.homes)
+  claim any id, arrival in board.arrivals {
+    board.homes[id] == home
+      and position < arrival.extent.end
+      and (arrival.extent.start <= position
+        or extent.start < position
+          and could_bridge(board.rules, arrival.extent.start - position, board.arrivals))
   }
 }
 

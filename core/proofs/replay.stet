@@ -57,16 +57,24 @@ pub proof fn dropped_contenders_change_nothing(
         fewer.has(each) or first.fates.get(each)?.outcome == Outcome.dropped
       } {
     first.survivors == second.survivors
+      and first.gaps == second.gaps
       and every each in fewer { first.fates.get(each) == second.fates.get(each) }
   }
 
   if run(rules, all) returns first
+      and run(rules, fewer) returns second
       and play(rules, all) returns a
       and play(rules, fewer) returns b
       and every each in all {
         fewer.has(each) or first.fates.get(each)?.outcome == Outcome.dropped
       } {
     stay_in_step(rules, all, fewer, a, b, 0, 0)
+    prove first.survivors == second.survivors
+    prove every each in fewer { first.fates.get(each) == second.fates.get(each) }
+    prove every at, survivor in first.survivors { first.gaps[at] == second.gaps[at] } by {
+      span = survivor.region.extent
+      gaps_are_unique(first.gaps[at], second.gaps[at], span, at, first.fates, second.fates)
+    }
   }
 }
 

@@ -74,7 +74,9 @@ proof fn Ending.piece_is_in_its_fate(self, id: Size) {
 
 proof fn Ending.spans_were_found(self) {
   require @is_sound()
-  claim every at, survivor in @survivors { was_found(survivor.region.extent, at, @fates) } by {
+  claim every at, survivor in @survivors {
+    was_found(@played.board.rules, survivor.region.extent, at, @fates)
+  } by {
     board = @played.board
     span = survivor.region.extent
     prove every id, arrival in board.arrivals {
@@ -91,7 +93,55 @@ proof fn Ending.spans_were_found(self) {
     } by {
       @piece_is_in_its_fate(id)
     }
+
+    prove every last in span.start..span.end {
+      every next in span.start..span.end {
+        if is_bridge(board.rules, last, next, survivor.id, board.arrivals, board.homes) {
+          is_bridged(board.rules, last, next, at, @fates)
+        }
+      }
+    } by {
+      @bridge_is_in_the_fates(last, next, at)
+    }
+
+    unfold is_made_of(board.rules, span, survivor.id, board.arrivals, board.homes)
+    unfold was_found(board.rules, span, at, @fates)
   }
+}
+
+proof fn Ending.bridge_is_in_the_fates(self, last: Int, next: Int, at: Size) {
+  require @is_sound(), at < @survivors.size
+
+  spec board = @played.board
+  spec home = @survivors[at].id
+
+  require is_bridge(board.rules, last, next, home, board.arrivals, board.homes)
+
+  claim is_bridged(board.rules, last, next, at, @fates)
+
+  prove every id, arrival in board.arrivals {
+    if board.homes[id] == home {
+      @fates.get(arrival.contender) is some(fate)
+        and fate.spans.has(at)
+        and (if arrival.extent.has(last) { is_supplied(last, at, @fates) })
+        and if arrival.extent.has(next) { is_supplied(next, at, @fates) }
+    }
+  } by {
+    @piece_is_in_its_fate(id)
+  }
+
+  unfold is_bridge(board.rules, last, next, home, board.arrivals, board.homes)
+  unfold is_bridged(board.rules, last, next, at, @fates)
+}
+
+proof fn no_joins_no_gaps(
+  rules: Rulebook,
+  survivors: [Survivor],
+  fates: Map<Contender, Fate<Size>>,
+) {
+  require not rules.has_joins()
+  require every at, survivor in survivors { was_found(rules, survivor.region.extent, at, fates) }
+  claim every at, survivor in survivors { are_gaps_of([], survivor.region.extent, at, fates) }
 }
 
 spec fn Ending.leads(self) -> [Contender] {
