@@ -215,7 +215,6 @@ fn cut_out(rules: Rulebook, extent: Extent, winners: [Survivor]) -> Cut {
   order = winners.sorted_by(each => rules.reading_key(each.region))
   for at, winner in order {
     invariant extent.start <= done_to <= extent.end
-    invariant remains.strictly_sorted((a, b) => a.end <= b.start)
     invariant every piece in remains { piece.end <= done_to }
     invariant every position: Int {
       times_held(remains, position) + times_lost(losses, position)

@@ -14,8 +14,6 @@ pub fn with_neighbors(edit board: Board, survivor: Survivor) {
   var span = survivor
   while join_once(edit board, span) is some(joined) {
     decreases u64.max_value() - span.region.extent.length()
-    invariant board.at(span.id) == span and board.arrivals == old board.arrivals
-    invariant identical(board.rules, old board.rules) and only_grew(old board.ground, board.ground)
 
     span = joined
   }

@@ -123,12 +123,7 @@ proof fn Table.gaps_are_listed(
     prove every position in span.start..span.end {
       is_supplied(position, at, candidates, settled.fates)
         == gaps.is_supplied(position, at, results.fates)
-    } by {
-      @supplies_agree(settled, candidates, contenders, results, position, at)
     }
-
-    unfold are_gaps_of(span.gaps, results.survivors[at].region.extent, at, results.fates)
-    unfold lists_its_gaps(span, at, candidates, settled.fates)
   }
 }
 
@@ -146,12 +141,6 @@ proof fn Table.gaps_are_allowed(self, settled: Settlement<K>, candidates: [Candi
         and @sources_could_bridge(gap.end - gap.start, at, candidates, settled.fates)
     } by {
       prove span.start <= gap.start and gap.end <= span.end
-      prove every position in gap.start..gap.end {
-        not is_supplied(position, at, candidates, settled.fates)
-      }
-
-      prove not is_carried(gap.start, span, at, candidates, settled.fates)
-      prove @is_on_bridge(gap.start, span, at, candidates, settled.fates)
     }
   }
 }
@@ -346,7 +335,4 @@ proof fn Table.span_ends_with_candidate(
 
   Candidate { start, end, .. } = candidates[at]
   prove not @is_on_bridge(start - 1, span, home, candidates, fates)
-  prove not @is_on_bridge(end - 1, span, home, candidates, fates)
-  prove if span.start < start { is_carried(start - 1, span, home, candidates, fates) }
-  prove is_carried(end - 1, span, home, candidates, fates)
 }

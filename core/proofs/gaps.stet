@@ -14,10 +14,6 @@ pub proof fn gaps_are_unique(
   require every each, fate in second { first.get(each) == fate }
   claim a == b
 
-  prove every position in span.start..span.end {
-    is_supplied(position, at, first) == is_supplied(position, at, second)
-  }
-
   same_positions_same_stretches(a, b, span)
 }
 
@@ -27,16 +23,11 @@ proof fn same_positions_same_stretches(a: [Extent], b: [Extent], whole: Extent) 
   decreases a.size
   claim a == b
 
+  // The first stretches start at the same position, and end at the same one.
   if a.size > 0 { prove is_in(a[0].start, a) and is_in(a[0].start, b) }
   if b.size > 0 { prove is_in(b[0].start, b) and is_in(b[0].start, a) }
   if a.size > 0 and b.size > 0 {
-    prove a[0].start == b[0].start
     prove not is_in(a[0].end, a) and not is_in(b[0].end, b)
-    prove a[0] == b[0]
-    prove every position in whole.start..whole.end {
-      is_in(position, a[1..]) == (is_in(position, a) and position >= a[0].end)
-        and is_in(position, b[1..]) == (is_in(position, b) and position >= b[0].end)
-    }
 
     same_positions_same_stretches(a[1..], b[1..], whole)
   }

@@ -18,21 +18,6 @@ proof fn losses_are_deserved(board: Board, contender: Contender, extent: Extent)
     winner = board.ground[loss.winner.span]
     position = max(loss.start, winner.start)
     prove is_carried(board.rules, position, winner, loss.winner.span, board.arrivals, board.homes)
-    piece_is_near(board, position, winner, loss.winner.span)
-    unfold is_deserved(board.rules, contender, loss, board.arrivals)
-  }
-}
-
-// A position that no piece has is on a bridge, which has a piece at its far end.
-proof fn piece_is_near(board: Board, position: Int, extent: Extent, home: Size) {
-  require extent.has(position)
-  require is_carried(board.rules, position, extent, home, board.arrivals, board.homes)
-  claim any id, arrival in board.arrivals {
-    board.homes[id] == home
-      and position < arrival.extent.end
-      and (arrival.extent.start <= position
-        or extent.start < position
-          and could_bridge(board.rules, arrival.extent.start - position, board.arrivals))
   }
 }
 

@@ -36,32 +36,7 @@ proof fn Board.keeps_its_pieces(
         is_bridge(@rules, last, next, to, arrivals, homes)
       }
     }
-  } by {
-    unfold is_bridge(@rules, last, next, from, @arrivals, @homes)
-    unfold is_bridge(@rules, last, next, to, arrivals, homes)
   }
-
-  prove every position in extent.start..extent.end {
-    is_carried(@rules, position, extent, to, arrivals, homes)
-  } by {
-    prove is_carried(@rules, position, extent, from, @arrivals, @homes)
-  }
-}
-
-proof fn part_carries(
-  rules: Rulebook,
-  position: Int,
-  some_of: Extent,
-  whole: Extent,
-  home: Size,
-  arrivals: [Arrival],
-  homes: [Size],
-) {
-  require whole.covers(some_of), whole.has(position), some_of.carries(position, whole)
-  require is_made_of(rules, some_of, home, arrivals, homes)
-  claim is_carried(rules, position, whole, home, arrivals, homes)
-
-  prove is_carried(rules, position, some_of, home, arrivals, homes)
 }
 
 proof fn Board.merger_is_made_of_its_pieces(
@@ -80,17 +55,12 @@ proof fn Board.merger_is_made_of_its_pieces(
   prove every position in whole.start..whole.end {
     is_carried(@rules, position, whole, span.id, arrivals, homes)
   } by {
-    if link.carries(position, whole) {
-      part_carries(@rules, position, link, whole, span.id, arrivals, homes)
-    }
-
     prove every id in replaced {
       if @at(id) is some(member) and member.region.extent.carries(position, whole) {
         is_carried(@rules, position, whole, span.id, arrivals, homes)
       }
     } by {
       @keeps_its_pieces(@ground[id], id, span.id, arrivals, homes)
-      part_carries(@rules, position, @ground[id], whole, span.id, arrivals, homes)
     }
   }
 }
@@ -110,9 +80,6 @@ proof fn Board.newcomer_fits_in(
 
   claim is_made_of(@rules, arrival.extent, span.id, arrivals, homes)
   claim span.id == id or joined_by_rule(@rules, id, arrivals, homes)
-
-  prove arrivals[id] == arrival
-  unfold joined_by_rule(@rules, id, arrivals, homes)
 }
 
 // No bridge can be at either end of an extent.
@@ -126,9 +93,6 @@ proof fn ends_are_pieces(
   require is_made_of(rules, extent, home, arrivals, homes)
   claim has_piece_at(extent.start, home, arrivals, homes)
   claim has_piece_at(extent.end - 1, home, arrivals, homes)
-
-  prove is_carried(rules, extent.start, extent, home, arrivals, homes)
-  prove is_carried(rules, extent.end - 1, extent, home, arrivals, homes)
 }
 
 proof fn Board.seam_is_a_bridge(
@@ -150,10 +114,7 @@ proof fn Board.seam_is_a_bridge(
     ends_are_pieces(@rules, @ground[id], span.id, @arrivals, homes)
   }
 
-  prove has_piece_at(seam.end - 1, span.id, @arrivals, homes)
-  prove is_bridge(@rules, seam.start, seam.end - 1, span.id, @arrivals, homes) by {
-    unfold is_bridge(@rules, seam.start, seam.end - 1, span.id, @arrivals, homes)
-  }
+  prove is_bridge(@rules, seam.start, seam.end - 1, span.id, @arrivals, homes)
 }
 
 proof fn Board.others_keep_their_pieces(
