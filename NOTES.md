@@ -20,7 +20,7 @@ These hold with join rules or without.
 
 ## Other rules
 - Precedence goes by the kind's priority, then the higher confidence, the longer span, the earlier start, and last the kind that the table lists first.
-- If the table has no rule for an overlap, the weaker span is dropped, and its reason says that there was no rule.
+- If the table has no rule for an overlap, and no join rule for the two kinds, the weaker span is dropped, and its reason says that there was no rule.
 - A winner in the middle of a span that it trims splits that span, and both ends are kept.
 - If several winners ask for different things, dropping comes before trimming, trimming before merging, and merging before nesting. So a candidate is dropped whole even by a span in a part that would have been trimmed away.
 - A merge that would run into a third span is called off and the newcomer is dropped, since a span that has survived is never cut or dropped later.

@@ -1,5 +1,5 @@
 # overlaps
-Several detectors run over one text or timeline, and one sees a date where another sees part of a link. This package settles such spans by a table that says which kinds win, nest, merge or get trimmed. It returns a forest of spans and the fate of every candidate, with a reason for every loser.
+Several detectors run over one text or timeline, and one sees a date where another sees part of a link. This package settles such spans by a table that says which kinds win, nest, merge, join or get trimmed. It returns a forest of spans and the fate of every candidate, with a reason for every loser.
 
 Add it with `stet add DIR local/overlaps`, where DIR is this folder.
 
@@ -37,7 +37,7 @@ sentence 0..30
 link 4..25
 dropped: lost 10..20 to link 4..25, which it was inside (the table says to drop)
 ```
-demo/main.stet also shows trimming and merging. Build it with `stet build demo/main.stet -o tmp/demo`.
+demo/main.stet also shows trimming, merging and joining. Build it with `stet build demo/main.stet -o tmp/demo`.
 
 ## Candidates
 A candidate covers the positions from `start` up to, but not including, `end`, so spans that only touch don't overlap. Positions are any Ints, such as bytes or nanoseconds. A kind is a case of your own variant, a Text or any other key. `settle` fails for a kind that isn't in the table, a span that's empty or backward, or a confidence that's NaN, and says which candidate that was.
@@ -49,49 +49,76 @@ Candidates are settled from the strongest to the weakest. The stronger of two is
 
 | Action | What happens to the weaker span |
 |-|-|
-| `:drop` | It's dropped. This is also what happens where there's no rule. |
+| `:drop` | It's dropped. This is also what happens where there's no rule, and no join rule for the two kinds. |
 | `:trim` | It loses what the winner covers, which may split it or leave nothing. What's left is judged again. If its kind is indivisible, it's dropped whole. |
 | `:merge` | The two become one span that covers both, with the winner's kind and confidence. That goes on to merge with any others that the table says it should. If it then can't nest with some span that it overlaps, the merge is called off and the newcomer is dropped. |
 | `:nest` | Both survive, one as the other's descendant. A span needs this rule with every span above it, and not just its parent. |
 
 If a candidate meets several winners, dropping comes first, then trimming, then merging. Two spans with the same extent each contain the other. They nest if a rule allows it, or else merge if a rule says to, and otherwise the weaker is dropped. But they can't nest if they're of one kind, or if the rule is part of a circle of one-way nesting rules (a holds b, b holds c, c holds a) and its outer kind is listed after its inner. If that leaves no rule to follow, the reason is `:cannot_nest`.
 
-`Table.new` fails for a kind that's listed twice, a rule about an unknown kind, two rules that disagree, or a rule that crossing spans nest.
+`Table.new` fails for a kind that's listed twice, a rule about an unknown kind, two rules that disagree, a rule that crossing spans nest, or a negative gap.
+
+## Joins
+Detectors often report in fragments, such as a name word by word. `:joining(a, b, gap)` makes one span of two that have these kinds, in either order, and are at most `gap` apart. Spans that touch are 0 apart. With `:joining(:speech, :speech, 2)`, speech 0..10, 10..20 and 22..30 become speech 0..30, whose `gaps` list 20..22. A join rule also counts as a `:merge` rule for each way that its kinds can overlap that has no rule of its own.
+
+As soon as a candidate or a trimmed piece has survived, the span that it's in tries to join:
+1. Its neighbor on each side is the nearest survivor that's within the gap of a join rule for the two kinds, and of equally near ones the outermost. It tries the stronger neighbor first, or the left if they're equally strong. A span is as strong as its strongest source.
+2. The two become one span that covers both and the gap, with the stronger one's kind and confidence. That goes on to merge with what it overlaps. An indivisible span may join too.
+3. If it then can't nest with something that it overlaps, the join and its merges are called off. Nothing is lost for that, and the other neighbor is tried.
+4. After a join, the new span looks for neighbors by its own kind and extent, until no join can be made.
+
+Fates, sources and explanations treat a join as a merge.
+
+A table without join rules makes three promises that give way to one, and only this far:
+
+| Without join rules | With them |
+|-|-|
+| A span covers only what its sources supplied, and never unites candidates that only touch. | It may also bridge two stretches that they supplied, if a join rule between its sources' kinds allows that distance. Its `gaps` say what was covered that way. |
+| A candidate loses nothing unless it overlaps a stronger one. | What's judged later meets the joined span, gap and all. So a candidate that lies in a gap may be dropped or trimmed. |
+| A candidate that overlaps no other is kept just as it was found. | It may join, or lie in a gap, if another candidate is within a join rule's gap of it. |
 
 ## The settlement
 | | |
 |-|-|
-| `spans` | The survivors in reading order, each with its `start`, `end`, `kind`, `confidence`, `parent` and `children`. Everything else names a span by its position here. |
+| `spans` | The survivors in reading order, each with its `start`, `end`, `kind`, `confidence`, `parent`, `children` and `gaps`. Everything else names a span by its position here. |
 | `roots` | The spans that have no parent. |
 | `fates[i]` | What became of candidate i. Its `outcome` is `:kept`, `:merged`, `:trimmed` or `:dropped`, and its `spans` hold what's left of it. Each of its `losses` has the stretch that was lost, the `winner`, the `overlap` and the `reason`. |
 | `explain(i)` | The same in words. |
 | `sources[s]` | The candidates that are in span s, strongest first. Use it to get back to your own data. |
 
-A `winner`, or a span that blocked a merge, has the `start`, `end` and `kind` that it had when the loser met it. Later merges may have grown it or changed its kind, so its `span` says where it ended up, and `explain` gives both, as in `lost 12..15 to date 8..20 (now part of link 0..20)`.
+A span's `gaps` are the stretches that it covers but that none of its sources supplied, in order, each with a `start` and an `end` and taken as far as it runs. A source supplies what it found and didn't lose. A gap may hold other spans, which aren't its span's sources.
+
+A `winner`, or a span that blocked a merge, has the `start`, `end` and `kind` that it had when the loser met it. Later merges and joins may have grown it or changed its kind, so its `span` says where it ended up, and `explain` gives both, as in `lost 12..15 to date 8..20 (now part of link 0..20)`.
 
 ## Speed
 A million candidates that each overlap a few others take about 3 seconds and 500 MB. The time grows with the number of candidates, and with the number of survivors that each one overlaps. So it's quadratic if thousands of spans each cover thousands of others. A merge that would change a survivor's kind also looks at every span that it holds, even if the merge is then called off. So 8,000 such merges with a span that holds 8,000 others take about a second.
+
+A million fragments join into one span in 2 to 10 seconds, depending on the order of their confidences, and take about 500 MB. The size of a rule's gap makes no difference to finding a neighbor. But each try at a join looks at every survivor in the gap, and at all that the weaker side holds if its kind would change. A join that's called off is tried again whenever the span takes in another candidate. So 8,000 fragments whose span is kept from a neighbor by 8,000 others take 1 to 3 seconds, and that grows with the product of the two numbers.
 
 ## What's proved
 These hold for every call that returns. The claims are on `Table.new` and `Table.settle` in overlaps.stet, in the terms that terms.stet defines. They're proved for kinds that are Ints, Texts and a variant, apart from those that compare two calls, which are in proved.stet and are proved for Ints.
 
 **The table**
-- `Table.new` fails only for the four mistakes above, and always does for those. The table then has just the kinds, priorities and rules that you gave it.
+- `Table.new` fails only for the five mistakes above, and always does for those. The table then has just the kinds, priorities and rules that you gave it.
 - `settle` never loops forever, and fails only for the three kinds of bad candidate above.
 
 **The forest**
 - Any two spans are separate, or the earlier one covers the later and your table has a rule that lets it hold that kind. No span is empty.
 - A span's `parent` is the last earlier span that covers it. `children` and `roots` list just the spans with that parent, or with none, in order.
-- Every position of a span comes from one of its `sources`, which didn't lose that position. So nothing of a dropped candidate is left, and no span bridges a gap, or joins two candidates just because they touch.
-- A span's `sources` are just the candidates whose fates name it, strongest first, and it has the kind and confidence of the first. Each weaker one has a rule to merge with a stronger one of them.
+- Every position of a span was supplied by one of its `sources`, or is in one of its `gaps`, and never both. The gaps are in order, don't touch each other, and are never at either end of the span.
+- No gap is longer than a join rule between the kinds of the span's sources allows, and candidates that only touch need such a rule too. So without join rules, no span has gaps.
+- A span's `sources` are just the candidates whose fates name it, strongest first, and it has the kind and confidence of the first. Each weaker one has a rule to merge or join with a stronger one of them.
 
 **The fates**
 - Every candidate has a fate. One that's kept or merged lies wholly within one span, and it's `:kept` if it's the strongest there. One that's trimmed has spans and losses, and one that's dropped has only losses.
 - Each position of a candidate is lost just once, or else is in one of its spans.
 - A candidate of an indivisible kind is never trimmed.
-- A loss's `winner` overlaps the lost stretch, and lies within a span of the forest that takes after a stronger candidate. It has the kind of one of the stronger candidates in that span, and the `reason` is what your table says about that `overlap` between the two kinds. So `:no_rule` means that there really is none.
+- A loss's `winner` overlaps the lost stretch, and lies within a span of the forest that takes after a stronger candidate. It has the kind of one of the stronger candidates in that span, and the `reason` is what your table says about that `overlap` between the two kinds. So `:no_rule` means that there really is none, and no join rule either.
 - A loss's `overlap` is how the lost stretch lies against the `winner`. For a trim, it's how some piece of the candidate that has that stretch lies.
-- A candidate loses nothing unless it overlaps a stronger one, and one that overlaps no other is kept just as it was found.
+- A candidate loses nothing unless it overlaps a stronger one, or the loss starts within a join's reach before one. A candidate that overlaps no other, and is beyond a join's reach of them all, is kept just as it was found. That reach is the greatest gap of any join rule between the kinds in the input.
+
+**Joins**
+- If a span's tries at a join are all called off, the survivors are just as they were. This claim is on `join_once` in core/join.stet.
 
 **Two calls**
 - Leaving out any of the dropped candidates changes neither `spans` nor `roots`, nor any other candidate's fate.
@@ -100,10 +127,11 @@ These hold for every call that returns. The claims are on `Table.new` and `Table
 The proofs assume the claims of Stet's own libraries, and that memory doesn't run out. `stet prove` also lists `entered` as assumed to return. That only repeats a call that `settle` has already made.
 
 ## What's only tested
-The proofs say that the table allows each loss, merge and nesting, but not which one is chosen where it allows several. These are tested by examples, and by comparing every span and fate with a slow, plain version on thousands of random tables:
+The proofs say that the table allows each loss, merge, join and nesting, but not which one is chosen where it allows several. These are tested by examples, and by comparing every span and fate with a slow, plain version on thousands of random tables, with join rules and without:
 - Dropping comes before trimming, and trimming before merging, and the right one of several winners or blockers is named.
 - A trim takes just what the winners cover, and what's left is judged again.
 - A merge follows the rule for the way that the two spans overlap, goes as far as it should, and is only called off if a span is really in the way.
+- A span joins whenever it should, with the right neighbor and in the right order, by the rule for those two kinds. A join is only called off if a span is really in the way, and leaves no mark on the one that's tried next.
 - Which rule applies to two spans with the same extent, which of them is the outer if each can hold the other, and that spans of different kinds only get `:cannot_nest` in a circle of rules.
 - A `winner` or a blocker is exactly a span that stood when the loser met it. The claims of `settle` would let it be any part of the span that it ended up in.
 
