@@ -32,6 +32,7 @@ pub data Kind<K> {
   name: K,
   priority: Int = 0,             // A higher priority wins, whatever the confidences are.
   is_indivisible: Bool = false,  // Such a span is dropped where a rule would trim it.
+  least_length: Int = 0,         // A piece that a trim leaves is lost if it's shorter than this.
 }
 
 // An action is done to the weaker of two spans, whichever of the two kinds it has. A rule for
@@ -48,6 +49,7 @@ pub type TableError =
   | conflicting_rule(Size)
   | crossing_nests(Size)
   | negative_gap(Size)
+  | negative_least_length(Size)
 
 TableError is Shown {
   fn text(self) -> Text {
@@ -57,6 +59,7 @@ TableError is Shown {
       :conflicting_rule(at) => "rule {at} contradicts an earlier rule"
       :crossing_nests(at) => "rule {at} asks for spans that cross to nest"
       :negative_gap(at) => "rule {at} has a negative gap"
+      :negative_least_length(at) => "kind {at} has a negative least length"
     }
   }
 }
@@ -86,6 +89,7 @@ pub fn Table.new(kinds: [Kind<K>], rules: [Rule<K>]) -> Table<K> fails TableErro
       result.position_of(kind.name) == at
         and result.priority_of(kind.name) == kind.priority
         and result.is_indivisible(kind.name) == kind.is_indivisible
+        and result.least_length(kind.name) == kind.least_length
     }
   }
 
@@ -135,8 +139,10 @@ pub fn Table.new(kinds: [Kind<K>], rules: [Rule<K>]) -> Table<K> fails TableErro
   for at, kind in kinds {
     invariant every i in 0..at { numbers.get(kinds[i].name) == i }
     invariant every name, i in numbers { i < at and kinds[i].name == name }
+    invariant every earlier in kinds[..at] { earlier.least_length >= 0 }
 
     if numbers.put(kind.name, at) is not none { fail :repeated_kind(at) }
+    if kind.least_length < 0 { fail :negative_least_length(at) }
   }
 
   var crossing = Map<(Size, Size), CrossingAction>(), containing = Map<(Size, Size), Action>()
@@ -205,8 +211,12 @@ pub fn Table.new(kinds: [Kind<K>], rules: [Rule<K>]) -> Table<K> fails TableErro
     if is_conflict { fail :conflicting_rule(at) }
   }
 
-  traits =
-    kinds.map(kind => Traits { priority: kind.priority, is_indivisible: kind.is_indivisible })
+  traits = kinds.map(kind => Traits {
+    priority: kind.priority,
+    is_indivisible: kind.is_indivisible,
+    least_length: kind.least_length,
+  })
+
   Table {
     names: kinds.map(kind => kind.name),
     numbers,

@@ -1,12 +1,13 @@
 // The terms that the claims in overlaps.stet are written in. None of this is compiled.
 part of overlaps
 
-// No kind is listed twice, and each rule is about listed kinds, can be followed, and agrees with
-// the other rules.
+// No kind is listed twice or has a negative least length, and each rule is about listed kinds, can
+// be followed, and agrees with the other rules.
 pub spec fn makes_sense<K: Key + Copy + Owned>(kinds: [Kind<K>], rules: [Rule<K>]) -> Bool {
   (every j, later in kinds {
     every earlier in kinds[..j] { earlier.name != later.name }
   })
+    and (every kind in kinds { kind.least_length >= 0 })
     and (every rule in rules { can_be_followed(kinds, rule) })
     and every j, later in rules {
       every earlier in rules[..j] { not disagree(earlier, later) }
@@ -38,6 +39,10 @@ pub spec fn Table.position_of(self, kind: K) -> Size? { @numbers.get(kind) }
 
 pub spec fn Table.priority_of(self, kind: K) -> Int? {
   @rulebook.kinds.get(try @numbers.get(kind))?.priority
+}
+
+pub spec fn Table.least_length(self, kind: K) -> Int? {
+  @rulebook.kinds.get(try @numbers.get(kind))?.least_length
 }
 
 pub spec fn Table.crossing_rule(self, a: K, b: K) -> Action? {

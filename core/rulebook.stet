@@ -7,7 +7,7 @@ pub type Action = drop | trim | merge | nest
 
 pub type CrossingAction = Action where it != :nest
 
-pub data Traits { priority: Int, is_indivisible: Bool }
+pub data Traits { priority: Int, is_indivisible: Bool, least_length: Int }
 
 // An extent and its kind, which is all that the rules look at.
 pub data Region { extent: Extent, kind: Size }

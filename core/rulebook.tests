@@ -3,7 +3,7 @@ fn region(start: Int, end: Int, kind: Size) -> Region {
 }
 
 fn with_containing(rules: [((Size, Size), Action)]) -> Rulebook {
-  kinds = List.filled(3, Traits { priority: 0, is_indivisible: false })
+  kinds = List.filled(3, Traits { priority: 0, is_indivisible: false, least_length: 0 })
   Rulebook(kinds, Map.of_pairs([((0, 1), CrossingAction(:merge))]), Map.of_pairs(rules), Map())
 }
 

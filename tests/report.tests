@@ -91,6 +91,7 @@ test "each refusal says what's wrong, and where" {
     :conflicting_rule(3),
     :crossing_nests(4),
     :negative_gap(5),
+    :negative_least_length(6),
   ]
   expect table_errors.map(error => "{error}") == [
     "kind 1 has the same name as an earlier one",
@@ -98,6 +99,7 @@ test "each refusal says what's wrong, and where" {
     "rule 3 contradicts an earlier rule",
     "rule 4 asks for spans that cross to nest",
     "rule 5 has a negative gap",
+    "kind 6 has a negative least length",
   ]
 
   candidate_errors: List<CandidateError> = [:unknown_kind(1), :empty_span(2), :confidence_is_nan(3)]

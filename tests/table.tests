@@ -8,6 +8,15 @@ test "a kind can't be listed twice" {
   expect table_of(["link", "date", "link"], []) fails :repeated_kind(2)
 }
 
+test "a least length is 0 unless given, and can't be negative" {
+  link = Kind<Text> { name: "link" }
+  expect link.least_length == 0
+  negative = Kind<Text> { name: "date", least_length: each(-1, Int.min_value()) }
+  expect Table.new([link, negative], []) fails :negative_least_length(1)
+  allowed = Kind<Text> { name: "date", least_length: each(0, Int.max_value()) }
+  _ = Table.new([link, allowed], [])
+}
+
 test "a rule can only name kinds that are listed" {
   expect table_of(["link"], [:crossing("link", "date", :trim)]) fails :unknown_kind(0)
   expect table_of(["link"], [:containing("date", "link", :trim)]) fails :unknown_kind(0)
