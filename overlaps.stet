@@ -473,6 +473,7 @@ fn Settlement.explain_loss<K: Shown + Equal>(self, loss: Loss<K>) -> Text {
     :cannot_nest => "the table says to nest, but these kinds can't nest on one extent"
     :merge_blocked_by(blocker) =>
       "the table says to merge, but {@describe_rival(blocker)} was in the way"
+    :too_short => "the table says to trim, and that left this stretch too short to keep"
   }
 
   "lost {loss.start}..{loss.end} to {@describe_rival(loss.winner)}, {how} ({why})"

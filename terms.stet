@@ -442,7 +442,7 @@ spec fn Table.gives_reason(self, loser: K, loss: Loss<K>) -> Bool {
   match loss.reason {
     :no_rule => every action: Action { not @says(action, loser, overlap, winner) }
     :drop_rule => @says(:drop, loser, overlap, winner)
-    :trim_rule => @says(:trim, loser, overlap, winner) and not @is_indivisible(loser)
+    :trim_rule | :too_short => @says(:trim, loser, overlap, winner) and not @is_indivisible(loser)
     :indivisible => @says(:trim, loser, overlap, winner) and @is_indivisible(loser)
     // The kinds are the same, or the only rule between them is for one to hold the other.
     :cannot_nest => overlap == :same

@@ -14,7 +14,7 @@ import ./rulebook { Region, Rulebook }
 // What one look at the rivals decides about a piece of a candidate.
 type Verdict = survived(Size) | dropped(Loss<Size>) | trimmed(Cut)
 
-// The remains are from left to right.
+// The remains are from left to right, and none of them is a sliver.
 data Cut { remains: List<Extent>, losses: List<Loss<Size>> }
 
 // Puts whatever survives of a contender on the board.
@@ -119,7 +119,10 @@ fn judge(edit board: Board, contender: Contender, extent: Extent) -> Verdict {
   if fatal_loss(board.rules, region, rivals) is some(loss) { return :dropped(loss) }
 
   trimmers = rivals.filter(rival => board.rules.action(region, rival.region) == :trim)
-  if not trimmers.is_empty() { return :trimmed(cut_out(board.rules, extent, trimmers)) }
+  if not trimmers.is_empty() {
+    least_length = board.rules.kinds[region.kind].least_length
+    return :trimmed(cut_out(board.rules, extent, least_length, trimmers))
+  }
 
   newcomer = Survivor { id: board.next_id(), region, score: contender.score }
   spec arrival = Arrival { contender, extent }
@@ -192,15 +195,17 @@ pub spec fn gives_reason(rules: Rulebook, loser: Size, loss: Loss<Size>) -> Bool
   match loss.reason {
     :no_rule => rules.is_silent(loser, loss.overlap, winner)
     :drop_rule => rules.says(:drop, loser, loss.overlap, winner)
-    :trim_rule => rules.says(:trim, loser, loss.overlap, winner) and not rules.is_indivisible(loser)
+    :trim_rule | :too_short =>
+      rules.says(:trim, loser, loss.overlap, winner) and not rules.is_indivisible(loser)
     :indivisible => rules.says(:trim, loser, loss.overlap, winner) and rules.is_indivisible(loser)
     :cannot_nest => rules.cannot_nest(loser, loss.overlap, winner)
     :merge_blocked_by(_) => rules.says(:merge, loser, loss.overlap, winner)
   }
 }
 
-// Takes from an extent all that the winners cover. Where those are nested, the outer one is named.
-fn cut_out(rules: Rulebook, extent: Extent, winners: [Survivor]) -> Cut {
+// Takes from an extent all that the winners cover, and the slivers that this leaves. Where winners
+// are nested, the outer one is named.
+fn cut_out(rules: Rulebook, extent: Extent, least_length: Int, winners: [Survivor]) -> Cut {
   claim if winners.any(winner => winner.region.extent.overlaps(extent)) {
     result.losses.size > 0 and total_length(result.remains) < extent.end - extent.start
   }
@@ -211,18 +216,18 @@ fn cut_out(rules: Rulebook, extent: Extent, winners: [Survivor]) -> Cut {
     any winner in winners { is_cut_by(loss, extent, winner) }
   }
 
-  var remains = List<Extent>(), losses = List<Loss<Size>>(), done_to = extent.start
+  var cut = Cut { remains: [], losses: [] }, done_to = extent.start
   order = winners.sorted_by(each => rules.reading_key(each.region))
   for at, winner in order {
     invariant extent.start <= done_to <= extent.end
-    invariant every piece in remains { piece.end <= done_to }
+    invariant every piece in cut.remains { piece.end <= done_to }
     invariant every position: Int {
-      times_held(remains, position) + times_lost(losses, position)
+      times_held(cut.remains, position) + times_lost(cut.losses, position)
         == Int(extent.start <= position < done_to)
     }
 
-    invariant total_length(remains) + losses.size <= done_to - extent.start
-    invariant if losses.is_empty() {
+    invariant total_length(cut.remains) + cut.losses.size <= done_to - extent.start
+    invariant if cut.losses.is_empty() {
       done_to == extent.start
         and every earlier in order[..at] { not earlier.region.extent.overlaps(extent) }
     }
@@ -231,14 +236,31 @@ fn cut_out(rules: Rulebook, extent: Extent, winners: [Survivor]) -> Cut {
     start = max(taken.start, done_to)
     end = min(taken.end, extent.end)
     if start >= end { continue }
-    if done_to < start { remains.push(Extent { start: done_to, end: start }) }
     overlap = extent.against(taken)
-    losses.push(Loss { start, end, winner: rival_of(winner), overlap, reason: :trim_rule })
+    loss = Loss { start, end, winner: rival_of(winner), overlap, reason: :trim_rule }
+    if done_to < start {
+      cut.leave(Extent { start: done_to, end: start }, least_length, cut.losses.last() else loss)
+    }
+
+    cut.losses.push(loss)
     done_to = end
   }
 
-  if done_to < extent.end { remains.push(Extent { start: done_to, end: extent.end }) }
-  Cut { remains, losses }
+  if done_to < extent.end {
+    before = cut.losses.last() else panic("a trim takes something")
+    cut.leave(Extent { start: done_to, end: extent.end }, least_length, before)
+  }
+
+  cut
+}
+
+// Keeps a piece that the trim leaves, or loses a sliver to the winner of the loss beside it.
+fn Cut.leave(edit self, piece: Extent, least_length: Int, beside: Loss<Size>) {
+  if piece.length() < least_length {
+    @losses.push(Loss { ..beside, start: piece.start, end: piece.end, reason: :too_short })
+  } else {
+    @remains.push(piece)
+  }
 }
 
 spec fn is_cut_by(loss: Loss<Size>, extent: Extent, winner: Survivor) -> Bool {

@@ -19,9 +19,12 @@ pub type Reason<K> =
   | indivisible                 // The table says to trim, but this kind can't be.
   | cannot_nest                 // The table says to nest, but these kinds can't on one extent.
   | merge_blocked_by(Rival<K>)  // The table says to merge, but this other span was in the way.
+  | too_short                   // A trim left this piece shorter than its kind's least length.
 
 // A stretch that a candidate lost, from start up to end. The overlap is how the candidate, or the
-// piece of it that an earlier trim had left, lay against the winner.
+// piece of it that an earlier trim had left, lay against the winner. A stretch that's :too_short
+// has the winner and overlap of its trim's loss just before it, or else just after it. So that
+// winner only touches it.
 pub data Loss<K> { start: Int, end: Int, winner: Rival<K>, overlap: Overlap, reason: Reason<K> }
 
 // The spans are those that hold what's left of the candidate. Both lists are in reading order.
@@ -201,6 +204,7 @@ fn named_loss<K: Copy>(loss: Loss<Size>, names: [K]) -> Loss<K> {
     :trim_rule => :trim_rule
     :indivisible => :indivisible
     :cannot_nest => :cannot_nest
+    :too_short => :too_short
     :merge_blocked_by(blocker) => :merge_blocked_by(named_rival(blocker, names))
   }
 
@@ -234,6 +238,7 @@ pub spec fn is_named_loss<K>(loss: Loss<K>, first: Loss<Size>, names: [K]) -> Bo
       :trim_rule => loss.reason is :trim_rule
       :indivisible => loss.reason is :indivisible
       :cannot_nest => loss.reason is :cannot_nest
+      :too_short => loss.reason is :too_short
       :merge_blocked_by(blocker) =>
         loss.reason is :merge_blocked_by(rival) and is_named_rival(rival, blocker, names)
     }
