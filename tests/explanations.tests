@@ -58,9 +58,16 @@ fn expect_true_clause(world: World, loser: Candidate<Int>, clause: Str) {
   overlap = Overlap.all.first_where(each => clause.contains(words_for(each)))
     else panic("no overlap is given")
 
-  if clause.ends_with("(the table says to trim)") {
+  is_sliver = clause.ends_with("too short to keep)")
+  if is_sliver or clause.ends_with("(the table says to trim)") {
+    if is_sliver {
+      expect lost.end - lost.start < world.kinds[loser.kind].least_length
+      expect lost.end == winner.stretch.start or lost.start == winner.stretch.end
+    } else {
+      expect how_it_lies(lost, winner.stretch) is :inside | :same
+    }
+
     // The overlap is that of the piece which was trimmed.
-    expect how_it_lies(lost, winner.stretch) is :inside | :same
     expect any start in loser.start..=lost.start {
       any end in lost.end..=loser.end {
         how_it_lies(Stretch { start, end }, winner.stretch) == overlap
@@ -80,8 +87,9 @@ fn expect_true_clause(world: World, loser: Candidate<Int>, clause: Str) {
 
 test "what an explanation says of a winner and of the table is true" {
   has_joins = each(false, true)
+  has_slivers = each(false, true)
   for seed in 0..2_000 {
-    world = random_world(seed, has_joins)
+    world = random_world(seed, has_joins, has_slivers)
     settled = world.settled()
     for at, candidate in world.candidates {
       (_, clauses) = settled.explain(at).cut_text(": ")
@@ -95,8 +103,9 @@ test "what an explanation says of a winner and of the table is true" {
 
 test "a dropped candidate's explanation names only spans that the stronger candidates leave" {
   has_joins = each(false, true)
+  has_slivers = each(false, true)
   for seed in 0..500 {
-    world = random_world(seed, has_joins)
+    world = random_world(seed, has_joins, has_slivers)
     settled = world.settled()
     for at, candidate in world.candidates {
       if settled.fates[at].outcome != :dropped { continue }

@@ -62,18 +62,24 @@ fn stretched_rule(rule: Rule<Int>, step: Int) -> Rule<Int> {
   if rule is :joining(a, b, gap) { :joining(a, b, gap * step) } else { rule }
 }
 
+fn stretched_kind(kind: Kind<Int>, step: Int) -> Kind<Int> {
+  Kind { ..kind, least_length: kind.least_length * step }
+}
+
 test "stretching the sequence changes nothing but the positions" {
   has_joins = each(false, true)
+  has_slivers = each(false, true)
   for seed in 0..2_000 {
     step = (1 << (seed % 58)) + seed / 58
-    world = random_world(seed, has_joins)
+    world = random_world(seed, has_joins, has_slivers)
     candidates = world.candidates.map(each => {
       Candidate { ..each, start: stretched(each.start, step), end: stretched(each.end, step) }
     })
 
     small = world.settled()
     rules = world.rules.map(rule => stretched_rule(rule, step))
-    large = World { ..world, rules, candidates }.settled()
+    kinds = world.kinds.map(kind => stretched_kind(kind, step))
+    large = World { kinds, rules, candidates }.settled()
     expect large.roots == small.roots and large.sources == small.sources
     expect large.spans == small.spans.map(span => {
       gaps = span.gaps.map(gap => {
@@ -96,14 +102,16 @@ test "any positions and confidences are settled and explained" (
   step_bits: u8,
   found_at: List<(Int, Int, u8, F64)>,
 ) {
-  world = random_world(seed, each(false, true))
+  world = random_world(seed, each(false, true), each(false, true))
   candidates = found_at.filter_map(((a, b, kind, confidence)) => {
     if a == b or confidence.is_nan() { return none }
     Candidate { start: min(a, b), end: max(a, b), kind: Int(kind) % world.kinds.size, confidence }
   })
 
-  rules = world.rules.map(rule => stretched_rule(rule, 1 << (step_bits % 60)))
-  settled = World { ..world, rules, candidates }.settled()
+  step = 1 << (step_bits % 60)
+  kinds = world.kinds.map(kind => stretched_kind(kind, step))
+  rules = world.rules.map(rule => stretched_rule(rule, step))
+  settled = World { kinds, rules, candidates }.settled()
   for at in 0..candidates.size {
     expect settled.explain(at).starts_with(settled.fates[at].outcome.name)
   }

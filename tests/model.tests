@@ -114,17 +114,30 @@ fn place(
   var defeats = List<Defeat>(), at = start
   while at < end {
     from = at
-    takers = trimmers.filter(rival => rival.start <= from < rival.end)
-    if takers.min_by(rival => reading_key(world, rival)) is some(winner) {
+    if taker_of(world, trimmers, from) is some(winner) {
       at = min(winner.end, end)
       defeats.push(Defeat { ..defeat(piece, winner, :rule(:trim_rule)), start: from, end: at })
     } else {
       while at < end and not trimmers.any(rival => rival.start == at) { at += 1 }
-      defeats.append(place(world, edit survivors, candidate, from, at))
+      if at - from >= world.kinds[kind].least_length {
+        defeats.append(place(world, edit survivors, candidate, from, at))
+        continue
+      }
+
+      beside = if from > start { from - 1 } else { at }
+      winner = taker_of(world, trimmers, beside) else panic("nothing was trimmed beside it")
+      defeats.push(Defeat { ..defeat(piece, winner, :rule(:too_short)), start: from, end: at })
     }
   }
 
   defeats
+}
+
+// Returns the outermost of the trimmers that have a position.
+fn taker_of(world: World, trimmers: [Plain], position: Int) -> Plain? {
+  trimmers
+    .filter(rival => rival.start <= position < rival.end)
+    .min_by(rival => reading_key(world, rival))
 }
 
 // Adds a piece, and merges it with all that it can. If it would then clash with others, this
@@ -269,9 +282,14 @@ fn expect_agreement(world: World) {
 
 test "settling agrees with the plain version on fixed worlds" {
   has_joins = each(false, true)
-  for seed in 0..5_000 { expect_agreement(random_world(seed, has_joins)) }
+  has_slivers = each(false, true)
+  for seed in 0..5_000 { expect_agreement(random_world(seed, has_joins, has_slivers)) }
 }
 
 test "settling agrees with the plain version on generated worlds" (seed: Size) {
-  for has_joins in [false, true] { expect_agreement(random_world(seed, has_joins)) }
+  for has_joins in [false, true] {
+    for has_slivers in [false, true] {
+      expect_agreement(random_world(seed, has_joins, has_slivers))
+    }
+  }
 }

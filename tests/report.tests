@@ -73,7 +73,7 @@ test "a span that blocked a merge is described as it was then" {
 }
 
 test "a span's sources are the candidates in it, led by the one that it takes after" (seed: Size) {
-  world = random_world(seed, each(false, true))
+  world = random_world(seed, each(false, true), each(false, true))
   settled = world.settled()
   for at, span in settled.spans {
     members =

@@ -1,5 +1,5 @@
 // The rules in NOTES.md, each tried on many random worlds.
-import overlaps { Candidate, Gap, Settlement, Span }
+import overlaps { Candidate, Gap, Kind, Settlement, Span }
 import random
 import ./worlds { World, random_world }
 
@@ -16,8 +16,9 @@ fn is_under(spans: [Span<Int>], at: Size, ancestor: Size) -> Bool {
 
 test "survivors are separate, or nested as the table allows and as the forest shows" {
   has_joins = each(false, true)
+  has_slivers = each(false, true)
   for seed in 0..world_count {
-    world = random_world(seed, has_joins)
+    world = random_world(seed, has_joins, has_slivers)
     settled = world.settled()
     spans = settled.spans
     for j, later in spans {
@@ -42,8 +43,9 @@ test "survivors are separate, or nested as the table allows and as the forest sh
 
 test "leaving out dropped candidates changes nothing else" {
   has_joins = each(false, true)
+  has_slivers = each(false, true)
   for seed in 0..world_count {
-    world = random_world(seed, has_joins)
+    world = random_world(seed, has_joins, has_slivers)
     settled = world.settled()
     var rng = random.new(u64(seed))
     staying = List
@@ -57,8 +59,9 @@ test "leaving out dropped candidates changes nothing else" {
 
 test "an indivisible candidate is all in one span, or is dropped" {
   has_joins = each(false, true)
+  has_slivers = each(false, true)
   for seed in 0..world_count {
-    world = random_world(seed, has_joins)
+    world = random_world(seed, has_joins, has_slivers)
     settled = world.settled()
     for at, candidate in world.candidates {
       fate = settled.fates[at]
@@ -72,8 +75,9 @@ test "an indivisible candidate is all in one span, or is dropped" {
 
 test "the order of the candidates and of the rules doesn't matter" {
   has_joins = each(false, true)
+  has_slivers = each(false, true)
   for seed in 0..world_count {
-    world = random_world(seed, has_joins)
+    world = random_world(seed, has_joins, has_slivers)
     settled = world.settled()
     var order = List.filled_by(world.candidates.size, at => at), rng = random.new(u64(seed))
     rng.shuffle(edit order)
@@ -90,8 +94,9 @@ fn strength(world: World, kind: Int, confidence: F64) -> (Int, F64) {
 
 test "every position of a candidate survives, or is lost once to a span that's no weaker" {
   has_joins = each(false, true)
+  has_slivers = each(false, true)
   for seed in 0..world_count {
-    world = random_world(seed, has_joins)
+    world = random_world(seed, has_joins, has_slivers)
     settled = world.settled()
     for at, Candidate { start, end, kind, confidence } in world.candidates {
       fate = settled.fates[at]
@@ -104,7 +109,13 @@ test "every position of a candidate survives, or is lost once to a span that's n
       for loss in fate.losses {
         winner = settled.spans[loss.winner.span]
         expect start <= loss.start < loss.end <= end
-        expect winner.start < loss.end and loss.start < winner.end
+        if loss.reason is :too_short {
+          expect loss.winner.start == loss.end or loss.winner.end == loss.start
+          expect winner.start <= loss.winner.start and loss.winner.end <= winner.end
+        } else {
+          expect winner.start < loss.end and loss.start < winner.end
+        }
+
         expect strength(world, winner.kind, winner.confidence) >= strength(world, kind, confidence)
       }
     }
@@ -112,8 +123,9 @@ test "every position of a candidate survives, or is lost once to a span that's n
 }
 
 test "without join rules, a span covers nothing but what its candidates found and didn't lose" {
+  has_slivers = each(false, true)
   for seed in 0..world_count {
-    world = random_world(seed, false)
+    world = random_world(seed, false, has_slivers)
     settled = world.settled()
     for i, span in settled.spans {
       for position in span.start..span.end {
@@ -146,9 +158,10 @@ fn plain_gaps(world: World, settled: Settlement<Int>, span: Size) -> List<Gap> {
 
 test "a span's gaps are what no source supplied, and a join rule between its sources allows each" {
   has_joins = each(false, true)
+  has_slivers = each(false, true)
   var gap_count = 0
   for seed in 0..world_count {
-    world = random_world(seed, has_joins)
+    world = random_world(seed, has_joins, has_slivers)
     settled = world.settled()
     for i, span in settled.spans {
       expect span.gaps == plain_gaps(world, settled, i)
@@ -166,10 +179,61 @@ test "a span's gaps are what no source supplied, and a join rule between its sou
   expect if has_joins { gap_count > 1_000 } else { gap_count == 0 }
 }
 
+test "no piece that survives a trim is shorter than its kind's least length" {
+  has_joins = each(false, true)
+  for seed in 0..world_count {
+    world = random_world(seed, has_joins, true)
+    for at, fate in world.settled().fates {
+      if fate.losses.is_empty() { continue }
+      Candidate { start, end, kind, .. } = world.candidates[at]
+      starts = [start] + fate.losses.map(loss => loss.end)
+      ends = fate.losses.map(loss => loss.start) + [end]
+      for i, from in starts {
+        expect from == ends[i] or ends[i] - from >= world.kinds[kind].least_length
+      }
+    }
+  }
+}
+
+test "only a whole piece that a trim left short is lost as too short, and no short one otherwise" {
+  has_joins = each(false, true)
+  for seed in 0..world_count {
+    world = random_world(seed, has_joins, true)
+    for at, fate in world.settled().fates {
+      Candidate { start, end, kind, .. } = world.candidates[at]
+      trims = fate.losses.filter(loss => loss.reason is :trim_rule)
+      for loss in fate.losses.filter(loss => loss.reason is not :trim_rule) {
+        is_short = loss.end - loss.start < world.kinds[kind].least_length
+        expect (loss.reason is :too_short) == (is_short and not trims.is_empty())
+        expect loss.start == start or trims.any(trim => trim.end == loss.start)
+        expect loss.end == end or trims.any(trim => trim.start == loss.end)
+      }
+    }
+  }
+}
+
+test "least lengths change nothing for the candidates that are stronger than every sliver's" {
+  has_joins = each(false, true)
+  for seed in 0..world_count {
+    world = random_world(seed, has_joins, true)
+    fates = world.settled().fates
+    with_slivers = List
+      .filled_by(fates.size, at => at)
+      .filter(at => fates[at].losses.any(loss => loss.reason is :too_short))
+    candidates = world.candidates.filter(candidate => {
+      with_slivers.all(at => world.rank(candidate) < world.rank(world.candidates[at]))
+    })
+
+    kinds = world.kinds.map(kind => Kind { ..kind, least_length: 0 })
+    expect World { ..world, candidates }.settled() == World { ..world, kinds, candidates }.settled()
+  }
+}
+
 test "the random worlds reach every outcome and every reason" {
   has_joins = each(false, true)
+  has_slivers = each(false, true)
   fates = List
-    .filled_by(world_count, seed => random_world(seed, has_joins))
+    .filled_by(world_count, seed => random_world(seed, has_joins, has_slivers))
     .flat_map(world => world.settled().fates)
   for outcome in overlaps.Outcome.all { expect fates.count(fate => fate.outcome == outcome) > 100 }
 
@@ -183,4 +247,6 @@ test "the random worlds reach every outcome and every reason" {
     :cannot_nest,
   ]
   for wanted in others { expect reasons.count(reason => reason == wanted) > 100 }
+  slivers = reasons.count(reason => reason is :too_short)
+  expect if has_slivers { slivers > 1_000 } else { slivers == 0 }
 }

@@ -22,7 +22,7 @@ pub fn World.greatest_gap(self, a: Int, b: Int) -> Int? {
   none
 }
 
-pub fn random_world(seed: Size, has_joins: Bool) -> World {
+pub fn random_world(seed: Size, has_joins: Bool, has_slivers: Bool) -> World {
   var rng = random.new(u64(seed))
   kinds = List.filled_by(1 + rng.below(4), name => Kind {
     name: Int(name),
@@ -50,8 +50,25 @@ pub fn random_world(seed: Size, has_joins: Bool) -> World {
     Candidate { start, end, kind: Int(rng.below(kinds.size)), confidence: F64(rng.below(3)) / 2.0 }
   })
 
-  world = World { kinds, rules, candidates }
-  if has_joins { with_joins(world, edit rng) } else { world }
+  var world = World { kinds, rules, candidates }
+  if has_joins { world = with_joins(world, edit rng) }
+  if has_slivers { with_slivers(world, edit rng) } else { world }
+}
+
+// Gives the kinds least lengths, and turns some rules into trims so that those matter. Nesting
+// stays, since it's what lets a piece be trimmed a second time.
+fn with_slivers(take world: World, edit rng: random.Rng) -> World {
+  for edit kind in world.kinds { kind.least_length = rng.below(7) }
+  for edit rule in world.rules {
+    if rule is :containing(_, _, :nest) or rng.below(3) == 0 { continue }
+    rule = match rule {
+      :crossing(a, b, _) => :crossing(a, b, :trim)
+      :containing(a, b, _) => :containing(a, b, :trim)
+      :joining(a, b, gap) => :joining(a, b, gap)
+    }
+  }
+
+  world
 }
 
 // Adds join rules, takes away some others so that those count as merge rules, and cuts some
