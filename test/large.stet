@@ -9,8 +9,12 @@ type Label = word | speech | music
 
 data WrongCount { shape: Text, spans: Int, expected: Int }
 
-fn settle_timed(shape: Str, candidates: [Candidate<Label>]) -> Settlement<Label> {
-  kinds = Label.all.map(name => Kind { name, priority: -Int(name) })
+fn settle_timed(
+  shape: Str,
+  candidates: [Candidate<Label>],
+  least_length: Int = 0,
+) -> Settlement<Label> {
+  kinds = Label.all.map(name => Kind { name, priority: -Int(name), least_length })
   timeline = Table.new(kinds, [
     :crossing(:word, :word, :trim),
     :containing(:speech, :word, :nest),
@@ -27,8 +31,8 @@ fn settle_timed(shape: Str, candidates: [Candidate<Label>]) -> Settlement<Label>
   settled
 }
 
-fn expect_spans(shape: Str, candidates: [Candidate<Label>], expected: Int) {
-  spans = settle_timed(shape, candidates).spans.size
+fn expect_spans(shape: Str, candidates: [Candidate<Label>], expected: Int, least_length: Int = 0) {
+  spans = settle_timed(shape, candidates, least_length).spans.size
   if spans != expected { fail WrongCount { shape, spans, expected } }
 }
 
@@ -41,6 +45,7 @@ fn main() {
   })
 
   _ = settle_timed("scattered", scattered)
+  _ = settle_timed("scattered, with slivers", scattered, least_length: 5)
 
   words = List.filled_by(size / 2, at => {
     Candidate { start: at * 10 + 2, end: at * 10 + 8, kind: Label.word, confidence: rng.float() }
@@ -53,6 +58,7 @@ fn main() {
   whole = Candidate { start: 0, end: size * 5, kind: Label.music }
   expect_spans("a chain of merges around words", words + windows, words.size + 1)
   expect_spans("one span split by every word", words + [whole], words.size * 2 + 1)
+  expect_spans("one span split into slivers", words + [whole], words.size, least_length: 5)
 
   bursts = words.map(word => Candidate { ..word, kind: :speech })
   bridge = Candidate { ..whole, kind: :speech, confidence: -1.0 }
