@@ -13,6 +13,7 @@ import ./core/forest
 import ./core/gaps { are_gaps_of }
 import ./core/precedence { Contender, Score }
 import ./core/rulebook { CrossingAction, Region, Rulebook, Traits }
+import ./core/slivers
 import ./core/tournament { Results }
 
 // What becomes of the weaker of two spans that overlap: :drop, :trim, :merge or :nest.
@@ -284,9 +285,24 @@ pub fn Table.settle(self, candidates: [Candidate<K>]) -> Settlement<K> fails Can
     every at, fate in result.fates { @is_fair(candidates[at], fate, result.spans) }
   }
 
-  // Whatever part of a candidate didn't survive was lost to a span that did, and that overlaps it.
+  // Whatever part of a candidate didn't survive was lost to a span that did, and that overlaps it,
+  // or touches it if it's a sliver.
   claim if succeeds {
     every at, fate in result.fates { accounts_for(candidates[at], fate, result.spans) }
+  }
+
+  // No piece that survives a trim is shorter than its kind's least length.
+  claim if succeeds {
+    every at, fate in result.fates { @keeps_no_sliver(candidates[at], fate, result.spans) }
+  }
+
+  // Only a sliver is ever lost as too short.
+  claim if succeeds {
+    every at, fate in result.fates {
+      every loss in fate.losses {
+        if loss.reason is :too_short { @is_sliver(candidates[at], loss, fate.losses) }
+      }
+    }
   }
 
   // Each span's sources are just the candidates whose fates name it, and it covers nothing but what
@@ -348,6 +364,7 @@ pub fn Table.settle(self, candidates: [Candidate<K>]) -> Settlement<K> fails Can
   settled = Settlement { spans, roots, fates, sources }
   proof {
     @fates_account_for_candidates(settled, candidates, contenders, results)
+    @slivers_are_cleared(settled, candidates, contenders, results)
     @spans_were_found(settled, candidates, contenders, results)
     @gaps_are_listed(settled, candidates, contenders, results)
     @gaps_are_allowed(settled, candidates)

@@ -151,18 +151,71 @@ pub spec fn accounts_for<K>(candidate: Candidate<K>, fate: Fate<K>, spans: [Span
     }
 }
 
-// The winner overlapped what was lost, and covered it if it trimmed it. All of it is in its span.
+// The winner overlapped what was lost, and covered it if it trimmed it, but only touched a sliver.
+// All of it is in its span.
 spec fn names_its_winner<K>(loss: Loss<K>, spans: [Span<K>]) -> Bool {
   winner = loss.winner
   lives_on(winner, spans)
-    and winner.start < loss.end
-    and loss.start < winner.end
+    and (if loss.reason is :too_short {
+      winner.end == loss.start or loss.end == winner.start
+    } else {
+      winner.start < loss.end and loss.start < winner.end
+    })
     and (if loss.reason is :trim_rule { winner.start <= loss.start and loss.end <= winner.end })
     and if loss.reason is :merge_blocked_by(blocker) { lives_on(blocker, spans) }
 }
 
 spec fn lives_on<K>(rival: Rival<K>, spans: [Span<K>]) -> Bool {
   spans.get(rival.span) is some(span) and span.start <= rival.start < rival.end <= span.end
+}
+
+// If a candidate lost anything, each position that it kept is in a piece that's long enough.
+pub spec fn Table.keeps_no_sliver(
+  self,
+  candidate: Candidate<K>,
+  fate: Fate<K>,
+  spans: [Span<K>],
+) -> Bool {
+  opaque
+
+  fate.losses.is_empty() or every position in candidate.start..candidate.end {
+    times_lost(fate.losses, position) > 0 or any piece: Extent {
+      candidate.start <= piece.start <= position < piece.end <= candidate.end
+        and (@least_length(candidate.kind) is some(least) and piece.end - piece.start >= least)
+        and is_kept_whole(piece, fate, spans)
+    }
+  }
+}
+
+// None of the piece was lost, and all of it is in one of the fate's spans.
+spec fn is_kept_whole<K>(piece: Extent, fate: Fate<K>, spans: [Span<K>]) -> Bool {
+  (every position in piece.start..piece.end { times_lost(fate.losses, position) == 0 })
+    and any at in fate.spans {
+      at < spans.size and spans[at].start <= piece.start and piece.end <= spans[at].end
+    }
+}
+
+// A sliver is shorter than its kind's least length. Each of its ends is an end of its candidate, or
+// is where a trim cut that. It has the winner and overlap of a trim's loss that's next to it.
+pub spec fn Table.is_sliver(
+  self,
+  candidate: Candidate<K>,
+  loss: Loss<K>,
+  losses: [Loss<K>],
+) -> Bool {
+  opaque
+
+  (@least_length(candidate.kind) is some(least) and loss.end - loss.start < least)
+    and (loss.start == candidate.start
+      or any trim in losses { trim.reason is :trim_rule and trim.end == loss.start })
+    and (loss.end == candidate.end
+      or any trim in losses { trim.reason is :trim_rule and trim.start == loss.end })
+    and any trim in losses {
+      trim.reason is :trim_rule
+        and (trim.end == loss.start or loss.end == trim.start)
+        and identical(trim.winner, loss.winner)
+        and trim.overlap == loss.overlap
+    }
 }
 
 // Whether a list has just the candidates whose fates name this span, once each.
@@ -399,7 +452,8 @@ pub spec fn Table.is_deserved(
     and @gives_reason(loser.kind, loss)
     // A stronger candidate has some of what was lost, so it isn't just a merge that reached it.
     // Or else the loss is in a gap that a join rule can bridge, with a stronger one at its end.
-    and (any rival in candidates {
+    // For a sliver, that's true of the trim's loss next to it.
+    and (loss.reason is :too_short or any rival in candidates {
       @is_stronger(rival, loser)
         and loss.start < rival.end
         and (rival.start < loss.end or @could_bridge(rival.start - loss.start, candidates))
@@ -410,7 +464,8 @@ pub spec fn Table.is_deserved(
     }
 }
 
-// The overlap is that of the piece that was judged. Only a trim takes less than all of a piece.
+// The overlap is that of the piece that was judged. Only a trim or its sliver is less than all of
+// it.
 spec fn lay_as_told<K>(loser: Candidate<K>, loss: Loss<K>) -> Bool {
   opaque
 
@@ -420,7 +475,7 @@ spec fn lay_as_told<K>(loser: Candidate<K>, loss: Loss<K>) -> Bool {
 }
 
 spec fn fits_piece<K>(loss: Loss<K>, start: Int, end: Int) -> Bool {
-  (loss.reason is :trim_rule or start == loss.start and end == loss.end)
+  (loss.reason is :trim_rule | :too_short or start == loss.start and end == loss.end)
     and loss.overlap == how_it_lies(start, end, loss.winner)
 }
 

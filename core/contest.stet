@@ -10,6 +10,7 @@ import ./join
 import ./merge
 import ./precedence { Contender }
 import ./rulebook { Region, Rulebook }
+import ./slivers { are_cleared, are_whole, is_left_by_trims, is_sliver }
 
 // What one look at the rivals decides about a piece of a candidate.
 type Verdict = survived(Size) | dropped(Loss<Size>) | trimmed(Cut)
@@ -24,6 +25,9 @@ pub fn enter(edit board: Board, contender: Contender) -> Record {
   claim result.is_true_to(board.ground) and result.accounts_for(contender.region.extent)
   claim have_arrived(contender, result, old board.arrivals, board.arrivals)
   claim every loss in result.losses { is_deserved(board.rules, contender, loss, board.arrivals) }
+
+  spec least_length = (old board.rules).least_length(contender.region.kind)
+  claim are_cleared(contender.region.extent, least_length, result.pieces, result.losses)
 
   // A dropped candidate leaves no trace, so it can't affect those that come after it.
   claim if result.survivors.is_empty() { identical(board, old board) }
@@ -49,6 +53,8 @@ pub fn enter(edit board: Board, contender: Contender) -> Record {
     invariant every loss in losses { is_deserved(board.rules, contender, loss, board.arrivals) }
     invariant is_split_into(contender.region.extent, placed + pieces, losses)
     invariant if losses.is_empty() { placed + pieces == [contender.region.extent] }
+    invariant are_cleared(contender.region.extent, least_length, placed + pieces, losses)
+    invariant are_whole(contender.region.extent, pieces, losses)
 
     invariant if board.rules.is_indivisible(contender.region.kind) and not losses.is_empty() {
       pieces.is_empty() and survivors.is_empty()
@@ -102,12 +108,20 @@ fn judge(edit board: Board, contender: Contender, extent: Extent) -> Verdict {
     :dropped(loss) => identical(board, old board)
       and loss.start == extent.start
       and loss.end == extent.end
+      and loss.reason is not :too_short
       and is_judged_rightly(board, Region { ..contender.region, extent }, loss)
     :trimmed(cut) => identical(board, old board)
       and cut.losses.size > 0
       and total_length(cut.remains) < total_length([extent])
       and not board.rules.is_indivisible(contender.region.kind)
       and is_split_into(extent, cut.remains, cut.losses)
+      and are_cleared(
+        extent,
+        board.rules.least_length(contender.region.kind),
+        cut.remains,
+        cut.losses,
+      )
+      and are_whole(extent, cut.remains, cut.losses)
       and cut.remains.strictly_sorted((a, b) => a.end <= b.start)
       and every loss in cut.losses {
         is_judged_rightly(board, Region { ..contender.region, extent }, loss)
@@ -148,6 +162,7 @@ spec fn is_judged_rightly(board: Board, piece: Region, loss: Loss<Size>) -> Bool
   loss.is_true_to(board.ground)
     and board.at(loss.winner.span) is some(winner)
     and loss.winner == rival_of(winner)
+    and winner.region.extent.overlaps(piece.extent)
     and loss.befell(piece.extent.start, piece.extent.end)
     and gives_reason(board.rules, piece.kind, loss)
     and if loss.reason is :merge_blocked_by(rival) {
@@ -156,7 +171,8 @@ spec fn is_judged_rightly(board: Board, piece: Region, loss: Loss<Size>) -> Bool
 }
 
 // The winner is stronger, and the table gives the reason for the two kinds. A stronger contender
-// has some of what was lost or is just a bridge away, and no weaker one blocks a merge.
+// has some of what was lost or is just a bridge away, unless that's a sliver. No weaker one blocks
+// a merge.
 pub spec fn is_deserved(
   rules: Rulebook,
   loser: Contender,
@@ -170,7 +186,7 @@ pub spec fn is_deserved(
     and winner.contender.region.kind == loss.winner.kind
     and befell_part_of(loss, loser.region.extent)
     and gives_reason(rules, loser.region.kind, loss)
-    and (any arrival in arrivals {
+    and (loss.reason is :too_short or any arrival in arrivals {
       arrival.contender.beats(loser)
         and loss.start < arrival.extent.end
         and (arrival.extent.start < loss.end
@@ -206,10 +222,9 @@ pub spec fn gives_reason(rules: Rulebook, loser: Size, loss: Loss<Size>) -> Bool
 // Takes from an extent all that the winners cover, and the slivers that this leaves. Where winners
 // are nested, the outer one is named.
 fn cut_out(rules: Rulebook, extent: Extent, least_length: Int, winners: [Survivor]) -> Cut {
-  claim if winners.any(winner => winner.region.extent.overlaps(extent)) {
-    result.losses.size > 0 and total_length(result.remains) < extent.end - extent.start
-  }
-
+  claim result.losses.size > 0 and total_length(result.remains) < extent.end - extent.start
+  claim are_cleared(extent, least_length, result.remains, result.losses)
+  claim are_whole(extent, result.remains, result.losses)
   claim is_split_into(extent, result.remains, result.losses)
   claim result.remains.strictly_sorted((a, b) => a.end <= b.start)
   claim every loss in result.losses {
@@ -218,7 +233,7 @@ fn cut_out(rules: Rulebook, extent: Extent, least_length: Int, winners: [Survivo
 
   var cut = Cut { remains: [], losses: [] }, done_to = extent.start
   order = winners.sorted_by(each => rules.reading_key(each.region))
-  for at, winner in order {
+  for winner in order {
     invariant extent.start <= done_to <= extent.end
     invariant every piece in cut.remains { piece.end <= done_to }
     invariant every position: Int {
@@ -227,10 +242,16 @@ fn cut_out(rules: Rulebook, extent: Extent, least_length: Int, winners: [Survivo
     }
 
     invariant total_length(cut.remains) + cut.losses.size <= done_to - extent.start
-    invariant if cut.losses.is_empty() {
+    invariant if cut.losses.last() is some(last) {
+      last.reason is :trim_rule
+        and last.end == done_to
+        and done_to == min(last.winner.end, extent.end)
+    } else {
       done_to == extent.start
-        and every earlier in order[..at] { not earlier.region.extent.overlaps(extent) }
     }
+
+    invariant are_cleared(extent, least_length, cut.remains, cut.losses)
+    invariant are_whole(extent, cut.remains, cut.losses)
 
     taken = winner.region.extent
     start = max(taken.start, done_to)
@@ -265,10 +286,14 @@ fn Cut.leave(edit self, piece: Extent, least_length: Int, beside: Loss<Size>) {
 
 spec fn is_cut_by(loss: Loss<Size>, extent: Extent, winner: Survivor) -> Bool {
   taken = winner.region.extent
-  max(extent.start, taken.start) <= loss.start < loss.end <= min(extent.end, taken.end)
+  extent.start <= loss.start < loss.end <= extent.end
     and loss.winner == rival_of(winner)
     and loss.overlap == extent.against(taken)
-    and loss.reason == :trim_rule
+    and if loss.reason is :too_short {
+      taken.end == loss.start or loss.end == taken.start
+    } else {
+      loss.reason == :trim_rule and taken.start <= loss.start and loss.end <= taken.end
+    }
 }
 
 // Returns the loss of the whole region to the strongest rival that drops it, if any does.

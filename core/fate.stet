@@ -61,12 +61,15 @@ pub spec fn is_split_into(extent: Extent, pieces: [Extent], losses: [Loss<Size>]
     }
 }
 
-// The winner overlaps what was lost, and covers it if it trimmed it. The extents are those of
-// whatever the loss names spans by, which is ids or positions.
+// The winner overlaps what was lost, and covers it if it trimmed it, but only touches a sliver. The
+// extents are those of whatever the loss names spans by, which is ids or positions.
 internal spec fn Loss.is_true_to(self, extents: [Extent]) -> Bool {
   @winner.is_in(extents)
-    and @winner.start < @end
-    and @start < @winner.end
+    and (if @reason is :too_short {
+      @winner.end == @start or @end == @winner.start
+    } else {
+      @winner.start < @end and @start < @winner.end
+    })
     and (if @reason is :trim_rule { @winner.start <= @start and @end <= @winner.end })
     and if @reason is :merge_blocked_by(blocker) { blocker.is_in(extents) }
 }
@@ -76,10 +79,10 @@ spec fn Rival.is_in(self, extents: [Extent]) -> Bool {
 }
 
 // Whether a loss has the overlap of the piece from start to end, and takes all of it unless it's a
-// trim.
+// trim or a sliver.
 internal spec fn Loss.befell(self, start: Int, end: Int) -> Bool {
   start <= @start < @end <= end
-    and (@reason is :trim_rule or start == @start and end == @end)
+    and (@reason is :trim_rule | :too_short or start == @start and end == @end)
     and match @overlap {
       :same => start == @winner.start and end == @winner.end
       :inside =>
@@ -129,6 +132,10 @@ pub fn Record.fate(self, placements: [Placement]) -> Fate<Size> {
 
   claim every loss in result.losses {
     any first in @losses { is_renumbered(loss, first, placements) }
+  }
+
+  claim every first in @losses {
+    any loss in result.losses { is_renumbered(loss, first, placements) }
   }
 
   claim every position: Int {

@@ -112,6 +112,10 @@ pub spec fn Rulebook.is_indivisible(self, kind: Size) -> Bool {
   kind < @kinds.size and @kinds[kind].is_indivisible
 }
 
+pub spec fn Rulebook.least_length(self, kind: Size) -> Int {
+  if kind < @kinds.size { @kinds[kind].least_length } else { 0 }
+}
+
 pub spec fn Rulebook.crossing_rule(self, a: Size, b: Size) -> Action? {
   @crossing.get((min(a, b), max(a, b)))
 }

@@ -11,6 +11,7 @@ import ./fate { Fate, Loss, Outcome, Record, befell_part_of, is_renumbered, time
 import ./gaps { are_gaps_of, gaps_are_unique, gaps_in, is_supplied }
 import ./precedence { Contender, is_ranked }
 import ./rulebook { Rulebook }
+import ./slivers { are_cleared, fate_is_cleared, is_cleared }
 
 // The survivors are in reading order, and the fates name them by their positions in it.
 pub data Results {
@@ -34,6 +35,11 @@ pub fn run(rules: Rulebook, contenders: [Contender]) -> Results {
   claim every contender, fate in result.fates { is_fair(rules, contender, fate, result.survivors) }
   claim every contender, fate in result.fates {
     accounts_for(contender.region.extent, fate, extents_of(result.survivors))
+  }
+
+  claim every contender, fate in result.fates {
+    least_length = rules.least_length(contender.region.kind)
+    is_cleared(contender.region.extent, least_length, fate, extents_of(result.survivors))
   }
 
   claim every at, survivor in result.survivors {
@@ -71,6 +77,7 @@ pub fn run(rules: Rulebook, contenders: [Contender]) -> Results {
   fates = fates_of(contenders, played.records, placements)
   spec ending = Ending { contenders, played, survivors, placements, fates }
   proof ending.fates_are_fair()
+  proof ending.slivers_are_cleared()
   proof ending.spans_were_found()
   proof ending.spans_are_led()
   proof ending.losses_are_deserved()
@@ -153,8 +160,10 @@ spec fn is_history(contenders: [Contender], board: Board, records: [Record]) -> 
 }
 
 spec fn is_record_of(contender: Contender, board: Board, record: Record) -> Bool {
+  least_length = board.rules.least_length(contender.region.kind)
   record.is_true_to(board.ground)
     and record.accounts_for(contender.region.extent)
+    and are_cleared(contender.region.extent, least_length, record.pieces, record.losses)
     and (every at, id in record.survivors {
       board.arrivals.get(id) == Arrival { contender, extent: record.pieces[at] }
     })
@@ -278,7 +287,7 @@ pub spec fn is_deserved(
     })
     and befell_part_of(loss, loser.region.extent)
     and contest.gives_reason(rules, loser.region.kind, loss)
-    and (any rival, _ in fates {
+    and (loss.reason is :too_short or any rival, _ in fates {
       rival.beats(loser)
         and loss.start < rival.region.extent.end
         and (rival.region.extent.start < loss.end

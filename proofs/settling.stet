@@ -62,6 +62,66 @@ proof fn Table.fates_account_for_candidates(
   }
 }
 
+proof fn Table.slivers_are_cleared(
+  self,
+  settled: Settlement<K>,
+  candidates: [Candidate<K>],
+  contenders: [Contender],
+  results: Results,
+) {
+  require @is_made_from(settled, candidates, contenders, results)
+
+  spec extents = tournament.extents_of(results.survivors)
+
+  require every each, fate in results.fates {
+    slivers.is_cleared(each.region.extent, @rulebook.least_length(each.region.kind), fate, extents)
+  }
+
+  claim every at, fate in settled.fates {
+    @keeps_no_sliver(candidates[at], fate, settled.spans) and every loss in fate.losses {
+      if loss.reason is :too_short { @is_sliver(candidates[at], loss, fate.losses) }
+    }
+  } by {
+    if results.fates.get(contenders[at]) is some(plain) {
+      @fate_is_cleared(candidates[at], contenders[at], fate, plain, settled.spans, extents)
+    }
+  }
+}
+
+proof fn Table.fate_is_cleared(
+  self,
+  candidate: Candidate<K>,
+  contender: Contender,
+  fate: Fate<K>,
+  plain: Fate<Size>,
+  spans: [Span<K>],
+  extents: [Extent],
+) {
+  spec least_length = @rulebook.least_length(contender.region.kind)
+
+  require @stands_for(contender, candidate), is_named(fate, plain, @names)
+  require slivers.is_cleared(contender.region.extent, least_length, plain, extents)
+  require spans.size == extents.size
+  require every at, span in spans {
+    span.start == extents[at].start and span.end == extents[at].end
+  }
+
+  claim @keeps_no_sliver(candidate, fate, spans)
+  claim every i, loss in fate.losses {
+    if loss.reason is :too_short { @is_sliver(candidate, loss, fate.losses) }
+  } by {
+    prove is_named_loss(loss, plain.losses[i], @names)
+    unfold @is_sliver(candidate, loss, fate.losses)
+  }
+
+  unfold slivers.is_cleared(contender.region.extent, least_length, plain, extents)
+  prove every piece: Extent {
+    if slivers.is_kept(piece, plain, extents) { is_kept_whole(piece, fate, spans) }
+  }
+
+  unfold @keeps_no_sliver(candidate, fate, spans)
+}
+
 proof fn Table.spans_were_found(
   self,
   settled: Settlement<K>,
@@ -288,6 +348,7 @@ proof fn Table.lone_candidates_are_kept(self, settled: Settlement<K>, candidates
       and accounts_for(candidates[at], fate, settled.spans)
       and every loss in fate.losses {
         @is_deserved(candidates[at], loss, candidates, settled.sources)
+          and if loss.reason is :too_short { @is_sliver(candidates[at], loss, fate.losses) }
       }
   }
 
@@ -305,6 +366,9 @@ proof fn Table.lone_candidates_are_kept(self, settled: Settlement<K>, candidates
     fate = settled.fates[at]
 
     // A loss would need a stronger candidate that overlaps this one, or is a bridge away.
+    prove every loss in fate.losses { loss.reason is :too_short }
+
+    // And a sliver would need a trim.
     prove every loss in fate.losses { false }
 
     home = fate.spans[0]

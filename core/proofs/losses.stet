@@ -1,8 +1,8 @@
 // Lemmas that say why a loss is deserved.
 part of contest
 
-// The winner has a piece that ends after the loss starts, and its first piece is no weaker than
-// that one.
+// The winner has a piece that ends after the loss starts, or for a sliver after the extent does.
+// Its first piece is no weaker than that one.
 proof fn losses_are_deserved(board: Board, contender: Contender, extent: Extent) {
   require none_is_beaten(board.arrivals, contender), contender.region.extent.covers(extent)
   require every arrival in board.arrivals {
@@ -16,7 +16,7 @@ proof fn losses_are_deserved(board: Board, contender: Contender, extent: Extent)
     }
   } by {
     winner = board.ground[loss.winner.span]
-    position = max(loss.start, winner.start)
+    position = max(if loss.reason is :too_short { extent.start } else { loss.start }, winner.start)
     prove is_carried(board.rules, position, winner, loss.winner.span, board.arrivals, board.homes)
   }
 }

@@ -45,6 +45,29 @@ proof fn Ending.fates_are_fair(self) {
   }
 }
 
+proof fn Ending.slivers_are_cleared(self) {
+  require @is_sound()
+
+  spec board = @played.board
+  spec spans = extents_of(@survivors)
+  claim every contender, fate in @fates {
+    is_cleared(
+      contender.region.extent,
+      board.rules.least_length(contender.region.kind),
+      fate,
+      spans,
+    )
+  } by {
+    if @contenders.find(contender) is some(at) {
+      least_length = board.rules.least_length(contender.region.kind)
+      record = @played.records[at]
+      fate_is_cleared(
+        contender.region.extent, least_length, record, board.ground, @placements, spans,
+      )
+    }
+  }
+}
+
 // A piece that arrived is in its contender's fate, and none of it is lost.
 proof fn Ending.piece_is_in_its_fate(self, id: Size) {
   require @is_sound(), id < @placements.size

@@ -1,0 +1,111 @@
+// The terms for claims about slivers, and their lemmas. None of this is compiled.
+import ./board { Placement }
+import ./extent { Extent }
+import ./fate { Fate, Loss, Record, is_renumbered, times_held, times_lost }
+
+// Whether each end of a stretch is an end of the whole, or is where a trim cut it.
+pub spec fn is_left_by_trims(start: Int, end: Int, whole: Extent, losses: [Loss<Size>]) -> Bool {
+  (start == whole.start or any trim in losses { trim.reason is :trim_rule and trim.end == start })
+    and (end == whole.end or any trim in losses { trim.reason is :trim_rule and trim.start == end })
+}
+
+// Whether a loss is a short piece that trims left, with the winner and overlap of one beside it.
+pub spec fn is_sliver(
+  loss: Loss<Size>,
+  whole: Extent,
+  least_length: Int,
+  losses: [Loss<Size>],
+) -> Bool {
+  loss.end - loss.start < least_length
+    and is_left_by_trims(loss.start, loss.end, whole, losses)
+    and any trim in losses {
+      trim.reason is :trim_rule
+        and (trim.end == loss.start or loss.end == trim.start)
+        and trim.winner == loss.winner
+        and trim.overlap == loss.overlap
+    }
+}
+
+// If anything was lost, no piece is too short. Only slivers were lost as too short.
+pub spec fn are_cleared(
+  whole: Extent,
+  least_length: Int,
+  pieces: [Extent],
+  losses: [Loss<Size>],
+) -> Bool {
+  opaque
+
+  (losses.is_empty() or every piece in pieces { piece.end - piece.start >= least_length })
+    and every loss in losses {
+      if loss.reason is :too_short { is_sliver(loss, whole, least_length, losses) }
+    }
+}
+
+// Whether each piece is all that trims left there. A later trim's sliver may share an end with one.
+pub spec fn are_whole(whole: Extent, pieces: [Extent], losses: [Loss<Size>]) -> Bool {
+  opaque
+
+  every piece in pieces { is_left_by_trims(piece.start, piece.end, whole, losses) }
+}
+
+// What are_cleared says of a record, said of its fate and the spans of the forest.
+pub spec fn is_cleared(
+  whole: Extent,
+  least_length: Int,
+  fate: Fate<Size>,
+  spans: [Extent],
+) -> Bool {
+  opaque
+
+  (fate.losses.is_empty() or every position in whole.start..whole.end {
+    times_lost(fate.losses, position) > 0 or any piece: Extent {
+      piece.has(position)
+        and whole.covers(piece)
+        and piece.end - piece.start >= least_length
+        and is_kept(piece, fate, spans)
+    }
+  })
+    and every loss in fate.losses {
+      if loss.reason is :too_short { is_sliver(loss, whole, least_length, fate.losses) }
+    }
+}
+
+pub spec fn is_kept(piece: Extent, fate: Fate<Size>, spans: [Extent]) -> Bool {
+  (every position in piece.start..piece.end { times_lost(fate.losses, position) == 0 })
+    and any at in fate.spans { at < spans.size and spans[at].covers(piece) }
+}
+
+pub proof fn fate_is_cleared(
+  whole: Extent,
+  least_length: Int,
+  record: Record,
+  ground: [Extent],
+  placements: [Placement],
+  spans: [Extent],
+) {
+  require record.is_true_to(ground), record.accounts_for(whole), placements.size == ground.size
+  require are_cleared(whole, least_length, record.pieces, record.losses)
+  require every id, placement in placements {
+    spans.get(placement.position) is some(span) and span.covers(ground[id])
+  }
+
+  claim if record.fate(placements) returns fate { is_cleared(whole, least_length, fate, spans) }
+
+  if record.fate(placements) returns fate {
+    unfold are_cleared(whole, least_length, record.pieces, record.losses)
+    prove every k, piece in record.pieces { is_kept(piece, fate, spans) } by {
+      prove fate.spans.has(placements[record.survivors[k]].position)
+      prove every position in piece.start..piece.end { times_held(record.pieces, position) > 0 }
+    }
+
+    prove every loss in fate.losses {
+      if loss.reason is :too_short { is_sliver(loss, whole, least_length, fate.losses) }
+    }
+
+    prove every position in whole.start..whole.end {
+      times_lost(fate.losses, position) > 0 or any piece in record.pieces { piece.has(position) }
+    }
+
+    unfold is_cleared(whole, least_length, fate, spans)
+  }
+}
