@@ -1,7 +1,7 @@
 // The terms for claims about slivers, and their lemmas. None of this is compiled.
 import ./board { Placement }
 import ./extent { Extent }
-import ./fate { Fate, Loss, Record, is_renumbered, times_held, times_lost }
+import ./fate { Fate, Loss, Record, is_renumbered, times_lost }
 
 // Whether each end of a stretch is an end of the whole, or is where a trim cut it.
 pub spec fn is_left_by_trims(start: Int, end: Int, whole: Extent, losses: [Loss<Size>]) -> Bool {
@@ -95,17 +95,10 @@ pub proof fn fate_is_cleared(
     unfold are_cleared(whole, least_length, record.pieces, record.losses)
     prove every k, piece in record.pieces { is_kept(piece, fate, spans) } by {
       prove fate.spans.has(placements[record.survivors[k]].position)
-      prove every position in piece.start..piece.end { times_held(record.pieces, position) > 0 }
     }
 
     prove every loss in fate.losses {
       if loss.reason is :too_short { is_sliver(loss, whole, least_length, fate.losses) }
     }
-
-    prove every position in whole.start..whole.end {
-      times_lost(fate.losses, position) > 0 or any piece in record.pieces { piece.has(position) }
-    }
-
-    unfold is_cleared(whole, least_length, fate, spans)
   }
 }

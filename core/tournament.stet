@@ -107,9 +107,7 @@ fn play(rules: Rulebook, contenders: [Contender]) -> Played {
     invariant so_far.is_replay_of(rules, contenders[..at])
 
     records.push(contest.enter(edit board, contender))
-    prove is_turn(boards[at], contender, records[at], board) by {
-      unfold is_turn(boards[at], contender, records[at], board)
-    }
+    prove is_turn(boards[at], contender, records[at], board)
 
     spec boards = boards + [board]
   }

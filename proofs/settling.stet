@@ -111,15 +111,11 @@ proof fn Table.fate_is_cleared(
     if loss.reason is :too_short { @is_sliver(candidate, loss, fate.losses) }
   } by {
     prove is_named_loss(loss, plain.losses[i], @names)
-    unfold @is_sliver(candidate, loss, fate.losses)
   }
 
-  unfold slivers.is_cleared(contender.region.extent, least_length, plain, extents)
   prove every piece: Extent {
     if slivers.is_kept(piece, plain, extents) { is_kept_whole(piece, fate, spans) }
   }
-
-  unfold @keeps_no_sliver(candidate, fate, spans)
 }
 
 proof fn Table.spans_were_found(

@@ -285,7 +285,5 @@ proof fn nothing_goes_missing(
         prove fate.spans.has(placements[record.survivors[k]].position)
       }
     }
-
-    unfold accounts_for(extent, fate, spans)
   }
 }
