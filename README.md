@@ -50,13 +50,21 @@ Candidates are settled from the strongest to the weakest. The stronger of two is
 | Action | What happens to the weaker span |
 |-|-|
 | `:drop` | It's dropped. This is also what happens where there's no rule, and no join rule for the two kinds. |
-| `:trim` | It loses what the winner covers, which may split it or leave nothing. What's left is judged again. If its kind is indivisible, it's dropped whole. |
+| `:trim` | It loses what the winner covers, which may split it or leave nothing. What's left is judged again, unless it's a sliver. If its kind is indivisible, it's dropped whole. |
 | `:merge` | The two become one span that covers both, with the winner's kind and confidence. That goes on to merge with any others that the table says it should. If it then can't nest with some span that it overlaps, the merge is called off and the newcomer is dropped. |
 | `:nest` | Both survive, one as the other's descendant. A span needs this rule with every span above it, and not just its parent. |
 
 If a candidate meets several winners, dropping comes first, then trimming, then merging. Two spans with the same extent each contain the other. They nest if a rule allows it, or else merge if a rule says to, and otherwise the weaker is dropped. But they can't nest if they're of one kind, or if the rule is part of a circle of one-way nesting rules (a holds b, b holds c, c holds a) and its outer kind is listed after its inner. If that leaves no rule to follow, the reason is `:cannot_nest`.
 
-`Table.new` fails for a kind that's listed twice, a rule about an unknown kind, two rules that disagree, a rule that crossing spans nest, or a negative gap.
+`Table.new` fails for a kind that's listed twice or has a negative least length, a rule about an unknown kind, two rules that disagree, a rule that crossing spans nest, or a negative gap.
+
+## Slivers
+A trim keeps whatever is left, however small, unless the kind has a `least_length`. A piece that a trim leaves is a *sliver* if it's shorter than that. With `Kind { name: :music, least_length: 5 }`, music 0..100 that's trimmed by speech 2..40 and 43..60 keeps only 60..100, and loses 0..2 and 40..43 as `:too_short`.
+
+- A piece is measured by itself, as that trim left it. A candidate that no trim touches is never a sliver, however short it is.
+- A sliver is left out of the result, and is never merged or joined. A candidate with nothing left is dropped.
+- Each sliver is a loss of its own, whose reason is `:too_short` even if another rule would have taken it too. It has the `winner` and `overlap` of that trim's loss just before it, or just after it if there's none before. **So this winner only touches the lost stretch,** where every other winner overlaps it.
+- Like anything else that's lost, a sliver knocks out nothing, and is in the way of no merge or join. So giving a kind a least length can change the fates of candidates that have no sliver. One that a sliver would have dropped may now survive, and beat others in its turn.
 
 ## Joins
 Detectors often report in fragments, such as a name word by word. `:joining(a, b, gap)` makes one span of two that have these kinds, in either order, and are at most `gap` apart. Spans that touch are 0 apart. With `:joining(:speech, :speech, 2)`, speech 0..10, 10..20 and 22..30 become speech 0..30, whose `gaps` list 20..22. A join rule also counts as a `:merge` rule for each way that its kinds can overlap that has no rule of its own.
@@ -99,7 +107,7 @@ A million fragments join into one span in 2 to 10 seconds, depending on the orde
 These hold for every call that returns. The claims are on `Table.new` and `Table.settle` in overlaps.stet, in the terms that terms.stet defines. They're proved for kinds that are Ints, Texts and a variant, apart from those that compare two calls, which are in proved.stet and are proved for Ints.
 
 **The table**
-- `Table.new` fails only for the five mistakes above, and always does for those. The table then has just the kinds, priorities and rules that you gave it.
+- `Table.new` fails only for the six mistakes above, and always does for those. The table then has just the kinds, priorities, least lengths and rules that you gave it.
 - `settle` never loops forever, and fails only for the three kinds of bad candidate above.
 
 **The forest**
@@ -113,9 +121,13 @@ These hold for every call that returns. The claims are on `Table.new` and `Table
 - Every candidate has a fate. One that's kept or merged lies wholly within one span, and it's `:kept` if it's the strongest there. One that's trimmed has spans and losses, and one that's dropped has only losses.
 - Each position of a candidate is lost just once, or else is in one of its spans.
 - A candidate of an indivisible kind is never trimmed.
-- A loss's `winner` overlaps the lost stretch, and lies within a span of the forest that takes after a stronger candidate. It has the kind of one of the stronger candidates in that span, and the `reason` is what your table says about that `overlap` between the two kinds. So `:no_rule` means that there really is none, and no join rule either.
-- A loss's `overlap` is how the lost stretch lies against the `winner`. For a trim, it's how some piece of the candidate that has that stretch lies.
-- A candidate loses nothing unless it overlaps a stronger one, or the loss starts within a join's reach before one. A candidate that overlaps no other, and is beyond a join's reach of them all, is kept just as it was found. That reach is the greatest gap of any join rule between the kinds in the input.
+- A loss's `winner` overlaps the lost stretch, or touches it if that's `:too_short`, and lies within a span of the forest that takes after a stronger candidate. It has the kind of one of the stronger candidates in that span, and the `reason` is what your table says about that `overlap` between the two kinds. So `:no_rule` means that there really is none, and no join rule either.
+- A loss's `overlap` is how the lost stretch lies against the `winner`. For a trim or a sliver, it's how some piece of the candidate that has that stretch lies.
+- A candidate loses nothing unless it overlaps a stronger one, or one of its losses starts within a join's reach before one. A candidate that overlaps no other, and is beyond a join's reach of them all, is kept just as it was found. That reach is the greatest gap of any join rule between the kinds in the input.
+
+**Slivers**
+- No piece that survives a trim is shorter than its kind's least length. Whatever a trimmed candidate kept is in a stretch at least that long, which it lost none of, and which lies within one of its spans.
+- Only a sliver is lost as `:too_short`. The stretch is shorter than its kind's least length, and each of its ends is an end of the candidate or is where a trim cut it. It has the `winner` and `overlap` of a trim's loss that's next to it.
 
 **Joins**
 - If a span's tries at a join are all called off, the survivors are just as they were. This claim is on `join_once` in core/join.stet.
@@ -127,9 +139,10 @@ These hold for every call that returns. The claims are on `Table.new` and `Table
 The proofs assume the claims of Stet's own libraries, and that memory doesn't run out. `stet prove` also lists `entered` as assumed to return. That only repeats a call that `settle` has already made.
 
 ## What's only tested
-The proofs say that the table allows each loss, merge, join and nesting, but not which one is chosen where it allows several. These are tested by examples, and by comparing every span and fate with a slow, plain version on thousands of random tables, with join rules and without:
+The proofs say that the table allows each loss, merge, join and nesting, but not which one is chosen where it allows several. These are tested by examples, and by comparing every span and fate with a slow, plain version on thousands of random tables, with and without join rules and least lengths:
 - Dropping comes before trimming, and trimming before merging, and the right one of several winners or blockers is named.
 - A trim takes just what the winners cover, and what's left is judged again.
+- A sliver is lost as `:too_short` and not by some other rule, and names the winner before it where there's one on each side.
 - A merge follows the rule for the way that the two spans overlap, goes as far as it should, and is only called off if a span is really in the way.
 - A span joins whenever it should, with the right neighbor and in the right order, by the rule for those two kinds. A join is only called off if a span is really in the way, and leaves no mark on the one that's tried next.
 - Which rule applies to two spans with the same extent, which of them is the outer if each can hold the other, and that spans of different kinds only get `:cannot_nest` in a circle of rules.
