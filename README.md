@@ -99,9 +99,9 @@ A span's `gaps` are the stretches that it covers but that none of its sources su
 A `winner`, or a span that blocked a merge, has the `start`, `end` and `kind` that it had when the loser met it. Later merges and joins may have grown it or changed its kind, so its `span` says where it ended up, and `explain` gives both, as in `lost 12..15 to date 8..20 (now part of link 0..20)`.
 
 ## Speed
-A million candidates that each overlap a few others take about 3 seconds and 500 MB. The time grows with the number of candidates, and with the number of survivors that each one overlaps. So it's quadratic if thousands of spans each cover thousands of others. A merge that would change a survivor's kind also looks at every span that it holds, even if the merge is then called off. So 8,000 such merges with a span that holds 8,000 others take about a second.
+A million candidates that each overlap a few others take 3 to 6 seconds and about 500 MB. The time grows with the number of candidates, and with the number of survivors that each one overlaps. So it's quadratic if thousands of spans each cover thousands of others. A merge that would change a survivor's kind also looks at every span that it holds, even if the merge is then called off. So 8,000 such merges with a span that holds 8,000 others take about a second.
 
-A million fragments join into one span in 2 to 10 seconds, depending on the order of their confidences, and take about 500 MB. The size of a rule's gap makes no difference to finding a neighbor. But each try at a join looks at every survivor in the gap, and at all that the weaker side holds if its kind would change. A join that's called off is tried again whenever the span takes in another candidate. So 8,000 fragments whose span is kept from a neighbor by 8,000 others take 1 to 3 seconds, and that grows with the product of the two numbers.
+A million fragments join into one span in 1 to 12 seconds, depending on the order of their confidences, and take about 500 MB. The size of a rule's gap makes no difference to finding a neighbor. But each try at a join looks at every survivor in the gap, and at all that the weaker side holds if its kind would change. A join that's called off is tried again whenever the span takes in another candidate. So 8,000 fragments whose span is kept from a neighbor by 8,000 others take 1 to 3 seconds, and that grows with the product of the two numbers.
 
 ## What's proved
 These hold for every call that returns. The claims are on `Table.new` and `Table.settle` in overlaps.stet, in the terms that terms.stet defines. They're proved for kinds that are Ints, Texts and a variant, apart from those that compare two calls, which are in proved.stet and are proved for Ints.
