@@ -104,7 +104,9 @@ A million candidates that each overlap a few others take 3 to 6 seconds and abou
 A million fragments join into one span in 1 to 12 seconds, depending on the order of their confidences, and take about 500 MB. The size of a rule's gap makes no difference to finding a neighbor. But each try at a join looks at every survivor in the gap, and at all that the weaker side holds if its kind would change. A join that's called off is tried again whenever the span takes in another candidate. So 8,000 fragments whose span is kept from a neighbor by 8,000 others take 1 to 3 seconds, and that grows with the product of the two numbers.
 
 ## What's proved
-These hold for every call that returns. The claims are on `Table.new` and `Table.settle` in overlaps.stet, in the terms that terms.stet defines. They're proved for kinds that are Ints, Texts and a variant, apart from those that compare two calls, which are in proved.stet and are proved for Ints.
+These rules hold for every call, unless it panics. Only tests look for panics. The rules limit what an answer can be, but don't single out the right one. So it's only tested that spans do nest, merge or join whenever your table says to, and that a candidate loses no more than it has to.
+
+The claims are on `Table.new` and `Table.settle` in overlaps.stet, in the terms that terms.stet defines. They're proved for kinds that are Ints, Texts and a variant, apart from those that compare two calls, which are in proved.stet and are proved for Ints.
 
 **The table**
 - `Table.new` fails only for the six mistakes above, and always does for those. The table then has just the kinds, priorities, least lengths and rules that you gave it.
@@ -114,23 +116,25 @@ These hold for every call that returns. The claims are on `Table.new` and `Table
 - Any two spans are separate, or the earlier one covers the later and your table has a rule that lets it hold that kind. No span is empty.
 - A span's `parent` is the last earlier span that covers it. `children` and `roots` list just the spans with that parent, or with none, in order.
 - Every position of a span was supplied by one of its `sources`, or is in one of its `gaps`, and never both. The gaps are in order, don't touch each other, and are never at either end of the span.
-- No gap is longer than a join rule between the kinds of the span's sources allows, and candidates that only touch need such a rule too. So without join rules, no span has gaps.
-- A span's `sources` are just the candidates whose fates name it, strongest first, and it has the kind and confidence of the first. Each weaker one has a rule to merge or join with a stronger one of them.
+- No gap is longer than the widest join rule among the kinds of the span's sources allows, and candidates that only touch need such a rule too. So without join rules, no span has gaps.
+- A span's `sources` are just the candidates whose fates name it, strongest first, and it has the kind and confidence of the first.
+- Candidates share a span only by a rule: each weaker source's kind has some rule to merge or join with a stronger source's. That it's the rule for the way that they overlap is only tested.
 
 **The fates**
 - Every candidate has a fate. One that's kept or merged lies wholly within one span, and it's `:kept` if it's the strongest there. One that's trimmed has spans and losses, and one that's dropped has only losses.
 - Each position of a candidate is lost just once, or else is in one of its spans.
 - A candidate of an indivisible kind is never trimmed.
-- A loss's `winner` overlaps the lost stretch, or touches it if that's `:too_short`, and lies within a span of the forest that takes after a stronger candidate. It has the kind of one of the stronger candidates in that span, and the `reason` is what your table says about that `overlap` between the two kinds. So `:no_rule` means that there really is none, and no join rule either.
-- A loss's `overlap` is how the lost stretch lies against the `winner`. For a trim or a sliver, it's how some piece of the candidate that has that stretch lies.
-- A candidate loses nothing unless it overlaps a stronger one, or one of its losses starts within a join's reach before one. A candidate that overlaps no other, and is beyond a join's reach of them all, is kept just as it was found. That reach is the greatest gap of any join rule between the kinds in the input.
+- Nothing is lost but to a stronger span that survived. A loss's `winner` lies within a span of the forest, and has the kind of one of that span's sources that's stronger than the loser. It overlaps the lost stretch, or touches it if that's `:too_short`.
+- A loss's `overlap` is how the lost stretch lies against the `winner`. For a trim or a sliver, it's how a part of the candidate that includes the stretch lies.
+- A loss's `reason` is what your table says about that `overlap` between the two kinds. So `:no_rule` means that there's none for it, and no join rule either.
+- A candidate loses nothing unless a stronger one overlaps it or is within a join's reach. If no other candidate at all is that near, it's kept just as it was found. A join's reach is the greatest gap of any join rule between the kinds in the input.
 
 **Slivers**
-- No piece that survives a trim is shorter than its kind's least length. Whatever a trimmed candidate kept is in a stretch at least that long, which it lost none of, and which lies within one of its spans.
+- No piece that survives a trim is shorter than its kind's least length. All that a trimmed candidate keeps is in unbroken stretches at least that long, each within one of its spans.
 - Only a sliver is lost as `:too_short`. The stretch is shorter than its kind's least length, and each of its ends is an end of the candidate or is where a trim cut it. It has the `winner` and `overlap` of a trim's loss that's next to it.
 
 **Joins**
-- If a span's tries at a join are all called off, the survivors are just as they were. This claim is on `join_once` in core/join.stet.
+- If a span tries its neighbors and every join is called off, nothing changes. This is proved of that one step, `join_once` in core/join.stet.
 
 **Two calls**
 - Leaving out any of the dropped candidates changes neither `spans` nor `roots`, nor any other candidate's fate.
@@ -139,14 +143,14 @@ These hold for every call that returns. The claims are on `Table.new` and `Table
 The proofs assume the claims of Stet's own libraries, and that memory doesn't run out. `stet prove` also lists `entered` as assumed to return. That only repeats a call that `settle` has already made.
 
 ## What's only tested
-The proofs say that the table allows each loss, merge, join and nesting, but not which one is chosen where it allows several. These are tested by examples, and by comparing every span and fate with a slow, plain version on thousands of random tables, with and without join rules and least lengths:
+These are tested by examples, and by comparing every span and fate with a slow, plain version on thousands of random tables, with and without join rules and least lengths:
 - Dropping comes before trimming, and trimming before merging, and the right one of several winners or blockers is named.
 - A trim takes just what the winners cover, and what's left is judged again.
 - A sliver is lost as `:too_short` and not by some other rule, and names the winner before it where there's one on each side.
 - A merge follows the rule for the way that the two spans overlap, goes as far as it should, and is only called off if a span is really in the way.
 - A span joins whenever it should, with the right neighbor and in the right order, by the rule for those two kinds. A join is only called off if a span is really in the way, and leaves no mark on the one that's tried next.
 - Which rule applies to two spans with the same extent, which of them is the outer if each can hold the other, and that spans of different kinds only get `:cannot_nest` in a circle of rules.
-- A `winner` or a blocker is exactly a span that stood when the loser met it. The claims of `settle` would let it be any part of the span that it ended up in.
+- A `winner` or a blocker is exactly a span that stood when the loser met it. The proofs would let it be any part of the span that it ended up in, with the `overlap` and `reason` that fit that part.
 
 These are tested too:
 - The words of `explain` and of the errors, and which mistake an error names.
