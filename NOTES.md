@@ -1,10 +1,7 @@
 # Notes
 
 ## Open questions about the spec
-The ticket on slivers says that a candidate which has no sliver, and wouldn't have merged or joined with one, gets the same fate as before. That can't always hold, so these were decided here.
-
-- **What becomes of a weaker candidate that a sliver would have dropped, trimmed or kept from merging?** It's judged as if the sliver had never been there, so its fate changes, and so may those of the candidates that it then meets. To keep its old fate, its reason would have to name a span that didn't survive (rule 5), and a dropped candidate could knock it out (rule 2). Those rules outrank the ticket. Say that speech 3..12 trims music 0..8 to the sliver 0..3, which used to drop a weaker jingle 0..2. The jingle is now kept.
-- **Does a sliver still call off a join that it would have been in the way of?** No, so two candidates that were both kept may now be one span. Rule 2 demands that if the sliver's candidate is dropped. If another piece of it survives, no rule does, but the answer is the same, since a sliver is left out of the result. The alternative is to keep two spans apart by something that isn't there.
+None.
 
 ## Rules that must always hold
 These hold for every table.
@@ -31,6 +28,7 @@ These hold for every table.
 - When several survivors would drop a candidate, or block its merge, the reason names the strongest. When nested survivors trim it, the reason names the outermost.
 - Each piece that a trim leaves, unless it's a sliver, is judged by itself, from left to right, with the precedence of the whole candidate. One piece may be dropped while another survives.
 - A merge starts with the strongest survivor that the newcomer merges with. From there on the rules are those of the merged span's kind, so a weak bridge between two spans fuses them only if their kinds have a rule to merge. Where three or more are fused, some two of them may have none.
+- A growing span takes in at once all the weaker survivors that it merges with, once no stronger one is left to merge with. So it takes in one that it could have held if it had grown by another first.
 - An indivisible span may still be merged or joined, or hold others, since it loses nothing by any of those.
 - Of two nested spans with the same extent, the outer is the kind that can hold the other. If each can, it's the one with fewer kinds above it by one-way nesting rules, and then the one that's listed first.
 - A confidence of -0.0 is the same as 0.0.
@@ -45,10 +43,12 @@ These hold for every table.
 - Fates, sources and explanations treat a join as a merge.
 - A span's gaps are the stretches that it covers but that none of its sources supplied, in order, each taken as far as it runs. What a source lost, it didn't supply.
 - A source supplies all that it found and didn't lose, even a stretch that it kept in another span. So if one piece of a trimmed candidate joins across a later piece, which then nests there, that stretch isn't a gap.
+- With join rules, settling a result's own spans again may join or drop some of them. To add to a result, keep the original candidates and add to those.
 
 ### Slivers
 - A kind has a least length, which is 0 unless given. A table is refused, naming the kind, if one is negative.
 - A sliver is a piece that a trim leaves and that's shorter than its candidate's kind's least length. It's measured by itself, as that trim left it, whatever it might have merged or joined with. A candidate that no trim touches is never a sliver.
-- A sliver is left out of the result at once. It's never judged again, merged or joined, and nothing that's judged later meets it.
+- A sliver is left out of the result at once. It's never judged again, merged or joined.
+- A sliver affects nothing that's judged after it, and calls off no join, even if another piece of its candidate survives. So a least length may change the fates of candidates that have no sliver.
 - Each sliver is a loss of its own, as too short, even if another rule would have taken it too. It names the same winner and overlap as that trim's loss just before it, or just after it if there's none before. So its winner only touches it.
 - The explanation of a sliver says that the stretch was too short to keep, and names the winner. A candidate with nothing left is dropped.

@@ -51,7 +51,7 @@ Candidates are settled from the strongest to the weakest. The stronger of two is
 |-|-|
 | `:drop` | It's dropped. This is also what happens where there's no rule, and no join rule for the two kinds. |
 | `:trim` | It loses what the winner covers, which may split it or leave nothing. What's left is judged again, unless it's a sliver. If its kind is indivisible, it's dropped whole. |
-| `:merge` | The two become one span that covers both, with the winner's kind and confidence. That goes on to merge with any others that the table says it should. If it then can't nest with some span that it overlaps, the merge is called off and the newcomer is dropped. |
+| `:merge` | The two become one span that covers both, with the winner's kind and confidence. That goes on to merge with any others that the table says it should: stronger ones one at a time, and then all the weaker ones at once. If it then can't nest with some span that it overlaps, the merge is called off and the newcomer is dropped. |
 | `:nest` | Both survive, one as the other's descendant. A span needs this rule with every span above it, and not just its parent. |
 
 If a candidate meets several winners, dropping comes first, then trimming, then merging. Two spans with the same extent each contain the other. They nest if a rule allows it, or else merge if a rule says to, and otherwise the weaker is dropped. But they can't nest if they're of one kind, or if the rule is part of a circle of one-way nesting rules (a holds b, b holds c, c holds a) and its outer kind is listed after its inner. If that leaves no rule to follow, the reason is `:cannot_nest`.
@@ -76,6 +76,8 @@ As soon as a candidate or a trimmed piece has survived, the span that it's in tr
 4. After a join, the new span looks for neighbors by its own kind and extent, until no join can be made.
 
 Fates, sources and explanations treat a join as a merge.
+
+**With join rules, don't settle a result's own spans again,** since that may join or drop some of them. Keep the original candidates, and add to those. Say that speech joins speech within 2. Speech 0..10 (0.9), beep 10..12 (0.8), speech 12..20 (0.5) and speech 20..30 (0.9) give speech 0..10, the beep and speech 12..30. That last span has the confidence 0.9, so as a candidate it would join speech 0..10 before the beep was judged, and the beep would be dropped.
 
 A table without join rules makes three promises that give way to one, and only this far:
 

@@ -1,7 +1,7 @@
 // The numbered cases are those that the owner gave with the request for joins.
 import overlaps { Candidate, Fate, Kind, Rule, Settlement, Table }
 
-type Label = speech | music | beep | name | link | sentence | number | street | city
+type Label = speech | music | jingle | beep | name | link | sentence | number | street | city
 
 const lowest = Int.min_value()
 const highest = Int.max_value()
@@ -237,4 +237,42 @@ test "what a source kept in another span isn't a gap" {
 
   expect spans_of(settled)
     == ["speech 0..20 (0.9) gap 4..6 gap 10..12", "> beep 4..6 (1)", "> music 6..10 (0.5)"]
+}
+
+test "a growing span takes in at once all the weaker survivors that it merges with" {
+  settled = settle(
+    [
+      :crossing(:speech, :speech, :merge),
+      :crossing(:speech, :music, :merge),
+      :crossing(:speech, :jingle, :merge),
+      :containing(:music, :jingle, :nest),
+      :containing(:speech, :jingle, :nest),
+    ],
+    [
+      found(:speech, 0, 10, 0.9),
+      found(:music, 12, 30, 0.8),
+      found(:jingle, 14, 25, 0.7),
+      found(:speech, 8, 16, 0.5),
+    ],
+  )
+
+  expect spans_of(settled) == ["speech 0..30 (0.9)"]
+  expect settled.sources == [[0, 1, 2, 3]]
+}
+
+test "settling a result's own spans again may join some and drop others" {
+  rules: List<Rule<Label>> = [:joining(:speech, :speech, 2)]
+  first = settle(rules, [
+    found(:speech, 0, 10, 0.9),
+    found(:beep, 10, 12, 0.8),
+    found(:speech, 12, 20, 0.5),
+    found(:speech, 20, 30, 0.9),
+  ])
+  expect spans_of(first) == ["speech 0..10 (0.9)", "beep 10..12 (0.8)", "speech 12..30 (0.9)"]
+
+  second =
+    settle(rules, first.spans.map(span => found(span.kind, span.start, span.end, span.confidence)))
+  expect spans_of(second) == ["speech 0..30 (0.9) gap 10..12"]
+  expect second.explain(1)
+    == "dropped: lost 10..12 to speech 0..30, which it was inside (the table has no rule for that)"
 }
