@@ -19,7 +19,7 @@ pub data Placement { position: Size, is_merged: Bool }
 pub spec data Arrival { contender: Contender, extent: Extent }
 
 pub type Board {
-  pub readonly rules: Rulebook,
+  pub readonly rules: read Rulebook,  // A copy would make every call pay for the whole table.
   slots: List<Slot>,
   index: Index,
   edges: Edges,  // It has just the survivors whose kinds have a rule to join.
@@ -162,8 +162,8 @@ pub spec fn Board.at(self, id: Int) -> Survivor? {
   if 0 <= id < @slots.size and @slots[id] is :standing(survivor) { survivor } else { none }
 }
 
-pub fn Board.new(take rules: Rulebook) -> Board {
-  claim identical(result.rules, old rules) and result.arrivals.is_empty()
+pub fn Board.new(rules: Rulebook) -> Board {
+  claim identical(result.rules, rules) and result.arrivals.is_empty()
 
   Board {
     rules,
