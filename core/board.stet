@@ -5,6 +5,7 @@ import ./edges { Edges, Side }
 import ./extent { Extent }
 import ./index { Index }
 import ./precedence { Contender, Score }
+import ./roster { Roster }
 import ./rulebook { Region, Rulebook }
 
 // Survivors are numbered as they arrive, so the stronger of two has the lower id.
@@ -22,7 +23,8 @@ pub type Board {
   pub readonly rules: read Rulebook,  // A copy would make every call pay for the whole table.
   slots: List<Slot>,
   index: Index,
-  edges: Edges,  // It has just the survivors whose kinds have a rule to join.
+  pub readonly roster: Roster,
+  edges: Edges,  // It has just the survivors whose kinds have partners in the roster.
   // For each id, the extent that it has, or that it had when it was merged away.
   pub readonly ground: ProofOnly<List<Extent>>,
   pub readonly arrivals: ProofOnly<List<Arrival>>,
@@ -169,6 +171,7 @@ pub fn Board.new(rules: Rulebook) -> Board {
     rules,
     slots: [],
     index: Index(),
+    roster: Roster(),
     edges: Edges(),
     ground: proof_only([]),
     arrivals: proof_only([]),
@@ -226,7 +229,8 @@ pub fn Board.admit(edit self, span: Survivor, replaced: Set<Size>, arrival: Proo
   @arrivals = proof_only(arrivals)
   @ground = proof_only((@ground + [span.region.extent]).with_item_at(span.id, span.region.extent))
   @slots.push(:merged_into(span.id))
-  put_in_place(@rules, edit @slots, edit @index, edit @edges, span, replaced)
+  if replaced.is_empty() { enroll(@rules, @slots, edit @roster, edit @edges, span) }
+  put_in_place(@roster, edit @slots, edit @index, edit @edges, span, replaced)
 }
 
 // Puts a joined span on the board, in place of the two that joined and any that it merged with. Its
@@ -247,12 +251,25 @@ pub fn Board.join(edit self, span: Survivor, replaced: Set<Size>, seam: ProofOnl
   proof @merges_keep_their_rules(span, replaced, @arrivals, homes)
   @homes = proof_only(homes)
   @ground = proof_only(@ground.with_item_at(span.id, span.region.extent))
-  put_in_place(@rules, edit @slots, edit @index, edit @edges, span, replaced)
+  put_in_place(@roster, edit @slots, edit @index, edit @edges, span, replaced)
+}
+
+// Adds a newcomer to the roster. Any survivors that were waiting for its kind can now be neighbors.
+fn enroll(
+  rules: Rulebook,
+  slots: [Slot],
+  edit roster: Roster,
+  edit edges: Edges,
+  newcomer: Survivor,
+) {
+  for id in roster.add(rules, newcomer.id, newcomer.region.kind) {
+    if slots[id] is :standing(survivor) { edges.add(id, survivor.region) }
+  }
 }
 
 // This takes the board's parts, since the board's claims don't hold until it's done.
 fn put_in_place(
-  rules: Rulebook,
+  roster: Roster,
   edit slots: List<Slot>,
   edit index: Index,
   edit edges: Edges,
@@ -288,13 +305,13 @@ fn put_in_place(
 
     region = standing(slots[id]).region
     index.remove(id, region.extent)
-    if rules.ever_joins(region.kind) { edges.remove(region) }
+    if roster.has_partners(region.kind) { edges.remove(region) }
     slots[id] = :merged_into(span.id)
   }
 
   slots[span.id] = :standing(span)
   index.add(span.id, span.region.extent)
-  if rules.ever_joins(span.region.kind) { edges.add(span.id, span.region) }
+  if roster.has_partners(span.region.kind) { edges.add(span.id, span.region) }
 }
 
 // Whether a span covers some survivors, and has the lowest of their ids and the next one.

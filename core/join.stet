@@ -10,7 +10,7 @@ pub fn with_neighbors(edit board: Board, survivor: Survivor) {
   claim identical(board.rules, old board.rules) and only_grew(old board.ground, board.ground)
   claim board.arrivals == old board.arrivals
 
-  if not board.rules.ever_joins(survivor.region.kind) { return }
+  if not board.roster.has_partners(survivor.region.kind) { return }
   var span = survivor
   while join_once(edit board, span) is some(joined) {
     decreases u64.max_value() - span.region.extent.length()
@@ -53,7 +53,8 @@ fn neighbor_on(board: Board, side: Side, span: Survivor) -> Survivor? {
   }
 
   Region { extent, kind } = span.region
-  board.rules.partners[kind]
+  partners = try board.roster.partners_of(kind)
+  partners.kinds
     .filter_map(partner => board.nearest(partner, side, extent))
     .filter(other => board.rules.can_join(span.region, other.region))
     .min_by(other => (extent.gap_to(other.region.extent), board.rules.reading_key(other.region)))
