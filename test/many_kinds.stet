@@ -31,7 +31,58 @@ fn Meeting.expect_one_span(self) {
   if not is_right { fail WrongAnswer { kinds: @speakers } }
 }
 
+// The same seed gives the same meeting for any number of speakers, apart from who says what, and
+// that some pairs of speakers join across more than the others do.
+fn draw_meeting(seed: Size, speakers: Size) -> Meeting {
+  var rng = random.new(u64(seed))
+  unit = [1, 1_000, 1_000_000_000][rng.below(3)]
+  gap = unit * [0, 2, 50, 1_000_000][rng.below(4)]
+  has_words = rng.below(2) == 0
+  order = rng.below(4)
+
+  word = -1
+  var candidates = List<Candidate<Int>>()
+  for at in 0..20_000 {
+    start = unit * 10 * at
+    end = start + unit * (8 + rng.below(3))
+    confidence = [1.0, F64(at), rng.float(), rng.float()][order]
+    candidates.push(Candidate {
+      start,
+      end,
+      kind: Int(rng.below(1_000_000) % speakers),
+      confidence,
+    })
+
+    if has_words {
+      candidates.push(Candidate { start, end: start + 5 * unit, kind: word })
+    }
+  }
+
+  var rules = List<Rule<Int>>()
+  for a in 0..speakers {
+    rules.push(:containing(a, word, :nest))
+    for b in 0..=a { rules.push(:joining(a, b, gap + rng.below(1 + gap))) }
+  }
+
+  kinds = List.filled_by(speakers, name => Kind { name: Int(name) })
+  Meeting {
+    speakers,
+    rules: Table.new(kinds + [Kind { name: word, priority: 1 }], rules),
+    candidates,
+  }
+}
+
+fn Meeting.expect_no_loss(self) {
+  if @rules.settle(@candidates).fates.any(fate => fate.losses.size > 0) {
+    fail WrongAnswer { kinds: @speakers }
+  }
+}
+
 fn main() {
   (one, many) = (long_meeting(1), long_meeting(100))
   expect_within(2, "many speakers", () => one.expect_one_span(), () => many.expect_one_span())
+  for seed in 0..16 {
+    (alone, crowded) = (draw_meeting(seed, 1), draw_meeting(seed, 200))
+    expect_within(6, "meeting {seed}", () => alone.expect_no_loss(), () => crowded.expect_no_loss())
+  }
 }
