@@ -1,12 +1,15 @@
 // The spans that have survived so far.
 part proofs/pieces
 
-import ./edges { Edges, Side }
-import ./extent { Extent }
+import ./edges { Edges }
+import ./extent { Extent, Side }
 import ./index { Index }
 import ./precedence { Contender, Score }
 import ./roster { Roster }
 import ./rulebook { Region, Rulebook }
+
+// Searching the edges for up to this many kinds is about as quick as looking outward.
+const few_searches = 6
 
 // Survivors are numbered as they arrive, so the stronger of two has the lower id.
 pub data Survivor { id: Size, region: Region, score: Score }
@@ -196,12 +199,26 @@ pub fn Board.overlapping(self, extent: Extent) -> List<Survivor> {
   @index.overlapping(extent).map(id => standing(@slots[id]))
 }
 
-// Returns the nearest survivor of a kind that joins, on one side of an extent. Of equally near
-// ones, it's the outermost.
-pub fn Board.nearest(self, kind: Size, side: Side, extent: Extent) -> Survivor? {
-  claim if result is some(found) { @at(found.id) == found }
+// Returns some of the survivors on one side of a region. They include the nearest that it can join,
+// and of equally near ones the outermost.
+pub fn Board.beside(self, side: Side, region: Region) -> List<Survivor> {
+  claim every found in result { @at(found.id) == found }
 
-  @edges.nearest(kind, side, extent).map(id => standing(@slots[id]))
+  partners = @roster.partners_of(region.kind) else return []
+
+  // Looking outward finds any kind at once, but may pass a crowd that the region can't join. So it
+  // stops before it has cost as much as a search for each kind would.
+  searches = min(partners.kinds.size, @edges.size())
+  outward = if searches > few_searches {
+    @index.nearest(side, region.extent, partners.widest_gap, searches, id => {
+      @rules.can_join(region, standing(@slots[id]).region)
+    })
+  } else {
+    none
+  }
+
+  if outward is some(ids) { return ids.map(id => standing(@slots[id])) }
+  @edges.nearest_of_each(partners.kinds, side, region.extent).map(id => standing(@slots[id]))
 }
 
 // Gives out the next id, and puts the span that holds that newcomer on the board, in place of the

@@ -6,6 +6,8 @@ pub data Extent { start: Int, end: Int } where start < end
 // How one span lies against another that it overlaps.
 pub type Overlap = crosses | inside | around | same
 
+pub type Side = left | right
+
 // Extents that only touch don't overlap.
 pub fn Extent.overlaps(self, other: Extent) -> Bool { @start < other.end and other.start < @end }
 

@@ -1,10 +1,10 @@
-// Finds the extents that overlap a given one, without looking at those that are far from it.
+// Finds the extents that overlap a given one or are near it, without looking at those that are far.
 //
 // Extents are grouped by their reach, which is a length that none in the group exceeds, and each
 // group is sorted by start. So a search only has to look back by one reach in each group, and a
 // few long extents don't slow the search among many short ones.
-import sorted { SortedMap }
-import ./extent { Extent }
+import sorted { Iter, SortedMap }
+import ./extent { Extent, Side }
 
 // `ends` maps each extent's reach, start and id to its end.
 pub type Index {
@@ -103,6 +103,60 @@ fn Index.search_group(self, reach: u64, extent: Extent, edit ids: List<Int>) {
 
 spec fn Index.overlaps_at(self, id: Int, extent: Extent) -> Bool {
   @extents.get(id) is some(found) and found.overlaps(extent)
+}
+
+// Returns the ids of the nearest wanted extents that are wholly on one side of this one, and at
+// most the gap away. Returns none if it would have to look at more extents than the limit.
+pub fn Index.nearest(
+  self,
+  side: Side,
+  extent: Extent,
+  greatest_gap: Int,
+  limit: Int,
+  is_wanted: fn(Int) -> Bool,
+) -> List<Int>? {
+  var walks = @reaches.map(reach => @walk_from(side, extent, reach))
+  var ids = List<Int>(), best_gap = i128(greatest_gap)
+
+  // The groups take turns, so that none is searched far beyond what another has to offer.
+  for _ in 0..limit + walks.size + 1 {
+    at = walks.find_min_by(walk => walk.least_gap) else return ids
+    edit walk = walks[at]
+    if walk.least_gap > best_gap { return ids }
+    if walk.rest.next() is some(entry) and entry.key.0 == walk.reach {
+      (reach, start, id) = entry.key
+      (gap, least_gap) = match side {
+        :left => (i128(extent.start) - entry.value, i128(extent.start) - start - reach)
+        :right => (i128(start) - extent.end, i128(start) - extent.end)
+      }
+
+      walk.least_gap = least_gap
+      if 0 <= gap <= best_gap and is_wanted(id) {
+        if gap < best_gap { ids.clear() }
+        ids.push(id)
+        best_gap = gap
+      }
+    } else {
+      _ = walks.swap_remove(at)
+    }
+  }
+
+  none
+}
+
+// Goes outward through one group. None of the group's extents that remain has a gap below the
+// least.
+data Walk { reach: u64, rest: Iter<(u64, Int, Int), Int>, least_gap: i128 }
+
+fn Index.walk_from(self, side: Side, extent: Extent, reach: u64) -> Walk {
+  from self
+
+  rest = match side {
+    :left => @ends.iter().less_than((reach, extent.start, 0)).descending()
+    :right => @ends.iter().at_least((reach, extent.end, 0))
+  }
+
+  Walk { reach, rest, least_gap: 0 }
 }
 
 // Rounds the length up to one less than a power of 8. Finer groups would mean more searches, and

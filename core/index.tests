@@ -1,3 +1,5 @@
+import random
+
 // Positions come from both ends of Int's range, and lengths from each side of a reach.
 type Base = lowest | zero | highest
 data Spot { base: Base, offset: u8 }
@@ -42,5 +44,35 @@ test "an extent is found by its last position, and not by the next" {
     index.add(4, Extent { start: 0, end: length })
     expect index.overlapping(Extent { start: length - 1, end: length }) == [4]
     expect index.overlapping(Extent { start: length, end: length + 1 }).is_empty()
+  }
+}
+
+test "the nearest wanted extents are found, unless the limit is too low" (seed: u64) {
+  var rng = random.new(seed), index = Index(), extents = List<Extent>()
+  for _ in 0..60 {
+    spots = List.filled_by(2, _ => Spot { base: Base.all[rng.below(3)], offset: u8(rng.below(70)) })
+    extent = between(spots[0], spots[1]) else continue
+    greatest_gap = [0, 5, Int.max_value()][rng.below(3)]
+    for side in Side.all {
+      gaps = extents.map(other => match side {
+        :left => i128(extent.start) - other.end
+        :right => i128(other.start) - extent.end
+      })
+
+      wanted = List
+        .filled_by(gaps.size, id => Int(id))
+        .filter(id => id % 3 > 0 and 0 <= gaps[id] <= greatest_gap)
+      expected = wanted.filter(id => wanted.all(other => gaps[id] <= gaps[other]))
+      for limit in [3, extents.size] {
+        if index.nearest(side, extent, greatest_gap, limit, id => id % 3 > 0) is some(ids) {
+          expect ids.sorted() == expected
+        } else {
+          expect limit < extents.size
+        }
+      }
+    }
+
+    index.add(extents.size, extent)
+    extents.push(extent)
   }
 }

@@ -1,8 +1,7 @@
 // Joins a survivor with the neighbors that touch it, or lie a short gap away.
 import ./board { Board, Survivor, only_grew }
-import ./edges { Side }
+import ./extent { Side }
 import ./merge
-import ./rulebook { Region }
 
 // Joins a span with its neighbors, and then what that makes with its own, until none can be joined.
 pub fn with_neighbors(edit board: Board, survivor: Survivor) {
@@ -52,10 +51,8 @@ fn neighbor_on(board: Board, side: Side, span: Survivor) -> Survivor? {
     board.at(neighbor.id) == neighbor and board.rules.can_join(span.region, neighbor.region)
   }
 
-  Region { extent, kind } = span.region
-  partners = try board.roster.partners_of(kind)
-  partners.kinds
-    .filter_map(partner => board.nearest(partner, side, extent))
+  extent = span.region.extent
+  board.beside(side, span.region)
     .filter(other => board.rules.can_join(span.region, other.region))
     .min_by(other => (extent.gap_to(other.region.extent), board.rules.reading_key(other.region)))
 }

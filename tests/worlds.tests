@@ -92,3 +92,26 @@ fn with_joins(take world: World, edit rng: random.Rng) -> World {
 
   world
 }
+
+// Has so many kinds that join that a span looks outward for its neighbor, and not for each kind.
+pub fn world_of_many_kinds(seed: Size) -> World {
+  var rng = random.new(u64(seed)), rules = List<Rule<Int>>()
+  kinds = List.filled_by(10 + rng.below(6), name => Kind { name: Int(name) })
+  for a in 0..kinds.size {
+    for b in 0..kinds.size {
+      if rng.below(2) == 0 { rules.push(:containing(a, b, :nest)) }
+      if a <= b and rng.below(5) > 0 {
+        rules.push(:joining(a, b, [0, 0, 1, 2, 4, 30][rng.below(6)]))
+      }
+    }
+  }
+
+  width = 100 + rng.below(300)
+  candidates = List.filled_by(60, _ => {
+    start = rng.below(width)
+    end = start + 1 + rng.below([3, 3, 3, 12, 12, 80][rng.below(6)])
+    Candidate { start, end, kind: Int(rng.below(kinds.size)), confidence: F64(rng.below(9)) }
+  })
+
+  World { kinds, rules, candidates }
+}
