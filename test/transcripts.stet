@@ -1,0 +1,100 @@
+// Checks that a long span doesn't get slower to join for all that it holds, or that's in its way.
+import overlaps { Candidate, Kind, Rule, Table }
+import random
+import ./support/timing { expect_within }
+
+type Label = word | intro | speech | host | guest
+
+data WrongAnswer { got: Text, expected: Text }
+
+fn table_with(rules: [Rule<Label>]) -> Table<Label> {
+  kinds = Label.all.map(name => Kind { name, priority: max(2 - Int(name), 0) })
+  Table.new(kinds, rules)
+}
+
+fn word(at: Int) -> Candidate<Label> {
+  Candidate { start: 10 * at + 2, end: 10 * at + 8, kind: :word }
+}
+
+fn fragment(at: Int, kind: Label, confidence: F64 = 1.0) -> Candidate<Label> {
+  Candidate { start: 10 * at, end: 10 * at + 10, kind, confidence }
+}
+
+// The outline has the numbers of spans and losses, and each root that isn't a word.
+fn expect_outline(rules: Table<Label>, candidates: [Candidate<Label>], expected: Str) {
+  settled = rules.settle(candidates)
+  var got = "{settled.spans.size} spans, {settled.fates.sum(fate => fate.losses.size)} losses"
+  for span in settled.spans {
+    if span.parent is not none or span.kind == :word { continue }
+    got.add("; {span.kind} {span.start}..{span.end} ({span.confidence})")
+    if span.children.size > 0 { got.add(" holds {span.children.size}") }
+    if span.gaps.size > 0 { got.add(" with gaps") }
+  }
+
+  if got != expected { fail WrongAnswer { got, expected } }
+}
+
+// The usual candidates are much the same as the awkward ones, but give no trouble.
+fn expect_quick(
+  name: Str,
+  rules: Table<Label>,
+  usual: [Candidate<Label>],
+  awkward: [Candidate<Label>],
+  outline: Str,
+) {
+  expect_within(
+    5,
+    name,
+    () => { _ = rules.settle(usual) },
+    () => expect_outline(rules, awkward, outline),
+  )
+}
+
+fn intro_before_a_transcript() {
+  rules = table_with([
+    :containing(:speech, :word, :nest),
+    :joining(:speech, :speech, 2),
+    :joining(:intro, :speech, 2),
+  ])
+  usual =
+    List.filled_by(100_000, at => word(at)) + List.filled_by(100_000, at => fragment(at, :speech))
+  outline = "100002 spans, 0 losses; intro -10..0 (1); speech 0..1000000 (1) holds 100000"
+  expect_quick("an intro", rules, usual, usual + [fragment(-1, :intro)], outline)
+}
+
+fn far_neighbor() {
+  rules = table_with([:joining(:speech, :speech, Int.max_value())])
+  usual = List.filled_by(100_000, at => if at < 50_000 { word(at) } else { fragment(at, :speech) })
+  outline = "50002 spans, 0 losses; speech -10..0 (1); speech 500000..1000000 (1)"
+  expect_quick("a far neighbor", rules, usual, usual + [fragment(-1, :speech)], outline)
+}
+
+fn speakers_who_take_turns() {
+  rules = table_with([
+    :containing(:host, :word, :nest),
+    :containing(:guest, :word, :nest),
+    :joining(:host, :host, 0),
+    :joining(:guest, :guest, 0),
+    :joining(:host, :guest, 0),
+  ])
+
+  words = List.filled_by(200_000, at => word(at))
+  turns = List.filled_by(200_000, at => {
+    fragment(
+      at,
+      if at % 4 < 2 { :host } else { :guest },
+      if at % 2 == 0 { F64(at + 1) } else { 0.0 },
+    )
+  })
+
+  var rng = random.new(1)
+  shuffled = turns.map(turn => Candidate { ..turn, confidence: rng.float() })
+  outline = "200001 spans, 0 losses; guest 0..2000000 (199999) holds 200000"
+  expect_quick("taking turns", rules, words + shuffled, words + turns, outline)
+}
+
+fn main() {
+  intro_before_a_transcript()
+  far_neighbor()
+  speakers_who_take_turns()
+}
