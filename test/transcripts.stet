@@ -93,8 +93,66 @@ fn speakers_who_take_turns() {
   expect_quick("taking turns", rules, words + shuffled, words + turns, outline)
 }
 
+const voices: List<Label> = [:intro, :speech, :host, :guest]
+
+// Each voice may or may not hold words, and most pairs of voices join.
+fn draw_table(seed: Size) -> Table<Label> {
+  var rng = random.new(u64(seed))
+  var rules = List<Rule<Label>>()
+  for at, voice in voices {
+    if rng.below(3) > 0 { rules.push(:containing(voice, :word, :nest)) }
+    for other in voices[at..] {
+      gap = [0, 2, Int.max_value()][rng.below(3)]
+      if rng.below(6) > 0 { rules.push(:joining(voice, other, gap)) }
+    }
+  }
+
+  table_with(rules)
+}
+
+// There are three parts of this size, with an intro at each end. Each part has words, fragments or
+// both, and its own two speakers and order of confidences. Its fragments touch, or else overlap.
+fn draw_transcript(seed: Size, size: Int) -> List<Candidate<Label>> {
+  var rng = random.new(~u64(seed))
+  var candidates: List<Candidate<Label>> = [fragment(-1, :intro), fragment(3 * size, :intro)]
+  for part in 0..3 {
+    (has_words, has_fragments) =
+      [(true, true), (true, true), (true, false), (false, true)][rng.below(4)]
+    speakers = [voices[1 + rng.below(3)], voices[1 + rng.below(3)]]
+    overlap = rng.below(2)
+    slope = rng.below(3) - 1
+    stride = 1 + rng.below(2)
+    for at in part * size..(part + 1) * size {
+      if has_words { candidates.push(word(at)) }
+      confidence = if at % stride == 0 { F64(slope * at) } else { -F64.infinity() }
+      said = fragment(at, speakers[at / stride % 2], confidence)
+      if has_fragments {
+        candidates.push(Candidate { ..said, end: said.end + overlap })
+      }
+    }
+  }
+
+  candidates
+}
+
+// If the time grew with the square, one long transcript would take 32 times as long as the short
+// ones.
+fn try_scaling(seed: Size) {
+  rules = draw_table(seed)
+  (short, long) = (draw_transcript(seed, 1_000), draw_transcript(seed, 32_000))
+  expect_within(
+    6,
+    "transcript {seed}",
+    () => {
+      for _ in 0..32 { _ = rules.settle(short) }
+    },
+    () => { _ = rules.settle(long) },
+  )
+}
+
 fn main() {
   intro_before_a_transcript()
   far_neighbor()
   speakers_who_take_turns()
+  for seed in 0..40 { try_scaling(seed) }
 }
