@@ -13,6 +13,9 @@ pub fn Extent.overlaps(self, other: Extent) -> Bool { @start < other.end and oth
 
 pub fn Extent.covers(self, other: Extent) -> Bool { @start <= other.start and other.end <= @end }
 
+// Whether this extent goes beyond the other at both ends.
+pub fn Extent.surrounds(self, other: Extent) -> Bool { @start < other.start and other.end < @end }
+
 pub spec fn Extent.has(self, position: Int) -> Bool { @start <= position < @end }
 
 // Whether this part of a longer extent has a position of it, and the next one if there is one.
