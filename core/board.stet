@@ -184,19 +184,20 @@ pub fn Board.new(rules: Rulebook) -> Board {
 
 pub fn Board.next_id(self) -> Size { @slots.size }
 
-// Returns the survivors that overlap an extent, in no particular order.
-pub fn Board.overlapping(self, extent: Extent) -> List<Survivor> {
+// Returns the survivors that overlap an extent, in no particular order. It stops once it has as
+// many as the limit.
+pub fn Board.overlapping(self, extent: Extent, limit: Int = Int.max_value()) -> List<Survivor> {
   claim every found in result {
     @at(found.id) == found and found.region.extent.overlaps(extent)
   }
 
   claim every id in 0..@next_id() {
     if @at(id) is some(survivor) and survivor.region.extent.overlaps(extent) {
-      result.has(survivor)
+      result.has(survivor) or result.size >= limit
     }
   }
 
-  @index.overlapping(extent).map(id => standing(@slots[id]))
+  @index.overlapping(extent, limit).map(id => standing(@slots[id]))
 }
 
 // Returns some of the survivors on one side of a region. They include the nearest that it can join,

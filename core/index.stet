@@ -50,30 +50,31 @@ pub fn Index.remove(edit self, id: Size, extent: Extent) {
   _ = @ends.remove((reach_of(extent), extent.start, id))
 }
 
-// Returns the ids of the extents that overlap this one, in no particular order.
-pub fn Index.overlapping(self, extent: Extent) -> List<Int> {
+// Returns the ids of the extents that overlap this one, in no particular order. It stops once it
+// has as many as the limit.
+pub fn Index.overlapping(self, extent: Extent, limit: Int = Int.max_value()) -> List<Int> {
   claim every id in result { @extents.get(id) is some(found) and found.overlaps(extent) }
   claim every id, other in @extents {
-    if other.overlaps(extent) { result.has(id) }
+    if other.overlaps(extent) and result.size < limit { result.has(id) }
   }
 
   var ids = List<Int>()
   for at, reach in @reaches {
-    invariant every id, other in @extents {
+    invariant ids.size >= limit or every id, other in @extents {
       if other.overlaps(extent) and @reaches[..at].has(reach_of(other)) { ids.has(id) }
     }
 
-    @search_group(reach, extent, edit ids)
+    @search_group(reach, extent, limit, edit ids)
   }
 
   ids
 }
 
-fn Index.search_group(self, reach: u64, extent: Extent, edit ids: List<Int>) {
-  claim every id in old ids { ids.has(id) }
+fn Index.search_group(self, reach: u64, extent: Extent, limit: Int, edit ids: List<Int>) {
+  claim ids.size >= (old ids).size and every id in old ids { ids.has(id) }
   claim every id in ids { (old ids).has(id) or @overlaps_at(id, extent) }
   claim every id, other in @extents {
-    if other.overlaps(extent) and reach_of(other) == reach { ids.has(id) }
+    if other.overlaps(extent) and reach_of(other) == reach and ids.size < limit { ids.has(id) }
   }
 
   earliest = Int(max(i128(extent.start) - i128(reach), i128(Int.min_value())))
@@ -97,6 +98,7 @@ fn Index.search_group(self, reach: u64, extent: Extent, edit ids: List<Int>) {
       if entries[i].value > extent.start { ids.has(entries[i].key.2) }
     }
 
+    if ids.size >= limit { return }
     if entry.value > extent.start { ids.push(entry.key.2) }
   }
 }
