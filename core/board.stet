@@ -1,10 +1,11 @@
 // The spans that have survived so far.
-part proofs/pieces
+part rivals, proofs/pieces
 
 import ./edges { Edges }
 import ./extent { Extent, Side }
 import ./index { Index }
 import ./precedence { Contender, Score }
+import ./kind_index { KindIndex }
 import ./roster { Roster }
 import ./rulebook { Region, Rulebook }
 
@@ -27,7 +28,9 @@ pub type Board {
   slots: List<Slot>,
   index: Index,
   pub readonly roster: Roster,
-  edges: Edges,  // It has just the survivors whose kinds have partners in the roster.
+  edges: Edges,         // It has just the survivors whose kinds have partners in the roster.
+  looks: Int,           // How many survivors merges and joins have looked at.
+  by_kind: KindIndex?,  // This is only kept once there have been many such looks.
   // For each id, the extent that it has, or that it had when it was merged away.
   pub readonly ground: ProofOnly<List<Extent>>,
   pub readonly arrivals: ProofOnly<List<Arrival>>,
@@ -43,8 +46,9 @@ pub type Board {
     }
   }
 
-  // The index has just the survivors.
+  // The indexes have just the survivors.
   claim is_indexed(@slots, @index)
+  claim if @by_kind is some(kept) { is_indexed_by_kind(@slots, kept) }
 
   // What was merged away is covered by the stronger span that took it in.
   claim @ground.size == @slots.size
@@ -176,6 +180,8 @@ pub fn Board.new(rules: Rulebook) -> Board {
     index: Index(),
     roster: Roster(),
     edges: Edges(),
+    looks: 0,
+    by_kind: none,
     ground: proof_only([]),
     arrivals: proof_only([]),
     homes: proof_only([]),
@@ -248,7 +254,7 @@ pub fn Board.admit(edit self, span: Survivor, replaced: Set<Size>, arrival: Proo
   @ground = proof_only((@ground + [span.region.extent]).with_item_at(span.id, span.region.extent))
   @slots.push(:merged_into(span.id))
   if replaced.is_empty() { enroll(@rules, @slots, edit @roster, edit @edges, span) }
-  put_in_place(@roster, edit @slots, edit @index, edit @edges, span, replaced)
+  put_in_place(@roster, edit @slots, edit @index, edit @edges, edit @by_kind, span, replaced)
 }
 
 // Puts a joined span on the board, in place of the two that joined and any that it merged with. Its
@@ -269,7 +275,7 @@ pub fn Board.join(edit self, span: Survivor, replaced: Set<Size>, seam: ProofOnl
   proof @merges_keep_their_rules(span, replaced, @arrivals, homes)
   @homes = proof_only(homes)
   @ground = proof_only(@ground.with_item_at(span.id, span.region.extent))
-  put_in_place(@roster, edit @slots, edit @index, edit @edges, span, replaced)
+  put_in_place(@roster, edit @slots, edit @index, edit @edges, edit @by_kind, span, replaced)
 }
 
 // Adds a newcomer to the roster. Any survivors that were waiting for its kind can now be neighbors.
@@ -291,13 +297,16 @@ fn put_in_place(
   edit slots: List<Slot>,
   edit index: Index,
   edit edges: Edges,
+  edit by_kind: KindIndex?,
   span: Survivor,
   replaced: Set<Size>,
 ) {
   proved require is_indexed(slots, index) and span.id < slots.size
+  proved require if by_kind is some(kept) { is_indexed_by_kind(slots, kept) }
   proved require replaced.has(span.id) or slots[span.id] is :merged_into(_)
   proved require every id in replaced { id < slots.size and slots[id] is :standing(_) }
   claim is_indexed(slots, index) and slots.size == (old slots).size
+  claim if by_kind is some(kept) { is_indexed_by_kind(slots, kept) }
   claim every id, slot in slots {
     if id == span.id {
       slot == :standing(span)
@@ -320,15 +329,18 @@ fn put_in_place(
     }
 
     invariant is_indexed(slots, index)
+    invariant if by_kind is some(kept) { is_indexed_by_kind(slots, kept) }
 
     region = standing(slots[id]).region
     index.remove(id, region.extent)
+    if edit by_kind is some(kept) { kept.remove(id, region) }
     if roster.has_partners(region.kind) { edges.remove(region) }
     slots[id] = :merged_into(span.id)
   }
 
   slots[span.id] = :standing(span)
   index.add(span.id, span.region.extent)
+  if edit by_kind is some(kept) { kept.add(span.id, span.region) }
   if roster.has_partners(span.region.kind) { edges.add(span.id, span.region) }
 }
 

@@ -147,10 +147,13 @@ fn judge(edit board: Board, contender: Contender, extent: Extent) -> Verdict {
     return :survived(newcomer.id)
   }
 
-  match merge.plan(board, newcomer) {
+  // The looks aren't counted if the merge is called off, since a dropped candidate leaves no trace.
+  var looks = 0
+  match merge.plan(board, newcomer, edit looks) {
     :blocked_by(blocker) => :dropped(whole_loss(region, host, :merge_blocked_by(rival_of(blocker))))
     :go_ahead(merger) => {
       board.admit(merger.merged, merger.members, proof_only(arrival))
+      board.count_looks(looks)
       join.with_neighbors(edit board, merger.merged)
       :survived(newcomer.id)
     }

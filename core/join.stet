@@ -11,15 +11,18 @@ pub fn with_neighbors(edit board: Board, survivor: Survivor) {
 
   if not board.roster.has_partners(survivor.region.kind) { return }
   var span = survivor
-  while join_once(edit board, span) is some(joined) {
+  loop {
     decreases u64.max_value() - span.region.extent.length()
 
-    span = joined
+    var looks = 0
+    joined = join_once(edit board, span, edit looks)
+    board.count_looks(looks)
+    span = joined else return
   }
 }
 
 // Returns the joined span, or none if there's no neighbor or each join is called off.
-fn join_once(edit board: Board, span: Survivor) -> Survivor? {
+fn join_once(edit board: Board, span: Survivor, edit looks: Int) -> Survivor? {
   proved require board.at(span.id) == span
   claim identical(board.rules, old board.rules) and only_grew(old board.ground, board.ground)
   claim board.arrivals == old board.arrivals
@@ -34,7 +37,7 @@ fn join_once(edit board: Board, span: Survivor) -> Survivor? {
   var neighbors = Side.all.filter_map(side => neighbor_on(board, side, span))
   neighbors.sort_by(neighbor => neighbor.id)
   for neighbor in neighbors {
-    if merge.plan_join(board, span, neighbor) is :go_ahead(merger) {
+    if merge.plan_join(board, span, neighbor, edit looks) is :go_ahead(merger) {
       spec seam = span.region.extent.seam_with(neighbor.region.extent)
       board.join(merger.merged, merger.members, proof_only(seam))
       return merger.merged

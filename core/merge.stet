@@ -1,5 +1,5 @@
 // Works out what a merge or a join would make, without changing the board, so that it can be called
-// off.
+// off. Each plan adds to `looks` the number of survivors that it looked at.
 import ./board { Board, Survivor }
 import ./extent { Extent }
 import ./rulebook { Region }
@@ -17,17 +17,17 @@ pub type Plan = go_ahead(Merger) | blocked_by(Survivor)
 type Draft { merged: Survivor, members: Set<Size>, unchecked: Extent }
 
 // Merges a newcomer with all that it can.
-pub fn plan(board: Board, newcomer: Survivor) -> Plan {
+pub fn plan(board: Board, newcomer: Survivor, edit looks: Int) -> Plan {
   proved require newcomer.id == board.next_id()
   claim if result is :go_ahead(merger) { merger.is_ready(board, newcomer) }
   claim if result is :blocked_by(blocker) { board.at(blocker.id) == blocker }
 
   draft = Draft { merged: newcomer, members: Set(), unchecked: newcomer.region.extent }
-  grow(board, draft, proof_only(newcomer))
+  grow(board, draft, edit looks, proof_only(newcomer))
 }
 
 // Makes one span of two survivors and the gap between them, and merges that with all that it can.
-pub fn plan_join(board: Board, a: Survivor, b: Survivor) -> Plan {
+pub fn plan_join(board: Board, a: Survivor, b: Survivor, edit looks: Int) -> Plan {
   proved require board.at(a.id) == a and board.at(b.id) == b
   proved require board.rules.can_join(a.region, b.region)
 
@@ -47,13 +47,14 @@ pub fn plan_join(board: Board, a: Survivor, b: Survivor) -> Plan {
   draft.merged.region.extent = lead.region.extent.hull(seam)
   spec seed = seed_of(lead, seam)
   draft.absorb(follower, proof_only(board), proof_only(seed))
-  grow(board, draft, proof_only(seed))
+  grow(board, draft, edit looks, proof_only(seed))
 }
 
 // Grows a draft until nothing else merges with it. It's blocked by the strongest survivor that it
 // then overlaps and can't nest with.
-fn grow(board: Board, take draft: Draft, seed: ProofOnly<Survivor>) -> Plan {
+fn grow(board: Board, take draft: Draft, edit looks: Int, seed: ProofOnly<Survivor>) -> Plan {
   proved require draft.is_sound(board) and is_merger_of(board, seed, draft.merged, draft.members)
+  claim terminates
   claim if result is :go_ahead(merger) {
     merger.is_ready(board, seed) and every id in (old draft).members { merger.members.has(id) }
   }
@@ -67,35 +68,61 @@ fn grow(board: Board, take draft: Draft, seed: ProofOnly<Survivor>) -> Plan {
 
     proof pigeonhole_in_range(draft.members.keys(), id => id, 0, board.next_id())
     region = draft.merged.region
-    rivals = board.overlapping(draft.unchecked).filter(rival => not draft.members.has(rival.id))
-    joiners = rivals.filter(rival => board.rules.action(region, rival.region) == :merge)
-    strongest = joiners.min_by(joiner => joiner.id) else {
-      blockers = rivals.filter(rival => board.rules.action(region, rival.region) != :nest)
+    rivals = board.rivals_in(draft.unchecked, draft.members)
+    looks += rivals.listed.size
+    var joiners = rivals.listed.filter(rival => board.rules.action(region, rival.region) == :merge)
+
+    // If no joiner would change the span's kind or extent, what blocks it now always will.
+    if joiners.all(each => each.id > draft.merged.id and region.extent.covers(each.region.extent)) {
+      blockers = rivals.listed.filter(rival => {
+        board.rules.action(region, rival.region) is not some(:nest | :merge)
+      })
+
       if blockers.min_by(each => each.id) is some(blocker) { return :blocked_by(blocker) }
-      return :go_ahead(Merger { merged: draft.merged, members: draft.members })
     }
+
+    strongest = joiners.min_by(joiner => joiner.id)
+      else return :go_ahead(Merger { merged: draft.merged, members: draft.members })
 
     // A stronger joiner gives the span its kind, so the others have to be asked again. Otherwise
     // a weak bridge could fuse two kinds that the table keeps apart.
     if strongest.id < draft.merged.id {
       draft.absorb(strongest, proof_only(board), proof_only(seed))
     } else {
-      spec first = draft
-      for at, joiner in joiners {
-        invariant if at == 0 {
-          identical(draft, first)
-        } else {
-          draft.members.size > first.members.size
-        }
-
-        invariant draft.is_sound(board) and draft.unchecked.covers(first.unchecked)
-        invariant draft.merged.id == first.merged.id
-        invariant every id in first.members { draft.members.has(id) }
-        invariant is_merger_of(board, seed, draft.merged, draft.members)
-
-        draft.absorb(joiner, proof_only(board), proof_only(seed))
+      if rivals.is_abridged {
+        joiners = board.unabridged(joiners, draft.unchecked, draft.members)
       }
+
+      draft.absorb_weaker(joiners, proof_only(board), proof_only(seed))
     }
+  }
+}
+
+fn Draft.absorb_weaker(
+  edit self,
+  joiners: [Survivor],
+  board: ProofOnly<Board>,
+  seed: ProofOnly<Survivor>,
+) {
+  proved require @is_sound(board) and is_merger_of(board, seed, @merged, @members)
+  proved require joiners.size > 0 and every joiner in joiners {
+    board.is_rival(joiner, @unchecked, @members)
+      and joiner.id >= @merged.id
+      and board.rules.lets_merge(@merged.region.kind, joiner.region.kind)
+  }
+
+  claim @is_sound(board) and is_merger_of(board, seed, @merged, @members)
+  claim @members.size > (old @members).size and every id in old @members { @members.has(id) }
+
+  spec first = self
+  for at, joiner in joiners {
+    invariant if at == 0 { identical(self, first) } else { @members.size > first.members.size }
+    invariant @is_sound(board) and @unchecked.covers(first.unchecked)
+    invariant @merged.id == first.merged.id
+    invariant every id in first.members { @members.has(id) }
+    invariant is_merger_of(board, seed, @merged, @members)
+
+    @absorb(joiner, proof_only(board), proof_only(seed))
   }
 }
 
@@ -106,6 +133,7 @@ fn Draft.absorb(edit self, joiner: Survivor, board: ProofOnly<Board>, seed: Proo
   claim @is_sound(board) and @unchecked.covers(old @unchecked)
   claim is_merger_of(board, seed, @merged, @members)
   claim @merged.id == min(old @merged.id, joiner.id)
+  claim (old @members).has(joiner.id) or @members.size > (old @members).size
 
   (lead, follower) = if joiner.id < @merged.id { (joiner, @merged) } else { (@merged, joiner) }
 

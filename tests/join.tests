@@ -1,7 +1,20 @@
 // The numbered cases are those that the owner gave with the request for joins.
 import overlaps { Candidate, Fate, Kind, Rule, Settlement, Table }
 
-type Label = speech | music | jingle | beep | name | link | sentence | number | street | city
+type Label =
+  | speech
+  | music
+  | jingle
+  | beep
+  | name
+  | link
+  | sentence
+  | number
+  | street
+  | city
+  | word
+  | intro
+  | host
 
 const lowest = Int.min_value()
 const highest = Int.max_value()
@@ -275,4 +288,32 @@ test "settling a result's own spans again may join some and drop others" {
   expect spans_of(second) == ["speech 0..30 (0.9) gap 10..12"]
   expect second.explain(1)
     == "dropped: lost 10..12 to speech 0..30, which it was inside (the table has no rule for that)"
+}
+
+test "a join that was called off goes ahead once the span has a kind that can hold the words" {
+  kinds: List<Kind<Label>> = [
+    Kind { name: :host, priority: 3 },
+    Kind { name: :word, priority: 2 },
+    Kind { name: :intro, priority: 1 },
+    Kind { name: :speech },
+  ]
+
+  show = Table.new(kinds, [
+    :containing(:speech, :word, :nest),
+    :containing(:host, :word, :nest),
+    :joining(:speech, :speech, 2),
+    :joining(:intro, :speech, 2),
+    :joining(:host, :speech, 2),
+    :joining(:host, :intro, 2),
+  ])
+
+  size = each(3, 500)
+  words = List.filled_by(size, at => found(:word, 10 * at + 2, 10 * at + 8))
+  speech = List.filled_by(size, at => found(:speech, 10 * at, 10 * at + 10))
+  ends = [found(:host, 10 * size, 10 * size + 10), found(:intro, -10, 0)]
+  settled = show.settle(words + ends + speech)
+  expect settled.roots == [0] and spans_of(settled)[0] == "host -10..{10 * size + 10} (1)"
+  expect settled.spans[0].children.size == size
+  expect settled.fates[..size + 1].all(fate => fate.outcome == :kept)
+  expect settled.fates[size + 1..].all(fate => fate.outcome == :merged)
 }

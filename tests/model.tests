@@ -1,7 +1,7 @@
 // A slow, plain version of settling, which looks at every survivor at every step. It calls nothing
 // of the package's.
 import overlaps { Action, Candidate, Fate, Loss, Outcome, Overlap, Reason, Rival }
-import ./worlds { World, random_world, world_of_many_kinds }
+import ./worlds { World, crowded_world, random_world, world_of_many_kinds }
 
 // What's left of a candidate from this start on.
 data Piece { candidate: Candidate<Int>, start: Int }
@@ -298,4 +298,10 @@ test "settling agrees with the plain version where many kinds join" {
   set_time_limit(120s)
   first = 10 * each(0..8)
   for seed in first..first + 10 { expect_agreement(world_of_many_kinds(seed)) }
+}
+
+test "settling agrees with the plain version in crowds" {
+  set_time_limit(120s)
+  first = 50 * each(0..8)
+  for seed in first..first + 50 { expect_agreement(crowded_world(seed)) }
 }

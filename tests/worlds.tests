@@ -115,3 +115,47 @@ pub fn world_of_many_kinds(seed: Size) -> World {
 
   World { kinds, rules, candidates }
 }
+
+// Stretches a world, and strews it with short marks that its spans hold, merge with or are blocked
+// by. So its merges and joins meet crowds.
+pub fn crowded_world(seed: Size) -> World {
+  var rng = random.new(u64(seed)), world = random_world(seed, true, false)
+  for edit each in world.candidates {
+    each = Candidate { ..each, start: each.start * 40, end: each.end * 40 }
+  }
+
+  for edit rule in world.rules {
+    if rule is :joining(a, b, gap) { rule = :joining(a, b, gap * 40) }
+  }
+
+  first_mark = world.kinds.size
+  for mark in first_mark..first_mark + 2 {
+    world.kinds.push(Kind { name: mark, priority: rng.below(3) })
+    for outer in 0..first_mark {
+      actions = [Action.nest, :nest, :nest, :nest, :merge, :merge, :drop]
+      world.rules.push(:containing(outer, mark, actions[rng.below(actions.size)]))
+    }
+  }
+
+  for _ in 0..200 {
+    start = rng.below(600) - 200
+    kind = first_mark + rng.below(2)
+    world.candidates.push(Candidate { start, end: start + 1, kind, confidence: rng.float() })
+  }
+
+  with_costly_joins(world)
+}
+
+// Begins, far from the rest, with joins that are called off so often that the board goes over to
+// keeping its survivors by kind.
+fn with_costly_joins(take world: World) -> World {
+  (wall, walker) = (Int(world.kinds.size), world.kinds.size + 1)
+  world.kinds.extend([Kind { name: wall, priority: 9 }, Kind { name: walker, priority: 8 }])
+  world.rules.push(:joining(walker, walker, 100))
+  for at in 0..140 {
+    kind = if 1 <= at <= 70 { wall } else { walker }
+    world.candidates.push(Candidate { start: at - 1_000, end: at - 999, kind })
+  }
+
+  world
+}
