@@ -4,8 +4,8 @@ part rivals, proofs/pieces
 import ./edges { Edges }
 import ./extent { Extent, Side }
 import ./index { Index }
-import ./precedence { Contender, Score }
 import ./kind_index { KindIndex }
+import ./precedence { Contender, Score }
 import ./roster { Roster }
 import ./rulebook { Region, Rulebook }
 

@@ -46,6 +46,8 @@ pub fn enter(edit board: Board, contender: Contender) -> Record {
     spec record = Record { survivors, losses, pieces: proof_only(placed) }
 
     decreases total_length(pieces)
+
+    // What's claimed above already holds of the pieces that have been judged.
     invariant identical(board.rules, old board.rules) and only_grew(old board.ground, board.ground)
     invariant if survivors.is_empty() { identical(board, old board) }
     invariant record.is_true_to(board.ground)

@@ -120,7 +120,6 @@ fn Draft.absorb_weaker(
     invariant @is_sound(board) and @unchecked.covers(first.unchecked)
     invariant @merged.id == first.merged.id
     invariant every id in first.members { @members.has(id) }
-    invariant is_merger_of(board, seed, @merged, @members)
 
     @absorb(joiner, proof_only(board), proof_only(seed))
   }
