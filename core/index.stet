@@ -78,15 +78,20 @@ fn Index.search_group(self, reach: u64, extent: Extent, limit: Int, edit ids: Li
   }
 
   earliest = Int(max(i128(extent.start) - i128(reach), i128(Int.min_value())))
-  nearby = @ends.iter().at_least((reach, earliest, 0)).less_than((reach, extent.end, 0))
+  nearby = @ends.iter().at_least((reach, earliest, 0))
+
+  // Watching for this key is quicker than a second search of the map.
+  too_far = (reach, extent.end, 0)
   spec entries = nearby.entries()
   prove every entry in entries {
-    if entry.value > extent.start { @overlaps_at(entry.key.2, extent) }
+    if entry.key < too_far and entry.value > extent.start { @overlaps_at(entry.key.2, extent) }
   }
 
   prove every id, other in @extents {
     if other.overlaps(extent) and reach_of(other) == reach {
-      any entry in entries { entry.key.2 == id and entry.value == other.end }
+      any entry in entries {
+        entry.key < too_far and entry.key.2 == id and entry.value == other.end
+      }
     }
   }
 
@@ -98,7 +103,7 @@ fn Index.search_group(self, reach: u64, extent: Extent, limit: Int, edit ids: Li
       if entries[i].value > extent.start { ids.has(entries[i].key.2) }
     }
 
-    if ids.size >= limit { return }
+    if entry.key >= too_far or ids.size >= limit { return }
     if entry.value > extent.start { ids.push(entry.key.2) }
   }
 }
