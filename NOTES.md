@@ -16,6 +16,7 @@ These hold for every table.
 8. A join that's called off changes nothing.
 9. No piece that survives a trim is shorter than its kind's least length.
 10. Only a sliver is ever lost as too short.
+11. Once a table is built, kinds that a call doesn't use, and their rules, don't noticeably slow that call.
 
 ## Other rules
 - Precedence goes by the kind's priority, then the higher confidence, the longer span, the earlier start, and last the kind that the table lists first.
@@ -43,6 +44,7 @@ These hold for every table.
 - Fates, sources and explanations treat a join as a merge.
 - A span's gaps are the stretches that it covers but that none of its sources supplied, in order, each taken as far as it runs. What a source lost, it didn't supply.
 - A source supplies all that it found and didn't lose, even a stretch that it kept in another span. So if one piece of a trimmed candidate joins across a later piece, which then nests there, that stretch isn't a gap.
+- Twice as long a transcript takes about twice the time, even if its fragments are of many kinds, its span keeps changing kind, or its words keep calling off a join.
 - With join rules, settling a result's own spans again may join or drop some of them. To add to a result, keep the original candidates and add to those.
 
 ### Slivers

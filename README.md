@@ -101,9 +101,21 @@ A span's `gaps` are the stretches that it covers but that none of its sources su
 A `winner`, or a span that blocked a merge, has the `start`, `end` and `kind` that it had when the loser met it. Later merges and joins may have grown it or changed its kind, so its `span` says where it ended up, and `explain` gives both, as in `lost 12..15 to date 8..20 (now part of link 0..20)`.
 
 ## Speed
-A million candidates that each overlap a few others take 3 to 6 seconds and about 500 MB. The time grows with the number of candidates, and with the number of survivors that each one overlaps. So it's quadratic if thousands of spans each cover thousands of others. A merge that would change a survivor's kind also looks at every span that it holds, even if the merge is then called off. So 8,000 such merges with a span that holds 8,000 others take about a second.
+A million candidates that each overlap a few others take 3 to 6 seconds and about 500 MB. A million fragments join into one span in 1 to 14 seconds, depending on the order of their confidences, and take about 500 MB. They take little longer if they're of 100 kinds that all join.
 
-A million fragments join into one span in 1 to 12 seconds, depending on the order of their confidences, and take about 500 MB. The size of a rule's gap makes no difference to finding a neighbor. But each try at a join looks at every survivor in the gap, and at all that the weaker side holds if its kind would change. A join that's called off is tried again whenever the span takes in another candidate. So 8,000 fragments whose span is kept from a neighbor by 8,000 others take 1 to 3 seconds, and that grows with the product of the two numbers.
+A transcript of 200,000 words and as many fragments takes a second or two. That's so even if its span keeps changing kind, or its words keep it from joining a neighbor.
+
+Build a table once, since that takes time for each rule. After that, a call's time doesn't grow with the kinds that it doesn't use, or with their rules, and 50,000 calls of three candidates take under 0.1 seconds. Having any join rule at all adds up to a third to the very quickest calls.
+
+These can still be slow. In each, the time grows with the product of the two numbers, so five times as many of both take 25 times as long.
+
+| What's slow | Example | Time |
+|-|-|-|
+| Many candidates that each overlap many survivors | 20,000 spans that each hold the next, or 20,000 candidates that each cover the same 20,000 words | 3 to 6 s, so about 2 minutes at 100,000 |
+| Many merges that are called off, and that would each have changed the kind of a span that holds many others | 20,000 bridges from an intro to speech, which holds 20,000 words that the intro can't | 10 s, so about 4 minutes at 100,000 |
+| A join that's called off again and again, each time after it has grown by merging with a span that it crosses, and taken in many others too | 20,000 fragments whose far neighbor is inside such a span, with one blocker and 20,000 spans to merge with in the gap | 16 s, so about 7 minutes at 100,000 |
+| Many joins that each meet a crowd of very many kinds | 100,000 fragments that are kept from an intro by words of 1,000 kinds | 6 s, or 1 s with 100 kinds |
+| Many fragments of very many kinds that join, if a crowd that they can't join is nearer than any neighbor and within a rule's gap | 100,000 fragments of 1,000 speakers who join across any gap, and who each also spoke before 100,000 words | 13 s, or 1 s with 100 speakers |
 
 ## What's proved
 These rules hold for every call, unless it panics. Only tests look for panics. The rules limit what an answer can be, but don't single out the right one. So it's only tested that spans do nest, merge or join whenever your table says to, and that a candidate loses no more than it has to.
@@ -136,7 +148,7 @@ The claims are on `Table.new` and `Table.settle` in overlaps.stet, in the terms 
 - Only a sliver is lost as `:too_short`. The stretch is shorter than its kind's least length, and each of its ends is an end of the candidate or is where a trim cut it. It has the `winner` and `overlap` of a trim's loss that's next to it.
 
 **Joins**
-- If a span tries its neighbors and every join is called off, nothing changes. This is proved of that one step, `join_once` in core/join.stet.
+- If a span tries its neighbors and every join is called off, nothing changes. This is proved of that one step, `join_once` in core/join.stet. A tally of the work is kept after it, to choose how later searches are made. That the choice changes no answer is only tested.
 
 **Two calls**
 - Leaving out any of the dropped candidates changes neither `spans` nor `roots`, nor any other candidate's fate.
@@ -155,5 +167,7 @@ These are tested by examples, and by comparing every span and fate with a slow, 
 - A `winner` or a blocker is exactly a span that stood when the loser met it. The proofs would let it be any part of the span that it ended up in, with the `overlap` and `reason` that fit that part.
 
 These are tested too:
+- The shortcuts for crowds and for many kinds give the plain version's answers, on hundreds of random tables.
+- Speed, by the scripts in test/. On fixed and on drawn inputs, they compare a large table with a small one, many kinds with one, and a long transcript with short ones.
 - The words of `explain` and of the errors, and which mistake an error names.
 - Nothing panics, with positions from all over Int's range. The package's own indexes are checked at run time, and `explain` requires the position of a candidate.
