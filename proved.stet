@@ -74,6 +74,9 @@ pub proof fn dropped_candidates_change_nothing(
 
       tournament.dropped_contenders_change_nothing(rules.rulebook, a, b)
       prove one.survivors == two.survivors and one.gaps == two.gaps
+
+      // A candidate's fate is just its contender's, with the kinds named.
+      prove every y in ys { one.fates.get(y) == two.fates.get(y) }
     }
   }
 }
