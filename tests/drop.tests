@@ -14,8 +14,7 @@ test "spans that are apart or only touch are all kept, in reading order" {
 
 test "priority beats confidence, and the loser is told that there was no rule" {
   settled = table_with([]).settle([found(:date, 5, 9, 0.99), found(:link, 0, 20, 0.1)])
-  expect outline(settled) == "link 0..20"
-  expect settled.spans[0].confidence == 0.1
+  expect outline(settled) == "link 0..20 (0.1)"
   expect settled.fates[0] == Fate {
     outcome: :dropped,
     spans: [],
@@ -26,7 +25,7 @@ test "priority beats confidence, and the loser is told that there was no rule" {
 test "confidence decides between kinds of equal priority" {
   level = Table.new(Label.all.map(name => Kind { name }), [:crossing(:link, :date, :drop)])
   settled = level.settle([found(:link, 0, 20, 0.4), found(:date, 18, 22, 0.6)])
-  expect outline(settled) == "date 18..22"
+  expect outline(settled) == "date 18..22 (0.6)"
   expect settled.fates[0].losses == [lost(0, 20, met(:date, 18, 22, 0), :crosses, :drop_rule)]
 }
 

@@ -1,9 +1,6 @@
 import overlaps { Candidate, Fate, Gap, Kind, Loss, Reason, Rival, Rule, Span, Table }
-import ./helpers { found, outline, table_with }
+import ./helpers { found, highest, lowest, outline, table_with }
 import ./worlds { World, random_world }
-
-const lowest = Int.min_value()
-const highest = Int.max_value()
 
 test "spans can be trimmed and merged at both ends of Int's range" {
   settled = table_with([:containing(:sentence, :name, :trim), :crossing(:name, :name, :merge)])
@@ -26,7 +23,7 @@ test "confidences may be negative or infinite" {
     found(:name, 11, 16, F64.infinity()),
   ])
 
-  expect outline(settled) == "name 1..6, name 11..16"
+  expect outline(settled) == "name 1..6 (-2.5), name 11..16 (Infinity)"
 }
 
 test "kinds may be named by text, and one table settles many sequences" {

@@ -1,7 +1,28 @@
 // A small vocabulary for the examples.
 import overlaps { Candidate, Kind, Loss, Overlap, Reason, Rival, Rule, Settlement, Table }
 
-pub type Label = link | date | name | number | sentence
+pub type Label =
+  | link
+  | date
+  | name
+  | number
+  | sentence
+  | quote
+  | page
+  | note
+  | phone
+  | street
+  | city
+  | word
+  | speech
+  | music
+  | jingle
+  | beep
+  | intro
+  | host
+
+pub const lowest = Int.min_value()
+pub const highest = Int.max_value()
 
 // A link beats a date, and so on down the list. Only a number is indivisible.
 pub fn table_with(rules: [Rule<Label>]) -> Table<Label> {
@@ -32,15 +53,30 @@ pub fn lost(
   Loss { start, end, winner, overlap, reason }
 }
 
-// Writes the forest as in "sentence 0..9 (date 0..4, name 5..9), link 12..20".
-pub fn outline(settled: Settlement<Label>) -> Text { outline_of(settled, settled.roots) }
+// Writes the forest as in "sentence 0..9 [date 0..4, name 5..9], speech 12..20 (0.5) gap 14..15".
+// A confidence of 1 is left out.
+pub fn outline(settled: Settlement<Label>) -> Text {
+  var written = 0
+  text = outline_under(none, settled, edit written)
+  expect written == settled.spans.size
+  text
+}
 
-fn outline_of(settled: Settlement<Label>, siblings: [Size]) -> Text {
-  siblings
-    .map(at => {
-      span = settled.spans[at]
-      head = "{span.kind} {span.start}..{span.end}"
-      if span.children.is_empty() { head } else { "{head} ({outline_of(settled, span.children)})" }
-    })
-    .join(", ")
+// This follows the links to children, and expects the parents and the order of the spans to agree.
+fn outline_under(parent: Size?, settled: Settlement<Label>, edit written: Int) -> Text {
+  siblings = if parent is some(at) { settled.spans[at].children } else { settled.roots }
+  var texts = List<Text>()
+  for at in siblings {
+    span = settled.spans[at]
+    expect at == written and span.parent == parent
+    written += 1
+
+    var text = "{span.kind} {span.start}..{span.end}"
+    if span.confidence != 1.0 { text.add(" ({span.confidence})") }
+    for gap in span.gaps { text.add(" gap {gap.start}..{gap.end}") }
+    if span.children.size > 0 { text.add(" [{outline_under(at, settled, edit written)}]") }
+    texts.push(text)
+  }
+
+  texts.join(", ")
 }

@@ -1,27 +1,5 @@
-// The numbered cases are those that the owner gave with the request for joins.
 import overlaps { Candidate, Fate, Kind, Rule, Settlement, Table }
-
-type Label =
-  | speech
-  | music
-  | jingle
-  | beep
-  | name
-  | link
-  | sentence
-  | number
-  | street
-  | city
-  | word
-  | intro
-  | host
-
-const lowest = Int.min_value()
-const highest = Int.max_value()
-
-fn found(kind: Label, start: Int, end: Int, confidence: F64 = 1.0) -> Candidate<Label> {
-  Candidate { start, end, kind, confidence }
-}
+import ./helpers { Label, found, highest, lowest, outline }
 
 // Every priority is 0, apart from that of a kind which is singled out. The answer has to be the
 // same whichever candidate comes first, forward or backward.
@@ -44,16 +22,7 @@ fn settle(
   settled
 }
 
-// Writes each span as in "speech 0..9 (0.5) gap 3..4", after a ">" if it has a parent.
-fn spans_of(settled: Settlement<Label>) -> List<Text> {
-  settled.spans.map(span => {
-    mark = if span.parent is none { "" } else { "> " }
-    gaps = span.gaps.map(gap => " gap {gap.start}..{gap.end}").join("")
-    "{mark}{span.kind} {span.start}..{span.end} ({span.confidence}){gaps}"
-  })
-}
-
-test "case 1: fragments join if they touch or are within the gap" {
+test "fragments join if they touch or are within the gap" {
   settled = settle(
     [:joining(:speech, :speech, 2)],
     [
@@ -64,13 +33,13 @@ test "case 1: fragments join if they touch or are within the gap" {
     ],
   )
 
-  expect spans_of(settled) == ["speech 0..30 (0.9) gap 20..22", "speech 33..40 (0.8)"]
+  expect outline(settled) == "speech 0..30 (0.9) gap 20..22, speech 33..40 (0.8)"
   expect settled.fates.map(fate => fate.outcome) == [:merged, :kept, :merged, :kept]
   expect settled.sources == [[1, 2, 0], [3]]
   expect settled.explain(0) == "merged into speech 0..30"
 }
 
-test "case 2: what's judged later meets the joined span, gap and all" {
+test "what's judged later meets the joined span, gap and all" {
   rules: List<Rule<Label>> = [:joining(:speech, :speech, 3)]
   candidates = [
     found(:speech, 0, 10, 0.9),
@@ -78,33 +47,33 @@ test "case 2: what's judged later meets the joined span, gap and all" {
     found(:speech, 11, 12, 0.5),
   ]
   merged = settle(rules, candidates)
-  expect spans_of(merged) == ["speech 0..20 (0.9) gap 10..11 gap 12..13"]
+  expect outline(merged) == "speech 0..20 (0.9) gap 10..11 gap 12..13"
   expect merged.fates[2].outcome == :merged
 
   dropped = settle(rules + [:containing(:speech, :speech, :drop)], candidates)
-  expect spans_of(dropped) == ["speech 0..20 (0.9) gap 10..13"]
+  expect outline(dropped) == "speech 0..20 (0.9) gap 10..13"
   expect dropped.explain(2)
     == "dropped: lost 11..12 to speech 0..20, which it was inside (the table says to drop)"
 }
 
-test "case 3: a stronger span in the gap calls a join off, unless it can nest" {
+test "a stronger span in the gap calls a join off, unless it can nest" {
   rules: List<Rule<Label>> = [:joining(:speech, :speech, 2)]
   candidates = [found(:speech, 0, 10, 0.9), found(:speech, 12, 20, 0.8), found(:beep, 10, 12)]
   strong = Kind { name: Label.beep, priority: 1 }
   apart = settle(rules, candidates, strong)
-  expect spans_of(apart) == ["speech 0..10 (0.9)", "beep 10..12 (1)", "speech 12..20 (0.8)"]
+  expect outline(apart) == "speech 0..10 (0.9), beep 10..12, speech 12..20 (0.8)"
   expect apart.fates.all(fate => fate.outcome == :kept and fate.losses.is_empty())
 
   nested = settle(rules + [:containing(:speech, :beep, :nest)], candidates, strong)
-  expect spans_of(nested) == ["speech 0..20 (0.9) gap 10..12", "> beep 10..12 (1)"]
+  expect outline(nested) == "speech 0..20 (0.9) gap 10..12 [beep 10..12]"
 
   dropped = settle(rules, candidates, Kind { name: Label.beep, priority: -1 })
-  expect spans_of(dropped) == ["speech 0..20 (0.9) gap 10..12"]
+  expect outline(dropped) == "speech 0..20 (0.9) gap 10..12"
   expect dropped.explain(2)
     == "dropped: lost 10..12 to speech 0..20, which it was inside (the table has no rule for that)"
 }
 
-test "case 4: names join within a sentence, but not from one to the next" {
+test "names join within a sentence, but not from one to the next" {
   settled = settle(
     [:joining(:name, :name, 1), :containing(:sentence, :name, :nest)],
     [
@@ -117,38 +86,33 @@ test "case 4: names join within a sentence, but not from one to the next" {
     Kind { name: Label.sentence, priority: 1 },
   )
 
-  expect spans_of(settled) == [
-    "sentence 0..10 (1)",
-    "> name 6..10 (0.9)",
-    "sentence 11..30 (1)",
-    "> name 11..19 (0.8) gap 14..15",
-  ]
+  expect outline(settled)
+    == "sentence 0..10 [name 6..10 (0.9)], sentence 11..30 [name 11..19 (0.8) gap 14..15]"
   expect settled.fates.all(fate => fate.losses.is_empty())
 }
 
-test "case 5: the stronger neighbor comes first, and the new span goes by its own kind" {
+test "the stronger neighbor comes first, and the new span goes by its own kind" {
   rules: List<Rule<Label>> = [:joining(:number, :street, 1), :joining(:number, :city, 1)]
   candidates = [found(:city, 0, 6, 0.8), found(:number, 7, 9, 0.5), found(:street, 10, 20, 0.9)]
-  expect spans_of(settle(rules, candidates)) == ["city 0..6 (0.8)", "street 7..20 (0.9) gap 9..10"]
-  expect spans_of(settle(rules + [:joining(:street, :city, 1)], candidates))
-    == ["street 0..20 (0.9) gap 6..7 gap 9..10"]
+  expect outline(settle(rules, candidates)) == "city 0..6 (0.8), street 7..20 (0.9) gap 9..10"
+  expect outline(settle(rules + [:joining(:street, :city, 1)], candidates))
+    == "street 0..20 (0.9) gap 6..7 gap 9..10"
 }
 
-test "case 6: a trimmed piece joins, but not across what trimmed it" {
+test "a trimmed piece joins, but not across what trimmed it" {
   settled = settle(
     [:joining(:music, :music, 5), :containing(:music, :beep, :trim)],
     [found(:beep, 40, 42), found(:music, 0, 100, 0.5), found(:music, 103, 110, 0.9)],
     Kind { name: Label.beep, priority: 1 },
   )
 
-  expect spans_of(settled)
-    == ["music 0..40 (0.5)", "beep 40..42 (1)", "music 42..110 (0.9) gap 100..103"]
+  expect outline(settled) == "music 0..40 (0.5), beep 40..42, music 42..110 (0.9) gap 100..103"
   Fate { outcome, spans, losses } = settled.fates[1]
   expect outcome == :trimmed and spans == [0, 2]
   expect losses.map(loss => (loss.start, loss.end)) == [(40, 42)]
 }
 
-test "case 7: a dropped candidate joins nothing" {
+test "a dropped candidate joins nothing" {
   settled = settle(
     [:joining(:name, :name, 1)],
     [
@@ -160,17 +124,17 @@ test "case 7: a dropped candidate joins nothing" {
     Kind { name: Label.link, priority: 1 },
   )
 
-  expect spans_of(settled) == ["name 0..4 (0.9)", "link 7..9 (1)", "name 12..16 (0.8)"]
+  expect outline(settled) == "name 0..4 (0.9), link 7..9, name 12..16 (0.8)"
   expect settled.explain(1)
     == "dropped: lost 5..11 to link 7..9, which it contained (the table has no rule for that)"
 }
 
-test "case 8: a gap may be as large as any position" {
+test "a gap may be as large as any position" {
   rules: List<Rule<Label>> = [:joining(:speech, :speech, highest)]
   last = found(:speech, highest - 1, highest)
   expect settle(rules, [found(:speech, lowest, lowest + 1), last]).spans.size == 2
-  expect spans_of(settle(rules, [found(:speech, -1, 0), last]))
-    == ["speech -1..{highest} (1) gap 0..{highest - 1}"]
+  expect outline(settle(rules, [found(:speech, -1, 0), last]))
+    == "speech -1..{highest} gap 0..{highest - 1}"
   expect settle(rules, [found(:speech, -2, -1), last]).spans.size == 1
   expect settle(rules, [found(:speech, -3, -2), last]).spans.size == 2
 }
@@ -186,7 +150,7 @@ test "of two neighbors that are pieces of one candidate, the left is tried first
     [found(:beep, 10, 14), found(:music, 0, 30, 0.9), found(:speech, 11, 13, 0.5)],
   )
 
-  expect spans_of(settled) == ["beep 0..14 (1)", "music 14..30 (0.9)"]
+  expect outline(settled) == "beep 0..14, music 14..30 (0.9)"
 }
 
 test "of equally near neighbors only the outermost is tried" {
@@ -197,8 +161,7 @@ test "of equally near neighbors only the outermost is tried" {
   ]
 
   candidates = [found(:name, 6, 10), found(:sentence, 0, 10, 0.9), found(:city, 11, 15, 0.5)]
-  expect spans_of(settle(rules, candidates))
-    == ["sentence 0..15 (0.9) gap 10..11", "> name 6..10 (1)"]
+  expect outline(settle(rules, candidates)) == "sentence 0..15 (0.9) gap 10..11 [name 6..10]"
 }
 
 test "a join that's called off takes its merges with it" {
@@ -208,7 +171,7 @@ test "a join that's called off takes its merges with it" {
     found(:speech, 15, 20, 0.8),
     found(:music, 11, 12, 0.85),
   ]
-  expect spans_of(settle(rules, candidates)) == ["speech 0..20 (0.9) gap 10..11 gap 12..15"]
+  expect outline(settle(rules, candidates)) == "speech 0..20 (0.9) gap 10..11 gap 12..15"
 
   blocked = candidates[..] + [found(:beep, 13, 14)]
   expect settle(rules, blocked) == settle(rules[1..], blocked)
@@ -221,7 +184,7 @@ test "an indivisible span may join" {
     Kind { name: Label.number, is_indivisible: true },
   )
 
-  expect spans_of(settled) == ["number 0..5 (1)"]
+  expect outline(settled) == "number 0..5"
 }
 
 test "what a source lost is a gap, and runs on into the gap beside it" {
@@ -234,7 +197,7 @@ test "what a source lost is a gap, and runs on into the gap beside it" {
     [found(:beep, 8, 12), found(:speech, 13, 20, 0.9), found(:music, 0, 10, 0.5)],
   )
 
-  expect spans_of(settled) == ["speech 0..20 (0.9) gap 8..13", "> beep 8..12 (1)"]
+  expect outline(settled) == "speech 0..20 (0.9) gap 8..13 [beep 8..12]"
 }
 
 test "what a source kept in another span isn't a gap" {
@@ -248,8 +211,7 @@ test "what a source kept in another span isn't a gap" {
     [found(:beep, 4, 6), found(:speech, 12, 20, 0.9), found(:music, 0, 10, 0.5)],
   )
 
-  expect spans_of(settled)
-    == ["speech 0..20 (0.9) gap 4..6 gap 10..12", "> beep 4..6 (1)", "> music 6..10 (0.5)"]
+  expect outline(settled) == "speech 0..20 (0.9) gap 4..6 gap 10..12 [beep 4..6, music 6..10 (0.5)]"
 }
 
 test "a growing span takes in at once all the weaker survivors that it merges with" {
@@ -269,7 +231,7 @@ test "a growing span takes in at once all the weaker survivors that it merges wi
     ],
   )
 
-  expect spans_of(settled) == ["speech 0..30 (0.9)"]
+  expect outline(settled) == "speech 0..30 (0.9)"
   expect settled.sources == [[0, 1, 2, 3]]
 }
 
@@ -281,11 +243,11 @@ test "settling a result's own spans again may join some and drop others" {
     found(:speech, 12, 20, 0.5),
     found(:speech, 20, 30, 0.9),
   ])
-  expect spans_of(first) == ["speech 0..10 (0.9)", "beep 10..12 (0.8)", "speech 12..30 (0.9)"]
+  expect outline(first) == "speech 0..10 (0.9), beep 10..12 (0.8), speech 12..30 (0.9)"
 
   second =
     settle(rules, first.spans.map(span => found(span.kind, span.start, span.end, span.confidence)))
-  expect spans_of(second) == ["speech 0..30 (0.9) gap 10..12"]
+  expect outline(second) == "speech 0..30 (0.9) gap 10..12"
   expect second.explain(1)
     == "dropped: lost 10..12 to speech 0..30, which it was inside (the table has no rule for that)"
 }
@@ -312,7 +274,7 @@ test "a join that was called off goes ahead once the span has a kind that can ho
   speech = List.filled_by(size, at => found(:speech, 10 * at, 10 * at + 10))
   ends = [found(:host, 10 * size, 10 * size + 10), found(:intro, -10, 0)]
   settled = show.settle(words + ends + speech)
-  expect settled.roots == [0] and spans_of(settled)[0] == "host -10..{10 * size + 10} (1)"
+  expect settled.roots == [0] and outline(settled).starts_with("host -10..{10 * size + 10} [")
   expect settled.spans[0].children.size == size
   expect settled.fates[..size + 1].all(fate => fate.outcome == :kept)
   expect settled.fates[size + 1..].all(fate => fate.outcome == :merged)

@@ -9,7 +9,7 @@ const names_merge: List<Rule<Label>> = [
 test "a merged span covers both, and has the winner's kind and confidence" {
   merging = table_with([:crossing(:link, :name, :merge)])
   settled = merging.settle([found(:name, 3, 12, 0.9), found(:link, 0, 5, 0.2)])
-  expect outline(settled) == "link 0..12" and settled.spans[0].confidence == 0.2
+  expect outline(settled) == "link 0..12 (0.2)"
   expect settled.fates[0] == Fate<Label> { outcome: :merged, spans: [0], losses: [] }
   expect settled.fates[1].outcome == :kept
 }
@@ -27,7 +27,7 @@ test "a bridge merges two survivors, and those that lost to either name the merg
     found(:number, 0, 6),
   ])
 
-  expect outline(settled) == "name 0..12" and settled.spans[0].confidence == 0.9
+  expect outline(settled) == "name 0..12 (0.9)"
   expect settled.fates.map(fate => fate.outcome) == [:merged, :kept, :merged, :dropped]
   expect settled.fates[3].losses[0].winner == met(:name, 0, 12, 0)
 }
@@ -45,7 +45,7 @@ test "a merge is called off if the merged span couldn't hold what the loser coul
   candidates = [found(:link, 0, 5), found(:date, 7, 9), found(:name, 4, 12)]
   expect outline(table_with(rules).settle(candidates)) == "link 0..5, date 7..9"
   expect outline(table_with(rules + [:containing(:link, :date, :nest)]).settle(candidates))
-    == "link 0..12 (date 7..9)"
+    == "link 0..12 [date 7..9]"
 }
 
 test "a merge is called off for a child that's far from the bridge" {
@@ -63,7 +63,7 @@ test "a merge is called off for a child that's far from the bridge" {
     found(:sentence, 4, 9),
   ])
 
-  expect outline(settled) == "link 0..5, date 8..20 (number 16..20)"
+  expect outline(settled) == "link 0..5, date 8..20 [number 16..20]"
   expect settled.fates[3].losses
     == [lost(4, 9, met(:link, 0, 5, 0), :crosses, :merge_blocked_by(met(:number, 16, 20, 2)))]
 }
@@ -72,7 +72,7 @@ test "a loser is trimmed first, and what's left of it merges" {
   settled = table_with(names_merge + [:crossing(:link, :name, :trim)])
     .settle([found(:link, 0, 5), found(:name, 8, 12, 0.9), found(:name, 3, 10, 0.5)])
 
-  expect outline(settled) == "link 0..5, name 5..12"
+  expect outline(settled) == "link 0..5, name 5..12 (0.9)"
   expect settled.fates[2] == Fate {
     outcome: :trimmed,
     spans: [1],

@@ -15,14 +15,14 @@ test "a weak span can hold stronger ones, and a strong one weaker ones" {
     found(:sentence, 0, 15),
   ])
 
-  expect outline(settled) == "sentence 0..15 (link 0..10 (number 7..9), number 12..15)"
+  expect outline(settled) == "sentence 0..15 [link 0..10 [number 7..9], number 12..15]"
   expect settled.spans.map(span => span.parent) == [none, 0, 1, 0]
 }
 
 test "nesting needs the leave of every span above, and not just the nearest" {
   nesting = table_with([:containing(:link, :date, :nest), :containing(:date, :number, :nest)])
   settled = nesting.settle([found(:link, 0, 20), found(:date, 5, 15), found(:number, 5, 9)])
-  expect outline(settled) == "link 0..20 (date 5..15)"
+  expect outline(settled) == "link 0..20 [date 5..15]"
   expect settled.fates[2].losses == [lost(5, 9, met(:link, 0, 20, 0), :inside, :no_rule)]
 }
 
@@ -34,7 +34,7 @@ test "a rule to nest doesn't let spans cross" {
 test "a sentence that is nothing but a link still holds it" {
   nesting = table_with([:containing(:sentence, :link, :nest)])
   settled = nesting.settle([found(:link, 0, 10), found(:sentence, 0, 10)])
-  expect outline(settled) == "sentence 0..10 (link 0..10)"
+  expect outline(settled) == "sentence 0..10 [link 0..10]"
 }
 
 test "a span that can't nest in its own double isn't told that there's no rule" {

@@ -1,16 +1,8 @@
-// The numbered cases are those that the owner gave with the request to clear slivers away. Case 7
-// is in table.tests.
-import overlaps {
-  Candidate, Fate, Gap, Kind, Loss, Overlap, Reason, Rival, Rule, Settlement, Table,
-}
-
-type Label = phone | speech | quote | link | date | music | note | jingle
-
-const lowest = Int.min_value()
-const highest = Int.max_value()
+import overlaps { Fate, Kind, Rule, Table }
+import ./helpers { Label, found, highest, lost, lowest, met, outline }
 
 // A phone, speech, a quote and a link have priority 1. Only one kind has a least length.
-fn table_with(kind: Label, least_length: Int, rules: [Rule<Label>]) -> Table<Label> {
+fn table_with_least(kind: Label, least_length: Int, rules: [Rule<Label>]) -> Table<Label> {
   kinds = Label.all.map(name => Kind {
     name,
     priority: Int(name is :phone | :speech | :quote | :link),
@@ -22,40 +14,13 @@ fn table_with(kind: Label, least_length: Int, rules: [Rule<Label>]) -> Table<Lab
 
 // Speech trims the music that contains it.
 fn radio(least_length: Int, more: [Rule<Label>] = []) -> Table<Label> {
-  table_with(:music, least_length, more + [:containing(:music, :speech, :trim)])
+  table_with_least(:music, least_length, more + [:containing(:music, :speech, :trim)])
 }
 
-fn found(kind: Label, start: Int, end: Int, confidence: F64 = 1.0) -> Candidate<Label> {
-  Candidate { start, end, kind, confidence }
-}
-
-fn met(kind: Label, start: Int, end: Int, span: Size) -> Rival<Label> {
-  Rival { start, end, kind, span }
-}
-
-fn lost(
-  start: Int,
-  end: Int,
-  winner: Rival<Label>,
-  overlap: Overlap,
-  reason: Reason<Label>,
-) -> Loss<Label> {
-  Loss { start, end, winner, overlap, reason }
-}
-
-// Writes the spans as in "quote 0..9, > link 2..4", with a ">" before one that has a parent.
-fn spans_of(settled: Settlement<Label>) -> Text {
-  settled.spans
-    .map(
-      span => "{if span.parent is none { "" } else { "> " }}{span.kind} {span.start}..{span.end}"
-    )
-    .join(", ")
-}
-
-test "case 1: a candidate that's trimmed to a sliver is dropped" {
-  trimming = table_with(:date, 4, [:crossing(:phone, :date, :trim)])
+test "a candidate that's trimmed to a sliver is dropped" {
+  trimming = table_with_least(:date, 4, [:crossing(:phone, :date, :trim)])
   settled = trimming.settle([found(:date, 0, 8), found(:phone, 3, 12)])
-  expect spans_of(settled) == "phone 3..12"
+  expect outline(settled) == "phone 3..12"
   phone = met(:phone, 3, 12, 0)
   losses = [lost(0, 3, phone, :crosses, :too_short), lost(3, 8, phone, :crosses, :trim_rule)]
   expect settled.fates[0] == Fate { outcome: :dropped, spans: [], losses }
@@ -65,11 +30,11 @@ test "case 1: a candidate that's trimmed to a sliver is dropped" {
       + "lost 3..8 to phone 3..12, which it crossed (the table says to trim)"
 
   longer = trimming.settle([found(:date, 0, 8), found(:phone, 4, 12)])
-  expect spans_of(longer) == "date 0..4, phone 4..12"
+  expect outline(longer) == "date 0..4, phone 4..12"
   expect longer.fates[0].losses == [lost(4, 8, met(:phone, 4, 12, 1), :crosses, :trim_rule)]
 }
 
-test "case 2: a sliver names the winner before it, or else the one after it" {
+test "a sliver names the winner before it, or else the one after it" {
   settled = radio(5).settle([
     found(:music, 0, 100),
     found(:speech, 2, 40),
@@ -77,7 +42,7 @@ test "case 2: a sliver names the winner before it, or else the one after it" {
     found(:speech, 70, 96),
   ])
 
-  expect spans_of(settled) == "speech 2..40, speech 43..60, music 60..70, speech 70..96"
+  expect outline(settled) == "speech 2..40, speech 43..60, music 60..70, speech 70..96"
   losses = [
     lost(0, 2, met(:speech, 2, 40, 0), :around, :too_short),
     lost(2, 40, met(:speech, 2, 40, 0), :around, :trim_rule),
@@ -89,25 +54,23 @@ test "case 2: a sliver names the winner before it, or else the one after it" {
   expect settled.fates[0] == Fate { outcome: :trimmed, spans: [2], losses }
 }
 
-test "case 3: a candidate that no trim touches is never a sliver" {
+test "a candidate that no trim touches is never a sliver" {
   settled = radio(5, [:joining(:music, :music, 1)])
     .settle([found(:music, 0, 2), found(:music, 2, 4), found(:music, 10, 11)])
-  expect spans_of(settled) == "music 0..4, music 10..11"
+  expect outline(settled) == "music 0..4, music 10..11"
   expect settled.fates.all(fate => fate.losses.is_empty())
 }
 
-test "case 4: a sliver is measured by itself, and never joins" {
+test "a sliver is measured by itself, and never joins" {
   candidates = [found(:music, 0, 20, 0.9), found(:music, 21, 60, 0.5), found(:speech, 24, 50)]
   settled = radio(5, [:joining(:music, :music, 1)]).settle(candidates)
-  expect spans_of(settled) == "music 0..20, speech 24..50, music 50..60"
-  expect settled.spans.all(span => span.gaps.is_empty())
+  expect outline(settled) == "music 0..20 (0.9), speech 24..50, music 50..60 (0.5)"
   speech = met(:speech, 24, 50, 1)
   expect settled.fates[1].losses
     == [lost(21, 24, speech, :around, :too_short), lost(24, 50, speech, :around, :trim_rule)]
 
   joined = radio(3, [:joining(:music, :music, 1)]).settle(candidates)
-  expect spans_of(joined) == "music 0..24, speech 24..50, music 50..60"
-  expect joined.spans[0].gaps == [Gap { start: 20, end: 21 }]
+  expect outline(joined) == "music 0..24 (0.9) gap 20..21, speech 24..50, music 50..60 (0.5)"
 }
 
 const notes: List<Rule<Label>> = [
@@ -117,10 +80,10 @@ const notes: List<Rule<Label>> = [
   :crossing(:note, :quote, :trim),
 ]
 
-test "case 5: a second trim may leave a sliver" {
-  settled = table_with(:note, 5, notes)
+test "a second trim may leave a sliver" {
+  settled = table_with_least(:note, 5, notes)
     .settle([found(:quote, 10, 30), found(:link, 15, 20), found(:note, 7, 40)])
-  expect spans_of(settled) == "quote 10..30, > link 15..20, note 30..40"
+  expect outline(settled) == "quote 10..30 [link 15..20], note 30..40"
   quote = met(:quote, 10, 30, 0)
   expect settled.fates[2].losses == [
     lost(7, 10, quote, :crosses, :too_short),
@@ -130,18 +93,18 @@ test "case 5: a second trim may leave a sliver" {
   ]
 }
 
-test "case 6: a least length may be the highest position" {
+test "a least length may be the highest position" {
   both = radio(highest).settle([found(:music, lowest, highest), found(:speech, -1, 0)])
-  expect spans_of(both) == "music {lowest}..-1, speech -1..0, music 0..{highest}"
+  expect outline(both) == "music {lowest}..-1, speech -1..0, music 0..{highest}"
 
   left = radio(highest).settle([found(:music, lowest, highest), found(:speech, 1, 2)])
-  expect spans_of(left) == "music {lowest}..1, speech 1..2"
+  expect outline(left) == "music {lowest}..1, speech 1..2"
   expect left.fates[0].losses[1..] == [lost(2, highest, met(:speech, 1, 2, 1), :around, :too_short)]
 }
 
 test "a sliver is too short even if another rule would have trimmed or dropped it" {
   rules = if each(true, false) { notes[..] } else { notes[..3] }
-  settled = table_with(:note, 9, rules)
+  settled = table_with_least(:note, 9, rules)
     .settle([found(:quote, 10, 30), found(:link, 15, 20), found(:note, 7, 40)])
   expect settled.fates[2].losses[0] == lost(7, 15, met(:link, 15, 20, 1), :around, :too_short)
 }
@@ -149,7 +112,7 @@ test "a sliver is too short even if another rule would have trimmed or dropped i
 test "a sliver never merges" {
   settled = radio(5, [:crossing(:music, :music, :merge)])
     .settle([found(:music, 0, 20, 0.9), found(:music, 19, 60, 0.5), found(:speech, 23, 50)])
-  expect spans_of(settled) == "music 0..20, speech 23..50, music 50..60"
+  expect outline(settled) == "music 0..20 (0.9), speech 23..50, music 50..60 (0.5)"
   expect settled.fates[1].losses[0] == lost(19, 23, met(:speech, 23, 50, 1), :around, :too_short)
 }
 

@@ -15,8 +15,8 @@ test "a span that crosses winners is trimmed back to their edges" {
 test "a winner in the middle splits the loser, and both ends are kept" {
   trimming = table_with([:containing(:name, :link, :trim)])
   settled = trimming.settle([found(:name, 0, 12, 0.5), found(:link, 4, 8)])
-  expect outline(settled) == "name 0..4, link 4..8, name 8..12"
-  expect settled.fates[0].spans == [0, 2] and settled.spans[2].confidence == 0.5
+  expect outline(settled) == "name 0..4 (0.5), link 4..8, name 8..12 (0.5)"
+  expect settled.fates[0].spans == [0, 2]
 }
 
 test "a span that is trimmed to nothing is dropped" {
@@ -47,7 +47,7 @@ test "a rule to drop comes before a rule to trim" {
 test "the part that was trimmed away knocks out nothing" {
   trimming = table_with([:crossing(:link, :date, :trim), :containing(:link, :number, :nest)])
   settled = trimming.settle([found(:link, 0, 8), found(:date, 4, 12), found(:number, 5, 7)])
-  expect outline(settled) == "link 0..8 (number 5..7), date 8..12"
+  expect outline(settled) == "link 0..8 [number 5..7], date 8..12"
 }
 
 test "what's left after a trim is judged again" {
@@ -59,7 +59,7 @@ test "what's left after a trim is judged again" {
 
   // The sentence could hold the link, but once the date has split it, its left end crosses it.
   settled = trimming.settle([found(:sentence, 0, 20), found(:link, 5, 15), found(:date, 10, 15)])
-  expect outline(settled) == "link 5..15 (date 10..15), sentence 15..20"
+  expect outline(settled) == "link 5..15 [date 10..15], sentence 15..20"
   losses = [
     lost(0, 10, met(:link, 5, 15, 0), :crosses, :no_rule),
     lost(10, 15, met(:date, 10, 15, 1), :around, :trim_rule),
@@ -76,7 +76,7 @@ test "of nested winners the outermost is named, even if they have the same exten
 
   for link_start in [0, 2] {
     settled = trimming.settle([found(:name, 3, 9), found(:link, link_start, 5), found(:date, 0, 5)])
-    expect outline(settled) == "date 0..5 (link {link_start}..5), name 5..9"
+    expect outline(settled) == "date 0..5 [link {link_start}..5], name 5..9"
     expect settled.fates[0].losses == [lost(3, 5, met(:date, 0, 5, 0), :crosses, :trim_rule)]
   }
 }
