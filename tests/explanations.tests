@@ -1,6 +1,6 @@
 // Reads explanations as a user would, and checks what they say against the table and the input.
 import overlaps { Action, Candidate, Overlap }
-import ./worlds { World, random_world }
+import ./worlds { World, worlds_of_each_sort }
 
 data Stretch { start: Int, end: Int }
 data Named { kind: Int, stretch: Stretch }
@@ -86,10 +86,7 @@ fn expect_true_clause(world: World, loser: Candidate<Int>, clause: Str) {
 }
 
 test "what an explanation says of a winner and of the table is true" {
-  has_joins = each(false, true)
-  has_slivers = each(false, true)
-  for seed in 0..2_000 {
-    world = random_world(seed, has_joins, has_slivers)
+  for world in worlds_of_each_sort(2_000) {
     settled = world.settled()
     for at, candidate in world.candidates {
       (_, clauses) = settled.explain(at).cut_text(": ")
@@ -102,10 +99,7 @@ test "what an explanation says of a winner and of the table is true" {
 }
 
 test "a dropped candidate's explanation names only spans that the stronger candidates leave" {
-  has_joins = each(false, true)
-  has_slivers = each(false, true)
-  for seed in 0..500 {
-    world = random_world(seed, has_joins, has_slivers)
+  for world in worlds_of_each_sort(500) {
     settled = world.settled()
     for at, candidate in world.candidates {
       if settled.fates[at].outcome != :dropped { continue }

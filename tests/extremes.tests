@@ -1,6 +1,6 @@
 import overlaps { Candidate, Fate, Gap, Kind, Loss, Reason, Rival, Rule, Span, Table }
 import ./helpers { found, highest, lowest, outline, table_with }
-import ./worlds { World, random_world }
+import ./worlds { World, random_world, worlds_of_each_sort }
 
 test "spans can be trimmed and merged at both ends of Int's range" {
   settled = table_with([:containing(:sentence, :name, :trim), :crossing(:name, :name, :merge)])

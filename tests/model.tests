@@ -1,7 +1,7 @@
 // A slow, plain version of settling, which looks at every survivor at every step. It calls nothing
 // of the package's.
 import overlaps { Action, Candidate, Fate, Loss, Outcome, Overlap, Reason, Rival }
-import ./worlds { World, crowded_world, random_world, world_of_many_kinds }
+import ./worlds { World, crowded_world, random_world, world_of_many_kinds, worlds_of_each_sort }
 
 // What's left of a candidate from this start on.
 data Piece { candidate: Candidate<Int>, start: Int }
@@ -281,9 +281,7 @@ fn expect_agreement(world: World) {
 }
 
 test "settling agrees with the plain version on fixed worlds" {
-  has_joins = each(false, true)
-  has_slivers = each(false, true)
-  for seed in 0..5_000 { expect_agreement(random_world(seed, has_joins, has_slivers)) }
+  for world in worlds_of_each_sort(5_000) { expect_agreement(world) }
 }
 
 test "settling agrees with the plain version on generated worlds" (seed: Size) {

@@ -1,10 +1,14 @@
 // The rules in NOTES.md, each tried on many random worlds.
 import overlaps { Candidate, Gap, Kind, Settlement, Span }
 import random
-import ./worlds { World, random_world }
+import ./worlds { World, random_worlds, worlds_of_each_sort }
 
 // With joins, two spans seldom share an extent, so it takes this many to meet that often.
 const world_count = 5_000
+
+fn worlds_with_slivers() -> List<World> {
+  random_worlds(world_count, has_joins: each(false, true), has_slivers: true)
+}
 
 fn covers(outer: Span<Int>, inner: Span<Int>) -> Bool {
   outer.start <= inner.start and inner.end <= outer.end
@@ -15,10 +19,7 @@ fn is_under(spans: [Span<Int>], at: Size, ancestor: Size) -> Bool {
 }
 
 test "survivors are separate, or nested as the table allows and as the forest shows" {
-  has_joins = each(false, true)
-  has_slivers = each(false, true)
-  for seed in 0..world_count {
-    world = random_world(seed, has_joins, has_slivers)
+  for world in worlds_of_each_sort(world_count) {
     settled = world.settled()
     spans = settled.spans
     for j, later in spans {
@@ -42,10 +43,7 @@ test "survivors are separate, or nested as the table allows and as the forest sh
 }
 
 test "leaving out dropped candidates changes nothing else" {
-  has_joins = each(false, true)
-  has_slivers = each(false, true)
-  for seed in 0..world_count {
-    world = random_world(seed, has_joins, has_slivers)
+  for seed, world in worlds_of_each_sort(world_count) {
     settled = world.settled()
     var rng = random.new(u64(seed))
     staying = List
@@ -58,10 +56,7 @@ test "leaving out dropped candidates changes nothing else" {
 }
 
 test "an indivisible candidate is all in one span, or is dropped" {
-  has_joins = each(false, true)
-  has_slivers = each(false, true)
-  for seed in 0..world_count {
-    world = random_world(seed, has_joins, has_slivers)
+  for world in worlds_of_each_sort(world_count) {
     settled = world.settled()
     for at, candidate in world.candidates {
       fate = settled.fates[at]
@@ -74,10 +69,7 @@ test "an indivisible candidate is all in one span, or is dropped" {
 }
 
 test "the order of the candidates and of the rules doesn't matter" {
-  has_joins = each(false, true)
-  has_slivers = each(false, true)
-  for seed in 0..world_count {
-    world = random_world(seed, has_joins, has_slivers)
+  for seed, world in worlds_of_each_sort(world_count) {
     settled = world.settled()
     var order = List.filled_by(world.candidates.size, at => at), rng = random.new(u64(seed))
     rng.shuffle(edit order)
@@ -93,10 +85,7 @@ fn strength(world: World, kind: Int, confidence: F64) -> (Int, F64) {
 }
 
 test "every position of a candidate survives, or is lost once to a span that's no weaker" {
-  has_joins = each(false, true)
-  has_slivers = each(false, true)
-  for seed in 0..world_count {
-    world = random_world(seed, has_joins, has_slivers)
+  for world in worlds_of_each_sort(world_count) {
     settled = world.settled()
     for at, Candidate { start, end, kind, confidence } in world.candidates {
       fate = settled.fates[at]
@@ -123,9 +112,7 @@ test "every position of a candidate survives, or is lost once to a span that's n
 }
 
 test "without join rules, a span covers nothing but what its candidates found and didn't lose" {
-  has_slivers = each(false, true)
-  for seed in 0..world_count {
-    world = random_world(seed, false, has_slivers)
+  for world in random_worlds(world_count, has_joins: false, has_slivers: each(false, true)) {
     settled = world.settled()
     for i, span in settled.spans {
       for position in span.start..span.end {
@@ -158,10 +145,8 @@ fn plain_gaps(world: World, settled: Settlement<Int>, span: Size) -> List<Gap> {
 
 test "a span's gaps are what no source supplied, and a join rule between its sources allows each" {
   has_joins = each(false, true)
-  has_slivers = each(false, true)
   var gap_count = 0
-  for seed in 0..world_count {
-    world = random_world(seed, has_joins, has_slivers)
+  for world in random_worlds(world_count, has_joins, has_slivers: each(false, true)) {
     settled = world.settled()
     for i, span in settled.spans {
       expect span.gaps == plain_gaps(world, settled, i)
@@ -180,9 +165,7 @@ test "a span's gaps are what no source supplied, and a join rule between its sou
 }
 
 test "no piece that survives a trim is shorter than its kind's least length" {
-  has_joins = each(false, true)
-  for seed in 0..world_count {
-    world = random_world(seed, has_joins, true)
+  for world in worlds_with_slivers() {
     for at, fate in world.settled().fates {
       if fate.losses.is_empty() { continue }
       Candidate { start, end, kind, .. } = world.candidates[at]
@@ -196,9 +179,7 @@ test "no piece that survives a trim is shorter than its kind's least length" {
 }
 
 test "only a whole piece that a trim left short is lost as too short, and no short one otherwise" {
-  has_joins = each(false, true)
-  for seed in 0..world_count {
-    world = random_world(seed, has_joins, true)
+  for world in worlds_with_slivers() {
     for at, fate in world.settled().fates {
       Candidate { start, end, kind, .. } = world.candidates[at]
       trims = fate.losses.filter(loss => loss.reason is :trim_rule)
@@ -213,9 +194,7 @@ test "only a whole piece that a trim left short is lost as too short, and no sho
 }
 
 test "least lengths change nothing for the candidates that are stronger than every sliver's" {
-  has_joins = each(false, true)
-  for seed in 0..world_count {
-    world = random_world(seed, has_joins, true)
+  for world in worlds_with_slivers() {
     fates = world.settled().fates
     with_slivers = List
       .filled_by(fates.size, at => at)
@@ -232,9 +211,8 @@ test "least lengths change nothing for the candidates that are stronger than eve
 test "the random worlds reach every outcome and every reason" {
   has_joins = each(false, true)
   has_slivers = each(false, true)
-  fates = List
-    .filled_by(world_count, seed => random_world(seed, has_joins, has_slivers))
-    .flat_map(world => world.settled().fates)
+  fates =
+    random_worlds(world_count, has_joins, has_slivers).flat_map(world => world.settled().fates)
   for outcome in overlaps.Outcome.all { expect fates.count(fate => fate.outcome == outcome) > 100 }
 
   reasons = fates.flat_map(fate => fate.losses.map(loss => loss.reason))

@@ -22,6 +22,16 @@ pub fn World.greatest_gap(self, a: Int, b: Int) -> Int? {
   none
 }
 
+// Returns the worlds of the first so many seeds. A test that calls this runs four times: with and
+// without join rules, and with and without least lengths.
+pub fn worlds_of_each_sort(count: Size) -> List<World> {
+  random_worlds(count, each(false, true), each(false, true))
+}
+
+pub fn random_worlds(count: Size, has_joins: Bool, has_slivers: Bool) -> List<World> {
+  List.filled_by(count, seed => random_world(seed, has_joins, has_slivers))
+}
+
 pub fn random_world(seed: Size, has_joins: Bool, has_slivers: Bool) -> World {
   var rng = random.new(u64(seed))
   kinds = List.filled_by(1 + rng.below(4), name => Kind {
