@@ -2,12 +2,12 @@
 // took. These would take hours if a join looked again at all that the span already has.
 import overlaps { Candidate, Kind, Table }
 import random
+import ./support/answers { expect_equal }
+import ./support/timing { settle_timed }
 
 const size = 1_000_000
 
 type Label = word | speech | music
-
-data WrongCount { shape: Text, spans: Int, gaps: Int }
 
 fn expect_one_root(shape: Str, greatest_gap: Int, candidates: [Candidate<Label>], gaps: Int) {
   kinds = Label.all.map(name => Kind { name, priority: Int(name == :word) })
@@ -17,12 +17,9 @@ fn expect_one_root(shape: Str, greatest_gap: Int, candidates: [Candidate<Label>]
     :containing(:speech, :word, :nest),
   ])
 
-  started = Clock.monotonic()
-  settled = timeline.settle(candidates)
-  Console.print("{shape}: {candidates.size} candidates in {(Clock.monotonic() - started).ms()} ms")
-  if settled.roots.size != 1 or settled.spans[0].gaps.size != gaps {
-    fail WrongCount { shape, spans: settled.roots.size, gaps: settled.spans[0].gaps.size }
-  }
+  settled = settle_timed(shape, timeline, candidates)
+  expect_equal("{shape}: roots", settled.roots.size, 1)
+  expect_equal("{shape}: gaps", settled.spans[0].gaps.size, gaps)
 }
 
 fn fragment(at: Int, kind: Label, confidence: F64) -> Candidate<Label> {

@@ -1,21 +1,17 @@
 // Settles large inputs of several shapes, and prints how long each took. Most of the shapes would
 // take hours if each candidate had to look at every survivor.
-import overlaps { Candidate, Kind, Settlement, Table }
+import overlaps { Candidate, Kind, Table }
 import random
+import ./support/answers { expect_equal }
+import ./support/timing { settle_timed }
 
 const size = 200_000
 
 type Label = word | speech | music
 
-data WrongCount { shape: Text, spans: Int, expected: Int }
-
-fn settle_timed(
-  shape: Str,
-  candidates: [Candidate<Label>],
-  least_length: Int = 0,
-) -> Settlement<Label> {
+fn timeline(least_length: Int = 0) -> Table<Label> {
   kinds = Label.all.map(name => Kind { name, priority: -Int(name), least_length })
-  timeline = Table.new(kinds, [
+  Table.new(kinds, [
     :crossing(:word, :word, :trim),
     :containing(:speech, :word, :nest),
     :crossing(:speech, :word, :trim),
@@ -24,16 +20,11 @@ fn settle_timed(
     :containing(:music, :word, :trim),
     :containing(:music, :music, :nest),
   ])
-
-  started = Clock.monotonic()
-  settled = timeline.settle(candidates)
-  Console.print("{shape}: {candidates.size} candidates in {(Clock.monotonic() - started).ms()} ms")
-  settled
 }
 
 fn expect_spans(shape: Str, candidates: [Candidate<Label>], expected: Int, least_length: Int = 0) {
-  spans = settle_timed(shape, candidates, least_length).spans.size
-  if spans != expected { fail WrongCount { shape, spans, expected } }
+  spans = settle_timed(shape, timeline(least_length), candidates).spans.size
+  expect_equal("{shape}: spans", spans, expected)
 }
 
 fn main() {
@@ -44,8 +35,8 @@ fn main() {
     Candidate { start, end: start + 1 + rng.below(30), kind, confidence: rng.float() }
   })
 
-  _ = settle_timed("scattered", scattered)
-  _ = settle_timed("scattered, with slivers", scattered, least_length: 5)
+  _ = settle_timed("scattered", timeline(), scattered)
+  _ = settle_timed("scattered, with slivers", timeline(least_length: 5), scattered)
 
   words = List.filled_by(size / 2, at => {
     Candidate { start: at * 10 + 2, end: at * 10 + 8, kind: Label.word, confidence: rng.float() }

@@ -1,9 +1,8 @@
 // Checks that a call isn't slowed by the kinds that it doesn't use, or by their rules.
 import overlaps { Action, Candidate, Kind, Rule, Table }
 import random
+import ./support/answers { expect_equal }
 import ./support/timing { expect_within }
-
-data WrongAnswer { call: Int }
 
 // Any kind that contains another nests, and any two that cross trim.
 fn tagger(kind_count: Size) -> Table<Text> {
@@ -30,10 +29,12 @@ fn settle_sentences(rules: Table<Text>) {
     losses = settled.fates[2].losses.map(
       loss => (loss.start - at, loss.end - at, loss.winner.span, loss.reason)
     )
-    if spans != [("kind0", 0, 20, none), ("kind1", 5, 10, 0), ("kind2", 20, 30, none)]
-        or losses != [(15, 20, 0, :trim_rule)] {
-      fail WrongAnswer { call }
-    }
+    expect_equal("spans", spans, [
+      ("kind0", 0, 20, none),
+      ("kind1", 5, 10, 0),
+      ("kind2", 20, 30, none),
+    ])
+    expect_equal("losses", losses, [(15, 20, 0, :trim_rule)])
   }
 }
 
@@ -78,7 +79,8 @@ fn try_padding(seed: Size) {
   })
 
   (small, large) = (numbered_table(used, rules), numbered_table(all, rules + padding))
-  if small.settle(candidates) != large.settle(candidates) { fail WrongAnswer { call: seed } }
+  is_same = small.settle(candidates) == large.settle(candidates)
+  expect_equal("padded table {seed} gives the same answer", is_same, true)
   expect_within(
     3,
     "padded table {seed}",
@@ -88,8 +90,8 @@ fn try_padding(seed: Size) {
 }
 
 fn settle_often(rules: Table<Int>, candidates: [Candidate<Int>]) {
-  for call in 0..200_000 / (1 + 5 * candidates.size) {
-    if rules.settle(candidates).fates.size != candidates.size { fail WrongAnswer { call } }
+  for _ in 0..200_000 / (1 + 5 * candidates.size) {
+    expect_equal("fates", rules.settle(candidates).fates.size, candidates.size)
   }
 }
 

@@ -1,9 +1,8 @@
 // Checks that fragments of many kinds join about as quickly as fragments of one.
 import overlaps { Candidate, Kind, Rule, Table }
 import random
+import ./support/answers { expect_equal }
 import ./support/timing { expect_within }
-
-data WrongAnswer { kinds: Int }
 
 data Meeting { speakers: Int, rules: Table<Int>, candidates: List<Candidate<Int>> }
 
@@ -25,10 +24,12 @@ fn long_meeting(speakers: Size) -> Meeting {
 
 fn Meeting.expect_one_span(self) {
   strongest = @candidates.max_by(each => each.confidence) else panic("nobody spoke")
-  is_right = @rules.settle(@candidates).spans is [span]
-    and (span.start, span.end, span.gaps.size) == (0, 2_999_999, 999_999)
-    and (span.kind, span.confidence) == (strongest.kind, strongest.confidence)
-  if not is_right { fail WrongAnswer { kinds: @speakers } }
+  spans = @rules.settle(@candidates).spans
+  expect_equal(
+    "the spans of {@speakers} speakers",
+    spans.map(span => (span.start, span.end, span.gaps.size, span.kind, span.confidence)),
+    [(0, 2_999_999, 999_999, strongest.kind, strongest.confidence)],
+  )
 }
 
 // The same seed gives the same meeting for any number of speakers, apart from who says what, and
@@ -73,9 +74,8 @@ fn draw_meeting(seed: Size, speakers: Size) -> Meeting {
 }
 
 fn Meeting.expect_no_loss(self) {
-  if @rules.settle(@candidates).fates.any(fate => fate.losses.size > 0) {
-    fail WrongAnswer { kinds: @speakers }
-  }
+  losses = @rules.settle(@candidates).fates.sum(fate => fate.losses.size)
+  expect_equal("the losses of {@speakers} speakers", losses, 0)
 }
 
 fn main() {

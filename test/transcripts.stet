@@ -1,11 +1,10 @@
 // Checks that a long span doesn't get slower to join for all that it holds, or that's in its way.
 import overlaps { Candidate, Kind, Rule, Table }
 import random
+import ./support/answers { expect_equal }
 import ./support/timing { expect_within }
 
 type Label = word | intro | speech | host | guest
-
-data WrongAnswer { got: Text, expected: Text }
 
 fn table_with(rules: [Rule<Label>]) -> Table<Label> {
   kinds = Label.all.map(name => Kind { name, priority: max(2 - Int(name), 0) })
@@ -20,8 +19,8 @@ fn fragment(at: Int, kind: Label, confidence: F64 = 1.0) -> Candidate<Label> {
   Candidate { start: 10 * at, end: 10 * at + 10, kind, confidence }
 }
 
-// The outline has the numbers of spans and losses, and each root that isn't a word.
-fn expect_outline(rules: Table<Label>, candidates: [Candidate<Label>], expected: Str) {
+// The summary has the numbers of spans and losses, and each root that isn't a word.
+fn expect_summary(rules: Table<Label>, candidates: [Candidate<Label>], expected: Str) {
   settled = rules.settle(candidates)
   var got = "{settled.spans.size} spans, {settled.fates.sum(fate => fate.losses.size)} losses"
   for span in settled.spans {
@@ -31,7 +30,7 @@ fn expect_outline(rules: Table<Label>, candidates: [Candidate<Label>], expected:
     if span.gaps.size > 0 { got.add(" with gaps") }
   }
 
-  if got != expected { fail WrongAnswer { got, expected } }
+  expect_equal("the summary", got, expected)
 }
 
 // The usual candidates are much the same as the awkward ones, but give no trouble.
@@ -40,13 +39,13 @@ fn expect_quick(
   rules: Table<Label>,
   usual: [Candidate<Label>],
   awkward: [Candidate<Label>],
-  outline: Str,
+  summary: Str,
 ) {
   expect_within(
     5,
     name,
     () => { _ = rules.settle(usual) },
-    () => expect_outline(rules, awkward, outline),
+    () => expect_summary(rules, awkward, summary),
   )
 }
 
@@ -58,15 +57,15 @@ fn intro_before_a_transcript() {
   ])
   usual =
     List.filled_by(100_000, at => word(at)) + List.filled_by(100_000, at => fragment(at, :speech))
-  outline = "100002 spans, 0 losses; intro -10..0 (1); speech 0..1000000 (1) holds 100000"
-  expect_quick("an intro", rules, usual, usual + [fragment(-1, :intro)], outline)
+  summary = "100002 spans, 0 losses; intro -10..0 (1); speech 0..1000000 (1) holds 100000"
+  expect_quick("an intro", rules, usual, usual + [fragment(-1, :intro)], summary)
 }
 
 fn far_neighbor() {
   rules = table_with([:joining(:speech, :speech, Int.max_value())])
   usual = List.filled_by(100_000, at => if at < 50_000 { word(at) } else { fragment(at, :speech) })
-  outline = "50002 spans, 0 losses; speech -10..0 (1); speech 500000..1000000 (1)"
-  expect_quick("a far neighbor", rules, usual, usual + [fragment(-1, :speech)], outline)
+  summary = "50002 spans, 0 losses; speech -10..0 (1); speech 500000..1000000 (1)"
+  expect_quick("a far neighbor", rules, usual, usual + [fragment(-1, :speech)], summary)
 }
 
 fn speakers_who_take_turns() {
@@ -89,8 +88,8 @@ fn speakers_who_take_turns() {
 
   var rng = random.new(1)
   shuffled = turns.map(turn => Candidate { ..turn, confidence: rng.float() })
-  outline = "200001 spans, 0 losses; guest 0..2000000 (199999) holds 200000"
-  expect_quick("taking turns", rules, words + shuffled, words + turns, outline)
+  summary = "200001 spans, 0 losses; guest 0..2000000 (199999) holds 200000"
+  expect_quick("taking turns", rules, words + shuffled, words + turns, summary)
 }
 
 const voices: List<Label> = [:intro, :speech, :host, :guest]

@@ -1,4 +1,6 @@
-// Compares how long two jobs take, so that a script needn't know how fast its machine is.
+// Times the scripts' jobs. A limit is always set by another job, so that a script needn't know how
+// fast its machine is.
+import overlaps { Candidate, Settlement, Table }
 
 pub data TooSlow { job: Text, took: Duration, allowed: Duration }
 
@@ -6,8 +8,8 @@ pub data TooSlow { job: Text, took: Duration, allowed: Duration }
 pub fn expect_within<E>(times: Int, name: Str, baseline: fn() fails E, job: fn() fails E) {
   // Other work on the machine may slow any one run, but hardly the same side of all three.
   for attempt in 1..=3 {
-    usual = time_of(baseline)
-    took = time_of(job)
+    (_, usual) = timed(baseline)
+    (_, took) = timed(job)
     Console.print("{name}: {took.ms()} ms, against {usual.ms()} ms")
     allowed = usual * times
     if took <= allowed { return }
@@ -15,8 +17,19 @@ pub fn expect_within<E>(times: Int, name: Str, baseline: fn() fails E, job: fn()
   }
 }
 
-fn time_of<E>(job: fn() fails E) -> Duration {
+// Settles some candidates, and prints how long that took.
+pub fn settle_timed<K: Key + Copy + Owned>(
+  name: Str,
+  rules: Table<K>,
+  candidates: [Candidate<K>],
+) -> Settlement<K> {
+  (settled, took) = timed(() => rules.settle(candidates))
+  Console.print("{name}: {candidates.size} candidates in {took.ms()} ms")
+  settled
+}
+
+fn timed<T, E>(job: fn() -> T fails E) -> (T, Duration) {
   started = Clock.monotonic()
-  job()
-  Clock.monotonic() - started
+  answer = job()
+  (answer, Clock.monotonic() - started)
 }
