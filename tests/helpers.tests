@@ -35,6 +35,27 @@ pub fn table_with(rules: [Rule<Label>]) -> Table<Label> {
   Table.new(kinds, rules)
 }
 
+// Every priority is 0, apart from that of a kind which is singled out. The answer has to be the
+// same whichever candidate comes first, forward or backward.
+pub fn settle(
+  rules: [Rule<Label>],
+  candidates: [Candidate<Label>],
+  special: Kind<Label> = Kind { name: :speech },
+) -> Settlement<Label> {
+  kinds = Label.all.map(name => if name == special.name { special } else { Kind { name } })
+  level = Table.new(kinds, rules)
+  settled = level.settle(candidates)
+  for first in 0..candidates.size {
+    rotated = List.filled_by(candidates.size, at => (first + at) % candidates.size)
+    for order in [rotated, rotated.reversed()] {
+      again = level.settle(order.map(at => candidates[at]))
+      expect again.spans == settled.spans and again.fates == order.map(at => settled.fates[at])
+    }
+  }
+
+  settled
+}
+
 pub fn found(kind: Label, start: Int, end: Int, confidence: F64 = 1.0) -> Candidate<Label> {
   Candidate { start, end, kind, confidence }
 }

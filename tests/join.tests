@@ -1,26 +1,5 @@
-import overlaps { Candidate, Fate, Kind, Rule, Settlement, Table }
-import ./helpers { Label, found, highest, lowest, outline }
-
-// Every priority is 0, apart from that of a kind which is singled out. The answer has to be the
-// same whichever candidate comes first, forward or backward.
-fn settle(
-  rules: [Rule<Label>],
-  candidates: [Candidate<Label>],
-  special: Kind<Label> = Kind { name: :speech },
-) -> Settlement<Label> {
-  kinds = Label.all.map(name => if name == special.name { special } else { Kind { name } })
-  joining = Table.new(kinds, rules)
-  settled = joining.settle(candidates)
-  for first in 0..candidates.size {
-    rotated = List.filled_by(candidates.size, at => (first + at) % candidates.size)
-    for order in [rotated, rotated.reversed()] {
-      again = joining.settle(order.map(at => candidates[at]))
-      expect again.spans == settled.spans and again.fates == order.map(at => settled.fates[at])
-    }
-  }
-
-  settled
-}
+import overlaps { Fate, Kind, Rule, Table }
+import ./helpers { Label, found, highest, lowest, outline, settle }
 
 test "fragments join if they touch or are within the gap" {
   settled = settle(
@@ -278,4 +257,64 @@ test "a join that was called off goes ahead once the span has a kind that can ho
   expect settled.spans[0].children.size == size
   expect settled.fates[..size + 1].all(fate => fate.outcome == :kept)
   expect settled.fates[size + 1..].all(fate => fate.outcome == :merged)
+}
+
+test "if one join is called off, the other neighbor is tried" {
+  settled = settle(
+    [:joining(:speech, :speech, 2)],
+    [
+      found(:speech, 0, 10, 0.9),
+      found(:beep, 10, 12),
+      found(:speech, 12, 20, 0.5),
+      found(:speech, 21, 30, 0.8),
+    ],
+  )
+
+  expect outline(settled) == "speech 0..10 (0.9), beep 10..12, speech 12..30 (0.8) gap 20..21"
+  expect settled.fates.all(fate => fate.losses.is_empty())
+}
+
+test "if a join is called off, no farther survivor on that side is tried" {
+  rules: List<Rule<Label>> = [
+    :containing(:speech, :word, :nest),
+    :containing(:speech, :intro, :nest),
+    :joining(:speech, :speech, 10),
+  ]
+
+  candidates = [
+    found(:word, 2, 8),
+    found(:word, 22, 28),
+    found(:intro, 12, 18),
+    found(:speech, 0, 10, 0.9),
+    found(:speech, 20, 30, 0.8),
+  ]
+
+  strong = Kind { name: Label.word, priority: 1 }
+  apart = settle(rules + [:joining(:intro, :speech, 10)], candidates, strong)
+  expect outline(apart)
+    == "speech 0..10 (0.9) [word 2..8], intro 12..18, speech 20..30 (0.8) [word 22..28]"
+  expect apart.fates.all(fate => fate.outcome == :kept)
+  expect outline(settle(rules, candidates, strong))
+    == "speech 0..30 (0.9) gap 10..20 [word 2..8, intro 12..18, word 22..28]"
+}
+
+test "a span tries to join even if it didn't grow, and no other span does" {
+  rules: List<Rule<Label>> = [
+    :containing(:sentence, :name, :nest),
+    :crossing(:sentence, :sentence, :merge),
+    :joining(:name, :name, 1),
+  ]
+
+  candidates = [
+    found(:sentence, 0, 10),
+    found(:sentence, 11, 30),
+    found(:name, 6, 10, 0.9),
+    found(:name, 11, 14, 0.8),
+    found(:sentence, 5, 15, 0.5),
+  ]
+
+  expect outline(settle(rules, candidates))
+    == "sentence 0..30 [name 6..10 (0.9), name 11..14 (0.8)]"
+  expect outline(settle(rules, candidates[..] + [found(:name, 7, 9, 0.1)]))
+    == "sentence 0..30 [name 6..14 (0.9) gap 10..11]"
 }

@@ -1,5 +1,5 @@
 import overlaps { Fate, Rule }
-import ./helpers { Label, found, lost, met, outline, table_with }
+import ./helpers { Label, found, lost, met, outline, settle, table_with }
 
 const names_merge: List<Rule<Label>> = [
   :crossing(:name, :name, :merge),
@@ -100,4 +100,18 @@ test "a way of overlapping that has its own rule follows that, and not the join 
 
   dropping = table_with(rules + [:crossing(:name, :link, :drop)])
   expect outline(dropping.settle([link, found(:name, 2, 6)])) == "link 4..8"
+}
+
+test "a weak span can merge two stronger ones that had nested" {
+  settled = settle(
+    [
+      :containing(:sentence, :name, :nest),
+      :crossing(:name, :name, :merge),
+      :crossing(:name, :sentence, :merge),
+    ],
+    [found(:name, 10, 18, 0.9), found(:sentence, 0, 20, 0.8), found(:name, 15, 25, 0.5)],
+  )
+
+  expect outline(settled) == "name 0..25 (0.9)"
+  expect settled.sources == [[0, 1, 2]]
 }

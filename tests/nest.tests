@@ -1,4 +1,4 @@
-import overlaps { Rule }
+import overlaps { Kind, Rule, Table }
 import ./helpers { Label, found, lost, met, outline, table_with }
 
 test "a weak span can hold stronger ones, and a strong one weaker ones" {
@@ -73,4 +73,20 @@ test "spans with the same extent nest by any rule, unless one-way rules form a c
       expect spans.size == 2 and holds.has((spans[0].kind, spans[1].kind))
     }
   }
+}
+
+test "of two kinds that can each hold the other, the outer is the one with fewer kinds above it" {
+  kinds = [Label.quote, :sentence, :page].map(name => Kind { name })
+  rules: List<Rule<Label>> = [
+    :containing(:quote, :sentence, :nest),
+    :containing(:sentence, :quote, :nest),
+  ]
+
+  // Neither has a kind above it, so it's the one that's listed first.
+  candidates = [found(:quote, 0, 10, 0.5), found(:sentence, 0, 10, 0.9)]
+  expect outline(Table.new(kinds, rules).settle(candidates))
+    == "quote 0..10 (0.5) [sentence 0..10 (0.9)]"
+
+  with_pages = Table.new(kinds, rules + [:containing(:page, :quote, :nest)])
+  expect outline(with_pages.settle(candidates)) == "sentence 0..10 (0.9) [quote 0..10 (0.5)]"
 }

@@ -1,5 +1,5 @@
-import overlaps { Fate }
-import ./helpers { found, lost, met, outline, table_with }
+import overlaps { Fate, Kind, Rule }
+import ./helpers { Label, found, lost, met, outline, settle, table_with }
 
 test "a span that crosses winners is trimmed back to their edges" {
   trimming = table_with([:crossing(:link, :name, :trim)])
@@ -79,4 +79,18 @@ test "of nested winners the outermost is named, even if they have the same exten
     expect outline(settled) == "date 0..5 [link {link_start}..5], name 5..9"
     expect settled.fates[0].losses == [lost(3, 5, met(:date, 0, 5, 0), :crosses, :trim_rule)]
   }
+}
+
+test "on one extent, a rule to trim comes before a rule to drop" {
+  rules: List<Rule<Label>> = [:containing(:link, :date, :drop), :containing(:date, :link, :trim)]
+  candidates = [found(:link, 0, 10, 0.9), found(:date, 0, 10, 0.5)]
+  opening = "dropped: lost 0..10 to link 0..10, whose extent it shared"
+
+  divisible = settle(rules, candidates)
+  expect outline(divisible) == "link 0..10 (0.9)"
+  expect divisible.explain(1) == "{opening} (the table says to trim)"
+
+  indivisible = settle(rules, candidates, Kind { name: Label.date, is_indivisible: true })
+  expect outline(indivisible) == "link 0..10 (0.9)"
+  expect indivisible.explain(1) == "{opening} (the table says to trim, but its kind is indivisible)"
 }
