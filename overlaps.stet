@@ -13,8 +13,8 @@ import ./core/forest
 import ./core/gaps { are_gaps_of }
 import ./core/precedence { Contender, Score }
 import ./core/rulebook { CrossingAction, Region, Rulebook, Traits }
-import ./core/slivers
 import ./core/tournament { Results }
+import ./core/trim
 
 // What becomes of the weaker of two spans that overlap: :drop, :trim, :merge or :nest.
 pub type Action = rulebook.Action

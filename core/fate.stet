@@ -1,8 +1,9 @@
 // What became of a candidate, and why.
 part terms/fate
 
-import ./board { Placement }
+import ./board { Placement, Survivor }
 import ./extent { Extent, Overlap }
+import ./rulebook { Region, Rulebook }
 
 pub type Outcome =
   | kept     // It's a span of the forest, which has grown if others merged into it.
@@ -38,6 +39,12 @@ pub data Record {
   survivors: List<Size>,
   losses: List<Loss<Size>>,
   pieces: ProofOnly<List<Extent>>,  // The part of the candidate that went into each survivor.
+}
+
+// Names a survivor as it is now, and as a record does, by its id.
+pub fn rival_of(survivor: Survivor) -> Rival<Size> {
+  Region { extent: Extent { start, end }, kind } = survivor.region
+  Rival { start, end, kind, span: survivor.id }
 }
 
 // Returns the final fate, which names spans by their positions in the forest.

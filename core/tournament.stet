@@ -7,11 +7,13 @@ import ./board {
 }
 import ./contest
 import ./extent { Extent }
-import ./fate { Fate, Loss, Outcome, Record, befell_part_of, is_renumbered, times_held, times_lost }
+import ./fate {
+  Fate, Loss, Outcome, Record, befell_part_of, gives_reason, is_renumbered, times_held, times_lost,
+}
 import ./gaps { are_gaps_of, gaps_are_unique, gaps_in, is_supplied }
 import ./precedence { Contender, is_ranked }
 import ./rulebook { Rulebook }
-import ./slivers { are_cleared, fate_is_cleared, is_cleared }
+import ./trim { are_cleared, fate_is_cleared, is_cleared }
 
 // The survivors are in reading order, and the fates name them by their positions in it.
 pub data Results {

@@ -74,7 +74,7 @@ proof fn Table.slivers_are_cleared(
   spec extents = tournament.extents_of(results.survivors)
 
   require every each, fate in results.fates {
-    slivers.is_cleared(each.region.extent, @rulebook.least_length(each.region.kind), fate, extents)
+    trim.is_cleared(each.region.extent, @rulebook.least_length(each.region.kind), fate, extents)
   }
 
   claim every at, fate in settled.fates {
@@ -100,7 +100,7 @@ proof fn Table.fate_is_cleared(
   spec least_length = @rulebook.least_length(contender.region.kind)
 
   require @stands_for(contender, candidate), is_named(fate, plain, @names)
-  require slivers.is_cleared(contender.region.extent, least_length, plain, extents)
+  require trim.is_cleared(contender.region.extent, least_length, plain, extents)
   require spans.size == extents.size
   require every at, span in spans {
     span.start == extents[at].start and span.end == extents[at].end
@@ -114,7 +114,7 @@ proof fn Table.fate_is_cleared(
   }
 
   prove every piece: Extent {
-    if slivers.is_kept(piece, plain, extents) { is_kept_whole(piece, fate, spans) }
+    if trim.is_kept(piece, plain, extents) { is_kept_whole(piece, fate, spans) }
   }
 }
 

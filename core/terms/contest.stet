@@ -64,34 +64,3 @@ pub spec fn could_bridge(rules: Rulebook, length: Int, arrivals: [Arrival]) -> B
     }
   }
 }
-
-pub spec fn gives_reason(rules: Rulebook, loser: Size, loss: Loss<Size>) -> Bool {
-  winner = loss.winner.kind
-  match loss.reason {
-    :no_rule => rules.is_silent(loser, loss.overlap, winner)
-    :drop_rule => rules.says(:drop, loser, loss.overlap, winner)
-    :trim_rule | :too_short =>
-      rules.says(:trim, loser, loss.overlap, winner) and not rules.is_indivisible(loser)
-    :indivisible => rules.says(:trim, loser, loss.overlap, winner) and rules.is_indivisible(loser)
-    :cannot_nest => rules.cannot_nest(loser, loss.overlap, winner)
-    :merge_blocked_by(_) => rules.says(:merge, loser, loss.overlap, winner)
-  }
-}
-
-spec fn is_cut_by(loss: Loss<Size>, extent: Extent, winner: Survivor) -> Bool {
-  taken = winner.region.extent
-  extent.start <= loss.start < loss.end <= extent.end
-    and loss.winner == rival_of(winner)
-    and loss.overlap == extent.against(taken)
-    and if loss.reason is :too_short {
-      taken.end == loss.start or loss.end == taken.start
-    } else {
-      loss.reason == :trim_rule and taken.start <= loss.start and loss.end <= taken.end
-    }
-}
-
-spec fn total_length(extents: [Extent]) -> Int {
-  claim result >= 0
-
-  extents.sum(extent => extent.end - extent.start)
-}

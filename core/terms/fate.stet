@@ -65,6 +65,19 @@ pub spec fn befell_part_of(loss: Loss<Size>, whole: Extent) -> Bool {
   }
 }
 
+pub spec fn gives_reason(rules: Rulebook, loser: Size, loss: Loss<Size>) -> Bool {
+  winner = loss.winner.kind
+  match loss.reason {
+    :no_rule => rules.is_silent(loser, loss.overlap, winner)
+    :drop_rule => rules.says(:drop, loser, loss.overlap, winner)
+    :trim_rule | :too_short =>
+      rules.says(:trim, loser, loss.overlap, winner) and not rules.is_indivisible(loser)
+    :indivisible => rules.says(:trim, loser, loss.overlap, winner) and rules.is_indivisible(loser)
+    :cannot_nest => rules.cannot_nest(loser, loss.overlap, winner)
+    :merge_blocked_by(_) => rules.says(:merge, loser, loss.overlap, winner)
+  }
+}
+
 // Each piece is in its survivor, and each loss is to a survivor that's there.
 pub spec fn Record.is_true_to(self, ground: [Extent]) -> Bool {
   @pieces.size == @survivors.size

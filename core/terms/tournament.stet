@@ -152,7 +152,7 @@ pub spec fn is_deserved(
         and rival.region.kind == loss.winner.kind
     })
     and befell_part_of(loss, loser.region.extent)
-    and contest.gives_reason(rules, loser.region.kind, loss)
+    and gives_reason(rules, loser.region.kind, loss)
     and (loss.reason is :too_short or any rival, _ in fates {
       rival.beats(loser)
         and loss.start < rival.region.extent.end

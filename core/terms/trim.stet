@@ -1,7 +1,23 @@
-// The terms for claims about slivers, and their lemmas. None of this is compiled.
-import ./board { Placement }
-import ./extent { Extent }
-import ./fate { Fate, Loss, Record, is_renumbered, times_lost }
+// The terms for claims about trims and their slivers. None of this is compiled.
+part of trim
+
+spec fn is_cut_by(loss: Loss<Size>, extent: Extent, winner: Survivor) -> Bool {
+  taken = winner.region.extent
+  extent.start <= loss.start < loss.end <= extent.end
+    and loss.winner == rival_of(winner)
+    and loss.overlap == extent.against(taken)
+    and if loss.reason is :too_short {
+      taken.end == loss.start or loss.end == taken.start
+    } else {
+      loss.reason == :trim_rule and taken.start <= loss.start and loss.end <= taken.end
+    }
+}
+
+pub spec fn total_length(extents: [Extent]) -> Int {
+  claim result >= 0
+
+  extents.sum(extent => extent.end - extent.start)
+}
 
 // Whether each end of a stretch is an end of the whole, or is where a trim cut it.
 pub spec fn is_left_by_trims(start: Int, end: Int, whole: Extent, losses: [Loss<Size>]) -> Bool {
@@ -73,32 +89,4 @@ pub spec fn is_cleared(
 pub spec fn is_kept(piece: Extent, fate: Fate<Size>, spans: [Extent]) -> Bool {
   (every position in piece.start..piece.end { times_lost(fate.losses, position) == 0 })
     and any at in fate.spans { at < spans.size and spans[at].covers(piece) }
-}
-
-pub proof fn fate_is_cleared(
-  whole: Extent,
-  least_length: Int,
-  record: Record,
-  ground: [Extent],
-  placements: [Placement],
-  spans: [Extent],
-) {
-  require record.is_true_to(ground), record.accounts_for(whole), placements.size == ground.size
-  require are_cleared(whole, least_length, record.pieces, record.losses)
-  require every id, placement in placements {
-    spans.get(placement.position) is some(span) and span.covers(ground[id])
-  }
-
-  claim if record.fate(placements) returns fate { is_cleared(whole, least_length, fate, spans) }
-
-  if record.fate(placements) returns fate {
-    unfold are_cleared(whole, least_length, record.pieces, record.losses)
-    prove every k, piece in record.pieces { is_kept(piece, fate, spans) } by {
-      prove fate.spans.has(placements[record.survivors[k]].position)
-    }
-
-    prove every loss in fate.losses {
-      if loss.reason is :too_short { is_sliver(loss, whole, least_length, fate.losses) }
-    }
-  }
 }
