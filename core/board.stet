@@ -1,12 +1,12 @@
 // The spans that have survived so far.
 part rivals, terms/board, proofs/pieces
 
-import ./edges { Edges }
+import ./search/edges { Edges }
 import ./extent { Extent, Side }
-import ./index { Index }
-import ./kind_index { KindIndex }
+import ./search/index { Index }
+import ./search/kind_index { KindIndex }
 import ./precedence { Contender, Score }
-import ./roster { Roster }
+import ./search/roster { Roster }
 import ./rulebook { Region, Rulebook }
 
 // Searching the edges for up to this many kinds is about as quick as looking outward.

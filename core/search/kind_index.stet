@@ -1,6 +1,6 @@
 // Finds the regions of one kind that are inside an extent, without looking at those of other kinds.
-import ./extent { Extent }
-import ./rulebook { Region }
+import ../extent { Extent }
+import ../rulebook { Region }
 import ./strength_tree { Entry, Tree }
 
 pub type KindIndex { trees: Map<Size, Tree>, pub readonly regions: ProofOnly<SpecMap<Int, Region>> }

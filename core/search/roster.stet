@@ -1,6 +1,6 @@
 // The join rules among the kinds that have survived so far. A search for a neighbor goes by these,
 // so that the rest of a large table costs it nothing.
-import ./rulebook { Rulebook }
+import ../rulebook { Rulebook }
 
 // The kinds that one kind joins, and the greatest gap of any of those rules.
 pub data Partners { kinds: List<Size>, widest_gap: Int }

@@ -1,4 +1,4 @@
-import ./rulebook { Traits }
+import ../rulebook { Traits }
 
 fn with_joining(rules: [((Size, Size), Int)]) -> Rulebook {
   kinds = List.filled(4, Traits { priority: 0, is_indivisible: false, least_length: 0 })

@@ -1,7 +1,7 @@
 // Finds the nearest regions of some kinds on either side of an extent, however far away that is.
 import sorted { SortedMap }
-import ./extent { Extent, Side }
-import ./rulebook { Region }
+import ../extent { Extent, Side }
+import ../rulebook { Region }
 
 // Each map takes a region to its id. Its keys have the kind first, and then run outward from
 // whatever the regions are on that side of. Regions of one kind never share an extent, or a key.

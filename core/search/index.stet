@@ -4,7 +4,7 @@
 // group is sorted by start. So a search only has to look back by one reach in each group, and a
 // few long extents don't slow the search among many short ones.
 import sorted { Iter, SortedMap }
-import ./extent { Extent, Side }
+import ../extent { Extent, Side }
 
 // `ends` maps each extent's reach, start and id to its end.
 pub type Index {

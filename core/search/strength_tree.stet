@@ -3,7 +3,7 @@
 // This is a priority search tree. Each node has the lowest id of all that are under it, and divides
 // the others by their keys. It halves its range of keys whatever they are, so the tree needs no
 // balancing, and is never deeper than a key has bits.
-import ./extent { Extent }
+import ../extent { Extent }
 
 pub data Entry { id: Size, extent: Extent }
 
