@@ -74,7 +74,7 @@ pub type Board {
   }
 
   // Nothing is merged without a rule.
-  claim every id, home in @homes { home == id or joined_by_rule(@rules, id, @arrivals, @homes) }
+  claim every id, home in @homes { home == id or merged_by_rule(@rules, id, @arrivals, @homes) }
 
   // The pieces arrived from the strongest to the weakest.
   claim every id, later in @arrivals { none_is_beaten(@arrivals[..id], later.contender) }

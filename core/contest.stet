@@ -11,7 +11,7 @@ import ./join
 import ./merge
 import ./precedence { Contender }
 import ./rulebook { Region, Rulebook }
-import ./trim { Cut, are_cleared, are_whole, total_length }
+import ./trim { Cut, are_cleared, are_left_by_trims, total_length }
 
 // What one look at the rivals decides about a piece of a candidate.
 type Verdict = survived(Size) | dropped(Loss<Size>) | trimmed(Cut)
@@ -54,7 +54,7 @@ pub fn enter(edit board: Board, contender: Contender) -> Record {
     invariant is_split_into(contender.region.extent, placed + pieces, losses)
     invariant if losses.is_empty() { placed + pieces == [contender.region.extent] }
     invariant are_cleared(contender.region.extent, least_length, placed + pieces, losses)
-    invariant are_whole(contender.region.extent, pieces, losses)
+    invariant are_left_by_trims(contender.region.extent, pieces, losses)
 
     invariant if board.rules.is_indivisible(contender.region.kind) and not losses.is_empty() {
       pieces.is_empty() and survivors.is_empty()
@@ -106,7 +106,7 @@ fn judge(edit board: Board, contender: Contender, extent: Extent) -> Verdict {
         cut.remains,
         cut.losses,
       )
-      and are_whole(extent, cut.remains, cut.losses)
+      and are_left_by_trims(extent, cut.remains, cut.losses)
       and cut.remains.strictly_sorted((a, b) => a.end <= b.start)
       and every loss in cut.losses {
         is_judged_rightly(board, Region { ..contender.region, extent }, loss)

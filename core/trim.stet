@@ -14,7 +14,7 @@ pub data Cut { remains: List<Extent>, losses: List<Loss<Size>> }
 pub fn cut_out(rules: Rulebook, extent: Extent, least_length: Int, winners: [Survivor]) -> Cut {
   claim result.losses.size > 0 and total_length(result.remains) < extent.end - extent.start
   claim are_cleared(extent, least_length, result.remains, result.losses)
-  claim are_whole(extent, result.remains, result.losses)
+  claim are_left_by_trims(extent, result.remains, result.losses)
   claim is_split_into(extent, result.remains, result.losses)
   claim result.remains.strictly_sorted((a, b) => a.end <= b.start)
   claim every loss in result.losses {
@@ -41,7 +41,7 @@ pub fn cut_out(rules: Rulebook, extent: Extent, least_length: Int, winners: [Sur
     }
 
     invariant are_cleared(extent, least_length, cut.remains, cut.losses)
-    invariant are_whole(extent, cut.remains, cut.losses)
+    invariant are_left_by_trims(extent, cut.remains, cut.losses)
 
     taken = winner.region.extent
     start = max(taken.start, done_to)

@@ -79,7 +79,7 @@ proof fn Board.newcomer_fits_in(
   require @welcomes(span, replaced, arrival.contender.region.kind)
 
   claim is_made_of(@rules, arrival.extent, span.id, arrivals, homes)
-  claim span.id == id or joined_by_rule(@rules, id, arrivals, homes)
+  claim span.id == id or merged_by_rule(@rules, id, arrivals, homes)
 }
 
 // No bridge can be at either end of an extent.
@@ -143,10 +143,10 @@ proof fn Board.merges_keep_their_rules(
 ) {
   require @leads_to(span, replaced, arrivals, homes), @follows_rules(span, replaced)
   claim every id in 0..@homes.size {
-    homes[id] == id or joined_by_rule(@rules, id, arrivals, homes)
+    homes[id] == id or merged_by_rule(@rules, id, arrivals, homes)
   } by {
-    unfold joined_by_rule(@rules, id, @arrivals, @homes)
-    unfold joined_by_rule(@rules, id, arrivals, homes)
+    unfold merged_by_rule(@rules, id, @arrivals, @homes)
+    unfold merged_by_rule(@rules, id, arrivals, homes)
     cases replaced.has(id)
   }
 }

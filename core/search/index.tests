@@ -1,6 +1,6 @@
 import random
 
-// Positions come from both ends of Int's range, and lengths from each side of a reach.
+// Positions come from both ends of Int's range, and lengths from each side of a group's ceiling.
 type Base = lowest | zero | highest
 data Spot { base: Base, offset: u8 }
 type Step = add(Spot, Spot) | remove(u8) | search(Spot, Spot)
@@ -31,7 +31,7 @@ test "the index finds what a search of every extent finds" (steps: List<Step>) {
       }
       :search(a, b) => if between(a, b) is some(wanted) {
         expected =
-          model.filter_map((key, extent) => if extent.overlaps(wanted) { Int(key) } else { none })
+          model.filter_map((key, extent) => if extent.overlaps(wanted) { key } else { none })
         expect index.overlapping(wanted).sorted() == expected.sorted()
       }
     }
@@ -60,7 +60,7 @@ test "the nearest wanted extents are found, unless the limit is too low" (seed: 
       })
 
       wanted = List
-        .filled_by(gaps.size, id => Int(id))
+        .filled_by(gaps.size, id => Size(id))
         .filter(id => id % 3 > 0 and 0 <= gaps[id] <= greatest_gap)
       expected = wanted.filter(id => wanted.all(other => gaps[id] <= gaps[other]))
       for limit in [3, extents.size] {

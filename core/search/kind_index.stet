@@ -3,12 +3,13 @@ import ../extent { Extent }
 import ../rulebook { Region }
 import ./strength_tree { Entry, Tree }
 
-pub type KindIndex { trees: Map<Size, Tree>, pub readonly regions: ProofOnly<SpecMap<Int, Region>> }
+pub type KindIndex {
+  trees: Map<Size, Tree>,
+  pub readonly regions: ProofOnly<SpecMap<Size, Region>>,
+}
   claim every _, tree in @trees { tree.is_valid() }
   claim every id, region in @regions {
-    Size.of(id) is some(at)
-      and @trees.get(region.kind) is some(tree)
-      and tree.has(Entry { id: at, extent: region.extent })
+    @trees.get(region.kind) is some(tree) and tree.has(Entry { id, extent: region.extent })
   }
 
   claim every kind, tree in @trees {
@@ -20,9 +21,9 @@ pub type KindIndex { trees: Map<Size, Tree>, pub readonly regions: ProofOnly<Spe
   }
 
 pub fn KindIndex.new() -> KindIndex {
-  claim every id: Int { not result.regions.has(id) }
+  claim every id: Size { not result.regions.has(id) }
 
-  KindIndex { trees: Map(), regions: proof_only(SpecMap<Int, Region>()) }
+  KindIndex { trees: Map(), regions: proof_only(SpecMap<Size, Region>()) }
 }
 
 // Counts the kinds that it has ever had.

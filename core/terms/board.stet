@@ -80,7 +80,7 @@ pub spec fn has_piece_at(position: Int, home: Int, arrivals: [Arrival], homes: [
 }
 
 // Whether a piece has a rule to merge with an earlier one in its survivor.
-pub spec fn joined_by_rule(rules: Rulebook, id: Int, arrivals: [Arrival], homes: [Size]) -> Bool {
+pub spec fn merged_by_rule(rules: Rulebook, id: Int, arrivals: [Arrival], homes: [Size]) -> Bool {
   opaque
 
   0 <= id < arrivals.size and id < homes.size and any host in 0..id {

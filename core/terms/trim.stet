@@ -58,7 +58,7 @@ pub spec fn are_cleared(
 }
 
 // Whether each piece is all that trims left there. A later trim's sliver may share an end with one.
-pub spec fn are_whole(whole: Extent, pieces: [Extent], losses: [Loss<Size>]) -> Bool {
+pub spec fn are_left_by_trims(whole: Extent, pieces: [Extent], losses: [Loss<Size>]) -> Bool {
   opaque
 
   every piece in pieces { is_left_by_trims(piece.start, piece.end, whole, losses) }
