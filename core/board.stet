@@ -1,21 +1,17 @@
 // The spans that have survived so far.
 part rivals, terms/board, proofs/pieces
 
-import ./search/edges { Edges }
-import ./extent { Extent, Side }
+import ./extent { Extent }
 import ./search/index { Index }
 import ./search/kind_index { KindIndex }
+import ./search/neighbors { NeighborIndex }
 import ./precedence { Contender, Score }
-import ./search/roster { Roster }
 import ./rulebook { Region, Rulebook }
-
-// Searching the edges for up to this many kinds is about as quick as looking outward.
-const few_searches = 6
 
 // Survivors are numbered as they arrive, so the stronger of two has the lower id.
 pub data Survivor { id: Size, region: Region, score: Score }
 
-type Slot = standing(Survivor) | merged_into(Size)
+pub type Slot = standing(Survivor) | merged_into(Size)
 
 // Where an id ended up in the forest, and whether that's because a stronger span took it in.
 pub data Placement { position: Size, is_merged: Bool }
@@ -23,9 +19,8 @@ pub data Placement { position: Size, is_merged: Bool }
 pub type Board {
   pub readonly rules: read Rulebook,  // A copy would make every call pay for the whole table.
   slots: List<Slot>,
-  index: Index,
-  pub readonly roster: Roster,
-  edges: Edges,         // It has just the survivors whose kinds have partners in the roster.
+  pub readonly index: Index,
+  pub readonly for_neighbors: NeighborIndex,
   looks: Int,           // How many survivors merges and joins have looked at.
   by_kind: KindIndex?,  // This is only kept once there have been many such looks.
   // For each id, the extent that it has, or that it had when it was merged away.
@@ -86,8 +81,7 @@ pub fn Board.new(rules: Rulebook) -> Board {
     rules,
     slots: [],
     index: Index(),
-    roster: Roster(),
-    edges: Edges(),
+    for_neighbors: NeighborIndex(),
     looks: 0,
     by_kind: none,
     ground: proof_only([]),
@@ -97,6 +91,8 @@ pub fn Board.new(rules: Rulebook) -> Board {
 }
 
 pub fn Board.next_id(self) -> Size { @slots.size }
+
+pub fn Board.survivor(self, id: Size) -> Survivor { standing(@slots[id]) }
 
 // Returns the survivors that overlap an extent, in no particular order. It stops once it has as
 // many as the limit.
@@ -111,29 +107,7 @@ pub fn Board.overlapping(self, extent: Extent, limit: Int = Int.max_value()) -> 
     }
   }
 
-  @index.overlapping(extent, limit).map(id => standing(@slots[id]))
-}
-
-// Returns some of the survivors on one side of a region. They include the nearest that it can join,
-// and of equally near ones the outermost.
-pub fn Board.beside(self, side: Side, region: Region) -> List<Survivor> {
-  claim every found in result { @at(found.id) == found }
-
-  partners = @roster.partners_of(region.kind) else return []
-
-  // Looking outward finds any kind at once, but may pass a crowd that the region can't join. So it
-  // stops before it has cost as much as a search for each kind would.
-  searches = min(partners.kinds.size, @edges.size())
-  outward = if searches > few_searches {
-    @index.nearest(side, region.extent, partners.widest_gap, searches, id => {
-      @rules.can_join(region, standing(@slots[id]).region)
-    })
-  } else {
-    none
-  }
-
-  if outward is some(ids) { return ids.map(id => standing(@slots[id])) }
-  @edges.nearest_of_each(partners.kinds, side, region.extent).map(id => standing(@slots[id]))
+  @index.overlapping(extent, limit).map(id => @survivor(id))
 }
 
 // Gives out the next id, and puts the span that holds that newcomer on the board, in place of the
@@ -161,8 +135,7 @@ pub fn Board.admit(edit self, span: Survivor, replaced: Set<Size>, arrival: Proo
   @arrivals = proof_only(arrivals)
   @ground = proof_only((@ground + [span.region.extent]).with_item_at(span.id, span.region.extent))
   @slots.push(:merged_into(span.id))
-  if replaced.is_empty() { enroll(@rules, @slots, edit @roster, edit @edges, span) }
-  put_in_place(@roster, edit @slots, edit @index, edit @edges, edit @by_kind, span, replaced)
+  put_in_place(@rules, edit @slots, edit @index, edit @for_neighbors, edit @by_kind, span, replaced)
 }
 
 // Puts a joined span on the board, in place of the two that joined and any that it merged with. Its
@@ -183,28 +156,15 @@ pub fn Board.join(edit self, span: Survivor, replaced: Set<Size>, seam: ProofOnl
   proof @merges_keep_their_rules(span, replaced, @arrivals, homes)
   @homes = proof_only(homes)
   @ground = proof_only(@ground.with_item_at(span.id, span.region.extent))
-  put_in_place(@roster, edit @slots, edit @index, edit @edges, edit @by_kind, span, replaced)
-}
-
-// Adds a newcomer to the roster. Any survivors that were waiting for its kind can now be neighbors.
-fn enroll(
-  rules: Rulebook,
-  slots: [Slot],
-  edit roster: Roster,
-  edit edges: Edges,
-  newcomer: Survivor,
-) {
-  for id in roster.add(rules, newcomer.id, newcomer.region.kind) {
-    if slots[id] is :standing(survivor) { edges.add(id, survivor.region) }
-  }
+  put_in_place(@rules, edit @slots, edit @index, edit @for_neighbors, edit @by_kind, span, replaced)
 }
 
 // This takes the board's parts, since the board's claims don't hold until it's done.
 fn put_in_place(
-  roster: Roster,
+  rules: Rulebook,
   edit slots: List<Slot>,
   edit index: Index,
-  edit edges: Edges,
+  edit for_neighbors: NeighborIndex,
   edit by_kind: KindIndex?,
   span: Survivor,
   replaced: Set<Size>,
@@ -239,17 +199,17 @@ fn put_in_place(
     invariant is_indexed(slots, index)
     invariant if by_kind is some(kept) { is_indexed_by_kind(slots, kept) }
 
-    region = standing(slots[id]).region
-    index.remove(id, region.extent)
-    if edit by_kind is some(kept) { kept.remove(id, region) }
-    if roster.has_partners(region.kind) { edges.remove(region) }
+    member = standing(slots[id])
+    index.remove(id, member.region.extent)
+    if edit by_kind is some(kept) { kept.remove(id, member.region) }
+    for_neighbors.remove(member)
     slots[id] = :merged_into(span.id)
   }
 
   slots[span.id] = :standing(span)
   index.add(span.id, span.region.extent)
   if edit by_kind is some(kept) { kept.add(span.id, span.region) }
-  if roster.has_partners(span.region.kind) { edges.add(span.id, span.region) }
+  for_neighbors.add(rules, slots, span)
 }
 
 // Returns the survivors by their starts, with each one ahead of those that it holds.

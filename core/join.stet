@@ -2,6 +2,7 @@
 import ./board { Board, Survivor, only_grew }
 import ./extent { Side }
 import ./merge
+import ./search/neighbors
 
 // Joins a span with its neighbors, and then what that makes with its own, until none can be joined.
 pub fn with_neighbors(edit board: Board, survivor: Survivor) {
@@ -9,7 +10,7 @@ pub fn with_neighbors(edit board: Board, survivor: Survivor) {
   claim identical(board.rules, old board.rules) and only_grew(old board.ground, board.ground)
   claim board.arrivals == old board.arrivals
 
-  if not board.roster.has_partners(survivor.region.kind) { return }
+  if not neighbors.are_possible_for(board, survivor.region.kind) { return }
   var span = survivor
   loop {
     decreases u64.max_value() - span.region.extent.length()
@@ -34,9 +35,9 @@ fn join_once(edit board: Board, span: Survivor, edit looks: Int) -> Survivor? {
   claim if result is none { identical(board, old board) }
 
   // Only pieces of one candidate are equally strong, and of those the left has the lower id.
-  var neighbors = Side.all.filter_map(side => neighbor_on(board, side, span))
-  neighbors.sort_by(neighbor => neighbor.id)
-  for neighbor in neighbors {
+  var nearest = Side.all.filter_map(side => neighbor_on(board, side, span))
+  nearest.sort_by(neighbor => neighbor.id)
+  for neighbor in nearest {
     if merge.plan_join(board, span, neighbor, edit looks) is :go_ahead(merger) {
       spec seam = span.region.extent.seam_with(neighbor.region.extent)
       board.join(merger.merged, merger.members, proof_only(seam))
@@ -55,7 +56,7 @@ fn neighbor_on(board: Board, side: Side, span: Survivor) -> Survivor? {
   }
 
   extent = span.region.extent
-  board.beside(side, span.region)
+  neighbors.beside(board, side, span.region)
     .filter(other => board.rules.can_join(span.region, other.region))
     .min_by(other => (extent.gap_to(other.region.extent), board.rules.reading_key(other.region)))
 }

@@ -43,3 +43,10 @@ test "regions are found from one end of Int's range to the other" {
   expect edges.around(0, highest - 1, highest) == (0, none)
   expect edges.around(0, lowest + 1, highest - 1) == (0, 1)
 }
+
+test "all the regions on one side are found, whatever their kinds" {
+  edges = edges_of([region(0, 0, 2), region(1, 3, 5), region(0, 4, 9), region(1, 8, 20)])
+  extent = Extent { start: 5, end: 8 }
+  expect edges.all_beside(:left, extent) == [0, 1]
+  expect edges.all_beside(:right, extent) == [3]
+}

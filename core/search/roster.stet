@@ -13,11 +13,16 @@ pub type Roster { kinds: Map<Size, Status> }
 
 pub fn Roster.new() -> Roster { Roster { kinds: Map() } }
 
-// Adds a new survivor, and returns the ids of the earlier ones that were waiting for its kind.
+// Adds a survivor, and returns the ids of the earlier ones that were waiting for its kind.
 pub fn Roster.add(edit self, rules: Rulebook, id: Size, kind: Size) -> List<Size> {
   if not rules.ever_joins(kind) { return [] }
   waited = if @kinds.has(kind) { List<Size>() } else { @introduce(rules, kind) }
-  if edit @kinds[kind] is :waiting(ids) { ids.push(id) }
+  if edit @kinds[kind] is :waiting(ids) {
+    // Ids are given out in order, so any other is that of a span which is listed and has grown.
+    is_new = ids.is_empty() or ids[ids.size - 1] < id
+    if is_new { ids.push(id) }
+  }
+
   waited
 }
 

@@ -22,3 +22,10 @@ test "a kind that joins itself never waits" {
   expect roster.add(with_joining([((0, 0), 2)]), 10, 0).is_empty()
   expect roster.partners_of(0) == Partners { kinds: [0], widest_gap: 2 }
 }
+
+test "a survivor that grows while it waits is listed once" {
+  rules = with_joining([((0, 1), 5)])
+  var roster = Roster()
+  for id in [10, 11, 10, 11] { expect roster.add(rules, id, 0).is_empty() }
+  expect roster.add(rules, 14, 1) == [10, 11]
+}
