@@ -1,12 +1,12 @@
 // The spans that have survived so far.
-part rivals, terms/board, proofs/pieces
+part terms/board, proofs/pieces
 
 import ./extent { Extent }
-import ./search/index { Index }
-import ./search/kind_index { KindIndex }
-import ./search/neighbors { NeighborIndex }
 import ./precedence { Contender, Score }
 import ./rulebook { Region, Rulebook }
+import ./search/crowds { CrowdIndex }
+import ./search/index { Index }
+import ./search/neighbors { NeighborIndex }
 
 // Survivors are numbered as they arrive, so the stronger of two has the lower id.
 pub data Survivor { id: Size, region: Region, score: Score }
@@ -21,8 +21,7 @@ pub type Board {
   slots: List<Slot>,
   pub readonly index: Index,
   pub readonly for_neighbors: NeighborIndex,
-  looks: Int,           // How many survivors merges and joins have looked at.
-  by_kind: KindIndex?,  // This is only kept once there have been many such looks.
+  pub readonly for_crowds: CrowdIndex,
   // For each id, the extent that it has, or that it had when it was merged away.
   pub readonly ground: ProofOnly<List<Extent>>,
   pub readonly arrivals: ProofOnly<List<Arrival>>,
@@ -40,7 +39,7 @@ pub type Board {
 
   // The indexes have just the survivors.
   claim is_indexed(@slots, @index)
-  claim if @by_kind is some(kept) { is_indexed_by_kind(@slots, kept) }
+  claim @for_crowds.is_in_step_with(@slots)
 
   // What was merged away is covered by the stronger span that took it in.
   claim @ground.size == @slots.size
@@ -82,8 +81,7 @@ pub fn Board.new(rules: Rulebook) -> Board {
     slots: [],
     index: Index(),
     for_neighbors: NeighborIndex(),
-    looks: 0,
-    by_kind: none,
+    for_crowds: CrowdIndex(),
     ground: proof_only([]),
     arrivals: proof_only([]),
     homes: proof_only([]),
@@ -135,7 +133,15 @@ pub fn Board.admit(edit self, span: Survivor, replaced: Set<Size>, arrival: Proo
   @arrivals = proof_only(arrivals)
   @ground = proof_only((@ground + [span.region.extent]).with_item_at(span.id, span.region.extent))
   @slots.push(:merged_into(span.id))
-  put_in_place(@rules, edit @slots, edit @index, edit @for_neighbors, edit @by_kind, span, replaced)
+  put_in_place(
+    @rules,
+    edit @slots,
+    edit @index,
+    edit @for_neighbors,
+    edit @for_crowds,
+    span,
+    replaced,
+  )
 }
 
 // Puts a joined span on the board, in place of the two that joined and any that it merged with. Its
@@ -156,7 +162,15 @@ pub fn Board.join(edit self, span: Survivor, replaced: Set<Size>, seam: ProofOnl
   proof @merges_keep_their_rules(span, replaced, @arrivals, homes)
   @homes = proof_only(homes)
   @ground = proof_only(@ground.with_item_at(span.id, span.region.extent))
-  put_in_place(@rules, edit @slots, edit @index, edit @for_neighbors, edit @by_kind, span, replaced)
+  put_in_place(
+    @rules,
+    edit @slots,
+    edit @index,
+    edit @for_neighbors,
+    edit @for_crowds,
+    span,
+    replaced,
+  )
 }
 
 // This takes the board's parts, since the board's claims don't hold until it's done.
@@ -165,16 +179,16 @@ fn put_in_place(
   edit slots: List<Slot>,
   edit index: Index,
   edit for_neighbors: NeighborIndex,
-  edit by_kind: KindIndex?,
+  edit for_crowds: CrowdIndex,
   span: Survivor,
   replaced: Set<Size>,
 ) {
   proved require is_indexed(slots, index) and span.id < slots.size
-  proved require if by_kind is some(kept) { is_indexed_by_kind(slots, kept) }
+  proved require for_crowds.is_in_step_with(slots)
   proved require replaced.has(span.id) or slots[span.id] is :merged_into(_)
   proved require every id in replaced { id < slots.size and slots[id] is :standing(_) }
   claim is_indexed(slots, index) and slots.size == (old slots).size
-  claim if by_kind is some(kept) { is_indexed_by_kind(slots, kept) }
+  claim for_crowds.is_in_step_with(slots)
   claim every id, slot in slots {
     if id == span.id {
       slot == :standing(span)
@@ -197,19 +211,27 @@ fn put_in_place(
     }
 
     invariant is_indexed(slots, index)
-    invariant if by_kind is some(kept) { is_indexed_by_kind(slots, kept) }
+    invariant for_crowds.is_in_step_with(slots)
 
     member = standing(slots[id])
     index.remove(id, member.region.extent)
-    if edit by_kind is some(kept) { kept.remove(id, member.region) }
+    for_crowds.remove(member)
     for_neighbors.remove(member)
     slots[id] = :merged_into(span.id)
   }
 
   slots[span.id] = :standing(span)
   index.add(span.id, span.region.extent)
-  if edit by_kind is some(kept) { kept.add(span.id, span.region) }
+  for_crowds.add(span)
   for_neighbors.add(rules, slots, span)
+}
+
+// Records how many survivors a merge or a join looked at. This changes only the speed of later
+// ones.
+pub fn Board.count_looks(edit self, looks: Int) {
+  claim identical(self, Board { ..old self, for_crowds: @for_crowds })
+
+  @for_crowds.tune(looks, @slots)
 }
 
 // Returns the survivors by their starts, with each one ahead of those that it holds.

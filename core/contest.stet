@@ -13,7 +13,7 @@ import ./precedence { Contender }
 import ./rulebook { Region, Rulebook }
 import ./trim { Cut, are_cleared, are_left_by_trims, total_length }
 
-// What one look at the rivals decides about a piece of a candidate.
+// What one look at the board decides about a piece of a candidate.
 type Verdict = survived(Size) | dropped(Loss<Size>) | trimmed(Cut)
 
 // Puts whatever survives of a contender on the board.
@@ -114,10 +114,10 @@ fn judge(edit board: Board, contender: Contender, extent: Extent) -> Verdict {
   }
 
   region = Region { ..contender.region, extent }
-  rivals = board.overlapping(extent)
-  if drop.fatal_loss(board.rules, region, rivals) is some(loss) { return :dropped(loss) }
+  others = board.overlapping(extent)
+  if drop.fatal_loss(board.rules, region, others) is some(loss) { return :dropped(loss) }
 
-  trimmers = rivals.filter(rival => board.rules.action(region, rival.region) == :trim)
+  trimmers = others.filter(other => board.rules.action(region, other.region) == :trim)
   if not trimmers.is_empty() {
     least_length = board.rules.kinds[region.kind].least_length
     return :trimmed(trim.cut_out(board.rules, extent, least_length, trimmers))
@@ -125,8 +125,8 @@ fn judge(edit board: Board, contender: Contender, extent: Extent) -> Verdict {
 
   newcomer = Survivor { id: board.next_id(), region, score: contender.score }
   spec arrival = Arrival { contender, extent }
-  hosts = rivals.filter(rival => board.rules.action(region, rival.region) == :merge)
-  host = hosts.min_by(rival => rival.id) else {
+  hosts = others.filter(other => board.rules.action(region, other.region) == :merge)
+  host = hosts.min_by(other => other.id) else {
     board.admit(newcomer, Set(), proof_only(arrival))
     join.with_neighbors(edit board, newcomer)
     return :survived(newcomer.id)

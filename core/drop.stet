@@ -3,10 +3,10 @@ import ./board { Survivor }
 import ./fate { Loss, Reason, gives_reason, rival_of }
 import ./rulebook { Region, Rulebook }
 
-// Returns the loss of the whole region to the strongest rival that drops it, if any does.
-pub fn fatal_loss(rules: Rulebook, region: Region, rivals: [Survivor]) -> Loss<Size>? {
+// Returns the loss of the whole region to the strongest of the others that drops it, if any does.
+pub fn fatal_loss(rules: Rulebook, region: Region, others: [Survivor]) -> Loss<Size>? {
   claim if result is some(loss) {
-    any winner in rivals {
+    any winner in others {
       loss.start == region.extent.start
         and loss.end == region.extent.end
         and loss.winner == rival_of(winner)
@@ -16,9 +16,9 @@ pub fn fatal_loss(rules: Rulebook, region: Region, rivals: [Survivor]) -> Loss<S
     }
   }
 
-  winner = try rivals
-    .filter(rival => reason_to_drop(rules, region, rival.region) is not none)
-    .min_by(rival => rival.id)
+  winner = try others
+    .filter(other => reason_to_drop(rules, region, other.region) is not none)
+    .min_by(other => other.id)
   reason = reason_to_drop(rules, region, winner.region) else panic("the winner has a reason")
   whole_loss(region, winner, reason)
 }

@@ -3,6 +3,7 @@
 import ./board { Board, Survivor }
 import ./extent { Extent }
 import ./rulebook { Region }
+import ./search/crowds
 
 pub data Merger {
   merged: Survivor,    // It has the id, kind and score of its strongest member.
@@ -68,14 +69,14 @@ fn grow(board: Board, take draft: Draft, edit looks: Int, seed: ProofOnly<Surviv
 
     proof pigeonhole_in_range(draft.members.keys(), id => id, 0, board.next_id())
     region = draft.merged.region
-    rivals = board.rivals_in(draft.unchecked, draft.members)
-    looks += rivals.listed.size
-    var joiners = rivals.listed.filter(rival => board.rules.action(region, rival.region) == :merge)
+    survey = crowds.survey(board, draft.unchecked, draft.members)
+    looks += survey.listed.size
+    var joiners = survey.listed.filter(other => board.rules.action(region, other.region) == :merge)
 
     // If no joiner would change the span's kind or extent, what blocks it now always will.
     if joiners.all(each => each.id > draft.merged.id and region.extent.covers(each.region.extent)) {
-      blockers = rivals.listed.filter(rival => {
-        board.rules.action(region, rival.region) is not some(:nest | :merge)
+      blockers = survey.listed.filter(other => {
+        board.rules.action(region, other.region) is not some(:nest | :merge)
       })
 
       if blockers.min_by(each => each.id) is some(blocker) { return :blocked_by(blocker) }
@@ -89,8 +90,8 @@ fn grow(board: Board, take draft: Draft, edit looks: Int, seed: ProofOnly<Surviv
     if strongest.id < draft.merged.id {
       draft.absorb(strongest, proof_only(board), proof_only(seed))
     } else {
-      if rivals.is_abridged {
-        joiners = board.unabridged(joiners, draft.unchecked, draft.members)
+      if survey.is_abridged {
+        joiners = crowds.unabridged(board, joiners, draft.unchecked, draft.members)
       }
 
       draft.absorb_weaker(joiners, proof_only(board), proof_only(seed))
@@ -106,7 +107,7 @@ fn Draft.absorb_weaker(
 ) {
   proved require @is_sound(board) and is_merger_of(board, seed, @merged, @members)
   proved require joiners.size > 0 and every joiner in joiners {
-    board.is_rival(joiner, @unchecked, @members)
+    crowds.is_met(board, joiner, @unchecked, @members)
       and joiner.id >= @merged.id
       and board.rules.lets_merge(@merged.region.kind, joiner.region.kind)
   }
