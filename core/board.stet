@@ -4,9 +4,7 @@ part terms/board, proofs/pieces
 import ./extent { Extent }
 import ./precedence { Contender, Score }
 import ./rulebook { Region, Rulebook }
-import ./search/crowds { CrowdIndex }
-import ./search/index { Index }
-import ./search/neighbors { NeighborIndex }
+import ./search/indexes { Indexes }
 
 // Survivors are numbered as they arrive, so the stronger of two has the lower id.
 pub data Survivor { id: Size, region: Region, score: Score }
@@ -19,9 +17,7 @@ pub data Placement { position: Size, is_merged: Bool }
 pub type Board {
   pub readonly rules: read Rulebook,  // A copy would make every call pay for the whole table.
   slots: List<Slot>,
-  pub readonly index: Index,
-  pub readonly for_neighbors: NeighborIndex,
-  pub readonly for_crowds: CrowdIndex,
+  pub readonly indexes: Indexes,
   // For each id, the extent that it has, or that it had when it was merged away.
   pub readonly ground: ProofOnly<List<Extent>>,
   pub readonly arrivals: ProofOnly<List<Arrival>>,
@@ -38,8 +34,7 @@ pub type Board {
   }
 
   // The indexes have just the survivors.
-  claim is_indexed(@slots, @index)
-  claim @for_crowds.is_in_step_with(@slots)
+  claim @indexes.are_in_step_with(@slots)
 
   // What was merged away is covered by the stronger span that took it in.
   claim @ground.size == @slots.size
@@ -79,9 +74,7 @@ pub fn Board.new(rules: Rulebook) -> Board {
   Board {
     rules,
     slots: [],
-    index: Index(),
-    for_neighbors: NeighborIndex(),
-    for_crowds: CrowdIndex(),
+    indexes: Indexes(),
     ground: proof_only([]),
     arrivals: proof_only([]),
     homes: proof_only([]),
@@ -105,7 +98,7 @@ pub fn Board.overlapping(self, extent: Extent, limit: Int = Int.max_value()) -> 
     }
   }
 
-  @index.overlapping(extent, limit).map(id => @survivor(id))
+  @indexes.by_extent.overlapping(extent, limit).map(id => @survivor(id))
 }
 
 // Gives out the next id, and puts the span that holds that newcomer on the board, in place of the
@@ -133,15 +126,7 @@ pub fn Board.admit(edit self, span: Survivor, replaced: Set<Size>, arrival: Proo
   @arrivals = proof_only(arrivals)
   @ground = proof_only((@ground + [span.region.extent]).with_item_at(span.id, span.region.extent))
   @slots.push(:merged_into(span.id))
-  put_in_place(
-    @rules,
-    edit @slots,
-    edit @index,
-    edit @for_neighbors,
-    edit @for_crowds,
-    span,
-    replaced,
-  )
+  put_in_place(@rules, edit @slots, edit @indexes, span, replaced)
 }
 
 // Puts a joined span on the board, in place of the two that joined and any that it merged with. Its
@@ -162,33 +147,21 @@ pub fn Board.join(edit self, span: Survivor, replaced: Set<Size>, seam: ProofOnl
   proof @merges_keep_their_rules(span, replaced, @arrivals, homes)
   @homes = proof_only(homes)
   @ground = proof_only(@ground.with_item_at(span.id, span.region.extent))
-  put_in_place(
-    @rules,
-    edit @slots,
-    edit @index,
-    edit @for_neighbors,
-    edit @for_crowds,
-    span,
-    replaced,
-  )
+  put_in_place(@rules, edit @slots, edit @indexes, span, replaced)
 }
 
 // This takes the board's parts, since the board's claims don't hold until it's done.
 fn put_in_place(
   rules: Rulebook,
   edit slots: List<Slot>,
-  edit index: Index,
-  edit for_neighbors: NeighborIndex,
-  edit for_crowds: CrowdIndex,
+  edit indexes: Indexes,
   span: Survivor,
   replaced: Set<Size>,
 ) {
-  proved require is_indexed(slots, index) and span.id < slots.size
-  proved require for_crowds.is_in_step_with(slots)
+  proved require indexes.are_in_step_with(slots) and span.id < slots.size
   proved require replaced.has(span.id) or slots[span.id] is :merged_into(_)
   proved require every id in replaced { id < slots.size and slots[id] is :standing(_) }
-  claim is_indexed(slots, index) and slots.size == (old slots).size
-  claim for_crowds.is_in_step_with(slots)
+  claim indexes.are_in_step_with(slots) and slots.size == (old slots).size
   claim every id, slot in slots {
     if id == span.id {
       slot == :standing(span)
@@ -210,28 +183,23 @@ fn put_in_place(
       }
     }
 
-    invariant is_indexed(slots, index)
-    invariant for_crowds.is_in_step_with(slots)
+    invariant indexes.are_in_step_with(slots)
 
-    member = standing(slots[id])
-    index.remove(id, member.region.extent)
-    for_crowds.remove(member)
-    for_neighbors.remove(member)
+    indexes.remove(standing(slots[id]))
     slots[id] = :merged_into(span.id)
   }
 
   slots[span.id] = :standing(span)
-  index.add(span.id, span.region.extent)
-  for_crowds.add(span)
-  for_neighbors.add(rules, slots, span)
+  indexes.add(rules, slots, span)
 }
 
 // Records how many survivors a merge or a join looked at. This changes only the speed of later
 // ones.
 pub fn Board.count_looks(edit self, looks: Int) {
-  claim identical(self, Board { ..old self, for_crowds: @for_crowds })
+  claim identical(self, Board { ..old self, indexes: @indexes })
+  claim identical(@indexes, Indexes { ..old @indexes, for_crowds: @indexes.for_crowds })
 
-  @for_crowds.tune(looks, @slots)
+  @indexes.for_crowds.tune(looks, @slots)
 }
 
 // Returns the survivors by their starts, with each one ahead of those that it holds.

@@ -62,7 +62,7 @@ pub fn survey(board: Board, stretch: Extent, members: Set<Size>) -> Survey {
     every found in result.listed { leads_its_like(board, found, stretch, members) }
   }
 
-  by_kind = board.for_crowds.by_kind
+  by_kind = board.indexes.for_crowds.by_kind
   crowd = if by_kind is some(kept) { crowd_per_kind * kept.kind_count() } else { Int.max_value() }
   nearby = board.overlapping(stretch, crowd)
   if by_kind is some(kept) and nearby.size >= crowd {
@@ -100,8 +100,8 @@ fn all_like(board: Board, listed: Survivor, stretch: Extent, members: Set<Size>)
   }
 
   if not stretch.surrounds(listed.region.extent) { return [listed] }
-  kept =
-    board.for_crowds.by_kind else panic("only a board that's kept by kind abridges its surveys")
+  kept = board.indexes.for_crowds.by_kind
+    else panic("only a board that's kept by kind abridges its surveys")
   kept.all_inside(listed.region.kind, stretch, members).map(id => board.survivor(id))
 }
 

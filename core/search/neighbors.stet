@@ -29,7 +29,7 @@ pub fn NeighborIndex.remove(edit self, survivor: Survivor) {
 
 // Whether a kind has a rule to join any of the kinds that have survived.
 pub fn are_possible_for(board: Board, kind: Size) -> Bool {
-  board.for_neighbors.roster.has_partners(kind)
+  board.indexes.for_neighbors.roster.has_partners(kind)
 }
 
 // Returns some of the survivors on one side of a region. They include the nearest that it can join,
@@ -41,7 +41,7 @@ pub fn beside(board: Board, side: Side, region: Region) -> List<Survivor> {
 }
 
 fn ids_beside(board: Board, side: Side, region: Region) -> List<Size> {
-  NeighborIndex { roster, edges } = board.for_neighbors
+  NeighborIndex { roster, edges } = board.indexes.for_neighbors
   partners = roster.partners_of(region.kind) else return []
 
   // Looking outward finds any kind at once, but may pass a crowd that the region can't join. So it
@@ -66,7 +66,7 @@ fn look_outward(
   partners: Partners,
   limit: Int,
 ) -> List<Size>? {
-  board.index.nearest(side, region.extent, partners.widest_gap, limit, id => {
+  board.indexes.by_extent.nearest(side, region.extent, partners.widest_gap, limit, id => {
     board.rules.can_join(region, board.survivor(id).region)
   })
 }

@@ -12,15 +12,6 @@ pub spec fn none_is_beaten(arrivals: [Arrival], contender: Contender) -> Bool {
   every arrival in arrivals { not contender.beats(arrival.contender) }
 }
 
-spec fn is_indexed(slots: [Slot], index: Index) -> Bool {
-  (every id, _ in index.extents { 0 <= id < slots.size }) and every id, slot in slots {
-    match slot {
-      :standing(survivor) => survivor.id == id and index.extents.get(id) == survivor.region.extent
-      :merged_into(_) => not index.extents.has(id)
-    }
-  }
-}
-
 // Whether an extent is made of the pieces that have this home, and of bridges between them.
 pub spec fn is_made_of(
   rules: Rulebook,

@@ -7,7 +7,7 @@ import sorted { Iter, SortedMap }
 import ../extent { Extent, Side }
 
 // `ends` maps each extent's ceiling, start and id to its end.
-pub type Index {
+pub type ExtentIndex {
   ends: SortedMap<(u64, Int, Size), Int>,
   ceilings: List<u64>,
   pub readonly extents: ProofOnly<SpecMap<Size, Extent>>,
@@ -25,13 +25,13 @@ pub type Index {
       and entry.value == extent.end
   }
 
-pub fn Index.new() -> Index {
+pub fn ExtentIndex.new() -> ExtentIndex {
   claim every id: Size { not result.extents.has(id) }
 
-  Index { ends: SortedMap.new(), ceilings: [], extents: proof_only(SpecMap<Size, Extent>()) }
+  ExtentIndex { ends: SortedMap.new(), ceilings: [], extents: proof_only(SpecMap<Size, Extent>()) }
 }
 
-pub fn Index.add(edit self, id: Size, extent: Extent) {
+pub fn ExtentIndex.add(edit self, id: Size, extent: Extent) {
   proved require not @extents.has(id)
   claim @extents == (old @extents).with_entry(id, extent)
 
@@ -41,7 +41,7 @@ pub fn Index.add(edit self, id: Size, extent: Extent) {
   _ = @ends.put((ceiling, extent.start, id), extent.end)
 }
 
-pub fn Index.remove(edit self, id: Size, extent: Extent) {
+pub fn ExtentIndex.remove(edit self, id: Size, extent: Extent) {
   proved require @extents.get(id) == extent
   claim @extents == (old @extents).without(id)
 
@@ -51,7 +51,7 @@ pub fn Index.remove(edit self, id: Size, extent: Extent) {
 
 // Returns the ids of the extents that overlap this one, in no particular order. It stops once it
 // has as many as the limit.
-pub fn Index.overlapping(self, extent: Extent, limit: Int = Int.max_value()) -> List<Size> {
+pub fn ExtentIndex.overlapping(self, extent: Extent, limit: Int = Int.max_value()) -> List<Size> {
   claim every id in result { @extents.get(id) is some(found) and found.overlaps(extent) }
   claim every id, other in @extents {
     if other.overlaps(extent) and result.size < limit { result.has(id) }
@@ -69,7 +69,7 @@ pub fn Index.overlapping(self, extent: Extent, limit: Int = Int.max_value()) -> 
   ids
 }
 
-fn Index.search_group(self, ceiling: u64, extent: Extent, limit: Int, edit ids: List<Size>) {
+fn ExtentIndex.search_group(self, ceiling: u64, extent: Extent, limit: Int, edit ids: List<Size>) {
   claim ids.size >= (old ids).size and every id in old ids { ids.has(id) }
   claim every id in ids { (old ids).has(id) or @overlaps_at(id, extent) }
   claim every id, other in @extents {
@@ -107,13 +107,13 @@ fn Index.search_group(self, ceiling: u64, extent: Extent, limit: Int, edit ids: 
   }
 }
 
-spec fn Index.overlaps_at(self, id: Size, extent: Extent) -> Bool {
+spec fn ExtentIndex.overlaps_at(self, id: Size, extent: Extent) -> Bool {
   @extents.get(id) is some(found) and found.overlaps(extent)
 }
 
 // Returns the ids of the nearest wanted extents that are wholly on one side of this one, and at
 // most the gap away. Returns none if it would have to look at more extents than the limit.
-pub fn Index.nearest(
+pub fn ExtentIndex.nearest(
   self,
   side: Side,
   extent: Extent,
@@ -154,7 +154,7 @@ pub fn Index.nearest(
 // least.
 data Walk { ceiling: u64, rest: Iter<(u64, Int, Size), Int>, least_gap: i128 }
 
-fn Index.walk_from(self, side: Side, extent: Extent, ceiling: u64) -> Walk {
+fn ExtentIndex.walk_from(self, side: Side, extent: Extent, ceiling: u64) -> Walk {
   from self
 
   rest = match side {

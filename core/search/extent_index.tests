@@ -19,7 +19,7 @@ fn between(a: Spot, b: Spot) -> Extent? {
 }
 
 test "the index finds what a search of every extent finds" (steps: List<Step>) {
-  var index = Index(), model = Map<Size, Extent>()
+  var index = ExtentIndex(), model = Map<Size, Extent>()
   for id, step in steps {
     match step {
       :add(a, b) => if between(a, b) is some(extent) {
@@ -40,7 +40,7 @@ test "the index finds what a search of every extent finds" (steps: List<Step>) {
 
 test "an extent is found by its last position, and not by the next" {
   for length in 1..600 {
-    var index = Index()
+    var index = ExtentIndex()
     index.add(4, Extent { start: 0, end: length })
     expect index.overlapping(Extent { start: length - 1, end: length }) == [4]
     expect index.overlapping(Extent { start: length, end: length + 1 }).is_empty()
@@ -48,7 +48,7 @@ test "an extent is found by its last position, and not by the next" {
 }
 
 test "the nearest wanted extents are found, unless the limit is too low" (seed: u64) {
-  var rng = random.new(seed), index = Index(), extents = List<Extent>()
+  var rng = random.new(seed), index = ExtentIndex(), extents = List<Extent>()
   for _ in 0..60 {
     spots = List.filled_by(2, _ => Spot { base: Base.all[rng.below(3)], offset: u8(rng.below(70)) })
     extent = between(spots[0], spots[1]) else continue
