@@ -1,8 +1,9 @@
 // Works out what a merge or a join would make, without changing the board, so that it can be called
 // off. Each plan adds to `looks` the number of survivors that it looked at.
+part terms/merge
+
 import ./board { Board, Survivor }
 import ./extent { Extent }
-import ./rulebook { Region }
 import ./search/crowds
 
 pub data Merger {
@@ -20,11 +21,11 @@ type Draft { merged: Survivor, members: Set<Size>, unchecked: Extent }
 // Merges a newcomer with all that it can.
 pub fn plan(board: Board, newcomer: Survivor, edit looks: Int) -> Plan {
   proved require newcomer.id == board.next_id()
-  claim if result is :go_ahead(merger) { merger.is_ready(board, newcomer) }
+  claim if result is :go_ahead(merger) { merger.is_ready(board, :newcomer(newcomer)) }
   claim if result is :blocked_by(blocker) { board.at(blocker.id) == blocker }
 
   draft = Draft { merged: newcomer, members: Set(), unchecked: newcomer.region.extent }
-  grow(board, draft, edit looks, proof_only(newcomer))
+  grow(board, draft, edit looks, proof_only(Origin.newcomer(newcomer)))
 }
 
 // Makes one span of two survivors and the gap between them, and merges that with all that it can.
@@ -34,9 +35,7 @@ pub fn plan_join(board: Board, a: Survivor, b: Survivor, edit looks: Int) -> Pla
 
   spec link = a.region.extent.seam_with(b.region.extent)
   claim if result is :go_ahead(merger) {
-    merger.members.has(a.id)
-      and merger.members.has(b.id)
-      and merger.is_ready(board, seed_of(if a.id < b.id { a } else { b }, link))
+    merger.members.has(a.id) and merger.members.has(b.id) and merger.is_ready(board, :seam(link))
   }
 
   (lead, follower) = if a.id < b.id { (a, b) } else { (b, a) }
@@ -46,18 +45,18 @@ pub fn plan_join(board: Board, a: Survivor, b: Survivor, edit looks: Int) -> Pla
   seam = a.region.extent.seam_with(b.region.extent)
   var draft = Draft { merged: lead, members: Set.of([lead.id]), unchecked: seam }
   draft.merged.region.extent = lead.region.extent.hull(seam)
-  spec seed = seed_of(lead, seam)
-  draft.absorb(follower, proof_only(board), proof_only(seed))
-  grow(board, draft, edit looks, proof_only(seed))
+  spec origin = Origin.seam(seam)
+  draft.absorb(follower, proof_only(board), proof_only(origin))
+  grow(board, draft, edit looks, proof_only(origin))
 }
 
 // Grows a draft until nothing else merges with it. It's blocked by the strongest survivor that it
 // then overlaps and can't nest with.
-fn grow(board: Board, take draft: Draft, edit looks: Int, seed: ProofOnly<Survivor>) -> Plan {
-  proved require draft.is_sound(board) and is_merger_of(board, seed, draft.merged, draft.members)
+fn grow(board: Board, take draft: Draft, edit looks: Int, origin: ProofOnly<Origin>) -> Plan {
+  proved require draft.is_sound(board) and is_merger_of(board, origin, draft.merged, draft.members)
   claim terminates
   claim if result is :go_ahead(merger) {
-    merger.is_ready(board, seed) and every id in (old draft).members { merger.members.has(id) }
+    merger.is_ready(board, origin) and every id in (old draft).members { merger.members.has(id) }
   }
 
   claim if result is :blocked_by(blocker) { board.at(blocker.id) == blocker }
@@ -65,7 +64,7 @@ fn grow(board: Board, take draft: Draft, edit looks: Int, seed: ProofOnly<Surviv
   loop {
     decreases board.next_id() - draft.members.size
     invariant draft.is_sound(board) and every id in (old draft).members { draft.members.has(id) }
-    invariant is_merger_of(board, seed, draft.merged, draft.members)
+    invariant is_merger_of(board, origin, draft.merged, draft.members)
 
     proof pigeonhole_in_range(draft.members.keys(), id => id, 0, board.next_id())
     region = draft.merged.region
@@ -88,13 +87,13 @@ fn grow(board: Board, take draft: Draft, edit looks: Int, seed: ProofOnly<Surviv
     // A stronger joiner gives the span its kind, so the others have to be asked again. Otherwise
     // a weak bridge could fuse two kinds that the table keeps apart.
     if strongest.id < draft.merged.id {
-      draft.absorb(strongest, proof_only(board), proof_only(seed))
+      draft.absorb(strongest, proof_only(board), proof_only(origin))
     } else {
       if survey.is_abridged {
         joiners = crowds.unabridged(board, joiners, draft.unchecked, draft.members)
       }
 
-      draft.absorb_weaker(joiners, proof_only(board), proof_only(seed))
+      draft.absorb_weaker(joiners, proof_only(board), proof_only(origin))
     }
   }
 }
@@ -103,16 +102,16 @@ fn Draft.absorb_weaker(
   edit self,
   joiners: [Survivor],
   board: ProofOnly<Board>,
-  seed: ProofOnly<Survivor>,
+  origin: ProofOnly<Origin>,
 ) {
-  proved require @is_sound(board) and is_merger_of(board, seed, @merged, @members)
+  proved require @is_sound(board) and is_merger_of(board, origin, @merged, @members)
   proved require joiners.size > 0 and every joiner in joiners {
     crowds.is_met(board, joiner, @unchecked, @members)
       and joiner.id >= @merged.id
       and board.rules.lets_merge(@merged.region.kind, joiner.region.kind)
   }
 
-  claim @is_sound(board) and is_merger_of(board, seed, @merged, @members)
+  claim @is_sound(board) and is_merger_of(board, origin, @merged, @members)
   claim @members.size > (old @members).size and every id in old @members { @members.has(id) }
 
   spec first = self
@@ -122,16 +121,16 @@ fn Draft.absorb_weaker(
     invariant @merged.id == first.merged.id
     invariant every id in first.members { @members.has(id) }
 
-    @absorb(joiner, proof_only(board), proof_only(seed))
+    @absorb(joiner, proof_only(board), proof_only(origin))
   }
 }
 
-fn Draft.absorb(edit self, joiner: Survivor, board: ProofOnly<Board>, seed: ProofOnly<Survivor>) {
-  proved require @is_sound(board) and is_merger_of(board, seed, @merged, @members)
+fn Draft.absorb(edit self, joiner: Survivor, board: ProofOnly<Board>, origin: ProofOnly<Origin>) {
+  proved require @is_sound(board) and is_merger_of(board, origin, @merged, @members)
   proved require board.at(joiner.id) == joiner and joiner.region.extent.overlaps(@unchecked)
   proved require board.rules.lets_merge(@merged.region.kind, joiner.region.kind)
   claim @is_sound(board) and @unchecked.covers(old @unchecked)
-  claim is_merger_of(board, seed, @merged, @members)
+  claim is_merger_of(board, origin, @merged, @members)
   claim @merged.id == min(old @merged.id, joiner.id)
   claim (old @members).has(joiner.id) or @members.size > (old @members).size
 
@@ -145,48 +144,4 @@ fn Draft.absorb(edit self, joiner: Survivor, board: ProofOnly<Board>, seed: Proo
   @merged = lead
   @merged.region.extent = lead.region.extent.hull(follower.region.extent)
   @members.add(joiner.id)
-}
-
-spec fn Draft.is_sound(self, board: Board) -> Bool {
-  board.can_replace(@merged, @members)
-    and @merged.region.extent.covers(@unchecked)
-    and every id in 0..board.next_id() {
-      if board.at(id) is some(other) and not @members.has(id) {
-        other.region.extent.overlaps(@unchecked)
-          or not other.region.extent.overlaps(@merged.region.extent)
-          or board.rules.can_hold(@merged.region, other.region)
-      }
-    }
-}
-
-// Whether a merger can go on the board.
-pub spec fn Merger.is_ready(self, board: Board, seed: Survivor) -> Bool {
-  board.can_replace(@merged, @members)
-    and board.has_room_for(@merged.region, @members)
-    and is_merger_of(board, seed, @merged, @members)
-}
-
-// A join has no newcomer, so the seam stands in for one, with the id of the stronger side.
-pub spec fn seed_of(lead: Survivor, seam: Extent) -> Survivor {
-  Survivor { ..lead, region: Region { ..lead.region, extent: seam } }
-}
-
-// Whether a span is made of the seed and the members, as the rules allow, and has the kind and
-// score of the one whose id it has. The seed is what it grew from, which is a newcomer or a seam.
-pub spec fn is_merger_of(
-  board: Board,
-  seed: Survivor,
-  merged: Survivor,
-  members: Set<Size>,
-) -> Bool {
-  lead = board.at(merged.id) else seed
-  merged.region.kind == lead.region.kind
-    and merged.score == lead.score
-    and board.is_union(merged, members, seed.region.extent)
-    and board.follows_rules(merged, members)
-    and if seed.id == board.next_id() {
-      board.welcomes(merged, members, seed.region.kind)
-    } else {
-      members.has(merged.id)
-    }
 }
