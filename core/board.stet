@@ -4,6 +4,7 @@ part terms/board, proofs/pieces
 import ./extent { Extent }
 import ./precedence { Contender, Score }
 import ./rulebook { Region, Rulebook }
+import ./search/crowds { Surveyor }
 import ./search/indexes { Indexes }
 
 // Survivors are numbered as they arrive, so the stronger of two has the lower id.
@@ -193,13 +194,11 @@ fn put_in_place(
   indexes.add(rules, slots, span)
 }
 
-// Records how many survivors a merge or a join looked at. This changes only the speed of later
-// ones.
-pub fn Board.count_looks(edit self, looks: Int) {
-  claim identical(self, Board { ..old self, indexes: @indexes })
-  claim identical(@indexes, Indexes { ..old @indexes, for_crowds: @indexes.for_crowds })
+// Lets the searches learn from what a merge or a join cost. This changes only their speed.
+pub fn Board.tune(edit self, surveyor: Surveyor) {
+  claim @was_only_tuned(old self)
 
-  @indexes.for_crowds.tune(looks, @slots)
+  @indexes.for_crowds.tune(surveyor, @slots)
 }
 
 // Returns the survivors by their starts, with each one ahead of those that it holds.

@@ -132,15 +132,11 @@ fn judge(edit board: Board, contender: Contender, extent: Extent) -> Verdict {
     return :survived(newcomer.id)
   }
 
-  // The looks aren't counted if the merge is called off, since a dropped candidate leaves no trace.
-  var looks = 0
-  match merge.plan(board, newcomer, edit looks) {
+  match merge.try_merge(edit board, newcomer, proof_only(arrival)) {
     :blocked_by(blocker) =>
       :dropped(drop.whole_loss(region, host, :merge_blocked_by(rival_of(blocker))))
-    :go_ahead(merger) => {
-      board.admit(merger.merged, merger.members, proof_only(arrival))
-      board.count_looks(looks)
-      join.with_neighbors(edit board, merger.merged)
+    :made(span) => {
+      join.with_neighbors(edit board, span)
       :survived(newcomer.id)
     }
   }

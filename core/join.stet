@@ -15,15 +15,12 @@ pub fn with_neighbors(edit board: Board, survivor: Survivor) {
   loop {
     decreases u64.max_value() - span.region.extent.length()
 
-    var looks = 0
-    joined = join_once(edit board, span, edit looks)
-    board.count_looks(looks)
-    span = joined else return
+    span = join_once(edit board, span) else return
   }
 }
 
 // Returns the joined span, or none if there's no neighbor or each join is called off.
-fn join_once(edit board: Board, span: Survivor, edit looks: Int) -> Survivor? {
+fn join_once(edit board: Board, span: Survivor) -> Survivor? {
   proved require board.at(span.id) == span
   claim identical(board.rules, old board.rules) and only_grew(old board.ground, board.ground)
   claim board.arrivals == old board.arrivals
@@ -31,18 +28,14 @@ fn join_once(edit board: Board, span: Survivor, edit looks: Int) -> Survivor? {
     board.at(joined.id) == joined and joined.region.extent.length() > span.region.extent.length()
   }
 
-  // A join that's called off changes nothing.
-  claim if result is none { identical(board, old board) }
+  // A join that's called off changes nothing but the speed of later searches.
+  claim if result is none { board.was_only_tuned(old board) }
 
   // Only pieces of one candidate are equally strong, and of those the left has the lower id.
   var nearest = Side.all.filter_map(side => neighbor_on(board, side, span))
   nearest.sort_by(neighbor => neighbor.id)
   for neighbor in nearest {
-    if merge.plan_join(board, span, neighbor, edit looks) is :go_ahead(merger) {
-      spec seam = span.region.extent.seam_with(neighbor.region.extent)
-      board.join(merger.merged, merger.members, proof_only(seam))
-      return merger.merged
-    }
+    if merge.try_join(edit board, span, neighbor) is :made(joined) { return joined }
   }
 
   none

@@ -19,10 +19,6 @@ pub type CrowdIndex {
   by_kind: KindIndex?,  // This is only kept once there have been many such looks.
 }
 
-// If the list is abridged, each survivor in it that the stretch surrounds stands for all the weaker
-// ones of its kind there. The table says the same of them all, since the span surrounds them too.
-pub data Survey { listed: List<Survivor>, is_abridged: Bool }
-
 pub fn CrowdIndex.new() -> CrowdIndex { CrowdIndex { looks: 0, by_kind: none } }
 
 pub fn CrowdIndex.add(edit self, survivor: Survivor) {
@@ -38,18 +34,46 @@ pub fn CrowdIndex.remove(edit self, survivor: Survivor) {
 }
 
 // Adds to the tally, and starts to keep the survivors by kind once that's worth its cost.
-pub fn CrowdIndex.tune(edit self, looks: Int, slots: [Slot]) {
+pub fn CrowdIndex.tune(edit self, surveyor: Surveyor, slots: [Slot]) {
   proved require @is_in_step_with(slots)
   claim @is_in_step_with(slots)
 
-  @looks += looks
+  @looks += surveyor.looks
   if @by_kind is none and @looks > looks_per_survivor * slots.size {
     @by_kind = kind_index_of(slots)
   }
 }
 
+fn kind_index_of(slots: [Slot]) -> KindIndex {
+  claim is_indexed_by_kind(slots, result)
+
+  var by_kind = KindIndex()
+  for id, slot in slots {
+    invariant is_indexed_by_kind(slots[..id], by_kind)
+
+    if slot is :standing(survivor) { by_kind.add(id, survivor.region) }
+  }
+
+  by_kind
+}
+
+// If the list is abridged, each survivor in it that the stretch surrounds stands for all the weaker
+// ones of its kind there. The table says the same of them all, since the span surrounds them too.
+pub data Survey { listed: List<Survivor>, is_abridged: Bool }
+
+// Makes the surveys for one merge or join, and counts the survivors that they look at.
+pub type Surveyor { looks: Int }
+
+pub fn Surveyor.new() -> Surveyor { Surveyor { looks: 0 } }
+
 // Returns the survivors that overlap a stretch of a growing span, apart from its members.
-pub fn survey(board: Board, stretch: Extent, members: Set<Size>) -> Survey {
+pub fn Surveyor.survey(edit self, board: Board, stretch: Extent, members: Set<Size>) -> Survey {
+  found = survey_of(board, stretch, members)
+  @looks += found.listed.size
+  found
+}
+
+fn survey_of(board: Board, stretch: Extent, members: Set<Size>) -> Survey {
   claim every found in result.listed { is_met(board, found, stretch, members) }
   claim every id in 0..board.next_id() {
     if board.at(id) is some(other) and is_met(board, other, stretch, members) {
@@ -123,17 +147,4 @@ fn at_ends_of(board: Board, extent: Extent) -> List<Survivor> {
   at_start = board.overlapping(Extent { start, end: start + 1 })
   at_end = board.overlapping(Extent { start: end - 1, end })
   at_start + at_end.filter(other => other.region.extent.start > start)
-}
-
-fn kind_index_of(slots: [Slot]) -> KindIndex {
-  claim is_indexed_by_kind(slots, result)
-
-  var by_kind = KindIndex()
-  for id, slot in slots {
-    invariant is_indexed_by_kind(slots[..id], by_kind)
-
-    if slot is :standing(survivor) { by_kind.add(id, survivor.region) }
-  }
-
-  by_kind
 }

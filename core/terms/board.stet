@@ -141,6 +141,12 @@ pub spec fn only_grew(before: [Extent], after: [Extent]) -> Bool {
   before.size <= after.size and every id, extent in before { after[id].covers(extent) }
 }
 
+// Whether nothing has changed but how crowds are searched.
+pub spec fn Board.was_only_tuned(self, before: Board) -> Bool {
+  identical(@indexes, Indexes { ..before.indexes, for_crowds: @indexes.for_crowds })
+    and identical(self, Board { ..before, indexes: @indexes })
+}
+
 // Whether a list has all the survivors, and nothing else.
 pub spec fn Board.is_listed_by(self, order: [Survivor]) -> Bool {
   (every survivor in order { @at(survivor.id) == survivor }) and every id in 0..@next_id() {

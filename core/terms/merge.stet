@@ -13,33 +13,25 @@ spec fn Draft.is_sound(self, board: Board) -> Bool {
     }
 }
 
-// Whether a merger can go on the board.
-pub spec fn Merger.is_ready(self, board: Board, origin: Origin) -> Bool {
-  board.can_replace(@merged, @members)
-    and board.has_room_for(@merged.region, @members)
-    and is_merger_of(board, origin, @merged, @members)
-}
-
 // What a span grew from. A merge starts with a newcomer, and a join with the seam between two
 // survivors.
-pub spec type Origin = newcomer(Survivor) | seam(Extent)
+spec type Origin = newcomer(Survivor) | seam(Extent)
 
-// Whether a span is made of its origin and the members, as the rules allow, and has the kind and
+// Whether the span is made of its origin and the members, as the rules allow, and has the kind and
 // score of the one whose id it has.
-pub spec fn is_merger_of(
-  board: Board,
-  origin: Origin,
-  merged: Survivor,
-  members: Set<Size>,
-) -> Bool {
-  board.follows_rules(merged, members) and match origin {
-    :newcomer(newcomer) => is_led_by(merged, board.at(merged.id) else newcomer)
-      and board.is_union(merged, members, newcomer.region.extent)
-      and board.welcomes(merged, members, newcomer.region.kind)
-    :seam(seam) => members.has(merged.id)
-      and (board.at(merged.id) is some(lead) and is_led_by(merged, lead))
-      and board.is_union(merged, members, seam)
+spec fn Draft.is_merger(self, board: Board) -> Bool {
+  board.follows_rules(@merged, @members) and match @origin {
+    :newcomer(newcomer) => is_led_by(@merged, board.at(@merged.id) else newcomer)
+      and board.is_union(@merged, @members, newcomer.region.extent)
+      and board.welcomes(@merged, @members, newcomer.region.kind)
+    :seam(seam) => @members.has(@merged.id)
+      and (board.at(@merged.id) is some(lead) and is_led_by(@merged, lead))
+      and board.is_union(@merged, @members, seam)
   }
+}
+
+spec fn Draft.grew_from(self, before: Draft) -> Bool {
+  identical(@origin, before.origin) and every id in before.members { @members.has(id) }
 }
 
 spec fn is_led_by(merged: Survivor, lead: Survivor) -> Bool {
