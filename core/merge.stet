@@ -4,7 +4,8 @@ part terms/merge
 
 import ./board { Arrival, Board, Survivor, none_is_beaten, only_grew }
 import ./extent { Extent }
-import ./search/crowds { Surveyor }
+import ./rulebook { Action }
+import ./search/crowds { Survey, Surveyor }
 
 pub type Attempt = made(Survivor) | blocked_by(Survivor)
 
@@ -102,67 +103,77 @@ fn Draft.grow(edit self, board: Board) -> Attempt {
     invariant @is_merger(board)
 
     proof pigeonhole_in_range(@members.keys(), id => id, 0, board.next_id())
-    region = @merged.region
     survey = @surveyor.survey(board, @unchecked, @members)
-    var joiners = survey.listed.filter(other => board.rules.action(region, other.region) == :merge)
-
-    // If no joiner would change the span's kind or extent, what blocks it now always will.
-    if joiners.all(each => each.id > @merged.id and region.extent.covers(each.region.extent)) {
-      blockers = survey.listed.filter(other => {
-        board.rules.action(region, other.region) is not some(:nest | :merge)
-      })
-
-      if blockers.min_by(each => each.id) is some(blocker) { return :blocked_by(blocker) }
+    mergeable = survey.listed.filter(other => @action_on(board, other) == :merge)
+    strongest = mergeable.min_by(other => other.id) else {
+      if @blocker_in(board, survey) is some(blocker) { return :blocked_by(blocker) }
+      return :made(@merged)
     }
 
-    strongest = joiners.min_by(joiner => joiner.id) else return :made(@merged)
-
-    // A stronger joiner gives the span its kind, so the others have to be asked again. Otherwise
+    // A stronger survivor gives the span its kind, so the others have to be asked again. Otherwise
     // a weak bridge could fuse two kinds that the table keeps apart.
     if strongest.id < @merged.id {
       @absorb(strongest, proof_only(board))
-    } else {
-      if survey.is_abridged {
-        joiners = crowds.unabridged(board, joiners, @unchecked, @members)
-      }
-
-      @absorb_weaker(joiners, proof_only(board))
+      continue
     }
+
+    // This only saves time. Weaker survivors that the span covers change neither its kind nor its
+    // extent, so what blocks it now would still block it once it had taken them in.
+    if @covers_all(mergeable) and @blocker_in(board, survey) is some(blocker) {
+      return :blocked_by(blocker)
+    }
+
+    @absorb_weaker(survey.unabridged(board, mergeable, @unchecked, @members), proof_only(board))
   }
 }
 
-fn Draft.absorb_weaker(edit self, joiners: [Survivor], board: ProofOnly<Board>) {
+fn Draft.action_on(self, board: Board, other: Survivor) -> Action? {
+  board.rules.action(@merged.region, other.region)
+}
+
+// Returns the strongest survivor that the span can neither nest with nor merge with.
+fn Draft.blocker_in(self, board: Board, survey: Survey) -> Survivor? {
+  survey.listed
+    .filter(other => @action_on(board, other) is not some(:nest | :merge))
+    .min_by(other => other.id)
+}
+
+fn Draft.covers_all(self, others: [Survivor]) -> Bool {
+  others.all(other => @merged.region.extent.covers(other.region.extent))
+}
+
+fn Draft.absorb_weaker(edit self, weaker: [Survivor], board: ProofOnly<Board>) {
   proved require @is_sound(board) and @is_merger(board)
-  proved require joiners.size > 0 and every joiner in joiners {
-    crowds.is_met(board, joiner, @unchecked, @members)
-      and joiner.id >= @merged.id
-      and board.rules.lets_merge(@merged.region.kind, joiner.region.kind)
+  proved require weaker.size > 0 and every other in weaker {
+    crowds.is_met(board, other, @unchecked, @members)
+      and other.id >= @merged.id
+      and board.rules.lets_merge(@merged.region.kind, other.region.kind)
   }
 
   claim @is_sound(board) and @is_merger(board)
   claim @members.size > (old @members).size and @grew_from(old self)
 
   spec first = self
-  for at, joiner in joiners {
+  for at, other in weaker {
     invariant if at == 0 { identical(self, first) } else { @members.size > first.members.size }
     invariant @is_sound(board) and @unchecked.covers(first.unchecked)
     invariant @merged.id == first.merged.id
     invariant @grew_from(first)
 
-    @absorb(joiner, proof_only(board))
+    @absorb(other, proof_only(board))
   }
 }
 
-fn Draft.absorb(edit self, joiner: Survivor, board: ProofOnly<Board>) {
+fn Draft.absorb(edit self, other: Survivor, board: ProofOnly<Board>) {
   proved require @is_sound(board) and @is_merger(board)
-  proved require board.at(joiner.id) == joiner and joiner.region.extent.overlaps(@unchecked)
-  proved require board.rules.lets_merge(@merged.region.kind, joiner.region.kind)
+  proved require board.at(other.id) == other and other.region.extent.overlaps(@unchecked)
+  proved require board.rules.lets_merge(@merged.region.kind, other.region.kind)
   claim @is_sound(board) and @unchecked.covers(old @unchecked)
   claim @is_merger(board) and @grew_from(old self)
-  claim @merged.id == min(old @merged.id, joiner.id)
-  claim (old @members).has(joiner.id) or @members.size > (old @members).size
+  claim @merged.id == min(old @merged.id, other.id)
+  claim (old @members).has(other.id) or @members.size > (old @members).size
 
-  (lead, follower) = if joiner.id < @merged.id { (joiner, @merged) } else { (@merged, joiner) }
+  (lead, follower) = if other.id < @merged.id { (other, @merged) } else { (@merged, other) }
 
   // What the follower holds is about to be held by another kind.
   if follower.region.kind != lead.region.kind {
@@ -171,5 +182,5 @@ fn Draft.absorb(edit self, joiner: Survivor, board: ProofOnly<Board>) {
 
   @merged = lead
   @merged.region.extent = lead.region.extent.hull(follower.region.extent)
-  @members.add(joiner.id)
+  @members.add(other.id)
 }

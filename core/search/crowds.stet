@@ -98,10 +98,11 @@ fn survey_of(board: Board, stretch: Extent, members: Set<Size>) -> Survey {
   Survey { listed: nearby.filter(other => not members.has(other.id)), is_abridged: false }
 }
 
-// Returns some survivors from an abridged survey, and all those that they stand for.
-pub fn unabridged(
+// Returns some of the listed survivors, with all those that they stand for.
+pub fn Survey.unabridged(
+  self,
   board: Board,
-  chosen: [Survivor],
+  take chosen: List<Survivor>,
   stretch: Extent,
   members: Set<Size>,
 ) -> List<Survivor> {
@@ -113,6 +114,7 @@ pub fn unabridged(
 
   claim every listed in chosen { result.has(listed) }
 
+  if not @is_abridged { return chosen }
   chosen.flat_map(listed => all_like(board, listed, stretch, members))
 }
 
