@@ -15,7 +15,18 @@ pub type NeighborIndex { roster: Roster, edges: Edges }
 pub fn NeighborIndex.new() -> NeighborIndex { NeighborIndex { roster: Roster(), edges: Edges() } }
 
 pub fn NeighborIndex.add(edit self, rules: Rulebook, slots: [Slot], survivor: Survivor) {
-  // Any survivors that were waiting for this kind can now be neighbors.
+  kind = survivor.region.kind
+  if not rules.ever_joins(kind) { return }
+  if @roster.has_partners(kind) {
+    @edges.add(survivor.id, survivor.region)
+  } else {
+    @enroll(rules, slots, survivor)
+  }
+}
+
+// Adds a survivor whose kind has no partner yet. If it's the first of its kind, it may get one now,
+// and any survivors that were waiting for it can be neighbors too.
+fn NeighborIndex.enroll(edit self, rules: Rulebook, slots: [Slot], survivor: Survivor) {
   for id in @roster.add(rules, survivor.id, survivor.region.kind) {
     if slots[id] is :standing(waited) { @edges.add(id, waited.region) }
   }

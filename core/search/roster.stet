@@ -8,14 +8,12 @@ pub data Partners { kinds: List<Size>, widest_gap: Int }
 // A kind waits, with the ids of its survivors, until one that it joins has survived too.
 type Status = waiting(List<Size>) | partnered(Partners)
 
-// It leaves out the kinds that have no join rule at all.
 pub type Roster { kinds: Map<Size, Status> }
 
 pub fn Roster.new() -> Roster { Roster { kinds: Map() } }
 
 // Adds a survivor, and returns the ids of the earlier ones that were waiting for its kind.
 pub fn Roster.add(edit self, rules: Rulebook, id: Size, kind: Size) -> List<Size> {
-  if not rules.ever_joins(kind) { return [] }
   waited = if @kinds.has(kind) { List<Size>() } else { @introduce(rules, kind) }
   if edit @kinds[kind] is :waiting(ids) {
     // Ids are given out in order, so any other is that of a span which is listed and has grown.
