@@ -74,7 +74,8 @@ pub type Table<K: Key + Copy + Owned> {
   claim every at, name in @names { @numbers.get(name) == at }
   claim every name, at in @numbers { @names.get(at) == name }
 
-// Where there's no rule for an overlap, the weaker span is dropped.
+// Where there's no rule for an overlap, the two spans merge if their kinds have a join rule.
+// Otherwise the weaker is dropped.
 pub fn Table.new(kinds: [Kind<K>], rules: [Rule<K>]) -> Table<K> fails TableError {
   claim succeeds == makes_sense(kinds, rules)
 

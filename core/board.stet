@@ -1,4 +1,4 @@
-// The spans that have survived so far.
+// The spans that have survived so far. The ways of finding them are in search/.
 part terms/board, proofs/pieces
 
 import ./extent { Extent }

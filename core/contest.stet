@@ -1,4 +1,5 @@
-// Settles one candidate against the stronger ones that have survived.
+// Settles one candidate against the stronger ones that have survived. `judge` takes each piece of
+// it through the steps, which are in drop.stet, trim.stet, merge.stet and join.stet.
 part terms/contest, proofs/losses
 
 import ./board {

@@ -16,14 +16,6 @@ pub fn Extent.covers(self, other: Extent) -> Bool { @start <= other.start and ot
 // Whether this extent goes beyond the other at both ends.
 pub fn Extent.surrounds(self, other: Extent) -> Bool { @start < other.start and other.end < @end }
 
-pub spec fn Extent.has(self, position: Int) -> Bool { @start <= position < @end }
-
-// Whether this part of a longer extent has a position of it, and the next one if there is one.
-// Parts that do so for every position leave no gap in the whole, and don't just touch.
-pub spec fn Extent.carries(self, position: Int, whole: Extent) -> Bool {
-  @start <= position and min(position + 2, whole.end) <= @end
-}
-
 // Returns the shortest extent that covers both.
 pub fn Extent.hull(self, other: Extent) -> Extent {
   Extent { start: min(@start, other.start), end: max(@end, other.end) }
@@ -61,4 +53,12 @@ table overlap_of(covers: Bool, is_covered: Bool) -> Overlap {
   true  | false => :around
   false | true  => :inside
   false | false => :crosses
+}
+
+pub spec fn Extent.has(self, position: Int) -> Bool { @start <= position < @end }
+
+// Whether this part of a longer extent has a position of it, and the next one if there is one.
+// Parts that do so for every position leave no gap in the whole, and don't just touch.
+pub spec fn Extent.carries(self, position: Int, whole: Extent) -> Bool {
+  @start <= position and min(position + 2, whole.end) <= @end
 }

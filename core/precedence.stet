@@ -11,6 +11,9 @@ pub data Score { bits: u64 }
 pub fn Score.of(confidence: F64) -> Score? {
   if confidence.is_nan() { return none }
   if confidence == 0.0 { return Score { bits: sign_bit } }  // This includes -0.0.
+
+  // A positive float's bits already sort as it does, and only have to go above the negative ones.
+  // A negative one's sort backward, so `~` reverses them.
   bits = confidence.bits()
   Score { bits: if bits < sign_bit { bits | sign_bit } else { ~bits } }
 }
@@ -22,15 +25,11 @@ pub fn Score.confidence(self) -> F64 {
 // A candidate that has been checked against the table.
 pub data Contender { region: Region, priority: Int, score: Score }
 
-// The stronger contender has the lower key. Only equal contenders have equal keys.
+// The stronger contender has the lower key. Only equal contenders have equal keys. `~` puts the
+// higher priority, score and length first. It reverses their order as `-` would, but can't
+// overflow.
 pub fn Contender.key(self) -> (Int, u64, u64, Int, Int) {
   (~@priority, ~@score.bits, ~@region.extent.length(), @region.extent.start, @region.kind)
-}
-
-pub spec fn Contender.beats(self, other: Contender) -> Bool { @key() < other.key() }
-
-pub spec fn is_ranked(contenders: [Contender]) -> Bool {
-  contenders.strictly_sorted((a, b) => a.key() < b.key())
 }
 
 // Returns the contenders from the strongest to the weakest. Equal ones count as one, since only
@@ -43,6 +42,12 @@ pub fn ranked(contenders: [Contender]) -> List<Contender> {
   var order = contenders.sorted_by(contender => contender.key())
   order.dedup()
   order
+}
+
+pub spec fn Contender.beats(self, other: Contender) -> Bool { @key() < other.key() }
+
+pub spec fn is_ranked(contenders: [Contender]) -> Bool {
+  contenders.strictly_sorted((a, b) => a.key() < b.key())
 }
 
 pub proof fn ranking_ignores_order(a: [Contender], b: [Contender]) {

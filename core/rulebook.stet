@@ -105,7 +105,8 @@ pub fn Rulebook.would_nest_on_one_extent(self, a: Region, b: Region) -> Bool {
     and (@containing.get((a.kind, b.kind)) == :nest or @containing.get((b.kind, a.kind)) == :nest)
 }
 
-// Sorts regions by their starts, with each one ahead of those that it holds.
+// Sorts regions by their starts, with each one ahead of those that it holds. `~` puts the later end
+// first. It reverses the order of Ints as `-` would, but can't overflow.
 pub fn Rulebook.reading_key(self, region: Region) -> (Int, Int, (Int, Size)) {
   (region.extent.start, ~region.extent.end, @layers[region.kind])
 }

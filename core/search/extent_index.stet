@@ -107,10 +107,6 @@ fn ExtentIndex.search_group(self, ceiling: u64, extent: Extent, limit: Int, edit
   }
 }
 
-spec fn ExtentIndex.overlaps_at(self, id: Size, extent: Extent) -> Bool {
-  @extents.get(id) is some(found) and found.overlaps(extent)
-}
-
 // Returns the ids of the nearest wanted extents that are wholly on one side of this one, and at
 // most the gap away. Returns none if it would have to look at more extents than the limit.
 pub fn ExtentIndex.nearest(
@@ -181,4 +177,8 @@ fn ceiling_of(extent: Extent) -> u64 {
   }
 
   ceiling
+}
+
+spec fn ExtentIndex.overlaps_at(self, id: Size, extent: Extent) -> Bool {
+  @extents.get(id) is some(found) and found.overlaps(extent)
 }

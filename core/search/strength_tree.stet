@@ -12,30 +12,15 @@ pub type Tree = empty | node(Node)
 // The keys on the left are less than `middle`, and those on the right aren't.
 pub type Node { top: Entry, middle: i128, left: Tree, right: Tree }
 
-// A key is a start followed by an id, so entries that start together can be divided too.
+// A key is a start followed by an id, so entries that start together can be divided too. An id is
+// a Size, which is at most 1 << 56, so 57 bits keep it from running into the start. The start takes
+// an Int's 63 bits and sign, so every key is from -key_limit up to key_limit.
 const id_range: i128 = 1 << 57
 const key_limit: i128 = id_range << 63
 
 fn key_of(start: Int, id: Size) -> i128 { i128(start) * id_range + id }
 
 fn Entry.key(self) -> i128 { key_of(@extent.start, @id) }
-
-pub spec fn Tree.has(self, entry: Entry) -> Bool {
-  self is :node(node) and (node.top == entry or node.left.has(entry) or node.right.has(entry))
-}
-
-pub spec fn Tree.is_valid(self) -> Bool {
-  if self is :node(node) {
-    node.left.is_valid() and node.right.is_valid() and every entry: Entry {
-      (if node.left.has(entry) {
-        node.top.id <= entry.id and node.top != entry and entry.key() < node.middle
-      })
-        and if node.right.has(entry) {
-          node.top.id <= entry.id and node.top != entry and entry.key() >= node.middle
-        }
-    }
-  }
-}
 
 pub fn Tree.add(edit self, entry: Entry) {
   proved require @is_valid() and not @has(entry)
@@ -133,3 +118,20 @@ pub fn Tree.all_inside(self, extent: Extent, skipped: Set<Size>, edit found: Lis
 fn Node.reaches_left(self, extent: Extent) -> Bool { key_of(extent.start, 0) < @middle }
 
 fn Node.reaches_right(self, extent: Extent) -> Bool { @middle < key_of(extent.end, 0) }
+
+pub spec fn Tree.has(self, entry: Entry) -> Bool {
+  self is :node(node) and (node.top == entry or node.left.has(entry) or node.right.has(entry))
+}
+
+pub spec fn Tree.is_valid(self) -> Bool {
+  if self is :node(node) {
+    node.left.is_valid() and node.right.is_valid() and every entry: Entry {
+      (if node.left.has(entry) {
+        node.top.id <= entry.id and node.top != entry and entry.key() < node.middle
+      })
+        and if node.right.has(entry) {
+          node.top.id <= entry.id and node.top != entry and entry.key() >= node.middle
+        }
+    }
+  }
+}
