@@ -2,6 +2,7 @@
 // and ties are common.
 import overlaps { Action, Candidate, Kind, Rule, Settlement, Table }
 import random
+import /core/search/crowds { looks_per_survivor }
 
 // A kind's name is its position in the list.
 pub data World { kinds: List<Kind<Int>>, rules: List<Rule<Int>>, candidates: List<Candidate<Int>> }
@@ -157,14 +158,18 @@ pub fn crowded_world(seed: Size) -> World {
 }
 
 // Begins, far from the rest, with joins that are called off so often that the board goes over to
-// keeping its survivors by kind.
-fn with_costly_joins(take world: World) -> World {
+// keeping its survivors by kind. One walker is behind a row of walls, and each of the other walkers
+// looks at every wall as it tries to join that one.
+pub fn with_costly_joins(take world: World) -> World {
+  // There are as many walkers as walls, so the looks for each survivor are about half of this.
+  wall_count = 2 * looks_per_survivor + 6
   (wall, walker) = (Int(world.kinds.size), world.kinds.size + 1)
   world.kinds.extend([Kind { name: wall, priority: 9 }, Kind { name: walker, priority: 8 }])
-  world.rules.push(:joining(walker, walker, 100))
-  for at in 0..140 {
-    kind = if 1 <= at <= 70 { wall } else { walker }
-    world.candidates.push(Candidate { start: at - 1_000, end: at - 999, kind })
+  world.rules.push(:joining(walker, walker, wall_count))
+  for at in 0..2 * wall_count {
+    kind = if 1 <= at <= wall_count { wall } else { walker }
+    start = at - 2 * wall_count - 1_000
+    world.candidates.push(Candidate { start, end: start + 1, kind })
   }
 
   world

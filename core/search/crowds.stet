@@ -7,8 +7,9 @@ import ../board { Board, Slot, Survivor }
 import ../extent { Extent }
 import ./kind_index { KindIndex }
 
-// Keeping a survivor by its kind costs about as much as looking at this many.
-const looks_per_survivor = 32
+// Keeping a survivor by its kind costs about as much as looking at this many. `with_costly_joins`
+// in tests/worlds.tests goes by this, to be sure that its worlds get kept by kind.
+pub const looks_per_survivor = 32
 
 // Searching one kind costs about as much as looking at this many survivors. So it takes this many
 // for each kind to make a crowd.
