@@ -73,6 +73,8 @@ pub proof fn dropped_candidates_change_nothing(
       }
 
       tournament.dropped_contenders_change_nothing(rules.rulebook, a, b)
+
+      // The forest is made from just the survivors and their gaps.
       prove one.survivors == two.survivors and one.gaps == two.gaps
 
       // A candidate's fate is just its contender's, with the kinds named.

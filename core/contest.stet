@@ -48,7 +48,6 @@ pub fn enter(edit board: Board, contender: Contender) -> Record {
 
     // What's claimed above already holds of the pieces that have been judged.
     invariant identical(board.rules, old board.rules) and only_grew(old board.ground, board.ground)
-    invariant if survivors.is_empty() { identical(board, old board) }
     invariant record.is_true_to(board.ground)
     invariant have_arrived(contender, record, old board.arrivals, board.arrivals)
     invariant every loss in losses { is_deserved(board.rules, contender, loss, board.arrivals) }
@@ -56,6 +55,9 @@ pub fn enter(edit board: Board, contender: Contender) -> Record {
     invariant if losses.is_empty() { placed + pieces == [contender.region.extent] }
     invariant are_cleared(contender.region.extent, least_length, placed + pieces, losses)
     invariant are_left_by_trims(contender.region.extent, pieces, losses)
+
+    // Only a piece that survives changes the board.
+    invariant if survivors.is_empty() { identical(board, old board) }
 
     invariant if board.rules.is_indivisible(contender.region.kind) and not losses.is_empty() {
       pieces.is_empty() and survivors.is_empty()

@@ -158,7 +158,6 @@ fn Draft.absorb_weaker(edit self, weaker: [Survivor], board: ProofOnly<Board>) {
     invariant if at == 0 { identical(self, first) } else { @members.size > first.members.size }
     invariant @is_sound(board) and @unchecked.covers(first.unchecked)
     invariant @merged.id == first.merged.id
-    invariant @grew_from(first)
 
     @absorb(other, proof_only(board))
   }

@@ -371,8 +371,9 @@ proof fn Table.lone_candidates_are_kept(self, settled: Settlement<K>, candidates
     span = settled.spans[home]
     @span_ends_with_candidate(span, home, at, candidates, settled.fates)
 
-    // Every source overlaps its span, so there's no other.
     lead = settled.sources[home][0]
+
+    // Every source overlaps its span, so there's no other.
     prove lead == at by {
       unfold @is_led_by_strongest(span, settled.sources[home], candidates, settled.fates)
       unfold accounts_for(candidates[lead], settled.fates[lead], settled.spans)

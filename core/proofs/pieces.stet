@@ -146,7 +146,6 @@ proof fn Board.merges_keep_their_rules(
     homes[id] == id or merged_by_rule(@rules, id, arrivals, homes)
   } by {
     unfold merged_by_rule(@rules, id, @arrivals, @homes)
-    unfold merged_by_rule(@rules, id, arrivals, homes)
     cases replaced.has(id)
   }
 }

@@ -82,9 +82,6 @@ fn ExtentIndex.search_group(self, ceiling: u64, extent: Extent, limit: Int, edit
   // Watching for this key is quicker than a second search of the map.
   too_far = (ceiling, extent.end, 0)
   spec entries = nearby.entries()
-  prove every entry in entries {
-    if entry.key < too_far and entry.value > extent.start { @overlaps_at(entry.key.2, extent) }
-  }
 
   prove every id, other in @extents {
     if other.overlaps(extent) and ceiling_of(other) == ceiling {
