@@ -192,16 +192,16 @@ fn take_in(edit lead: Plain, follower: Plain) {
 fn grow(world: World, edit spans: List<Plain>, first: Int) -> Plain? {
   var lead = first, others = List.filled_by(spans.size, at => Int(at)).filter(at => at != first)
   loop {
-    var joiners = others.filter(at => action_between(world, spans[lead], spans[at]) == :merge)
-    if joiners.is_empty() { break }
-    if joiners[0] < lead { joiners.truncate(1) }
-    for joiner in joiners {
-      follower = copy spans[max(lead, joiner)]
-      lead = min(lead, joiner)
+    var mergeable = others.filter(at => action_between(world, spans[lead], spans[at]) == :merge)
+    if mergeable.is_empty() { break }
+    if mergeable[0] < lead { mergeable.truncate(1) }
+    for other in mergeable {
+      follower = copy spans[max(lead, other)]
+      lead = min(lead, other)
       take_in(edit spans[lead], follower)
     }
 
-    others.retain(at => not joiners.has(at))
+    others.retain(at => not mergeable.has(at))
   }
 
   blockers = others.filter(at => action_between(world, spans[lead], spans[at]) != :nest)
