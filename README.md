@@ -67,11 +67,11 @@ Use `:containing(outer, inner, action)` for one span inside another, and `:cross
 | `:merge` | The two become one span with the winner's kind and confidence, which goes on to merge with others. If that can't nest with some span that it then overlaps, the merge is called off and the weaker span is dropped. |
 | `:nest` | Both survive, one inside the other. A span needs this rule with every span above it, and not just with its parent. |
 
-If a candidate meets several winners, the actions apply in that order. Two spans with the same extent each contain the other, so they nest if they can, or else merge if a rule says to, and otherwise the weaker is dropped.
+If a candidate meets several winners, dropping comes first, then trimming, merging and nesting. Two spans with the same extent each contain the other, so they nest if they can, or else merge if a rule says to, and otherwise the weaker is dropped.
 
 To keep trims from leaving scraps, give a kind a `least_length`. A shorter piece that a trim leaves is called a *sliver*, and is lost as `:too_short`. A candidate that no trim touches is never a sliver.
 
-Detectors often report in fragments, such as a name word by word. The rule `:joining(a, b, gap)` makes one span of two that have these kinds, in either order, and are at most `gap` apart. With `:joining(:speech, :speech, 2)`, speech 0..10, 10..20 and 22..30 become speech 0..30, with the gap 20..22. A join works like a merge and is reported as one, but nothing is lost if it's called off. Weaker candidates then meet the joined span, gap and all. A join rule also merges its kinds, in each way of overlapping that has no rule of its own.
+Detectors often report in fragments, such as a name word by word. The rule `:joining(a, b, gap)` makes one span of two that have these kinds, in either order, and are at most `gap` apart. Spans that touch are 0 apart. With `:joining(:speech, :speech, 2)`, speech 0..10, 10..20 and 22..30 become speech 0..30, with the gap 20..22. A join works like a merge and is reported as one, but nothing is lost if it's called off. Weaker candidates then meet the joined span, gap and all. A join rule also merges its kinds, in each way of overlapping that has no rule of its own.
 
 **With join rules, don't settle a result's own spans again,** since that may join or drop some of them. A joined span has the confidence of its strongest fragment, so the second time it may join across a span that was in its way the first time. Keep the original candidates, and add to those.
 
@@ -94,10 +94,10 @@ The compiler proves these for every call that doesn't panic.
 - `Table.new` and `settle` fail for just the mistakes above, and `settle` never loops forever. A table has just the kinds and rules that you gave it.
 - Any two spans are separate, or one is inside the other and your table lets it nest there. The spans are in reading order, none is empty, and `parent`, `children` and `roots` agree with their extents.
 - A span's sources are just the candidates whose fates name it, and it has the kind and confidence of the strongest. Each weaker source's kind has some rule to merge or join with a stronger one's.
-- A span's gaps are just the stretches that none of its sources found and kept. No gap is at an end of its span, or is longer than the widest join rule among its sources' kinds allows. Candidates that only touch need such a rule too.
+- A span's gaps are just the stretches that none of its sources found and kept. No gap is at an end of its span, or is longer than the widest join rule among its sources' kinds allows. Candidates that only touch also need a join rule to become one span.
 - Every candidate has a fate, and each of its positions is either lost once or is in one of its spans. A candidate of an indivisible kind is never trimmed.
 - Nothing is lost except to a stronger span that survived, and the reason is what your table says about the overlap that the loss reports.
-- A candidate is kept just as it was found if it overlaps no other, and no other is within the widest join rule among the kinds in the input.
+- A candidate loses nothing unless a stronger one overlaps it, or is within the greatest gap of any join rule among the kinds in the input. If no other candidate at all is that near, it's kept just as it was found.
 - No piece that survives a trim is shorter than its kind's least length, and only a sliver is lost as `:too_short`.
 - A join that's called off leaves every survivor as it was. This is proved of that one step.
 - Leaving out dropped candidates changes no span and no other fate.
